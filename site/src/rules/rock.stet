@@ -1,0 +1,88 @@
+// All the rock in the cave: the formations that grow by themselves, and the stones that the keeper
+// moves.
+import ./space { Block, Lane, Row, Spot, cave_height, cave_width, lane_width }
+
+pub const formation_width = 3 * lane_width
+
+pub type Height = Int where 0 <= it <= cave_height
+pub type Along = Int where 0 <= it <= cave_width
+
+// A stalactite and the stalagmite under it. `grown` is their length together, which each night adds
+// `drip` to, until they join as a column.
+pub data Formation { lane: Lane, row: Row, grown: Height, drip: Height }
+
+pub fn Formation.is_column(self) -> Bool { @grown == cave_height }
+pub fn Formation.spot(self) -> Spot { Spot { lane: @lane, row: @row } }
+
+// All the room that it will have taken once it's a column.
+pub fn Formation.shaft(self) -> Block {
+  left = (@lane - 1) * lane_width
+  Block { row: @row, left, right: left + formation_width, top: 0, bottom: cave_height }
+}
+
+pub fn Formation.stalactite(self) -> Block { Block { ..@shaft(), bottom: @grown * 3 / 5 } }
+
+pub fn Formation.stalagmite(self) -> Block {
+  Block { ..@shaft(), top: @stalactite().bottom + cave_height - @grown }
+}
+
+// `dam` and `screen` are how much of the water and of the draft it stops just behind it.
+pub table Shape | label: Str       | width: Height | height: Height | dam: F64 | screen: F64 {
+  slab          | "Slab"           | 520           | 170            | 0.95     | 0.0
+  boulder       | "Boulder"        | 380           | 420            | 0.75     | 0.35
+  pillar        | "Standing stone" | 260           | 1150           | 0.4      | 0.8
+}
+
+pub data Stone { shape: Shape, x: Along, row: Row }
+
+pub fn Stone.block(self) -> Block {
+  left = @x - @shape.width / 2
+  top = cave_height - @shape.height
+  Block { row: @row, left, right: left + @shape.width, top, bottom: cave_height }
+}
+
+pub data Rock { formations: List<Formation> = [], stones: List<Stone> = [] }
+
+// Blocks that between them hold all of the rock.
+pub fn Rock.blocks(self) -> List<Block> {
+  claim every stone in @stones { result.has(stone.block()) }
+  claim every formation in @formations {
+    result.has(formation.stalactite()) and result.has(formation.stalagmite())
+  }
+
+  @formations.map(formation => formation.stalactite())
+    + @formations.map(formation => formation.stalagmite())
+    + @stones.map(stone => stone.block())
+}
+
+// Whether the root of a stalactite takes up this part of the ceiling.
+pub fn Rock.covers(self, perch: Spot) -> Bool {
+  @formations.any(formation => formation.shaft().lines_up_with(perch.air_below(0)))
+}
+
+// Returns false, and moves nothing, if other rock is there or is going to grow there.
+pub fn Rock.move_stone(edit self, index: Size, x: Along, row: Row) -> Bool {
+  require index < @stones.size
+  claim result or identical(self, old self)
+
+  moved = Stone { ..@stones[index], x, row }
+  if @formations.any(formation => formation.shaft().overlaps(moved.block())) { return false }
+  for i, other in @stones {
+    if i != index and other.block().overlaps(moved.block()) { return false }
+  }
+
+  @stones[index] = moved
+  true
+}
+
+// Adds a night's growth, and returns where that has made new columns.
+pub fn Rock.grow(edit self) -> List<Spot> {
+  var joined = List<Spot>()
+  for edit formation in @formations {
+    if formation.is_column() { continue }
+    formation.grown = min(formation.grown + formation.drip, cave_height)
+    if formation.is_column() { joined.push(formation.spot()) }
+  }
+
+  joined
+}
