@@ -1,0 +1,145 @@
+// The life of one glowworm. Other files can read its fields, but only these methods change them.
+import ./space { Block, Spot }
+
+pub const longest_threads = 1000
+pub const hungry_from = 70
+pub const nights_before_moving = 3
+pub const nights_before_fading = 10
+pub const meals_to_pupate = 9
+pub const nights_as_pupa = 2
+
+const hunger_per_meal = 24
+const ticks_to_untangle = 90
+const spin_per_tick = 3
+const daring_regained_each_night = 30
+const pupa_length = 130
+
+pub type Hunger = Int where 0 <= it <= 100
+pub type Length = Int where 0 <= it <= longest_threads
+pub type Stage = larva | pupa(nights: Size)
+
+// A family is a wild larva and all of its descendants.
+pub data Lineage { family: Size, generation: Size = 1 }
+
+pub fn Lineage.next(self) -> Lineage { Lineage { ..self, generation: @generation + 1 } }
+
+pub type Glowworm {
+  pub readonly id: Size,
+  pub readonly lineage: Lineage,
+  pub readonly perch: Spot,
+  pub readonly hunger: Hunger,
+  pub readonly stage: Stage = :larva,
+  pub readonly meals: Size = 0,
+  pub readonly threads: Length = 0,
+  // The longest that it will let its threads get. A tangle lowers this, and time restores it.
+  pub readonly daring: Length = longest_threads,
+  pub readonly tangled_ticks: Size = 0,
+  // Hungry nights in a row on this perch, and in a row on any perches.
+  pub readonly hungry_nights: Size = 0,
+  pub readonly lean_nights: Size = 0,
+}
+  claim @threads <= @daring
+
+pub fn Glowworm.new(id: Size, lineage: Lineage, perch: Spot, hunger: Hunger) -> Glowworm {
+  Glowworm { id, lineage, perch, hunger }
+}
+
+pub fn Glowworm.is_larva(self) -> Bool { @stage is :larva }
+pub fn Glowworm.is_tangled(self) -> Bool { @tangled_ticks > 0 }
+pub fn Glowworm.is_fishing(self) -> Bool { @is_larva() and not @is_tangled() and @threads > 0 }
+pub fn Glowworm.is_hungry(self) -> Bool { @is_larva() and @hunger >= hungry_from }
+pub fn Glowworm.is_restless(self) -> Bool { @hungry_nights >= nights_before_moving }
+pub fn Glowworm.has_faded(self) -> Bool { @lean_nights >= nights_before_fading }
+
+pub fn Glowworm.is_ready_to_fly(self) -> Bool {
+  @stage is :pupa(nights) and nights >= nights_as_pupa
+}
+
+// The air that its threads hang in.
+pub fn Glowworm.snare(self) -> Block { @perch.air_below(@threads) }
+
+// How brightly it shines, in thousandths of the most that it can.
+pub fn Glowworm.glow(self) -> Int {
+  if @is_larva() { 100 + 9 * @hunger } else { 100 }
+}
+
+pub proof fn the_hungrier_shines_brighter(one: Glowworm, other: Glowworm) {
+  claim if one.is_larva() and one.hunger > other.hunger { one.glow() > other.glow() }
+}
+
+// Whether a midge sticks, if it's in this spot and this far below the ceiling.
+pub fn Glowworm.catches(self, spot: Spot, depth: Int) -> Bool {
+  @perch == spot and depth <= @threads and @is_fishing()
+}
+
+// Spends a tick on its threads. It picks at a tangle, or else spins or hauls in a little, toward
+// the length that suits its hunger.
+pub fn Glowworm.tend_threads(edit self) {
+  claim self == Glowworm { ..old self, threads: @threads, tangled_ticks: @tangled_ticks }
+  claim if old @is_tangled() { @threads == old @threads }
+
+  if @is_tangled() {
+    @tangled_ticks -= 1
+    return
+  }
+
+  wanted = min(if @is_larva() { 200 + 8 * @hunger } else { pupa_length }, @daring)
+  @threads = wanted.clamp(@threads - spin_per_tick, @threads + spin_per_tick)
+}
+
+pub fn Glowworm.trim_threads(edit self, rock: [Block]) {
+  claim self == Glowworm { ..old self, threads: @threads }
+  claim @threads <= old @threads and @snare().is_clear_of(rock)
+
+  @threads = space.room_to_hang(@perch, @threads, rock)
+}
+
+// It loses half of its threads at once, and won't dare their old length for some nights.
+pub fn Glowworm.tangle(edit self) {
+  proved require @is_fishing()
+  claim @threads < old @threads and @daring < old @threads
+  claim @is_tangled() and @perch == old @perch and @meals == old @meals
+
+  @daring = @threads * 3 / 4
+  @threads /= 2
+  @tangled_ticks = ticks_to_untangle
+}
+
+pub fn Glowworm.get_hungrier(edit self) {
+  claim self == Glowworm { ..old self, hunger: @hunger }
+
+  if @is_larva() and @hunger < 100 { @hunger += 1 }
+}
+
+pub fn Glowworm.eat(edit self) {
+  claim self == Glowworm { ..old self, hunger: @hunger, meals: old @meals + 1 }
+  claim @glow() <= old @glow()
+
+  @hunger = max(@hunger - hunger_per_meal, 0)
+  @meals += 1
+}
+
+// Counts the night that has just ended, and pupates if it has eaten enough.
+pub fn Glowworm.end_night(edit self) {
+  claim @hungry_nights == if old @is_hungry() { old @hungry_nights + 1 } else { 0 }
+  claim @perch == old @perch and @meals == old @meals
+
+  @hungry_nights = if @is_hungry() { @hungry_nights + 1 } else { 0 }
+  @lean_nights = if @is_hungry() { @lean_nights + 1 } else { 0 }
+  @daring = min(@daring + daring_regained_each_night, longest_threads)
+  match @stage {
+    :larva => if @meals >= meals_to_pupate and not @is_hungry() { @stage = :pupa(0) }
+    :pupa(nights) => @stage = :pupa(nights + 1)
+  }
+}
+
+// This is the only method that changes its perch, and every caller has to prove that it's earned.
+pub fn Glowworm.crawl_to(edit self, perch: Spot) {
+  proved require @hungry_nights >= 3
+  claim @perch == perch and @hungry_nights == 0 and @meals == old @meals
+
+  @perch = perch
+  @hungry_nights = 0
+  @threads = 0
+  @tangled_ticks = 0
+}
