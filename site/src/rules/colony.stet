@@ -1,0 +1,119 @@
+// All the glowworms together. Only these methods can change one that's on the ceiling.
+import ./glowworm { Glowworm, Hunger, Lineage }
+import ./space { Block, Spot }
+
+pub const hatchling_hunger = 55
+
+// The glowworms are in the order that they were settled, and an heir takes its parent's place.
+pub type Colony { pub readonly worms: List<Glowworm> = [], next_id: Size = 0 }
+  // No two share a perch.
+  claim every later in 0..@worms.size {
+    every earlier in 0..later { @worms[earlier].perch != @worms[later].perch }
+  }
+
+pub fn Colony.new() -> Colony { Colony {} }
+
+pub fn Colony.is_taken(self, perch: Spot) -> Bool { @worms.any(worm => worm.perch == perch) }
+
+pub fn Colony.at(self, perch: Spot) -> Glowworm? { @worms.first_where(worm => worm.perch == perch) }
+
+// The midges that the living glowworms have eaten.
+pub fn Colony.meals(self) -> Int { @worms.sum(worm => Int(worm.meals)) }
+
+// How brightly the average glowworm shines.
+pub fn Colony.glow_percent(self) -> Int {
+  if @worms.is_empty() { 0 } else { @worms.sum(worm => worm.glow()) / (10 * @worms.size) }
+}
+
+pub fn Colony.settle(
+  edit self,
+  lineage: Lineage,
+  perch: Spot,
+  hunger: Hunger = hatchling_hunger,
+) -> Bool {
+  claim result == not old @is_taken(perch)
+  claim if result {
+    @worms == old @worms + [Glowworm(old @next_id, lineage, perch, hunger)]
+  }
+
+  claim result or identical(self, old self)
+
+  if @is_taken(perch) { return false }
+  @worms.push(Glowworm(@next_id, lineage, perch, hunger))
+  @next_id += 1
+  true
+}
+
+// Gives a midge to the glowworm whose threads it's touching. Returns false if there's none.
+pub fn Colony.offer_midge(edit self, spot: Spot, depth: Int) -> Bool {
+  claim result == (old @worms).any(worm => worm.catches(spot, depth))
+  claim @meals() == old @meals() + (if result { 1 } else { 0 })
+  claim @worms.size == old @worms.size
+  claim every i, worm in old @worms { worm.catches(spot, depth) or @worms[i] == worm }
+
+  index = @worms.find_where(worm => worm.catches(spot, depth)) else return false
+  @worms[index].eat()
+  true
+}
+
+// Returns false if the larva hasn't been hungry for long enough, or the perch is taken.
+pub fn Colony.crawl(edit self, index: Size, perch: Spot) -> Bool {
+  require index < @worms.size
+  claim result == (old @worms[index].hungry_nights >= 3 and not old @is_taken(perch))
+  claim if result { @worms[index].perch == perch } else { identical(self, old self) }
+
+  if not @worms[index].is_restless() or @is_taken(perch) { return false }
+  @worms[index].crawl_to(perch)
+  true
+}
+
+// Returns false if it has no threads out to tangle.
+pub fn Colony.tangle(edit self, index: Size) -> Bool {
+  require index < @worms.size
+  claim result == old @worms[index].is_fishing()
+  claim if result { @worms[index].threads < old @worms[index].threads }
+  claim nobody_moved(old self, self)
+
+  if not @worms[index].is_fishing() { return false }
+  @worms[index].tangle()
+  true
+}
+
+pub fn Colony.tend_threads(edit self) {
+  claim nobody_moved(old self, self)
+
+  for edit worm in @worms { worm.tend_threads() }
+}
+
+pub fn Colony.trim_threads(edit self, rock: [Block]) {
+  claim every worm in @worms { worm.snare().is_clear_of(rock) }
+  claim nobody_moved(old self, self)
+
+  for edit worm in @worms { worm.trim_threads(rock) }
+}
+
+pub fn Colony.get_hungrier(edit self) {
+  claim nobody_moved(old self, self)
+
+  for edit worm in @worms { worm.get_hungrier() }
+}
+
+pub fn Colony.end_night(edit self) {
+  claim nobody_moved(old self, self)
+
+  for edit worm in @worms { worm.end_night() }
+}
+
+// The gnat leaves its pupa, and a larva of the next generation takes over the perch.
+pub fn Colony.hatch_heir(edit self, index: Size) {
+  parent = @worms[index]
+  @worms[index] = Glowworm(@next_id, parent.lineage.next(), parent.perch, hatchling_hunger)
+  @next_id += 1
+}
+
+pub fn Colony.remove(edit self, index: Size) { _ = @worms.remove(index) }
+
+spec fn nobody_moved(before: Colony, after: Colony) -> Bool {
+  after.worms.size == before.worms.size
+    and every i, worm in before.worms { after.worms[i].perch == worm.perch }
+}
