@@ -1,0 +1,101 @@
+// The midges, which hatch from the stream and fly up toward the lights.
+import random { Rng }
+import ./colony { Colony }
+import ./currents { Currents, Flow }
+import ./space { Spot, all_spots, cave_height, lane_width, row_depth }
+
+pub const ticks_alive = 130
+
+// These speeds are in millimeters a tick.
+const climb_speed = 24.0
+const homing_speed = 11.0
+const flutter_speed = 9.0
+const drift_speed = 3.5
+
+pub data Position { x: F64 = 0.0, y: F64 = 0.0, z: F64 = 0.0 }
+pub Position is vector
+
+pub data Midge {
+  position: Position,
+  velocity: Position = Position {},
+  // It flies no closer to the ceiling than this, which is why long threads catch more.
+  closest: F64,
+  // The light that it's flying toward.
+  lure: Spot? = none,
+  age: Size = 0,
+}
+
+// Hatches a midge, most likely from still water.
+pub fn Midge.hatch(currents: Currents, colony: Colony, edit rng: Rng) -> Midge {
+  index = rng.weighted(all_spots.map(spot => currents.hatching(spot)))
+    else panic("some midges hatch everywhere")
+  water = all_spots[index]
+  position = Position {
+    x: water.x() + either_way(edit rng) * F64(lane_width) / 2.0,
+    y: F64(cave_height),
+    z: water.z() + either_way(edit rng) * F64(row_depth) / 2.0,
+  }
+
+  Midge {
+    position,
+    closest: 100.0 + 900.0 * rng.float(),
+    lure: choose_lure(water, colony, edit rng),
+  }
+}
+
+// A light draws more midges the brighter and the nearer it is.
+fn choose_lure(water: Spot, colony: Colony, edit rng: Rng) -> Spot? {
+  pulls = colony.worms.map(worm => {
+    F64(worm.glow()).powi(2) / (1.0 + (worm.perch.distance_to(water) / 450.0).powi(6))
+  })
+
+  colony.worms[try rng.weighted(pulls)].perch
+}
+
+fn either_way(edit rng: Rng) -> F64 { 2.0 * rng.float() - 1.0 }
+
+// This is none once it has left the cave.
+pub fn Midge.spot(self) -> Spot? { Spot.at(@position.x, @position.z) }
+
+pub fn Midge.is_gone(self) -> Bool { @age >= ticks_alive or @spot() is none }
+
+pub fn Midge.fly(edit self, air: Flow, draft: F64, edit rng: Rng) {
+  spot = @spot() else return
+  flutter = Position { x: either_way(edit rng), y: either_way(edit rng), z: either_way(edit rng) }
+  carried = Position {
+    x: drift_speed * draft * air.at(spot),
+    y: max((@closest - @position.y) * 0.15, -climb_speed),
+  }
+
+  @velocity += (carried + @homing() - @velocity) * 0.3 + flutter * flutter_speed
+  @position += @velocity
+  @position.y = @position.y.clamp(@closest, F64(cave_height))
+  @age += 1
+}
+
+fn Midge.homing(self) -> Position {
+  lure = @lure else return Position {}
+  toward = Position { x: lure.x() - @position.x, z: lure.z() - @position.z }
+  toward * (homing_speed / max(toward.x.hypot(toward.z), 40.0))
+}
+
+// Lets the colony eat the midges that are touching its threads, and returns those midges.
+pub fn feed(edit colony: Colony, edit midges: List<Midge>) -> List<Midge> {
+  // There's one meal for each midge that's caught, and a midge that's caught is no longer flying.
+  claim colony.meals() == old colony.meals() + result.size
+  claim midges.size == old midges.size - result.size
+  claim is_permutation(midges + result, old midges)
+
+  var flying = List<Midge>(), caught = List<Midge>()
+  for midge in midges {
+    depth = midge.position.y.to_int_clamped(0, cave_height)
+    if midge.spot() is some(spot) and colony.offer_midge(spot, depth) {
+      caught.push(midge)
+    } else {
+      flying.push(midge)
+    }
+  }
+
+  midges = flying
+  caught
+}
