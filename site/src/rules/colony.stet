@@ -18,7 +18,7 @@ pub fn Colony.is_taken(self, perch: Spot) -> Bool { @worms.any(worm => worm.perc
 pub fn Colony.at(self, perch: Spot) -> Glowworm? { @worms.first_where(worm => worm.perch == perch) }
 
 // The midges that the living glowworms have eaten.
-pub fn Colony.meals(self) -> Int { @worms.sum(worm => Int(worm.meals)) }
+pub spec fn Colony.meals(self) -> Int { @worms.sum(worm => Int(worm.meals)) }
 
 // How brightly the average glowworm shines.
 pub fn Colony.glow_percent(self) -> Int {

@@ -87,7 +87,10 @@ pub fn feed(edit colony: Colony, edit midges: List<Midge>) -> List<Midge> {
   claim is_permutation(midges + result, old midges)
 
   var flying = List<Midge>(), caught = List<Midge>()
-  for midge in midges {
+  for done, midge in midges {
+    invariant colony.meals() == old colony.meals() + caught.size
+    invariant is_permutation(flying + caught, midges[..done])
+
     depth = midge.position.y.to_int_clamped(0, cave_height)
     if midge.spot() is some(spot) and colony.offer_midge(spot, depth) {
       caught.push(midge)

@@ -29,7 +29,7 @@ fn caught_of_300(hunger: Hunger) -> Int {
   var rng = random.new(1), caught = 0
   for _ in 0..300 {
     var midge = Midge.hatch(currents, alone, edit rng), larva = copy alone
-    while not midge.is_gone() and larva.meals() == 0 {
+    while not midge.is_gone() and larva.worms[0].meals == 0 {
       midge.fly(currents.air, 1.0, edit rng)
       var swarm: List<Midge> = [midge]
       caught += feed(edit larva, edit swarm).size

@@ -1,0 +1,139 @@
+// The whole cave, a tick at a time, and the two things that its keeper can do.
+import random { Rng }
+import ./colony { Colony }
+import ./currents { Currents }
+import ./events { Happening }
+import ./glowworm { Glowworm, Length, Lineage }
+import ./midges { Midge }
+import ./rock { Along, Rock }
+import ./space { Block, Row, Spot }
+import ./weather { Weather, ticks_per_night }
+
+// Strain is the threads' length times the draft on them. Past this, they may tangle.
+pub const safe_strain = 580.0
+const tangle_chance_per_strain = 0.00002
+
+const ticks_per_hunger = 8
+
+pub type Refusal = jar_is_empty | perch_is_taken | perch_is_rock
+
+pub type Cave {
+  pub readonly seed: u32,
+  pub readonly ticks: Size = 0,
+  pub readonly rock: Rock,
+  // These follow from the rock, and are worked out again whenever it changes.
+  pub readonly currents: Currents,
+  pub readonly colony: Colony,
+  pub readonly midges: List<Midge> = [],
+  // The larvae that are waiting to be settled, with the next one first.
+  pub readonly jar: List<Lineage>,
+}
+  // No thread hangs in rock.
+  claim every worm in @colony.worms { worm.snare().is_clear_of(@rock.blocks()) }
+
+pub fn Cave.new(seed: u32, take rock: Rock, take colony: Colony, take jar: List<Lineage>) -> Cave {
+  colony.trim_threads(rock.blocks())
+  Cave { seed, currents: Currents(rock), rock, colony, jar }
+}
+
+pub fn Cave.night(self) -> Int { weather.night_at(@ticks) }
+pub fn Cave.forecast(self, night: Int) -> Weather { weather.forecast(@seed, night) }
+pub fn Cave.draft(self) -> F64 { weather.draft_at(@seed, @ticks) }
+
+// How far this draft would blow a glowworm's threads aside, if no rock were in the way.
+pub fn Cave.swing(self, worm: Glowworm, draft: F64) -> Length {
+  (0.2 * strain(worm, @currents, draft)).to_int_clamped(0, worm.threads)
+}
+
+// All the air that its threads sweep through, when they're blown aside that hard.
+pub fn Cave.sweep(self, worm: Glowworm, swing: Length) -> Block {
+  space.room_to_swing(worm.snare(), swing, @rock.blocks())
+}
+
+// However the draft blows, no point of any thread is in a stone, a stalactite or a stalagmite.
+pub proof fn threads_never_pass_through_rock(cave: Cave, swing: Length, row: Row, x: Int, y: Int) {
+  claim every worm in cave.colony.worms {
+    if cave.sweep(worm, swing).holds(row, x, y) {
+      (every stone in cave.rock.stones { not stone.block().holds(row, x, y) })
+        and every formation in cave.rock.formations {
+          not formation.stalactite().holds(row, x, y)
+            and not formation.stalagmite().holds(row, x, y)
+        }
+    }
+  }
+}
+
+fn strain(worm: Glowworm, currents: Currents, draft: F64) -> F64 {
+  F64(worm.threads) * draft * currents.air.at(worm.perch)
+}
+
+pub fn Cave.refusal_to_settle(self, perch: Spot) -> Refusal? {
+  if @rock.covers(perch) { return :perch_is_rock }
+  if @colony.is_taken(perch) { return :perch_is_taken }
+  if @jar.is_empty() { :jar_is_empty } else { none }
+}
+
+// Moves the next larva from the jar to the ceiling.
+pub fn Cave.settle(edit self, perch: Spot) {
+  claim fails == old (@rock.covers(perch) or @colony.is_taken(perch) or @jar.is_empty())
+  claim if fails { identical(self, old self) } else { @colony.is_taken(perch) }
+  claim @jar.size + @colony.worms.size == old (@jar.size + @colony.worms.size)
+
+  if @refusal_to_settle(perch) is some(refusal) { fail refusal }
+  _ = @colony.settle(@jar.remove(0), perch)
+}
+
+// A stone breaks off any threads that are in its way. Returns false if there's no room for it.
+pub fn Cave.move_stone(edit self, index: Size, x: Along, row: Row) -> Bool {
+  if not @rock.move_stone(index, x, row) { return false }
+  @currents = Currents(@rock)
+  @colony.trim_threads(@rock.blocks())
+  true
+}
+
+// Runs one tick. Its chances come from the seed, so the same cave always goes the same way.
+pub fn Cave.advance(edit self) -> List<Happening> {
+  @ticks += 1
+  var rng = random.stream(@seed, @ticks)
+  var happenings = @fish(edit rng)
+  @fly_midges(edit rng)
+  if @ticks % ticks_per_night == 0 { happenings.append(@end_night()) }
+  happenings
+}
+
+fn Cave.fish(edit self, edit rng: Rng) -> List<Happening> {
+  draft = @draft()
+  caught = midges.feed(edit @colony, edit @midges)
+  var happenings = caught.map(midge => Happening.caught(midge.position))
+  for index in 0..@colony.worms.size {
+    excess = strain(@colony.worms[index], @currents, draft) - safe_strain
+    if excess > 0.0 and rng.float() < excess * tangle_chance_per_strain and @colony.tangle(index) {
+      happenings.push(:tangled(@colony.worms[index].perch))
+    }
+  }
+
+  if @ticks % ticks_per_hunger == 0 { @colony.get_hungrier() }
+  @colony.tend_threads()
+  @colony.trim_threads(@rock.blocks())
+  happenings
+}
+
+fn Cave.fly_midges(edit self, edit rng: Rng) {
+  draft = @draft()
+  for edit midge in @midges { midge.fly(@currents.air, draft, edit rng) }
+  @midges.retain(midge => not midge.is_gone())
+
+  // Rounding at random keeps the average right, even for less than one midge a tick.
+  due = @currents.midges_a_night() / F64(ticks_per_night) + rng.float()
+  for _ in 0..due.floor().to_int_clamped() {
+    @midges.push(Midge.hatch(@currents, @colony, edit rng))
+  }
+}
+
+fn Cave.end_night(edit self) -> List<Happening> {
+  var happenings = @rock.grow().map(spot => Happening.joined(spot))
+  @currents = Currents(@rock)
+  @colony.trim_threads(@rock.blocks())
+  happenings.push(:dawned)
+  happenings
+}

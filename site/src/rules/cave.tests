@@ -1,0 +1,65 @@
+import ./rock { Formation, Stone }
+
+const in_the_lee = Spot { lane: 26, row: 5 }
+const in_the_open = Spot { lane: 5, row: 9 }
+
+fn small_cave(seed: u32 = 1) -> Cave {
+  var larvae = Colony()
+  for perch in [in_the_lee, in_the_open] {
+    expect larvae.settle(Lineage { family: 0 }, perch, hunger: 100)
+  }
+
+  for _ in 0..400 { larvae.tend_threads() }
+  layout = Rock {
+    formations: [Formation { lane: 24, row: 5, grown: 1990, drip: 10 }],
+    stones: [Stone { shape: :pillar, x: 4400, row: 0 }],
+  }
+
+  Cave(seed, layout, larvae, [Lineage { family: 3 }, Lineage { family: 4 }])
+}
+
+fn run(edit cave: Cave, ticks: Int) -> List<Happening> {
+  var happenings = List<Happening>()
+  for _ in 0..ticks { happenings.append(cave.advance()) }
+  happenings
+}
+
+test "larvae leave the jar in order, for free perches only" {
+  var cave = small_cave()
+  expect cave.settle(in_the_lee) fails Refusal.perch_is_taken
+  expect cave.settle(Spot { lane: 25, row: 5 }) fails Refusal.perch_is_rock
+  cave.settle(Spot { lane: 0, row: 0 })
+  cave.settle(Spot { lane: 47, row: 11 })
+  expect cave.settle(Spot { lane: 1, row: 0 }) fails Refusal.jar_is_empty
+  expect cave.colony.worms.map(worm => Int(worm.lineage.family)) == [0, 0, 3, 4]
+}
+
+test "a standing stone breaks off the threads above it, and they can't grow back into it" {
+  var cave = small_cave()
+  expect cave.colony.worms[1].threads == 1000
+  expect cave.move_stone(0, 550, 9)
+  expect cave.colony.worms[1].threads == 850
+  expect cave.currents == Currents(cave.rock)
+  _ = run(edit cave, 20)
+  expect cave.colony.worms[1].threads == 850
+}
+
+test "a column joins at dawn, and the draft behind it drops" {
+  var cave = small_cave()
+  before = cave.currents.air.at(in_the_lee)
+  expect not run(edit cave, 239).has(:dawned) and cave.night() == 1
+  expect cave.advance() == [:joined(Spot { lane: 24, row: 5 }), :dawned]
+  expect cave.night() == 2 and cave.currents.air.at(in_the_lee) < before / 2.0
+}
+
+test "long threads often tangle in the open, and never behind a column" {
+  var tangled_in_the_open = 0
+  for seed in 0..20 {
+    var cave = small_cave(seed: u32(seed))
+    happenings = run(edit cave, 2 * ticks_per_night)
+    if happenings.has(:tangled(in_the_open)) { tangled_in_the_open += 1 }
+    expect not happenings.has(:tangled(in_the_lee))
+  }
+
+  expect tangled_in_the_open >= 3
+}
