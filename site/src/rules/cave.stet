@@ -2,6 +2,7 @@
 import random { Rng }
 import ./colony { Colony }
 import ./currents { Currents }
+import ./dawn
 import ./events { Happening }
 import ./glowworm { Glowworm, Length, Lineage }
 import ./midges { Midge }
@@ -14,6 +15,7 @@ pub const safe_strain = 580.0
 const tangle_chance_per_strain = 0.00002
 
 const ticks_per_hunger = 8
+const first_stray_family = 100
 
 pub type Refusal = jar_is_empty | perch_is_taken | perch_is_rock
 
@@ -97,7 +99,7 @@ pub fn Cave.advance(edit self) -> List<Happening> {
   var rng = random.stream(@seed, @ticks)
   var happenings = @fish(edit rng)
   @fly_midges(edit rng)
-  if @ticks % ticks_per_night == 0 { happenings.append(@end_night()) }
+  if @ticks % ticks_per_night == 0 { happenings.append(@end_night(edit rng)) }
   happenings
 }
 
@@ -130,10 +132,17 @@ fn Cave.fly_midges(edit self, edit rng: Rng) {
   }
 }
 
-fn Cave.end_night(edit self) -> List<Happening> {
+fn Cave.end_night(edit self, edit rng: Rng) -> List<Happening> {
   var happenings = @rock.grow().map(spot => Happening.joined(spot))
   @currents = Currents(@rock)
+  happenings.append(dawn.end_night(edit @colony, edit @jar, @rock, @currents, edit rng))
   @colony.trim_threads(@rock.blocks())
+
+  // A stray gnat from outside founds a new family, so a keeper can always begin again.
+  if @jar.is_empty() {
+    @jar.push(Lineage { family: first_stray_family + @ticks / ticks_per_night })
+  }
+
   happenings.push(:dawned)
   happenings
 }

@@ -63,3 +63,9 @@ test "long threads often tangle in the open, and never behind a column" {
 
   expect tangled_in_the_open >= 3
 }
+
+test "an empty jar gets one stray larva at dawn" {
+  var cave = Cave(1, Rock {}, Colony(), [])
+  _ = run(edit cave, 2 * ticks_per_night)
+  expect cave.jar.size == 1
+}

@@ -6,7 +6,7 @@ import ./space { Lane, Spot, all_spots, cave_height, middle_of, row_depth, rows 
 
 // Midges that hatch from one spot in a night, in fast water and in water that's quite still.
 const fewest_hatching = 0.07
-const most_hatching = 5.0
+const most_hatching = 6.0
 
 // About how far a midge strays from the water that it left.
 const midge_range = 520.0

@@ -2,4 +2,13 @@ import ./midges { Position }
 import ./space { Spot }
 
 // Something that happened in the cave, for the page to show, sound or note down.
-pub type Happening = caught(Position) | tangled(Spot) | joined(Spot) | dawned
+pub type Happening =
+  | caught(Position)
+  | tangled(Spot)
+  | crawled(from: Spot, to: Spot)
+  | faded(Spot)
+  | pupated(Spot)
+  | flew(Spot)
+  | spread(from: Spot, to: Spot)
+  | joined(Spot)
+  | dawned

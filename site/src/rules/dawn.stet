@@ -1,0 +1,82 @@
+// What becomes of each glowworm when a night ends.
+import random { Rng }
+import ./colony { Colony }
+import ./currents { Currents }
+import ./events { Happening }
+import ./glowworm { Lineage }
+import ./rock { Rock }
+import ./space { Spot, all_spots }
+
+pub const jar_size = 12
+const crawling_range = 420.0
+const laying_range = 650.0
+
+// A gnat has an egg to spare if it pupated with less hunger than this.
+const thriving_below = 30
+
+pub fn end_night(
+  edit colony: Colony,
+  edit jar: List<Lineage>,
+  rock: Rock,
+  currents: Currents,
+  edit rng: Rng,
+) -> List<Happening> {
+  colony.end_night()
+  var happenings = List<Happening>()
+  for index in reverse 0..colony.worms.size {
+    worm = copy colony.worms[index]
+    if worm.has_faded() {
+      colony.remove(index)
+      happenings.push(:faded(worm.perch))
+    } else if worm.is_restless() {
+      perch = better_perch(worm.perch, colony, rock, currents) else continue
+      if colony.crawl(index, perch) { happenings.push(:crawled(worm.perch, perch)) }
+    } else if worm.is_ready_to_fly() {
+      happenings.append(lay_eggs(index, edit colony, edit jar, rock, edit rng))
+    } else if worm.stage == :pupa(0) {
+      happenings.push(:pupated(worm.perch))
+    }
+  }
+
+  happenings
+}
+
+// A gnat leaves one egg on its own perch, and one for the jar. If it throve, it lays another
+// nearby.
+fn lay_eggs(
+  index: Size,
+  edit colony: Colony,
+  edit jar: List<Lineage>,
+  rock: Rock,
+  edit rng: Rng,
+) -> List<Happening> {
+  parent = copy colony.worms[index]
+  colony.hatch_heir(index)
+  if jar.size < jar_size { jar.push(parent.lineage.next()) }
+
+  var happenings: List<Happening> = [:flew(parent.perch)]
+  if parent.hunger >= thriving_below { return happenings }
+  perch = rng.choice(free_perches(parent.perch, laying_range, colony, rock)) else return happenings
+  if colony.settle(parent.lineage.next(), perch) { happenings.push(:spread(parent.perch, perch)) }
+  happenings
+}
+
+// The best perch that it can crawl to, if that's better than the one that it has.
+fn better_perch(from: Spot, colony: Colony, rock: Rock, currents: Currents) -> Spot? {
+  nearby = free_perches(from, crawling_range, colony, rock)
+  best = try nearby.max_by(perch => prospects(perch, from, colony, currents))
+  is_better = prospects(best, from, colony, currents) > prospects(from, from, colony, currents)
+  if is_better { best } else { none }
+}
+
+// A larva wants many midges, few rivals and little draft.
+fn prospects(perch: Spot, from: Spot, colony: Colony, currents: Currents) -> F64 {
+  rivals = colony.worms.count(worm => worm.perch != from and worm.perch.distance_to(perch) < 450.0)
+  currents.midges_near(perch) / F64(rivals + 2) / (1.0 + currents.air.at(perch))
+}
+
+fn free_perches(around: Spot, range: F64, colony: Colony, rock: Rock) -> List<Spot> {
+  all_spots.filter(perch => {
+    perch.distance_to(around) <= range and not colony.is_taken(perch) and not rock.covers(perch)
+  })
+}
