@@ -1,0 +1,41 @@
+// Where things in the cave appear in the picture. The eye is halfway up, so it sees the ceiling
+// from below and the stream from above. What's upright in the cave is upright in the picture.
+import ../rules/space { Spot, cave_depth, cave_height, cave_width }
+import ./noise { mix, wave, wobble }
+
+pub const width = 1600.0
+pub const height = 800.0
+
+pub data Point { x: F64, y: F64 }
+pub Point is vector
+
+pub fn Point.distance_to(self, other: Point) -> F64 { (@x - other.x).hypot(@y - other.y) }
+
+// From 0 at the front of the cave to 1 at the back. Rows crowd together as they recede.
+pub fn recession(z: F64) -> F64 {
+  share = z / F64(cave_depth)
+  1.7 * share / (1.0 + 0.7 * share)
+}
+
+// How large something looks at this z, compared with the front.
+pub fn scale_at(z: F64) -> F64 { mix(1.0, 0.55, recession(z)) }
+
+fn span_at(z: F64) -> F64 { mix(1520.0, 1120.0, recession(z)) }
+fn waterline_at(z: F64) -> F64 { mix(784.0, 606.0, recession(z)) }
+
+pub fn project(x: F64, y: F64, z: F64) -> Point {
+  across = x / F64(cave_width) - 0.5
+  arch = across * across * mix(330.0, 220.0, recession(z))
+  ceiling = mix(22.0, 312.0, recession(z)) + arch + 11.0 * wave(x / 700.0 + z / 900.0, 3)
+  Point {
+    x: width / 2.0 + across * span_at(z),
+    y: mix(ceiling, waterline_at(z), y / F64(cave_height)),
+  }
+}
+
+pub fn on_water(x: F64, z: F64) -> Point { project(x, F64(cave_height), z) }
+
+// A larva sits a little off the middle of its perch, so that the lights don't look like a grid.
+pub fn seat_x(perch: Spot) -> F64 { perch.x() + 22.0 * wobble(perch.index(), 1) }
+pub fn seat_z(perch: Spot) -> F64 { perch.z() + 70.0 * wobble(perch.index(), 2) }
+pub fn on_ceiling(perch: Spot) -> Point { project(seat_x(perch), 0.0, seat_z(perch)) }
