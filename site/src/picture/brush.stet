@@ -126,3 +126,10 @@ pub fn Brush.fill_all(self) { @pen.fill_rect(0, 0, perspective.width, perspectiv
 pub fn Brush.lay(self, layer: Brush) {
   @pen.draw_image(layer.pen.canvas, 0, 0, perspective.width, perspective.height)
 }
+
+// Darkens the water below a shape that stands in it.
+pub fn Brush.reflect(self, edge: [Point], waterline: F64) {
+  @trace(edge.map(point => Point { ..point, y: waterline + 0.45 * (waterline - point.y) }))
+  @pen.fill_style = @downward(waterline, waterline + 110.0, ["#02050c90", "#02050c00"])
+  @pen.fill()
+}

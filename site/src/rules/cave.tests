@@ -12,7 +12,7 @@ fn small_cave(seed: u32 = 1) -> Cave {
   for _ in 0..400 { larvae.tend_threads() }
   layout = Rock {
     formations: [Formation { lane: 24, row: 5, grown: 1990, drip: 10 }],
-    stones: [Stone { shape: :pillar, x: 4400, row: 0 }],
+    stones: [Stone { shape: :cairn, x: 4400, row: 0 }],
   }
 
   Cave(seed, layout, larvae, [Lineage { family: 3 }, Lineage { family: 4 }])
@@ -34,7 +34,7 @@ test "larvae leave the jar in order, for free perches only" {
   expect cave.colony.worms.map(worm => Int(worm.lineage.family)) == [0, 0, 3, 4]
 }
 
-test "a standing stone breaks off the threads above it, and they can't grow back into it" {
+test "a cairn breaks off the threads above it, and they can't grow back into it" {
   var cave = small_cave()
   expect cave.colony.worms[1].threads == 1000
   expect cave.move_stone(0, 550, 9)

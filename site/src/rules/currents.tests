@@ -17,8 +17,8 @@ test "an empty cave has even currents and few midges" {
   expect currents.air.streamline(7, 0.25) == 600.0
 }
 
-test "a standing stone shelters what's to its right, and quickens the draft beside it" {
-  air = around_stone(:pillar).air
+test "a cairn shelters what's to its right, and quickens the draft beside it" {
+  air = around_stone(:cairn).air
   expect air.at(right_of_it) < 0.4
   expect air.at(left_of_it) > 0.75
   expect air.at(beside_it) > 1.2

@@ -30,8 +30,8 @@ const stones = [
   Stone { shape: :slab, x: 4200, row: 10 },
   Stone { shape: :boulder, x: 1550, row: 10 },
   Stone { shape: :boulder, x: 3300, row: 1 },
-  Stone { shape: :pillar, x: 2700, row: 10 },
-  Stone { shape: :pillar, x: 900, row: 6 },
+  Stone { shape: :cairn, x: 2700, row: 10 },
+  Stone { shape: :cairn, x: 900, row: 6 },
 ]
 
 pub fn found(seed: u32) -> Cave {

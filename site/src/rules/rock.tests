@@ -1,7 +1,7 @@
 fn small_rock() -> Rock {
   Rock {
     formations: [Formation { lane: 10, row: 3, grown: 1900, drip: 60 }],
-    stones: [Stone { shape: :slab, x: 3000, row: 3 }, Stone { shape: :pillar, x: 4000, row: 5 }],
+    stones: [Stone { shape: :slab, x: 3000, row: 3 }, Stone { shape: :cairn, x: 4000, row: 5 }],
   }
 }
 
@@ -22,11 +22,11 @@ test "a stalactite's root covers three perches" {
 
 test "a stone can touch other rock, but can't go inside it" {
   var rock = small_rock()
-  expect not rock.move_stone(1, 1329, 3)
-  expect not rock.move_stone(1, 2611, 3)
+  expect not rock.move_stone(1, 1399, 3)
+  expect not rock.move_stone(1, 2541, 3)
   expect rock == small_rock()
-  expect rock.move_stone(1, 1330, 3)
-  expect rock.move_stone(1, 2610, 3)
-  expect rock.move_stone(1, 2600, 3)
-  expect rock.stones[1] == Stone { shape: :pillar, x: 2600, row: 3 }
+  expect rock.move_stone(1, 1400, 3)
+  expect rock.move_stone(1, 2540, 3)
+  expect rock.move_stone(1, 2530, 3)
+  expect rock.stones[1] == Stone { shape: :cairn, x: 2530, row: 3 }
 }
