@@ -1,19 +1,19 @@
 // The cave that's being kept, and its clock.
+import ./picture/flourishes { Flourish }
+import ./picture/scene { Motion }
 import ./rules/founding
 
 const ticks_per_second = 10.0
 
 pub var cave = founding.found(u32(Random.below(1_000_000)))
-
-// How long the picture has been moving, and how far it is from this tick to the next.
-pub var seconds = 0.0
-pub var between_ticks = 0.0
+pub var motion = Motion {}
 
 pub fn pass_time(elapsed: F64) {
-  @seconds += elapsed
-  @between_ticks += elapsed * ticks_per_second
-  while @between_ticks >= 1.0 {
-    @between_ticks -= 1.0
-    _ = @cave.advance()
+  flourishes.age(edit @motion.flourishes, elapsed)
+  @motion.seconds += elapsed
+  @motion.between_ticks += elapsed * ticks_per_second
+  while @motion.between_ticks >= 1.0 {
+    @motion.between_ticks -= 1.0
+    for happening in @cave.advance() { @motion.flourishes.push(Flourish { happening }) }
   }
 }

@@ -24,7 +24,7 @@ fn animate(canvas: HTMLCanvasElement) {
   painter = Painter.on(canvas)
   var last_frame = await Window.next_frame()
   loop {
-    painter?.draw(game.cave, game.seconds, game.between_ticks)
+    painter?.draw(game.cave, game.motion)
     now = await Window.next_frame()
     game.pass_time(min(now - last_frame, longest_frame_ms) / 1000.0)
     last_frame = now

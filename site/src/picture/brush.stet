@@ -133,3 +133,22 @@ pub fn Brush.reflect(self, edge: [Point], waterline: F64) {
   @pen.fill_style = @downward(waterline, waterline + 110.0, ["#02050c90", "#02050c00"])
   @pen.fill()
 }
+
+// A ring that lies flat on the water or the ceiling.
+pub fn Brush.ring(self, at: Point, radius: F64, color: Str, stretch: F64 = 0.2) {
+  @pen.begin_path()
+  @pen.ellipse(at.x, at.y, radius, radius * stretch, 0, 0, tau)
+  @stroke(color, 1.3)
+}
+
+// Rings spread on the water from the foot of whatever stands in it.
+pub fn Brush.lap(self, foot: Point, radius: F64, seconds: F64) {
+  for head_start in [0.0, 0.5] {
+    spread = (seconds / 5.0 + head_start + foot.y).floor_mod(1.0)
+    @ring(
+      foot,
+      radius * (0.85 + 0.7 * spread),
+      "rgb(130 210 255 / {0.7 * spread * (1.0 - spread).powi(2)})",
+    )
+  }
+}

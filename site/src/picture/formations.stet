@@ -63,9 +63,11 @@ fn rim(slice: Slice, z: F64) -> List<Point> {
   })
 }
 
-pub fn draw(brush: Brush, formation: Formation, light: F64) {
+pub fn draw(brush: Brush, formation: Formation, light: F64, seconds: F64) {
   (x, z) = (formation.spot().x(), formation.spot().z())
   (top, waterline) = (project(x, 0.0, z).y - 20.0 * scale_at(z), on_water(x, z).y)
+  brush.lap(on_water(x, z), 52.0 * scale_at(z), seconds)
+  if not formation.is_column() { draw_drip(brush, formation, seconds) }
   for slices in pieces(formation) {
     edge = rib(slices, z, 0.0)
       + rim(slices[slice_count], z)
@@ -93,4 +95,13 @@ fn calcite(brush: Brush, top: F64, bottom: F64, lightness: F64, alpha: F64) -> C
   fade.add_color_stop(0.93, "hsl(210 44% {0.62 * lightness}% / {alpha})")
   fade.add_color_stop(1, "hsl(215 50% {0.3 * lightness}% / {alpha})")
   fade
+}
+
+// A drop swells at the stalactite's tip, and then falls.
+fn draw_drip(brush: Brush, formation: Formation, seconds: F64) {
+  spot = formation.spot()
+  cycle = (seconds * F64(formation.drip) / 200.0 + F64(spot.row) * 0.37).floor_mod(1.0)
+  fallen = (max(cycle - 0.9, 0.0) * 10.0).powi(2)
+  y = mix(F64(formation.stalactite().bottom), F64(formation.stalagmite().top), fallen)
+  brush.dot(project(spot.x(), y, spot.z()), 2.6 * scale_at(spot.z()) * cycle, "#a8e6f5c0")
 }

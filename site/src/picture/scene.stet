@@ -4,13 +4,23 @@ import ../rules/cave { Cave }
 import ../rules/space { Row, rows }
 import ../rules/weather
 import ./brush { Brush }
+import ./flourishes { Flourish }
 import ./formations
 import ./lights
 import ./noise { mix }
-import ./perspective { on_ceiling, scale_at }
+import ./perspective { Point, height, on_ceiling, scale_at, width }
 import ./stones
+import ./stream
 import ./threads
 import ./vault { Vault }
+
+// What moves in the picture, apart from the cave's own ticks.
+pub data Motion {
+  seconds: F64 = 0.0,
+  // How far the clock has got, from 0 to 1, toward the next tick.
+  between_ticks: F64 = 0.0,
+  flourishes: List<Flourish> = [],
+}
 
 pub type Painter { brush: Brush, vault: Vault }
 
@@ -19,29 +29,54 @@ pub fn Painter.on(canvas: HTMLCanvasElement) -> Painter? {
   Painter { vault: try Vault.painted(brush), brush }
 }
 
-// `between_ticks` is how far the clock has got, from 0 to 1, toward the cave's next tick.
-pub fn Painter.draw(self, cave: Cave, seconds: F64, between_ticks: F64) {
-  resolution = F64(@brush.pen.canvas.width) / perspective.width
+pub fn Painter.draw(self, cave: Cave, motion: Motion) {
+  resolution = F64(@brush.pen.canvas.width) / width
   @brush.pen.set_transform(resolution, 0, 0, resolution, 0, 0)
   @brush.pen.line_cap = :round
+  @draw_cave(cave, motion)
+  fade_edges(@brush)
+}
+
+fn Painter.draw_cave(self, cave: Cave, motion: Motion) {
   @vault.draw(@brush, cave.colony.worms)
-  draft = mix(cave.draft(), weather.draft_at(cave.seed, cave.ticks + 1), between_ticks)
+  @brush.shine(() => stream.draw(@brush, cave.currents, cave.colony.worms, motion.seconds))
+  draft = mix(cave.draft(), weather.draft_at(cave.seed, cave.ticks + 1), motion.between_ticks)
   for row in reverse 0..rows {
-    draw_rock(@brush, cave, row)
-    @brush.shine(() => draw_glowworms(@brush, cave, row, draft, seconds))
+    draw_rock(@brush, cave, row, motion.seconds)
+    @brush.shine(() => draw_glowworms(@brush, cave, row, draft, motion.seconds))
+  }
+
+  @brush.shine(() => {
+    for midge in cave.midges { stream.draw_midge(@brush, midge, motion.between_ticks) }
+    for flourish in motion.flourishes { flourish.draw(@brush) }
+  })
+}
+
+// The picture fades into the page's background, so the cave seems to go on into the dark.
+fn fade_edges(brush: Brush) {
+  dusk: List<Text> = ["#03060d", "#03060d50", "#03060d00"]
+  for (edge, inward) in [(0.0, 70.0), (width, -70.0)] {
+    brush.pen.fill_style =
+      brush.gradient(Point { x: edge, y: 0.0 }, Point { x: edge + inward, y: 0.0 }, dusk)
+    brush.pen.fill_rect(edge, 0, inward, height)
+  }
+
+  for (edge, inward) in [(0.0, 36.0), (height, -36.0)] {
+    brush.pen.fill_style = brush.downward(edge, edge + inward, dusk)
+    brush.pen.fill_rect(0, edge, width, inward)
   }
 }
 
-fn draw_rock(brush: Brush, cave: Cave, row: Row) {
-  z = space.middle_of(row)
+fn draw_rock(brush: Brush, cave: Cave, row: Row, seconds: F64) {
+  (z, worms) = (space.middle_of(row), cave.colony.worms[..])
   for formation in cave.rock.formations {
     if formation.row != row { continue }
-    formations.draw(brush, formation, lights.light_at(formation.spot().x(), z, cave.colony.worms))
+    formations.draw(brush, formation, lights.light_at(formation.spot().x(), z, worms), seconds)
   }
 
   for index, stone in cave.rock.stones {
     if stone.row != row { continue }
-    stones.draw(brush, stone, index, lights.light_at(F64(stone.x), z, cave.colony.worms))
+    stones.draw(brush, stone, index, lights.light_at(F64(stone.x), z, worms), seconds)
   }
 }
 

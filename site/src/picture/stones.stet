@@ -48,10 +48,12 @@ fn outlines(stone: Stone, seed: Int) -> List<List<Point>> {
   pebbles.map(corners => corners.map(corner => Point { ..corner, y: min(corner.y, foot.y) }))
 }
 
-pub fn draw(brush: Brush, stone: Stone, index: Int, light: F64) {
+pub fn draw(brush: Brush, stone: Stone, index: Int, light: F64, seconds: F64) {
   z = middle_of(stone.row)
+  foot = on_water(F64(stone.x), z)
+  brush.lap(foot, on_water(F64(stone.block().right), z).x - foot.x, seconds)
   edges = outlines(stone, 40 * index).map(corners => corners.map(at => project(at.x, at.y, z)))
-  for edge in edges { brush.reflect(edge, on_water(0.0, z).y) }
+  for edge in edges { brush.reflect(edge, foot.y) }
   for edge in edges { draw_pebble(brush, edge, scale_at(z), light) }
 }
 
