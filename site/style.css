@@ -2,4 +2,36 @@
 
 @palette { color: #46d5e8; gray: cool }
 
-canvas { display: block; width: 100%; }
+:root, .dark {
+  /* The picture's edges fade to this same color. */
+  --background: #03060d;
+  --foreground: #cfe2ee;
+  --card: #0a1424;
+  --popover: #0a1424;
+  --muted: #0c1728;
+  --muted-foreground: #8aa2b8;
+  --accent: #14263c;
+  --border: #1a2c44;
+  --faint: #8aa2b8;
+  --glow: #6fe6ff;
+  --amber: #ffc583;
+  --gutter: clamp(0.8rem, 2.5vw, 2.2rem);
+  --font-heading: "Iowan Old Style", "Palatino Linotype", Palatino, "Liberation Serif", serif;
+}
+
+main {
+  display: grid;
+  grid-template: auto 1fr auto / minmax(0, 1fr);
+  height: 100dvh;
+}
+
+main > footer {
+  display: flex;
+  flex-wrap: wrap;
+  align-items: center;
+  gap: 0.5rem 1.2rem;
+  padding: 0.4rem var(--gutter) 0.8rem;
+}
+
+.controls { display: flex; flex-wrap: wrap; align-items: center; gap: 0.4rem; }
+.controls [aria-pressed="true"] { color: var(--glow); background: #12344a; }

@@ -1,9 +1,11 @@
-import ./game
+import ./controls { Controls }
+import ./masthead { Masthead }
 import ./stage { Stage }
 
 view Page() {
   <main class="dark">
-    <header><h1>"The Glowworm Ceiling"</h1><p>"Night {game.cave.night()}"</p></header>
+    <Masthead/>
     <Stage/>
+    <footer><Controls/></footer>
   </main>
 }

@@ -1,10 +1,20 @@
-import test_tabs { open_tab, wait }
+import test_tabs { wait }
+import ./keeper { open_paused, text_of }
 
-test "a night lasts 24 seconds" with test_tabs {
-  tab = open_tab("/")
-  tab.set_frame_rate(4)
-  wait(23s)
-  expect tab.is_visible("Night 1")
-  wait(2s)
-  expect tab.is_visible("Night 2")
+with test_tabs
+
+test "a night lasts six seconds at four times the pace, and none pass while it's paused" {
+  tab = open_paused()
+  wait(30s)
+  tab.click("4×")
+  wait(5500ms)
+  expect text_of(tab, "#night") == "1"
+  wait(1s)
+  expect text_of(tab, "#night") == "2"
+  tab.click("Pause")
+  wait(30s)
+  expect text_of(tab, "#night") == "2"
+  expect tab.attribute("4×", "aria-pressed") == "false"
+  tab.click("Pause")
+  expect tab.attribute("4×", "aria-pressed") == "true"
 }

@@ -3,17 +3,52 @@ import ./picture/flourishes { Flourish }
 import ./picture/scene { Motion }
 import ./rules/founding
 
-const ticks_per_second = 10.0
+// A hidden tab gets no frames, so a longer gap than this isn't made up.
+const longest_frame_ms = 250.0
+
+pub table Pace | label: Str | ticks_per_second: F64 {
+  slow         | "1×"       | 10.0
+  quick        | "4×"       | 40.0
+  racing       | "16×"      | 160.0
+}
 
 pub var cave = founding.found(u32(Random.below(1_000_000)))
 pub var motion = Motion {}
+pub var pace = Pace.slow
+pub var is_paused = Window.matches_media("(prefers-reduced-motion: reduce)")
 
-pub fn pass_time(elapsed: F64) {
+pub fn toggle_pause() { @is_paused = not @is_paused }
+
+pub fn set_pace(chosen: Pace) {
+  @pace = chosen
+  @is_paused = false
+}
+
+task run_clock {
+  run while not @is_paused
+
+  var last_frame = await Window.next_frame()
+  loop {
+    now = await Window.next_frame()
+    pass_time(min(now - last_frame, longest_frame_ms) / 1000.0)
+    last_frame = now
+  }
+}
+
+fn pass_time(elapsed: F64) {
   flourishes.age(edit @motion.flourishes, elapsed)
   @motion.seconds += elapsed
-  @motion.between_ticks += elapsed * ticks_per_second
+  @motion.between_ticks += elapsed * @pace.ticks_per_second
   while @motion.between_ticks >= 1.0 {
     @motion.between_ticks -= 1.0
-    for happening in @cave.advance() { @motion.flourishes.push(Flourish { happening }) }
+    tick()
+  }
+}
+
+fn tick() {
+  for happening in @cave.advance() {
+    // At this pace, a flash for every catch would hide the glowworms.
+    if @pace == :racing and happening is :caught(_) { continue }
+    @motion.flourishes.push(Flourish { happening })
   }
 }

@@ -1,11 +1,9 @@
-// The canvas, and the loop that keeps it moving.
+// The canvas, which is painted again whenever anything in it changes.
 import browser
 import ./game
 import ./picture/scene { Painter }
 
-// A hidden tab gets no frames, so a longer gap than this is taken to be a pause.
-const longest_frame_ms = 250.0
-
+var painter: Painter? = none
 var pixels_across = sharp_width()
 
 // Enough pixels for the screen, but not so many that drawing is slow.
@@ -20,25 +18,24 @@ task follow_window {
   }
 }
 
-fn animate(canvas: HTMLCanvasElement) {
-  painter = Painter.on(canvas)
-  var last_frame = await Window.next_frame()
-  loop {
-    painter?.draw(game.cave, game.motion)
-    now = await Window.next_frame()
-    game.pass_time(min(now - last_frame, longest_frame_ms) / 1000.0)
-    last_frame = now
-  }
+task paint {
+  restart on game.cave, game.motion, @pixels_across
+
+  await next_draw()
+  if @painter is none { @painter = Painter.on(document.element("canvas#cave")) }
+  @painter?.draw(game.cave, game.motion)
 }
 
 pub view Stage() {
   <div class="stage">
-    <canvas
-      width={@pixels_across}
-      height={@pixels_across / 2}
-      role="img"
-      aria-label="The cave"
-      on.mount={await animate(element)}
-    ></canvas>
+    <div class="picture">
+      <canvas
+        id="cave"
+        width={@pixels_across}
+        height={@pixels_across / 2}
+        role="img"
+        aria-label="The cave"
+      ></canvas>
+    </div>
   </div>
 }

@@ -25,6 +25,10 @@ pub fn Colony.glow_percent(self) -> Int {
   if @worms.is_empty() { 0 } else { @worms.sum(worm => worm.glow()) / (10 * @worms.size) }
 }
 
+pub fn Colony.latest_generation(self) -> Int {
+  @worms.map(worm => worm.lineage.generation).max() else 0
+}
+
 pub fn Colony.settle(
   edit self,
   lineage: Lineage,

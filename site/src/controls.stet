@@ -1,0 +1,21 @@
+// The buttons under the cave.
+import icons { Icon }
+import ./game { Pace }
+
+pub view Controls() {
+  <div class="controls">
+    <div class="segmented" role="group" aria-label="Pace">
+      <button aria-label="Pause" aria-pressed={game.is_paused} on.click={game.toggle_pause()}>
+        <Icon name={icons.pause}/>
+      </button>
+      for pace in Pace.all {
+        <button
+          aria-pressed={pace == game.pace and not game.is_paused}
+          on.click={game.set_pace(pace)}
+        >
+          {pace.label}
+        </button>
+      }
+    </div>
+  </div>
+}

@@ -1,0 +1,22 @@
+.stage {
+  container-type: size;
+  display: grid;
+  min-height: 15rem;
+  overflow: auto hidden;
+  scrollbar-width: thin;
+}
+
+/* The pointer's position is only right if the picture keeps its shape. */
+.picture {
+  position: relative;
+  width: min(100cqw, 200cqh);
+  aspect-ratio: 2;
+  margin: auto;
+}
+
+canvas { display: block; width: 100%; height: 100%; }
+
+/* On a phone held upright, the cave is too small to touch unless it scrolls sideways. */
+@media (max-width: 50rem) and (orientation: portrait) {
+  .picture { width: 200cqh; }
+}
