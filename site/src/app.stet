@@ -1,4 +1,5 @@
 import ./controls { Controls }
+import ./jar { Caption, Jar }
 import ./masthead { Masthead }
 import ./stage { Stage }
 
@@ -6,6 +7,6 @@ view Page() {
   <main class="dark">
     <Masthead/>
     <Stage/>
-    <footer><Controls/></footer>
+    <footer><Jar/><Caption/><Controls/></footer>
   </main>
 }

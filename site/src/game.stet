@@ -2,6 +2,7 @@
 import ./picture/flourishes { Flourish }
 import ./picture/scene { Motion }
 import ./rules/founding
+import ./rules/space { Spot }
 
 // A hidden tab gets no frames, so a longer gap than this isn't made up.
 const longest_frame_ms = 250.0
@@ -51,4 +52,10 @@ fn tick() {
     if @pace == :racing and happening is :caught(_) { continue }
     @motion.flourishes.push(Flourish { happening })
   }
+}
+
+// The caption already says why a perch won't take a larva, so a refusal needs no more words.
+pub fn settle(perch: Spot) {
+  @cave.settle(perch) catch _ { return }
+  @motion.flourishes.push(Flourish { happening: :settled(perch) })
 }

@@ -1,5 +1,7 @@
 // What the page tests share.
 import test_tabs { BrowserTab, css, open_blank_tab, wait }
+import ./picture/perspective { Point }
+import ./rules/space { Spot }
 
 // Asking for less motion opens the cave paused, so nothing happens until a test lets it.
 pub fn open_paused() -> BrowserTab {
@@ -16,4 +18,20 @@ pub fn run_until_night(tab: BrowserTab, night: Int) {
   tab.click("16×")
   while text_of(tab, "#night") != "{night}" { wait(250ms) }
   tab.click("Pause")
+}
+
+// Converts from the picture's units to the screen's pixels.
+fn on_screen(tab: BrowserTab, at: Point) -> Point {
+  at * (tab.bounding_box(css("#cave")).width / 1600.0)
+}
+
+pub fn point_at(tab: BrowserTab, at: Point) {
+  pixel = on_screen(tab, at)
+  tab.point_at(css(".picture"), pixel.x, pixel.y)
+}
+
+pub fn click_perch(tab: BrowserTab, perch: Spot) {
+  point_at(tab, perspective.on_ceiling(perch))
+  tab.pointer_down()
+  tab.pointer_up()
 }

@@ -14,7 +14,8 @@
   margin: auto;
 }
 
-canvas { display: block; width: 100%; height: 100%; }
+canvas { display: block; width: 100%; height: 100%; outline-offset: -2px; }
+.aiming { cursor: pointer; }
 
 /* On a phone held upright, the cave is too small to touch unless it scrolls sideways. */
 @media (max-width: 50rem) and (orientation: portrait) {

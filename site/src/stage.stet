@@ -1,6 +1,7 @@
 // The canvas, which is painted again whenever anything in it changes.
 import browser
 import ./game
+import ./hand
 import ./picture/scene { Painter }
 
 var painter: Painter? = none
@@ -19,11 +20,11 @@ task follow_window {
 }
 
 task paint {
-  restart on game.cave, game.motion, @pixels_across
+  restart on game.cave, game.motion, hand.aim, @pixels_across
 
   await next_draw()
   if @painter is none { @painter = Painter.on(document.element("canvas#cave")) }
-  @painter?.draw(game.cave, game.motion)
+  @painter?.draw(game.cave, game.motion, hand.perch)
 }
 
 pub view Stage() {
@@ -33,8 +34,19 @@ pub view Stage() {
         id="cave"
         width={@pixels_across}
         height={@pixels_across / 2}
-        role="img"
-        aria-label="The cave"
+        class.aiming={hand.perch is not none}
+        tabindex="0"
+        role="application"
+        aria-label="The ceiling. The arrow keys choose a perch, and Enter settles a larva there."
+        aria-describedby="caption"
+        on.pointermove={hand.point_at_ceiling(event)}
+        on.pointerleave={hand.look_away()}
+        on.blur={hand.look_away()}
+        on.keydown={hand.press_on_ceiling(event)}
+        on.click={
+          hand.point_at_ceiling(event)
+          hand.settle()
+        }
       ></canvas>
     </div>
   </div>

@@ -39,3 +39,15 @@ pub fn on_water(x: F64, z: F64) -> Point { project(x, F64(cave_height), z) }
 pub fn seat_x(perch: Spot) -> F64 { perch.x() + 22.0 * wobble(perch.index(), 1) }
 pub fn seat_z(perch: Spot) -> F64 { perch.z() + 70.0 * wobble(perch.index(), 2) }
 pub fn on_ceiling(perch: Spot) -> Point { project(seat_x(perch), 0.0, seat_z(perch)) }
+
+// The perch that someone means by pointing here. A light is easier to hit than the rock beside it.
+pub fn perch_near(at: Point, lit: [Spot]) -> Spot? {
+  nearest(at, lit, within: 11.0) else nearest(at, space.all_spots, within: 32.0)
+}
+
+fn nearest(at: Point, perches: [Spot], within: F64) -> Spot? {
+  best = try perches.min_by(perch => on_ceiling(perch).distance_to(at))
+  if on_ceiling(best).distance_to(at) <= within { best } else { none }
+}
+
+expect space.all_spots.all(perch => perch_near(on_ceiling(perch), []) == perch)

@@ -1,11 +1,12 @@
 // Puts the picture together, from the back of the cave to the front.
 import browser
 import ../rules/cave { Cave }
-import ../rules/space { Row, rows }
+import ../rules/space { Row, Spot, rows }
 import ../rules/weather
 import ./brush { Brush }
 import ./flourishes { Flourish }
 import ./formations
+import ./guides
 import ./lights
 import ./noise { mix }
 import ./perspective { Point, height, on_ceiling, scale_at, width }
@@ -29,11 +30,12 @@ pub fn Painter.on(canvas: HTMLCanvasElement) -> Painter? {
   Painter { vault: try Vault.painted(brush), brush }
 }
 
-pub fn Painter.draw(self, cave: Cave, motion: Motion) {
+pub fn Painter.draw(self, cave: Cave, motion: Motion, marked: Spot?) {
   resolution = F64(@brush.pen.canvas.width) / width
   @brush.pen.set_transform(resolution, 0, 0, resolution, 0, 0)
   @brush.pen.line_cap = :round
   @draw_cave(cave, motion)
+  if marked is some(perch) { guides.mark_perch(@brush, perch) }
   fade_edges(@brush)
 }
 

@@ -4,6 +4,7 @@ import ./space { Spot }
 // Something that happened in the cave, for the page to show, sound or note down.
 pub type Happening =
   | caught(Position)
+  | settled(Spot)
   | tangled(Spot)
   | crawled(from: Spot, to: Spot)
   | faded(Spot)

@@ -9,7 +9,7 @@ pub type Along = Int where 0 <= it <= cave_width
 
 // A stalactite and the stalagmite under it. `grown` is their length together, which each night adds
 // `drip` to, until they join as a column.
-pub data Formation { lane: Lane, row: Row, grown: Height, drip: Height }
+pub data Formation { lane: Lane, row: Row, grown: Height, drip: Height } where drip > 0
 
 pub fn Formation.is_column(self) -> Bool { @grown == cave_height }
 pub fn Formation.spot(self) -> Spot { Spot { lane: @lane, row: @row } }
@@ -55,10 +55,12 @@ pub fn Rock.blocks(self) -> List<Block> {
     + @stones.map(stone => stone.block())
 }
 
-// Whether the root of a stalactite takes up this part of the ceiling.
-pub fn Rock.covers(self, perch: Spot) -> Bool {
-  @formations.any(formation => formation.shaft().lines_up_with(perch.air_below(0)))
+// The formation whose root takes up this part of the ceiling.
+pub fn Rock.formation_over(self, perch: Spot) -> Formation? {
+  @formations.first_where(formation => formation.shaft().lines_up_with(perch.air_below(0)))
 }
+
+pub fn Rock.covers(self, perch: Spot) -> Bool { @formation_over(perch) is not none }
 
 // Returns false, and moves nothing, if other rock is there or is going to grow there.
 pub fn Rock.move_stone(edit self, index: Size, x: Along, row: Row) -> Bool {

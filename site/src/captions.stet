@@ -1,0 +1,93 @@
+// The words under the picture, about whatever is being pointed at.
+import ./names
+import ./rules/cave { Cave }
+import ./rules/glowworm { Glowworm, meals_to_pupate }
+import ./rules/rock { Formation }
+import ./rules/space { Spot, cave_height }
+
+pub data Caption { title: Text, detail: Text }
+
+pub const invitation = Caption {
+  title: "Hungry glowworms shine the brightest",
+  detail: "Click the ceiling to settle a larva, or a light to meet it. Drag the pale stones to steer the water and the draft.",
+}
+
+pub fn for_perch(kept: Cave, perch: Spot) -> Caption {
+  if kept.colony.at(perch) is some(worm) { return for_glowworm(worm) }
+  if kept.rock.formation_over(perch) is some(formation) { return for_formation(formation) }
+
+  shelter = shelter_word(percent(kept.currents.air.at(perch)))
+  midges = midge_word(kept.currents.midges_near(perch).to_int_clamped())
+  Caption {
+    title: "{shelter} perch with {midges} midges",
+    detail: if kept.jar.first() is some(next) {
+      "Settle a larva of the {names.of_family(next.family)} family here."
+    } else {
+      "Your jar is empty. A gnat will bring another larva by morning."
+    },
+  }
+}
+
+fn percent(share: F64) -> Int { (100.0 * share).round().to_int_clamped() }
+
+table shelter_word(draft_percent: Int) -> Str {
+  0..=60   => "A sheltered"
+  61..=115 => "An open"
+  else     => "A windswept"
+}
+
+table midge_word(midges_a_night: Int) -> Str {
+  0..=7  => "few"
+  8..=24 => "some"
+  else   => "clouds of"
+}
+
+fn for_glowworm(worm: Glowworm) -> Caption {
+  title = "{names.of_family(worm.lineage.family)} family, generation {worm.lineage.generation}"
+  if not worm.is_larva() {
+    return Caption { title, detail: "A pupa. It will soon fly as a gnat, and leave an heir here." }
+  }
+
+  appetite = if worm.is_hungry() {
+    "Hungry"
+  } else if worm.hunger >= 40 {
+    "Peckish"
+  } else {
+    "Well fed"
+  }
+
+  var detail = "{appetite}, at {worm.glow() / 10}% glow. {about_threads(worm)}"
+  detail += " It has eaten {worm.meals.with_noun("midge", "midges")}, and needs {meals_to_pupate} to pupate."
+  if worm.hungry_nights > 0 {
+    detail += " It has had {worm.hungry_nights.with_noun("hungry night", "hungry nights")} here."
+  }
+
+  Caption { title, detail }
+}
+
+fn about_threads(worm: Glowworm) -> Text {
+  length = "{worm.threads / 10} cm"
+  if worm.is_tangled() { return "Its threads are tangled, and hauled in to {length}." }
+  is_wary = worm.threads == worm.daring and worm.daring < glowworm.longest_threads
+  if is_wary {
+    "Since a tangle, it keeps its threads to {length}."
+  } else {
+    "Its threads hang {length}."
+  }
+}
+
+fn for_formation(formation: Formation) -> Caption {
+  if formation.is_column() {
+    return Caption {
+      title: "A column",
+      detail: "Nothing can perch on it, but the air to its right is very still.",
+    }
+  }
+
+  gap = cave_height - formation.grown
+  nights = gap.ceil_div(formation.drip).with_noun("night", "nights")
+  Caption {
+    title: "A stalactite, {gap / 10} cm from its stalagmite",
+    detail: "Nothing can perch on it. They'll join in {nights}, and shelter the ceiling to their right.",
+  }
+}

@@ -1,0 +1,40 @@
+import ./rules/colony { Colony }
+import ./rules/glowworm { Lineage }
+import ./rules/rock { Rock, Stone }
+
+const stalactite = Formation { lane: 10, row: 3, grown: 1870, drip: 60 }
+
+test "a larva's caption follows its life" {
+  var worm = Glowworm(0, Lineage { family: 2, generation: 4 }, Spot { lane: 0, row: 0 }, 100)
+  worm.eat()
+  for _ in 0..400 { worm.tend_threads() }
+  expect for_glowworm(worm) == Caption {
+    title: "Altair family, generation 4",
+    detail: "Hungry, at 78% glow. Its threads hang 80 cm. It has eaten 1 midge, and needs 9 to pupate.",
+  }
+
+  if worm.is_fishing() { worm.tangle() }
+  expect for_glowworm(worm).detail.contains("tangled, and hauled in to 40 cm.")
+  worm.end_night()
+  for _ in 0..400 { worm.tend_threads() }
+  expect for_glowworm(worm).detail.contains("Since a tangle, it keeps its threads to 63 cm.")
+  expect for_glowworm(worm).detail.ends_with("It has had 1 hungry night here.")
+}
+
+test "a stalactite's caption counts the nights until it joins" {
+  expect for_formation(stalactite).title == "A stalactite, 13 cm from its stalagmite"
+  expect for_formation(stalactite).detail.contains("join in 3 nights")
+  expect for_formation(Formation { ..stalactite, grown: 2000 }).title == "A column"
+}
+
+test "a bare perch's caption tells of its shelter and its midges" {
+  stones: List<Stone> = [
+    Stone { shape: :cairn, x: 1500, row: 5 },
+    Stone { shape: :slab, x: 2100, row: 5 },
+  ]
+  kept = Cave(1, Rock { stones }, Colony(), [])
+  expect for_perch(kept, Spot { lane: 17, row: 5 }).title
+    == "A sheltered perch with clouds of midges"
+  expect for_perch(kept, Spot { lane: 17, row: 11 }).title == "A windswept perch with few midges"
+  expect for_perch(kept, Spot { lane: 45, row: 5 }).title == "An open perch with few midges"
+}
