@@ -2,7 +2,7 @@
 import ./names
 import ./rules/cave { Cave }
 import ./rules/glowworm { Glowworm, meals_to_pupate }
-import ./rules/rock { Formation }
+import ./rules/rock { Formation, Shape }
 import ./rules/space { Spot, cave_height }
 
 pub data Caption { title: Text, detail: Text }
@@ -90,4 +90,19 @@ fn for_formation(formation: Formation) -> Caption {
     title: "A stalactite, {gap / 10} cm from its stalagmite",
     detail: "Nothing can perch on it. They'll join in {nights}, and shelter the ceiling to their right.",
   }
+}
+
+pub fn for_stone(kept: Cave, index: Size) -> Caption {
+  shape = kept.rock.stones.get(index)?.shape else return invitation
+  midges = kept.currents.midges_a_night().to_fixed(0)
+  Caption {
+    title: "A {shape.name}",
+    detail: "{use_of(shape)} The stream now raises about {midges} midges a night.",
+  }
+}
+
+table use_of(shape: Shape) -> Str {
+  :slab    => "It stills a pool to its left, where midges hatch."
+  :boulder => "It stills the water to its left, and eases the draft to its right."
+  :cairn   => "It shelters the ceiling to its right, but quickens the draft on either side."
 }

@@ -2,7 +2,8 @@
 import ./picture/flourishes { Flourish }
 import ./picture/scene { Motion }
 import ./rules/founding
-import ./rules/space { Spot }
+import ./rules/rock { Along }
+import ./rules/space { Row, Spot }
 
 // A hidden tab gets no frames, so a longer gap than this isn't made up.
 const longest_frame_ms = 250.0
@@ -59,3 +60,6 @@ pub fn settle(perch: Spot) {
   @cave.settle(perch) catch _ { return }
   @motion.flourishes.push(Flourish { happening: :settled(perch) })
 }
+
+// A stone that's pushed against other rock just stays where it last had room.
+pub fn move_stone(index: Size, x: Along, row: Row) { _ = @cave.move_stone(index, x, row) }

@@ -1,20 +1,26 @@
-// What the keeper is pointing at, with the pointer or the keys.
+// What the keeper is pointing at or holding, with the pointer or the keys.
 import ./captions
 import ./game
 import ./picture/perspective { Point }
-import ./rules/space { Spot }
+import ./rules/space { Spot, cave_width, lane_width, rows }
 
-const middle_perch = Spot { lane: space.lanes / 2, row: space.rows / 3 }
+const middle_perch = Spot { lane: space.lanes / 2, row: rows / 3 }
 
-pub type Aim = nothing | perch(Spot)
+pub type Aim = nothing | perch(Spot) | stone(Size)
+
+// A stone that's being dragged. `foot` is where it stood in the picture, and `grip` is where the
+// pointer was on the screen, when it was picked up.
+data Drag { index: Size, pointer: Int, foot: Point, grip: Point }
 
 pub var aim = Aim.nothing
+var drag: Drag? = none
 
 pub live perch: Spot? = if @aim is :perch(spot) { spot } else { none }
 
 pub live caption = match @aim {
   :nothing => captions.invitation
   :perch(spot) => captions.for_perch(game.cave, spot)
+  :stone(index) => captions.for_stone(game.cave, index)
 }
 
 pub fn point_at_ceiling(event: PointerEvent) {
@@ -23,7 +29,9 @@ pub fn point_at_ceiling(event: PointerEvent) {
   @aim = if perspective.perch_near(at, lit) is some(perch) { :perch(perch) } else { :nothing }
 }
 
-pub fn look_away() { @aim = :nothing }
+pub fn look_away() {
+  if @drag is none { @aim = :nothing }
+}
 
 pub fn settle() {
   if @aim is :perch(perch) { game.settle(perch) }
@@ -36,6 +44,48 @@ pub fn press_on_ceiling(event: KeyEvent) {
   // The back of the ceiling is lower in the picture.
   @aim =
     :perch(if @aim is :perch(perch) { perch.shifted(right, -up) else perch } else { middle_perch })
+}
+
+pub fn point_at_stone(index: Size) {
+  if @drag is none { @aim = :stone(index) }
+}
+
+pub fn pick_up(index: Size, event: PointerEvent) {
+  if event.button != 0 or (@drag is some(held) and held.pointer != event.id) { return }
+  stone = game.cave.rock.stones[index]
+  foot = perspective.on_water(F64(stone.x), space.middle_of(stone.row))
+  @drag = Drag { index, pointer: event.id, foot, grip: on_screen(event) }
+  @aim = :stone(index)
+}
+
+// The event has to be the whole picture's, since its width gives the scale.
+pub fn carry(event: PointerEvent) {
+  held = @drag else return
+  if held.pointer != event.id { return }
+  put_down(
+    held.index,
+    held.foot + (on_screen(event) - held.grip) * (perspective.width / event.width),
+  )
+}
+
+pub fn let_go(event: PointerEvent) {
+  if @drag?.pointer == event.id { @drag = none }
+}
+
+fn on_screen(event: PointerEvent) -> Point { Point { x: event.client_x, y: event.client_y } }
+
+fn put_down(index: Size, foot: Point) {
+  (x, row) = perspective.stream_near(foot)
+  game.move_stone(index, x, row)
+}
+
+pub fn press_on_stone(index: Size, event: KeyEvent) {
+  if event.key == "Escape" and @drag.take() is some(held) { put_down(held.index, held.foot) }
+  (right, up) = arrow_of(event) else return
+  stone = game.cave.rock.stones[index]
+  x = (stone.x + right * lane_width).clamp(0, cave_width)
+  game.move_stone(index, x, (stone.row + up).clamp(0, rows - 1))
+  point_at_stone(index)
 }
 
 // The step that an arrow key asks for, to the right and up.

@@ -4,8 +4,9 @@ import ./picture/perspective { Point }
 import ./rules/space { Spot }
 
 // Asking for less motion opens the cave paused, so nothing happens until a test lets it.
-pub fn open_paused() -> BrowserTab {
+pub fn open_paused(has_touch_screen: Bool = false) -> BrowserTab {
   tab = open_blank_tab()
+  if has_touch_screen { tab.add_touch_screen() }
   tab.set_reduced_motion(true)
   tab.set_frame_rate(4)
   tab.visit("/")

@@ -12,6 +12,10 @@
   width: min(100cqw, 200cqh);
   aspect-ratio: 2;
   margin: auto;
+  overflow: clip;
+  isolation: isolate;
+  user-select: none;
+  -webkit-tap-highlight-color: transparent;
 }
 
 canvas { display: block; width: 100%; height: 100%; outline-offset: -2px; }

@@ -3,6 +3,7 @@ import browser
 import ./game
 import ./hand
 import ./picture/scene { Painter }
+import ./stone_handles { StoneHandles }
 
 var painter: Painter? = none
 var pixels_across = sharp_width()
@@ -29,7 +30,12 @@ task paint {
 
 pub view Stage() {
   <div class="stage">
-    <div class="picture">
+    <div
+      class="picture"
+      on.pointermove={hand.carry(event)}
+      on.pointerup={hand.let_go(event)}
+      on.pointercancel={hand.let_go(event)}
+    >
       <canvas
         id="cave"
         width={@pixels_across}
@@ -48,6 +54,7 @@ pub view Stage() {
           hand.settle()
         }
       ></canvas>
+      <StoneHandles/>
     </div>
   </div>
 }

@@ -1,6 +1,7 @@
 // Where things in the cave appear in the picture. The eye is halfway up, so it sees the ceiling
 // from below and the stream from above. What's upright in the cave is upright in the picture.
-import ../rules/space { Spot, cave_depth, cave_height, cave_width }
+import ../rules/rock { Along }
+import ../rules/space { Row, Spot, cave_depth, cave_height, cave_width, middle_of, row_depth, rows }
 import ./noise { mix, wave, wobble }
 
 pub const width = 1600.0
@@ -51,3 +52,18 @@ fn nearest(at: Point, perches: [Spot], within: F64) -> Spot? {
 }
 
 expect space.all_spots.all(perch => perch_near(on_ceiling(perch), []) == perch)
+
+// The place in the stream that's closest to this point of the picture, as an x and a row.
+pub fn stream_near(at: Point) -> (Along, Row) {
+  var row: Row = 0
+  for behind in 1..rows {
+    if at.y < waterline_at(F64(behind * row_depth)) { row = behind }
+  }
+
+  across = (at.x - width / 2.0) / span_at(middle_of(row)) + 0.5
+  ((across * F64(cave_width)).round().to_int_clamped(0, cave_width), row)
+}
+
+test "a stone that's picked up and put straight down stays where it was" (x: Along, row: Row) {
+  expect stream_near(on_water(F64(x), middle_of(row))) == (x, row)
+}

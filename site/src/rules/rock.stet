@@ -27,10 +27,10 @@ pub fn Formation.stalagmite(self) -> Block {
 }
 
 // `dam` and `screen` are how much of the water and of the draft it stops just behind it.
-pub table Shape | label: Str | width: Height | height: Height | dam: F64 | screen: F64 {
-  slab          | "Slab"     | 520           | 150            | 0.95     | 0.0
-  boulder       | "Boulder"  | 420           | 310            | 0.75     | 0.35
-  cairn         | "Cairn"    | 400           | 1150           | 0.4      | 0.8
+pub table Shape | width: Height | height: Height | dam: F64 | screen: F64 {
+  slab          | 520           | 150            | 0.95     | 0.0
+  boulder       | 420           | 310            | 0.75     | 0.35
+  cairn         | 400           | 1150           | 0.4      | 0.8
 }
 
 pub data Stone { shape: Shape, x: Along, row: Row }
