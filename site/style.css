@@ -2,7 +2,7 @@
 
 @palette { color: #46d5e8; gray: cool }
 
-:root, .dark {
+main {
   /* The picture's edges fade to this same color. */
   --background: #03060d;
   --foreground: #cfe2ee;
@@ -17,12 +17,12 @@
   --amber: #ffc583;
   --gutter: clamp(0.8rem, 2.5vw, 2.2rem);
   --font-heading: "Iowan Old Style", "Palatino Linotype", Palatino, "Liberation Serif", serif;
-}
 
-main {
   display: grid;
   grid-template: auto 1fr auto / minmax(0, 1fr);
-  height: 100dvh;
+  min-height: 100dvh;
+  color: var(--foreground);
+  background: var(--background);
 }
 
 main > footer {

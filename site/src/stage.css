@@ -18,7 +18,7 @@
   -webkit-tap-highlight-color: transparent;
 }
 
-canvas { display: block; width: 100%; height: 100%; outline-offset: -2px; }
+canvas { display: block; width: 100%; outline-offset: -2px; }
 .aiming { cursor: pointer; }
 
 /* On a phone held upright, the cave is too small to touch unless it scrolls sideways. */

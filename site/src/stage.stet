@@ -36,25 +36,33 @@ pub view Stage() {
       on.pointerup={hand.let_go(event)}
       on.pointercancel={hand.let_go(event)}
     >
-      <canvas
-        id="cave"
-        width={@pixels_across}
-        height={@pixels_across / 2}
-        class.aiming={hand.perch is not none}
-        tabindex="0"
-        role="application"
-        aria-label="The ceiling. The arrow keys choose a perch, and Enter settles a larva there."
-        aria-describedby="caption"
-        on.pointermove={hand.point_at_ceiling(event)}
-        on.pointerleave={hand.look_away()}
-        on.blur={hand.look_away()}
-        on.keydown={hand.press_on_ceiling(event)}
-        on.click={
-          hand.point_at_ceiling(event)
-          hand.settle()
-        }
-      ></canvas>
+      <Canvas/>
       <StoneHandles/>
     </div>
+  </div>
+}
+
+view Canvas() {
+  <div
+    role="presentation"
+    class.aiming={hand.perch is not none}
+    on.pointermove={hand.point_at_ceiling(event)}
+    on.pointerleave={hand.look_away()}
+    on.click={
+      hand.point_at_ceiling(event)
+      hand.settle()
+    }
+  >
+    <canvas
+      id="cave"
+      width={@pixels_across}
+      height={@pixels_across / 2}
+      tabindex="0"
+      role="application"
+      aria-label="The ceiling. The arrow keys choose a perch, and Enter settles a larva there."
+      aria-describedby="caption"
+      on.blur={hand.look_away()}
+      on.keydown={hand.press_on_ceiling(event)}
+    ></canvas>
   </div>
 }
