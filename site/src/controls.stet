@@ -1,6 +1,7 @@
 // The buttons under the cave.
 import icons { Icon }
 import ./game { Pace }
+import ./outlook
 
 pub view Controls() {
   <div class="controls">
@@ -17,5 +18,12 @@ pub view Controls() {
         </button>
       }
     </div>
+    <button
+      class="ghost"
+      aria-pressed={outlook.wants_currents}
+      on.click={outlook.toggle_currents()}
+    >
+      <Icon name={icons.wind}/>"Currents"
+    </button>
   </div>
 }

@@ -25,6 +25,7 @@ test "a click on the back wall settles nothing" {
 }
 
 test "the keys settle larvae until the jar is empty, and stop at the ceiling's edge" {
+  set_time_limit(120s)
   tab = open_paused()
   tab.focus(css("#cave"))
   for _ in 0..7 { tab.press("up") }

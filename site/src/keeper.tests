@@ -36,3 +36,8 @@ pub fn click_perch(tab: BrowserTab, perch: Spot) {
   tab.pointer_down()
   tab.pointer_up()
 }
+
+pub fn color_at(tab: BrowserTab, at: Point) -> test_tabs.TestColor {
+  pixel = on_screen(tab, at)
+  tab.color_at(css("#cave"), pixel.x, pixel.y)
+}

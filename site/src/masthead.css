@@ -8,6 +8,7 @@ header {
 }
 
 h1 {
+  margin: 0;
   font: italic 400 clamp(1.3rem, 2.2vw, 1.8rem) var(--font-heading);
   letter-spacing: 0.01em;
   color: #d5f6ff;

@@ -21,7 +21,27 @@
 canvas { display: block; width: 100%; outline-offset: -2px; }
 .aiming { cursor: pointer; }
 
+.legend {
+  position: absolute;
+  inset: auto 0 0.3rem;
+  display: flex;
+  justify-content: center;
+  gap: 1.4rem;
+  margin: 0;
+  padding: 0 1rem;
+  list-style: none;
+  font-size: 0.8rem;
+  pointer-events: none;
+}
+
+.legend li { display: flex; align-items: center; gap: 0.4rem; margin: 0; }
+.legend li::before { content: ""; width: 0.7rem; height: 0.7rem; border-radius: 1rem; }
+.legend .draft::before { width: 1.4rem; height: 2px; background: #8ccdff; }
+.legend .shelter::before { background: #4fd68a; }
+.legend .pool::before { background: var(--amber); }
+
 /* On a phone held upright, the cave is too small to touch unless it scrolls sideways. */
 @media (max-width: 50rem) and (orientation: portrait) {
   .picture { width: 200cqh; }
+  .legend { justify-content: start; }
 }

@@ -2,11 +2,15 @@
 import browser
 import ./game
 import ./hand
+import ./outlook
+import ./picture/guides { Guides }
 import ./picture/scene { Painter }
 import ./stone_handles { StoneHandles }
 
 var painter: Painter? = none
 var pixels_across = sharp_width()
+
+live help = Guides { marked: hand.perch, shows_currents: outlook.shows_currents }
 
 // Enough pixels for the screen, but not so many that drawing is slow.
 fn sharp_width() -> Int {
@@ -21,11 +25,11 @@ task follow_window {
 }
 
 task paint {
-  restart on game.cave, game.motion, hand.aim, @pixels_across
+  restart on game.cave, game.motion, @help, @pixels_across
 
   await next_draw()
   if @painter is none { @painter = Painter.on(document.element("canvas#cave")) }
-  @painter?.draw(game.cave, game.motion, hand.perch)
+  @painter?.draw(game.cave, game.motion, @help)
 }
 
 pub view Stage() {
@@ -38,6 +42,7 @@ pub view Stage() {
     >
       <Canvas/>
       <StoneHandles/>
+      if outlook.shows_currents { <Legend/> }
     </div>
   </div>
 }
@@ -65,4 +70,12 @@ view Canvas() {
       on.keydown={hand.press_on_ceiling(event)}
     ></canvas>
   </div>
+}
+
+view Legend() {
+  <ul class="legend">
+    <li class="draft">"Draft"</li>
+    <li class="shelter">"Shelter"</li>
+    <li class="pool">"Midge pools"</li>
+  </ul>
 }

@@ -9,6 +9,7 @@ pub type Pen = CanvasRenderingContext2D
 pub table Tint | rgb: Str {
   glow         | "70 225 255"
   amber        | "255 190 110"
+  green        | "90 255 150"
 }
 
 // It's many times quicker to stamp a picture of a halo than to fill a gradient for each light.
@@ -17,7 +18,8 @@ pub data Brush { pen: Pen, halos: List<HTMLCanvasElement>, grain: HTMLCanvasElem
 pub fn Brush.on(canvas: HTMLCanvasElement) -> Brush? {
   tile = try scratch_pen(grain.size, grain.size)
   grain.paint(tile)
-  halos = [try paint_halo(:glow), try paint_halo(:amber)]
+  var halos = List<HTMLCanvasElement>()
+  for tint in Tint.all { halos.push(try paint_halo(tint)) }
   Brush { pen: try canvas.get_context("2d"), halos, grain: tile.canvas }
 }
 

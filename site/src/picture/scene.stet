@@ -1,12 +1,12 @@
 // Puts the picture together, from the back of the cave to the front.
 import browser
 import ../rules/cave { Cave }
-import ../rules/space { Row, Spot, rows }
+import ../rules/space { Row, rows }
 import ../rules/weather
 import ./brush { Brush }
 import ./flourishes { Flourish }
 import ./formations
-import ./guides
+import ./guides { Guides }
 import ./lights
 import ./noise { mix }
 import ./perspective { Point, height, on_ceiling, scale_at, width }
@@ -30,18 +30,22 @@ pub fn Painter.on(canvas: HTMLCanvasElement) -> Painter? {
   Painter { vault: try Vault.painted(brush), brush }
 }
 
-pub fn Painter.draw(self, cave: Cave, motion: Motion, marked: Spot?) {
+pub fn Painter.draw(self, cave: Cave, motion: Motion, help: Guides) {
   resolution = F64(@brush.pen.canvas.width) / width
   @brush.pen.set_transform(resolution, 0, 0, resolution, 0, 0)
   @brush.pen.line_cap = :round
-  @draw_cave(cave, motion)
-  if marked is some(perch) { guides.mark_perch(@brush, perch) }
+  @draw_cave(cave, motion, help.shows_currents)
+  if help.marked is some(perch) { guides.mark_perch(@brush, perch) }
   fade_edges(@brush)
 }
 
-fn Painter.draw_cave(self, cave: Cave, motion: Motion) {
+fn Painter.draw_cave(self, cave: Cave, motion: Motion, shows_currents: Bool) {
   @vault.draw(@brush, cave.colony.worms)
-  @brush.shine(() => stream.draw(@brush, cave.currents, cave.colony.worms, motion.seconds))
+  @brush.shine(() => {
+    stream.draw(@brush, cave.currents, cave.colony.worms, motion.seconds)
+    if shows_currents { guides.show_currents(@brush, cave.currents, motion.seconds) }
+  })
+
   draft = mix(cave.draft(), weather.draft_at(cave.seed, cave.ticks + 1), motion.between_ticks)
   for row in reverse 0..rows {
     draw_rock(@brush, cave, row, motion.seconds)

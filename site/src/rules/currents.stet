@@ -59,9 +59,9 @@ pub fn Flow.streamline(self, lane: Lane, share: F64) -> F64 {
 pub data Currents { air: Flow, water: Flow }
 
 pub fn Currents.new(rock: Rock) -> Currents {
-  screens = rock.stones.map(stone => stone_obstacle(stone, stone.shape.screen))
+  screens = rock.stones.map(stone => stone_obstacle(stone, stone.x, stone.shape.screen))
     + rock.formations.map(formation => formation_obstacle(formation, screen_of(formation)))
-  dams = rock.stones.map(stone => stone_obstacle(stone, stone.shape.dam))
+  dams = rock.stones.map(stone => stone_obstacle(stone, stone.block().left, stone.shape.dam))
     + rock.formations.map(formation => formation_obstacle(formation, 0.25))
   Currents { air: Flow.around(screens, 950.0), water: Flow.around(dams, -800.0) }
 }
@@ -71,8 +71,8 @@ fn screen_of(formation: Formation) -> F64 {
   if formation.is_column() { 0.92 } else { 0.55 * F64(formation.grown) / F64(cave_height) }
 }
 
-fn stone_obstacle(stone: Stone, strength: F64) -> Obstacle {
-  Obstacle { x: F64(stone.x), z: middle_of(stone.row), strength }
+fn stone_obstacle(stone: Stone, x: Int, strength: F64) -> Obstacle {
+  Obstacle { x: F64(x), z: middle_of(stone.row), strength }
 }
 
 fn formation_obstacle(formation: Formation, strength: F64) -> Obstacle {
