@@ -36,3 +36,4 @@ main > footer {
 .controls { display: flex; flex-wrap: wrap; align-items: center; gap: 0.4rem; }
 .controls [aria-pressed="true"] { color: var(--glow); background: #12344a; }
 .controls .segmented { background: var(--muted); }
+.controls [role="tablist"] { margin: 0 1rem 0 0; }

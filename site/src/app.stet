@@ -1,3 +1,4 @@
+import widgets/toasts
 import ./controls { Controls }
 import ./jar { Caption, Jar }
 import ./masthead { Masthead }
@@ -8,5 +9,6 @@ view Page() {
     <Masthead/>
     <Stage/>
     <footer><Jar/><Caption/><Controls/></footer>
+    <toasts.ToastList/>
   </main>
 }

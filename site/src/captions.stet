@@ -106,3 +106,10 @@ table use_of(shape: Shape) -> Str {
   :boulder => "It stills the water to its left, and eases the draft to its right."
   :cairn   => "It shelters the ceiling to its right, but quickens the draft on either side."
 }
+
+pub fn for_star_map(figures: [Text]) -> Caption {
+  var detail = "Four or more lights close together make a figure. You can settle larvae here too."
+  if figures.first() is some(name) { detail = "Look for {name}. {detail}" }
+
+  Caption { title: figures.size.with_noun("constellation", "constellations"), detail }
+}

@@ -1,10 +1,20 @@
 // The buttons under the cave.
 import icons { Icon }
+import widgets/tabs
 import ./game { Pace }
-import ./outlook
+import ./outlook { Sight }
 
 pub view Controls() {
   <div class="controls">
+    <tabs.Tabs
+      id="sights"
+      aria-label="View"
+      items={Sight.all}
+      selected={outlook.sight}
+      on.select={outlook.look_at(value)}
+    >
+      view label(sight) { {sight.label} }
+    </tabs.Tabs>
     <div class="segmented" role="group" aria-label="Pace">
       <button aria-label="Pause" aria-pressed={game.is_paused} on.click={game.toggle_pause()}>
         <Icon name={icons.pause}/>

@@ -19,6 +19,8 @@ pub var motion = Motion {}
 pub var pace = Pace.slow
 pub var is_paused = Window.matches_media("(prefers-reduced-motion: reduce)")
 
+pub live lit_perches = @cave.colony.worms.map(worm => worm.perch)
+
 pub fn toggle_pause() { @is_paused = not @is_paused }
 
 pub fn set_pace(chosen: Pace) {

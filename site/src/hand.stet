@@ -1,6 +1,7 @@
 // What the keeper is pointing at or holding, with the pointer or the keys.
 import ./captions
 import ./game
+import ./outlook
 import ./picture/perspective { Point }
 import ./rules/space { Spot, cave_width, lane_width, rows }
 
@@ -18,6 +19,8 @@ var drag: Drag? = none
 pub live perch: Spot? = if @aim is :perch(spot) { spot } else { none }
 
 pub live caption = match @aim {
+  :nothing if outlook.sight == :star_map =>
+    captions.for_star_map(outlook.figures.map(figure => figure.name))
   :nothing => captions.invitation
   :perch(spot) => captions.for_perch(game.cave, spot)
   :stone(index) => captions.for_stone(game.cave, index)
@@ -25,12 +28,21 @@ pub live caption = match @aim {
 
 pub fn point_at_ceiling(event: PointerEvent) {
   at = Point { x: event.x, y: event.y } * (perspective.width / max(event.width, 1.0))
-  lit = game.cave.colony.worms.map(worm => worm.perch)
-  @aim = if perspective.perch_near(at, lit) is some(perch) { :perch(perch) } else { :nothing }
+  found = perspective.perch_near(at, game.lit_perches, spot => match outlook.sight {
+    :cave => perspective.on_ceiling(spot)
+    :star_map => perspective.on_chart(spot)
+  })
+
+  @aim = if found is some(spot) { :perch(spot) } else { :nothing }
 }
 
 pub fn look_away() {
   if @drag is none { @aim = :nothing }
+}
+
+pub fn empty() {
+  @drag = none
+  @aim = :nothing
 }
 
 pub fn settle() {

@@ -1,3 +1,6 @@
+import ./rules/constellations { Constellation }
+import ./rules/space
+
 // Each family of glowworms is named for a star.
 const star_names: List<Text> = """
   Vega Mira Altair Deneb Rigel Spica Capella Sirius Antares Canopus Procyon Pollux Castor Regulus
@@ -11,6 +14,34 @@ const star_names: List<Text> = """
   .map(name => name.utf8_lossy())
 
 pub fn of_family(family: Size) -> Text { star_names[family % star_names.size] }
+
+const figure_names: List<Text> = """
+  Eel Wētā Lantern Canoe Fern Heron Ferryman Ladle Moth Kettle Crayfish Owl Net Oar Spindle Bat
+  Comb Key Wren Ladder Snail Weaver Harp Trout Anchor Candle Fantail Spider Hook Bell Kiwi Sleeper
+  Needle Reed Mayfly Bridge Gecko Feather Basket Flute Kingfisher Acorn Swan Thimble Kite Diver Hare
+  """.words()
+  .list()
+  .map(name => name.utf8_lossy())
+
+// A constellation's name comes from its first perch, so it lasts as the figure gains and loses
+// other stars. If an earlier figure has that name, it takes the next that's free.
+pub fn of_constellations(figures: [Constellation]) -> List<Text> {
+  var chosen = List<Int>()
+  for figure in figures {
+    var choice = figure.stars[0].index() % figure_names.size
+    while chosen.has(choice) { choice += 1 }
+    chosen.push(choice)
+  }
+
+  chosen.map(choice => {
+    "The {"Lesser ".repeat(choice / figure_names.size)}{figure_names[choice % figure_names.size]}"
+  })
+}
+
+test "constellations that want the same name get different ones" {
+  figures = [0, 47, 46, 93].map(i => Constellation { stars: [space.all_spots[i]], lines: [] })
+  expect of_constellations(figures) == ["The Eel", "The Wētā", "The Hare", "The Lesser Eel"]
+}
 
 expect of_family(1) == "Mira"
 expect Set.of(star_names).size == star_names.size

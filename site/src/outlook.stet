@@ -1,9 +1,50 @@
 // How the keeper has chosen to look at the cave.
+import ./game
 import ./hand
+import ./picture/lettering { Figure }
 
+const turning_ms = 1400.0
+
+pub table Sight | label: Str {
+  cave          | "Cave"
+  star_map      | "Star map"
+}
+
+pub var sight = Sight.cave
 pub var wants_currents = false
 
-// They show by themselves for a stone that's in hand, since steering them is what it's for.
-pub live shows_currents = @wants_currents or hand.aim is :stone(_)
+// How far the view has turned, from 0 for the cave to 1 for the star map.
+pub var upturn = 0.0
 
-pub fn toggle_currents() { @wants_currents = not @wants_currents }
+// They show by themselves for a stone that's in hand, since steering them is what it's for.
+pub live shows_currents = @sight == :cave and (@wants_currents or hand.aim is :stone(_))
+
+pub live figures: List<Figure> = if @sight == :star_map {
+  lettering.lay_out(game.lit_perches)
+} else {
+  []
+}
+
+pub fn toggle_currents() {
+  @wants_currents = not @wants_currents
+  if @wants_currents { @sight = :cave }
+}
+
+pub fn look_at(chosen: Sight) {
+  @sight = chosen
+  hand.empty()
+}
+
+task turn {
+  restart on @sight
+
+  goal = if @sight == :star_map { 1.0 } else { 0.0 }
+  if Window.matches_media("(prefers-reduced-motion: reduce)") { @upturn = goal }
+  var last_frame = await Window.next_frame()
+  while @upturn != goal {
+    now = await Window.next_frame()
+    step = (now - last_frame) / turning_ms
+    @upturn = goal.clamp(@upturn - step, @upturn + step)
+    last_frame = now
+  }
+}

@@ -2,6 +2,8 @@
   container-type: size;
   display: grid;
   min-height: 15rem;
+  margin: 0;
+  padding: 0;
   overflow: auto hidden;
   scrollbar-width: thin;
 }
@@ -20,6 +22,8 @@
 
 canvas { display: block; width: 100%; outline-offset: -2px; }
 .aiming { cursor: pointer; }
+
+.save { position: absolute; inset: auto auto 0.3rem var(--gutter); color: var(--amber); }
 
 .legend {
   position: absolute;

@@ -1,16 +1,23 @@
 // The canvas, which is painted again whenever anything in it changes.
 import browser
+import icons { Icon }
+import widgets/tabs
+import widgets/toasts
 import ./game
 import ./hand
 import ./outlook
-import ./picture/guides { Guides }
-import ./picture/scene { Painter }
+import ./picture/scene { Gaze, Painter }
 import ./stone_handles { StoneHandles }
 
 var painter: Painter? = none
 var pixels_across = sharp_width()
 
-live help = Guides { marked: hand.perch, shows_currents: outlook.shows_currents }
+live gaze = Gaze {
+  upturn: outlook.upturn,
+  figures: outlook.figures,
+  marked: hand.perch,
+  shows_currents: outlook.shows_currents,
+}
 
 // Enough pixels for the screen, but not so many that drawing is slow.
 fn sharp_width() -> Int {
@@ -25,15 +32,24 @@ task follow_window {
 }
 
 task paint {
-  restart on game.cave, game.motion, @help, @pixels_across
+  restart on game.cave, game.motion, @gaze, @pixels_across
 
   await next_draw()
   if @painter is none { @painter = Painter.on(document.element("canvas#cave")) }
-  @painter?.draw(game.cave, game.motion, @help)
+  @painter?.draw(game.cave, game.motion, @gaze)
+}
+
+fn save_picture() {
+  name = "glowworm-ceiling-night-{game.cave.night()}.png"
+  if await document.element("canvas#cave").blob("image/png") is some(picture) {
+    Files.download(File([picture], name, type: "image/png"))
+  } else {
+    toasts.show("This browser couldn't make a picture of the map.", kind: :error)
+  }
 }
 
 pub view Stage() {
-  <div class="stage">
+  <tabs.Panel id="sights" class="stage">
     <div
       class="picture"
       on.pointermove={hand.carry(event)}
@@ -41,10 +57,15 @@ pub view Stage() {
       on.pointercancel={hand.let_go(event)}
     >
       <Canvas/>
-      <StoneHandles/>
+      match outlook.sight {
+        :cave => <StoneHandles/>
+        :star_map => <button class="ghost save" on.click={await save_picture()}>
+          <Icon name={icons.download}/>"Save this map"
+        </button>
+      }
       if outlook.shows_currents { <Legend/> }
     </div>
-  </div>
+  </tabs.Panel>
 }
 
 view Canvas() {

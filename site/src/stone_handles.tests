@@ -71,3 +71,10 @@ test "the arrow keys move a stone until it meets another" {
   gap = left_of(tab, "Stone 5, a boulder") - left_of(tab, slab) - tab.bounding_box(slab).width
   expect -0.5 < gap < 25.0
 }
+
+test "the stones can't be reached from the star map" {
+  tab = open_paused()
+  expect tab.is_visible(slab)
+  tab.click("Star map")
+  expect not tab.is_visible(slab)
+}

@@ -4,18 +4,20 @@ import ../rules/currents { Currents }
 import ../rules/space { Spot }
 import ./brush { Brush }
 import ./noise { ease, scatter }
-import ./perspective { on_ceiling, on_water, project, scale_at, seat_x, seat_z }
+import ./perspective { Point, on_ceiling, on_water, project, scale_at, seat_x, seat_z }
 import ./stream
 
 const streak_count = 18
 
-pub data Guides { marked: Spot?, shows_currents: Bool }
+pub fn ring_perch(brush: Brush, at: Point, radius: F64) {
+  brush.ring(at, radius, "#e6fbffd0", stretch: 1.0)
+}
 
 // Rings a perch, and drops a plumb line to the water that's under it.
 pub fn mark_perch(brush: Brush, perch: Spot) {
   (above, below) = (on_ceiling(perch), on_water(seat_x(perch), seat_z(perch)))
   radius = 17.0 * scale_at(perch.z())
-  brush.ring(above, radius, "#e6fbffd0", stretch: 0.75)
+  ring_perch(brush, above, radius)
   brush.ring(below, radius, "#e6fbff80", stretch: 0.3)
   brush.trace([above, below])
   brush.stroke("#e6fbff20", 1.0)

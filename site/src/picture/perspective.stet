@@ -41,17 +41,37 @@ pub fn seat_x(perch: Spot) -> F64 { perch.x() + 22.0 * wobble(perch.index(), 1) 
 pub fn seat_z(perch: Spot) -> F64 { perch.z() + 70.0 * wobble(perch.index(), 2) }
 pub fn on_ceiling(perch: Spot) -> Point { project(seat_x(perch), 0.0, seat_z(perch)) }
 
+// The star map is a fan, with the front of the cave along its top.
+const fan_pivot = Point { x: width / 2.0, y: 3000.0 }
+const fan_angle = 0.48
+const fan_outer_radius = 2935.0
+const fan_inner_radius = 2350.0
+
+pub fn chart_point(x: F64, z: F64) -> Point {
+  angle = fan_angle * (x / F64(cave_width) - 0.5)
+  radius = mix(fan_outer_radius, fan_inner_radius, z / F64(cave_depth))
+  fan_pivot + Point { x: angle.sin(), y: -angle.cos() } * radius
+}
+
+pub fn chart_holds(at: Point) -> Bool {
+  angle = (at.x - fan_pivot.x).atan2(fan_pivot.y - at.y)
+  angle.abs() <= fan_angle / 2.0
+    and fan_inner_radius <= at.distance_to(fan_pivot) <= fan_outer_radius
+}
+
+pub fn on_chart(perch: Spot) -> Point { chart_point(seat_x(perch), seat_z(perch)) }
+
 // The perch that someone means by pointing here. A light is easier to hit than the rock beside it.
-pub fn perch_near(at: Point, lit: [Spot]) -> Spot? {
-  nearest(at, lit, within: 11.0) else nearest(at, space.all_spots, within: 32.0)
+pub fn perch_near(at: Point, lit: [Spot], drawn_at: fn(Spot) -> Point) -> Spot? {
+  nearest(at, lit, 11.0, drawn_at) else nearest(at, space.all_spots, 36.0, drawn_at)
 }
 
-fn nearest(at: Point, perches: [Spot], within: F64) -> Spot? {
-  best = try perches.min_by(perch => on_ceiling(perch).distance_to(at))
-  if on_ceiling(best).distance_to(at) <= within { best } else { none }
+fn nearest(at: Point, perches: [Spot], within: F64, drawn_at: fn(Spot) -> Point) -> Spot? {
+  best = try perches.min_by(perch => drawn_at(perch).distance_to(at))
+  if drawn_at(best).distance_to(at) <= within { best } else { none }
 }
 
-expect space.all_spots.all(perch => perch_near(on_ceiling(perch), []) == perch)
+expect space.all_spots.all(perch => perch_near(on_ceiling(perch), [], on_ceiling) == perch)
 
 // The place in the stream that's closest to this point of the picture, as an x and a row.
 pub fn stream_near(at: Point) -> (Along, Row) {

@@ -1,15 +1,17 @@
 // Puts the picture together, from the back of the cave to the front.
 import browser
 import ../rules/cave { Cave }
-import ../rules/space { Row, rows }
+import ../rules/space { Row, Spot, rows }
 import ../rules/weather
 import ./brush { Brush }
+import ./chart
 import ./flourishes { Flourish }
 import ./formations
-import ./guides { Guides }
+import ./guides
+import ./lettering { Figure }
 import ./lights
 import ./noise { mix }
-import ./perspective { Point, height, on_ceiling, scale_at, width }
+import ./perspective { Point, height, on_ceiling, on_chart, scale_at, width }
 import ./stones
 import ./stream
 import ./threads
@@ -23,6 +25,9 @@ pub data Motion {
   flourishes: List<Flourish> = [],
 }
 
+// How the cave is being looked at. `upturn` is 0 for the cave itself, and 1 for the star map.
+pub data Gaze { upturn: F64, figures: List<Figure>, marked: Spot?, shows_currents: Bool }
+
 pub type Painter { brush: Brush, vault: Vault }
 
 pub fn Painter.on(canvas: HTMLCanvasElement) -> Painter? {
@@ -30,13 +35,20 @@ pub fn Painter.on(canvas: HTMLCanvasElement) -> Painter? {
   Painter { vault: try Vault.painted(brush), brush }
 }
 
-pub fn Painter.draw(self, cave: Cave, motion: Motion, help: Guides) {
+pub fn Painter.draw(self, cave: Cave, motion: Motion, gaze: Gaze) {
   resolution = F64(@brush.pen.canvas.width) / width
   @brush.pen.set_transform(resolution, 0, 0, resolution, 0, 0)
   @brush.pen.line_cap = :round
-  @draw_cave(cave, motion, help.shows_currents)
-  if help.marked is some(perch) { guides.mark_perch(@brush, perch) }
-  fade_edges(@brush)
+  if gaze.upturn < 0.5 {
+    @draw_cave(cave, motion, gaze.shows_currents)
+    if gaze.marked is some(perch) { guides.mark_perch(@brush, perch) }
+    fade_edges(@brush)
+  }
+
+  if gaze.upturn > 0.0 {
+    chart.draw(@brush, cave, gaze.figures, gaze.upturn, motion.seconds)
+    if gaze.marked is some(perch) { guides.ring_perch(@brush, on_chart(perch), 14.0) }
+  }
 }
 
 fn Painter.draw_cave(self, cave: Cave, motion: Motion, shows_currents: Bool) {

@@ -40,8 +40,8 @@ fn Vault.gather_light(self, worms: [Glowworm]) {
     for worm in worms {
       (at, near) = (on_ceiling(worm.perch), scale_at(worm.perch.z()))
       glow = F64(worm.glow()) / 1000.0
-      @light.halo(at, 230.0 * near, 0.3 * glow, stretch: 0.7)
-      @light.halo(Point { x: at.x, y: 540.0 }, 380.0, 0.035 * glow)
+      @light.halo(at, 230.0 * near, 0.24 * glow, stretch: 0.7)
+      @light.halo(Point { x: at.x, y: 540.0 }, 380.0, 0.028 * glow)
     }
   })
 }

@@ -1,0 +1,110 @@
+// The ceiling as it looks from straight below, drawn as a page from an atlas of the stars.
+import browser
+import ../rules/cave { Cave }
+import ../rules/space { cave_depth, cave_width, lane_width }
+import ./brush { Brush }
+import ./lettering { Figure }
+import ./lights
+import ./noise { ease, mix }
+import ./perspective { Point, chart_point, on_ceiling, on_chart, scale_at, width }
+
+const gold = "217 190 140"
+
+// As `upturn` goes from 0 to 1, the cave fades and its lights drift to their places on the chart.
+pub fn draw(brush: Brush, kept: Cave, figures: [Figure], upturn: F64, seconds: F64) {
+  brush.pen.fill_style = "rgb(3 6 13 / {ease(2.5 * upturn)})"
+  brush.fill_all()
+  brush.pen.global_alpha = ease(3.0 * upturn - 2.0)
+  draw_frame(brush)
+  draw_formations(brush, kept)
+  draw_figures(brush, figures)
+  draw_title(brush, kept)
+  brush.pen.global_alpha = 1
+  brush.shine(() => {
+    for worm in kept.colony.worms {
+      at = on_ceiling(worm.perch) + (on_chart(worm.perch) - on_ceiling(worm.perch)) * ease(upturn)
+      size = mix(scale_at(worm.perch.z()), 1.0, upturn)
+      lights.draw_light(brush, at, size, lights.brightness(worm, seconds))
+    }
+  })
+}
+
+// A curve along the whole cave at this z, and `margin` beyond each end.
+fn parallel(z: F64, margin: F64) -> List<Point> {
+  List.filled_by(49, i => chart_point(mix(-margin, F64(cave_width) + margin, F64(i) / 48.0), z))
+}
+
+fn trace_border(brush: Brush, margin: F64) {
+  brush.trace(parallel(-margin, margin) + parallel(F64(cave_depth) + margin, margin).reversed())
+  brush.pen.close_path()
+}
+
+fn draw_frame(brush: Brush) {
+  trace_border(brush, 40.0)
+  brush.pen.fill_style = brush.downward(60.0, 740.0, ["#0b1834", "#060d1e"])
+  brush.pen.fill()
+  brush.stroke("rgb({gold} / 0.45)", 1.0)
+  trace_border(brush, 75.0)
+  brush.stroke("rgb({gold} / 0.7)", 1.4)
+  for x in 0..=cave_width by lane_width {
+    for (from, to) in [(-75, -40), (cave_depth + 40, cave_depth + 75)] {
+      brush.trace([chart_point(F64(x), F64(from)), chart_point(F64(x), F64(to))])
+      brush.stroke("rgb({gold} / 0.45)", 1.0)
+    }
+  }
+
+  for x in 600..cave_width by 600 {
+    brush.trace([chart_point(F64(x), -40.0), chart_point(F64(x), F64(cave_depth) + 40.0)])
+    brush.stroke("rgb({gold} / 0.1)", 1.0)
+  }
+
+  for z in 600..cave_depth by 600 {
+    brush.trace(parallel(F64(z), 40.0))
+    brush.stroke("rgb({gold} / 0.1)", 1.0)
+  }
+}
+
+// A formation is a ring, which fills in as it grows toward a column.
+fn draw_formations(brush: Brush, kept: Cave) {
+  for formation in kept.rock.formations {
+    at = chart_point(formation.spot().x(), formation.spot().z())
+    brush.ring(at, 13.0, "rgb({gold} / 0.3)", stretch: 1.0)
+    brush.dot(
+      at,
+      if formation.is_column() { 13.0 } else { F64(formation.grown) / 250.0 },
+      "rgb({gold} / 0.16)",
+    )
+  }
+}
+
+fn draw_figures(brush: Brush, figures: [Figure]) {
+  for figure in figures {
+    for (from, to) in figure.lines {
+      brush.trace([from, to])
+      brush.stroke("rgb(150 215 255 / 0.42)", 1.1)
+    }
+
+    if figure.label_at is some(at) { write(brush, figure.name, at, 17, 0.9) }
+  }
+}
+
+fn draw_title(brush: Brush, kept: Cave) {
+  count = kept.colony.worms.size.with_noun("light", "lights")
+  write(brush, "The Glowworm Ceiling", Point { x: width / 2.0, y: 718.0 }, 32, 0.95)
+  write(
+    brush,
+    "{count}, as they stood on night {kept.night()}",
+    Point { x: width / 2.0, y: 754.0 },
+    18,
+    0.7,
+  )
+}
+
+fn write(brush: Brush, text: Str, at: Point, size: Int, alpha: F64) {
+  brush.pen.font =
+    "italic {size}px 'Iowan Old Style', 'Palatino Linotype', Palatino, 'Liberation Serif', serif"
+  brush.pen.text_baseline = :middle
+  brush.pen.text_align = :center
+  brush.pen.fill_style = "rgb({gold} / {alpha})"
+  brush.pen.fill_text(text, at.x, at.y)
+}

@@ -1,0 +1,60 @@
+// Lays the constellations out on the star map, and finds room for their names.
+import ../names
+import ../rules/constellations
+import ../rules/space { Spot }
+import ./perspective { Point, chart_holds, on_chart }
+
+// Half the size of the room that a name needs.
+const half_width = 54.0
+const half_height = 17.0
+
+// `label_at` is none if the figure is too hemmed in to be named.
+pub data Figure { name: Text, lines: List<(Point, Point)>, label_at: Point? }
+
+pub fn lay_out(lit: [Spot]) -> List<Figure> {
+  found = constellations.among(lit)
+  var obstacles = lit.map(on_chart), figures = List<Figure>()
+  for i, name in names.of_constellations(found) {
+    label_at = room_beside(found[i].stars.map(on_chart), obstacles)
+    if label_at is some(at) {
+      obstacles.append(around(at, half_width - 2.0, half_height / 2.0))
+    }
+
+    lines = found[i].lines.map(((from, to)) => (on_chart(from), on_chart(to)))
+    figures.push(Figure { name, lines, label_at })
+  }
+
+  figures
+}
+
+// The free place next to one of the stars that's closest to their middle.
+fn room_beside(stars: [Point], obstacles: [Point]) -> Point? {
+  middle = Point { x: stars.sum(star => star.x), y: stars.sum(star => star.y) } / F64(stars.size)
+  stars
+    .flat_map(star => around(star, half_width + 6.0, half_height + 5.0))
+    .filter(at => around(at, half_width, 0.0).all(chart_holds) and is_free(at, obstacles))
+    .min_by(at => at.distance_to(middle))
+}
+
+fn is_free(at: Point, obstacles: [Point]) -> Bool {
+  obstacles.all(
+    other => (other.x - at.x).abs() > half_width or (other.y - at.y).abs() > half_height
+  )
+}
+
+// A point, and the eight that are a step from it.
+fn around(at: Point, across: F64, down: F64) -> List<Point> {
+  List.filled_by(9, i => at + Point { x: across * F64(i % 3 - 1), y: down * F64(i / 3 - 1) })
+}
+
+test "names keep clear of the stars and of each other" {
+  lit = space.all_spots.filter(spot => spot.lane % 12 < 3 and spot.row % 4 < 2)
+  labels = lay_out(lit).filter_map(figure => figure.label_at)
+  expect labels.size == 12
+  for i, label in labels {
+    expect lit.all(star => on_chart(star).distance_to(label) > 17.0)
+    expect labels[..i].all(
+      other => (other.x - label.x).abs() > 100.0 or (other.y - label.y).abs() > 20.0
+    )
+  }
+}
