@@ -1,7 +1,9 @@
 // The cave that's being kept, and its clock.
 import ./picture/flourishes { Flourish }
 import ./picture/scene { Motion }
+import ./rules/cave { Cave }
 import ./rules/founding
+import ./rules/journal { Journal }
 import ./rules/rock { Along }
 import ./rules/space { Row, Spot }
 
@@ -14,13 +16,26 @@ pub table Pace | label: Str | ticks_per_second: F64 {
   racing       | "16×"      | 160.0
 }
 
-pub var cave = founding.found(u32(Random.below(1_000_000)))
+pub var cave = new_cave()
+pub var journal = Journal {}
 pub var motion = Motion {}
 pub var pace = Pace.slow
 pub var is_paused = Window.matches_media("(prefers-reduced-motion: reduce)")
 
+// Counts the things that the keeper has done to the cave.
+pub var deeds = 0
+
 pub live lit_perches = @cave.colony.worms.map(worm => worm.perch)
 
+pub fn new_cave() -> Cave { founding.found(u32(Random.below(1_000_000))) }
+
+pub fn enter(take other: Cave, take its_journal: Journal) {
+  @cave = other
+  @journal = its_journal
+  @motion.flourishes.clear()
+}
+
+pub fn pause() { @is_paused = true }
 pub fn toggle_pause() { @is_paused = not @is_paused }
 
 pub fn set_pace(chosen: Pace) {
@@ -50,7 +65,9 @@ fn pass_time(elapsed: F64) {
 }
 
 fn tick() {
-  for happening in @cave.advance() {
+  happenings = @cave.advance()
+  _ = @journal.record(@cave, happenings)
+  for happening in happenings {
     // At this pace, a flash for every catch would hide the glowworms.
     if @pace == :racing and happening is :caught(_) { continue }
     @motion.flourishes.push(Flourish { happening })
@@ -60,8 +77,11 @@ fn tick() {
 // The caption already says why a perch won't take a larva, so a refusal needs no more words.
 pub fn settle(perch: Spot) {
   @cave.settle(perch) catch _ { return }
+  @deeds += 1
   @motion.flourishes.push(Flourish { happening: :settled(perch) })
 }
 
 // A stone that's pushed against other rock just stays where it last had room.
-pub fn move_stone(index: Size, x: Along, row: Row) { _ = @cave.move_stone(index, x, row) }
+pub fn move_stone(index: Size, x: Along, row: Row) {
+  if @cave.move_stone(index, x, row) { @deeds += 1 }
+}

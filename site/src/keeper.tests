@@ -4,11 +4,23 @@ import ./picture/perspective { Point }
 import ./rules/space { Spot }
 
 // Asking for less motion opens the cave paused, so nothing happens until a test lets it.
-pub fn open_paused(has_touch_screen: Bool = false) -> BrowserTab {
+fn blank_tab() -> BrowserTab {
   tab = open_blank_tab()
-  if has_touch_screen { tab.add_touch_screen() }
   tab.set_reduced_motion(true)
   tab.set_frame_rate(4)
+  tab
+}
+
+pub fn open_paused(has_touch_screen: Bool = false) -> BrowserTab {
+  tab = blank_tab()
+  if has_touch_screen { tab.add_touch_screen() }
+  tab.visit("/")
+  tab
+}
+
+pub fn open_saved(text: Str) -> BrowserTab {
+  tab = blank_tab()
+  tab.store(:local, "glowworm-ceiling", text)
   tab.visit("/")
   tab
 }

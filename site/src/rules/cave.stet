@@ -33,9 +33,35 @@ pub type Cave {
   // No thread hangs in rock.
   claim every worm in @colony.worms { worm.snare().is_clear_of(@rock.blocks()) }
 
+// All of a cave that can't be worked out again.
+pub data Snapshot {
+  seed: u32,
+  ticks: Size,
+  rock: Rock,
+  colony: Colony,
+  midges: List<Midge>,
+  jar: List<Lineage>,
+}
+
 pub fn Cave.new(seed: u32, take rock: Rock, take colony: Colony, take jar: List<Lineage>) -> Cave {
-  colony.trim_threads(rock.blocks())
-  Cave { seed, currents: Currents(rock), rock, colony, jar }
+  Cave.restore(Snapshot { seed, ticks: 0, rock, colony, midges: [], jar })
+}
+
+pub fn Cave.snapshot(self) -> Snapshot {
+  Snapshot { seed: @seed, ticks: @ticks, rock: @rock, colony: @colony, midges: @midges, jar: @jar }
+}
+
+pub fn Cave.restore(take saved: Snapshot) -> Cave {
+  saved.colony.trim_threads(saved.rock.blocks())
+  Cave {
+    seed: saved.seed,
+    ticks: saved.ticks,
+    currents: Currents(saved.rock),
+    rock: saved.rock,
+    colony: saved.colony,
+    midges: saved.midges,
+    jar: saved.jar,
+  }
 }
 
 pub fn Cave.night(self) -> Int { weather.night_at(@ticks) }

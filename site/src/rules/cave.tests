@@ -69,3 +69,9 @@ test "an empty jar gets one stray larva at dawn" {
   _ = run(edit cave, 2 * ticks_per_night)
   expect cave.jar.size == 1
 }
+
+test "a restored cave is the cave that was saved" {
+  var cave = small_cave()
+  _ = run(edit cave, 300)
+  expect Cave.restore(cave.snapshot()) == cave
+}

@@ -1,4 +1,5 @@
 // All the glowworms together. Only these methods can change one that's on the ceiling.
+import json { Json }
 import ./glowworm { Glowworm, Hunger, Lineage }
 import ./space { Block, Spot }
 
@@ -10,6 +11,8 @@ pub type Colony { pub readonly worms: List<Glowworm> = [], next_id: Size = 0 }
   claim every later in 0..@worms.size {
     every earlier in 0..later { @worms[earlier].perch != @worms[later].perch }
   }
+
+pub Colony is Json
 
 pub fn Colony.new() -> Colony { Colony {} }
 

@@ -1,4 +1,5 @@
 // The life of one glowworm. Other files can read its fields, but only these methods change them.
+import json { Json }
 import ./space { Block, Spot }
 
 pub const longest_threads = 1000
@@ -39,6 +40,8 @@ pub type Glowworm {
   pub readonly lean_nights: Size = 0,
 }
   claim @threads <= @daring
+
+pub Glowworm is Json
 
 pub fn Glowworm.new(id: Size, lineage: Lineage, perch: Spot, hunger: Hunger) -> Glowworm {
   Glowworm { id, lineage, perch, hunger }
