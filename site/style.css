@@ -37,3 +37,12 @@ main > footer {
 .controls [aria-pressed="true"] { color: var(--glow); background: #12344a; }
 .controls .segmented { background: var(--muted); }
 .controls [role="tablist"] { margin: 0 1rem 0 0; }
+
+dialog, .toast { color: var(--foreground); }
+dialog h2 { margin: 0; font: italic 400 1.6rem var(--font-heading); color: #d5f6ff; }
+
+/* A toast lies over the stream, so it mustn't stop anyone from reaching a stone. */
+.toasts { --toasts-inset: auto var(--gutter) 5.6rem auto; }
+.toasts, .toast { pointer-events: none; }
+.toast { background: #0a1424e0; font-size: 0.84rem; }
+.toast button { pointer-events: auto; }

@@ -1,7 +1,10 @@
+import widgets/dialog
 import widgets/toasts
 import ./controls { Controls }
 import ./jar { Caption, Jar }
+import ./journal_sheet { JournalSheet }
 import ./masthead { Masthead }
+import ./outlook
 import ./saving { Saving }
 import ./stage { Stage }
 
@@ -11,6 +14,8 @@ view Page() {
     <Masthead/>
     <Stage/>
     <footer><Jar/><Caption/><Controls/></footer>
+    if outlook.reading == :journal { <JournalSheet on.close={outlook.read(none)}/> }
+    <dialog.ConfirmDialog/>
     <toasts.ToastList/>
   </main>
 }

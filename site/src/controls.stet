@@ -35,5 +35,8 @@ pub view Controls() {
     >
       <Icon name={icons.wind}/>"Currents"
     </button>
+    <button class="ghost" on.click={outlook.read(:journal)}>
+      <Icon name={icons.book_open}/>"Journal"
+    </button>
   </div>
 }

@@ -1,9 +1,10 @@
 // The cave that's being kept, and its clock.
+import widgets/toasts
 import ./picture/flourishes { Flourish }
 import ./picture/scene { Motion }
 import ./rules/cave { Cave }
 import ./rules/founding
-import ./rules/journal { Journal }
+import ./rules/journal { Journal, note_on }
 import ./rules/rock { Along }
 import ./rules/space { Row, Spot }
 
@@ -27,12 +28,17 @@ pub var deeds = 0
 
 pub live lit_perches = @cave.colony.worms.map(worm => worm.perch)
 
-pub fn new_cave() -> Cave { founding.found(u32(Random.below(1_000_000))) }
+fn new_cave() -> Cave { founding.found(u32(Random.below(1_000_000))) }
 
 pub fn enter(take other: Cave, take its_journal: Journal) {
   @cave = other
   @journal = its_journal
   @motion.flourishes.clear()
+}
+
+pub fn begin_again() {
+  enter(new_cave(), Journal {})
+  @deeds += 1
 }
 
 pub fn pause() { @is_paused = true }
@@ -66,7 +72,10 @@ fn pass_time(elapsed: F64) {
 
 fn tick() {
   happenings = @cave.advance()
-  _ = @journal.record(@cave, happenings)
+  for sighting in @journal.record(@cave, happenings) {
+    toasts.show("{sighting.title}. {note_on(sighting)}", duration: 8s)
+  }
+
   for happening in happenings {
     // At this pace, a flash for every catch would hide the glowworms.
     if @pace == :racing and happening is :caught(_) { continue }

@@ -10,6 +10,9 @@ pub table Sight | label: Str {
   star_map      | "Star map"
 }
 
+pub type Reading = journal
+
+pub var reading: Reading? = none
 pub var sight = Sight.cave
 pub var wants_currents = false
 
@@ -24,6 +27,8 @@ pub live figures: List<Figure> = if @sight == :star_map {
 } else {
   []
 }
+
+pub fn read(chosen: Reading?) { @reading = chosen }
 
 pub fn toggle_currents() {
   @wants_currents = not @wants_currents

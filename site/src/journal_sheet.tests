@@ -1,0 +1,67 @@
+import json
+import test_tabs { BrowserTab, css }
+import ./keeper { open_paused, open_saved, run_until_night, text_of }
+import ./rules/cave { Cave, Snapshot }
+import ./rules/colony { Colony }
+import ./rules/glowworm { Lineage }
+import ./rules/rock { Rock }
+import ./rules/space { Spot }
+import ./saving { Saved }
+
+with test_tabs
+
+// A cave on its fifth night, with two glowworms left.
+fn open_small_cave() -> BrowserTab {
+  var pair = Colony()
+  expect pair.settle(Lineage { family: 0, generation: 7 }, Spot { lane: 10, row: 2 }, hunger: 100)
+  expect pair.settle(Lineage { family: 1, generation: 3 }, Spot { lane: 30, row: 2 }, hunger: 60)
+  tally = journal.Tally { caught: 90, tangles: 14, moves: 5, gnats: 6, faded: 7 }
+  nights: List<Night> = [
+    Night { number: 1, weather: :gentle, lights: 40, glow: 80, tally: journal.Tally {} },
+    Night { number: 2, weather: :still, lights: 50, glow: 20, tally: journal.Tally {} },
+    Night { number: 3, weather: :gale, lights: 2, glow: 60, tally },
+  ]
+
+  open_saved(json.encode(Saved {
+    cave: Snapshot { ..Cave(1, Rock {}, pair, []).snapshot(), ticks: 1100 },
+    journal: journal.Journal { nights, seen: [journal.FirstSeen { sighting: :gnat, night: 3 }] },
+  }))
+}
+
+test "the figures, the trends and the table show what's in the cave and its journal" {
+  tab = open_small_cave()
+  expect text_of(tab, "header dd") == "5 | Gentle draft | Still air | 2 | 82% hungry | 7"
+  tab.click("Journal")
+  expect tab.texts(css("figcaption"))
+    == ["Lights over 3 nights at most 50", "Glow over 3 nights at most 80%"]
+  expect tab.attribute(css("figure:first-child polyline"), "points") == "0,20 200,0 400,96"
+  expect tab.attribute(css("figure:last-child polyline"), "points") == "0,0 200,75 400,25"
+  expect text_of(tab, "tbody tr:first-child > *") == "3 | Gale | 90 | 14 | 5 | 6 | 7"
+  expect text_of(tab, ".seen h4") == "A gnat night 3" and tab.is_visible("1 of 10")
+}
+
+test "the journal starts empty, and a first tangle is announced and written down" {
+  set_time_limit(120s)
+  tab = open_paused()
+  tab.click("Journal")
+  expect tab.is_visible("The first night isn't over yet.") and tab.is_visible("0 of 10")
+  tab.click("Close")
+  run_until_night(tab, 2)
+  expect tab.has_text(css(".toast"), "A tangle.")
+  tab.click("Journal")
+  expect text_of(tab, ".seen h4") == "A tangle night 1"
+}
+
+test "a cave is only left once the keeper is sure, and then it stays left" {
+  set_time_limit(120s)
+  tab = open_small_cave()
+  tab.click("Journal")
+  tab.click("Begin a new cave")
+  tab.click("Stay")
+  expect text_of(tab, "#lights") == "2"
+  tab.click("Begin a new cave")
+  tab.click("Leave it")
+  expect not tab.is_visible("Begin a new cave")
+  tab.reload()
+  expect (text_of(tab, "#night"), text_of(tab, "#lights")) == ("1", "64")
+}
