@@ -35,11 +35,15 @@ main > footer {
 
 .controls { display: flex; flex-wrap: wrap; align-items: center; gap: 0.4rem; }
 .controls [aria-pressed="true"] { color: var(--glow); background: #12344a; }
+.controls .tools { display: flex; gap: 0.1rem; }
 .controls .segmented { background: var(--muted); }
 .controls [role="tablist"] { margin: 0 1rem 0 0; }
 
 dialog, .toast { color: var(--foreground); }
 dialog h2 { margin: 0; font: italic 400 1.6rem var(--font-heading); color: #d5f6ff; }
+.drawer { width: min(44rem, 100vw); max-width: 100vw; }
+.drawer header { display: flex; align-items: center; justify-content: space-between; }
+.drawer h3 { margin: 1.4rem 0 0.6rem; font: italic 400 1.2rem var(--font-heading); }
 
 /* A toast lies over the stream, so it mustn't stop anyone from reaching a stone. */
 .toasts { --toasts-inset: auto var(--gutter) 5.6rem auto; }

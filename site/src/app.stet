@@ -1,6 +1,9 @@
 import widgets/dialog
 import widgets/toasts
+import widgets/tooltips
+import ./commands
 import ./controls { Controls }
+import ./guide { Guide }
 import ./jar { Caption, Jar }
 import ./journal_sheet { JournalSheet }
 import ./masthead { Masthead }
@@ -9,12 +12,14 @@ import ./saving { Saving }
 import ./stage { Stage }
 
 view Page() {
-  <main class="dark">
+  <main class="dark" on.keydown={commands.press(event)}>
     <Saving/>
     <Masthead/>
     <Stage/>
     <footer><Jar/><Caption/><Controls/></footer>
     if outlook.reading == :journal { <JournalSheet on.close={outlook.read(none)}/> }
+    if outlook.reading == :guide { <Guide on.close={outlook.read(none)}/> }
+    <tooltips.Tooltips/>
     <dialog.ConfirmDialog/>
     <toasts.ToastList/>
   </main>

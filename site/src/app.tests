@@ -18,3 +18,23 @@ test "a night lasts six seconds at four times the pace, and none pass while it's
   tab.click("Pause")
   expect tab.attribute("4×", "aria-pressed") == "true"
 }
+
+test "the shortcuts do what the guide says" {
+  set_time_limit(120s)
+  tab = open_paused()
+  for (key, button) in [("2", "4×"), ("3", "16×"), ("1", "1×"), ("p", "Pause"), ("c", "Currents")] {
+    tab.press(key)
+    expect tab.attribute(button, "aria-pressed") == "true"
+  }
+
+  for (key, heading) in [("j", "Field journal"), ("?", "Keeping the cave")] {
+    tab.press(key)
+    expect text_of(tab, "dialog h2") == heading
+    tab.press("escape")
+  }
+
+  tab.press("m")
+  expect tab.is_visible("Save this map")
+  tab.press("m")
+  expect not tab.is_visible("Save this map")
+}

@@ -15,19 +15,29 @@ pub view Controls() {
     >
       view label(sight) { {sight.label} }
     </tabs.Tabs>
-    <div class="segmented" role="group" aria-label="Pace">
-      <button aria-label="Pause" aria-pressed={game.is_paused} on.click={game.toggle_pause()}>
-        <Icon name={icons.pause}/>
+    <Paces/>
+    <Tools/>
+  </div>
+}
+
+view Paces() {
+  <div class="segmented" role="group" aria-label="Pace">
+    <button aria-label="Pause" aria-pressed={game.is_paused} on.click={game.toggle_pause()}>
+      <Icon name={icons.pause}/>
+    </button>
+    for pace in Pace.all {
+      <button
+        aria-pressed={pace == game.pace and not game.is_paused}
+        on.click={game.set_pace(pace)}
+      >
+        {pace.label}
       </button>
-      for pace in Pace.all {
-        <button
-          aria-pressed={pace == game.pace and not game.is_paused}
-          on.click={game.set_pace(pace)}
-        >
-          {pace.label}
-        </button>
-      }
-    </div>
+    }
+  </div>
+}
+
+view Tools() {
+  <div class="tools">
     <button
       class="ghost"
       aria-pressed={outlook.wants_currents}
@@ -37,6 +47,14 @@ pub view Controls() {
     </button>
     <button class="ghost" on.click={outlook.read(:journal)}>
       <Icon name={icons.book_open}/>"Journal"
+    </button>
+    <button
+      class="ghost icon"
+      aria-label="Guide"
+      data-tip="How to keep the cave"
+      on.click={outlook.read(:guide)}
+    >
+      <Icon name={icons.circle_question_mark}/>
     </button>
   </div>
 }

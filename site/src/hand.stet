@@ -84,6 +84,10 @@ pub fn let_go(event: PointerEvent) {
   if @drag?.pointer == event.id { @drag = none }
 }
 
+pub fn put_back() {
+  if @drag.take() is some(held) { put_down(held.index, held.foot) }
+}
+
 fn on_screen(event: PointerEvent) -> Point { Point { x: event.client_x, y: event.client_y } }
 
 fn put_down(index: Size, foot: Point) {
@@ -92,7 +96,6 @@ fn put_down(index: Size, foot: Point) {
 }
 
 pub fn press_on_stone(index: Size, event: KeyEvent) {
-  if event.key == "Escape" and @drag.take() is some(held) { put_down(held.index, held.foot) }
   (right, up) = arrow_of(event) else return
   stone = game.cave.rock.stones[index]
   x = (stone.x + right * lane_width).clamp(0, cave_width)

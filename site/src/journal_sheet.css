@@ -1,6 +1,3 @@
-.journal { width: min(44rem, 100vw); max-width: 100vw; }
-header { display: flex; align-items: center; justify-content: space-between; }
-h3 { margin: 1.4rem 0 0.6rem; font: italic 400 1.2rem var(--font-heading); }
 h4 { margin: 0; font: 1rem var(--font-heading); }
 small { margin-left: 0.3rem; font: 0.75rem var(--font-sans); color: var(--faint); }
 .danger { margin-top: 1.4rem; }

@@ -9,7 +9,7 @@ import ./rules/journal { Night, Sighting }
 const nights_in_table = 10
 
 pub view JournalSheet(on.close) {
-  <dialog.Sheet side={:right} class="journal" aria-label="Field journal" on.close={on.close()}>
+  <dialog.Sheet side={:right} class="drawer" aria-label="Field journal" on.close={on.close()}>
     <header>
       <h2>"Field journal"</h2>
       <button class="ghost icon" aria-label="Close" on.click={on.close()}>

@@ -10,7 +10,7 @@ pub table Sight | label: Str {
   star_map      | "Star map"
 }
 
-pub type Reading = journal
+pub type Reading = journal | guide
 
 pub var reading: Reading? = none
 pub var sight = Sight.cave
@@ -28,7 +28,10 @@ pub live figures: List<Figure> = if @sight == :star_map {
   []
 }
 
-pub fn read(chosen: Reading?) { @reading = chosen }
+pub fn read(chosen: Reading?) {
+  @reading = chosen
+  hand.empty()
+}
 
 pub fn toggle_currents() {
   @wants_currents = not @wants_currents
