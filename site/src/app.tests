@@ -1,5 +1,5 @@
 import test_tabs { wait }
-import ./keeper { open_paused, text_of }
+import ./keeper { open_paused, run_until_night, text_of }
 
 with test_tabs
 
@@ -37,4 +37,13 @@ test "the shortcuts do what the guide says" {
   expect tab.is_visible("Save this map")
   tab.press("m")
   expect not tab.is_visible("Save this map")
+}
+
+test "sound is off until it's asked for, and a night can pass with it on" {
+  set_time_limit(120s)
+  tab = open_paused()
+  expect tab.attribute("Sound", "aria-pressed") == "false"
+  tab.click("Sound")
+  run_until_night(tab, 2)
+  expect tab.attribute("Sound", "aria-pressed") == "true"
 }

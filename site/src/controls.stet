@@ -3,6 +3,7 @@ import icons { Icon }
 import widgets/tabs
 import ./game { Pace }
 import ./outlook { Sight }
+import ./sound
 
 pub view Controls() {
   <div class="controls">
@@ -47,6 +48,15 @@ view Tools() {
     </button>
     <button class="ghost" on.click={outlook.read(:journal)}>
       <Icon name={icons.book_open}/>"Journal"
+    </button>
+    <button
+      class="ghost icon"
+      aria-label="Sound"
+      data-tip="Hear each catch"
+      aria-pressed={sound.is_on}
+      on.click={sound.toggle()}
+    >
+      <Icon name={if sound.is_on { icons.volume_2 } else { icons.volume_x }}/>
     </button>
     <button
       class="ghost icon"

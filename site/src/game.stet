@@ -7,6 +7,8 @@ import ./rules/founding
 import ./rules/journal { Journal, note_on }
 import ./rules/rock { Along }
 import ./rules/space { Row, Spot }
+import ./sound
+import ./rules/events
 
 // A hidden tab gets no frames, so a longer gap than this isn't made up.
 const longest_frame_ms = 250.0
@@ -76,18 +78,22 @@ fn tick() {
     toasts.show("{sighting.title}. {note_on(sighting)}", duration: 8s)
   }
 
-  for happening in happenings {
-    // At this pace, a flash for every catch would hide the glowworms.
-    if @pace == :racing and happening is :caught(_) { continue }
-    @motion.flourishes.push(Flourish { happening })
-  }
+  for happening in happenings { show(happening) }
+}
+
+fn show(happening: events.Happening) {
+  sound.play(happening)
+
+  // At this pace, a flash for every catch would hide the glowworms.
+  if @pace == :racing and happening is :caught(_) { return }
+  @motion.flourishes.push(Flourish { happening })
 }
 
 // The caption already says why a perch won't take a larva, so a refusal needs no more words.
 pub fn settle(perch: Spot) {
   @cave.settle(perch) catch _ { return }
   @deeds += 1
-  @motion.flourishes.push(Flourish { happening: :settled(perch) })
+  show(:settled(perch))
 }
 
 // A stone that's pushed against other rock just stays where it last had room.
