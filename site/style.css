@@ -50,3 +50,13 @@ dialog h2 { margin: 0; font: italic 400 1.6rem var(--font-heading); color: #d5f6
 .toasts, .toast { pointer-events: none; }
 .toast { background: #0a1424e0; font-size: 0.84rem; }
 .toast button { pointer-events: auto; }
+
+@media (max-width: 80rem) {
+  .controls { width: 22rem; justify-content: space-between; gap: 0.2rem; }
+  .controls .tools { flex: 1; justify-content: space-between; }
+}
+
+@media (max-width: 44rem) {
+  .controls { width: 100%; }
+  .toasts { --toasts-inset: auto var(--gutter) 13.5rem auto; }
+}

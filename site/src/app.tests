@@ -1,4 +1,4 @@
-import test_tabs { wait }
+import test_tabs { css, wait }
 import ./keeper { open_paused, run_until_night, text_of }
 
 with test_tabs
@@ -14,9 +14,9 @@ test "a night lasts six seconds at four times the pace, and none pass while it's
   tab.click("Pause")
   wait(30s)
   expect text_of(tab, "#night") == "2"
-  expect tab.attribute("4×", "aria-pressed") == "false"
+  expect tab.attribute("4×", "aria-pressed") == "false" and tab.is_visible("Paused")
   tab.click("Pause")
-  expect tab.attribute("4×", "aria-pressed") == "true"
+  expect tab.attribute("4×", "aria-pressed") == "true" and not tab.is_visible("Paused")
 }
 
 test "the shortcuts do what the guide says" {
@@ -46,4 +46,16 @@ test "sound is off until it's asked for, and a night can pass with it on" {
   tab.click("Sound")
   run_until_night(tab, 2)
   expect tab.attribute("Sound", "aria-pressed") == "true"
+}
+
+test "the whole page fits a phone, a tablet and a laptop, with no caption cut off" {
+  set_time_limit(120s)
+  tab = open_paused()
+  for (width, height) in [(360, 740), (768, 1024), (1024, 640), (1440, 800)] {
+    tab.resize(width, height)
+    expect not tab.overflows_horizontally(css("html"))
+    expect tab.bounding_box(css("main")).height == F64(height)
+    (caption, words) = (tab.bounding_box(css("#caption")), tab.bounding_box(css("#caption p")))
+    expect words.y + words.height <= caption.y + caption.height
+  }
 }

@@ -8,7 +8,7 @@ import ./rules/journal { Journal, note_on }
 import ./rules/rock { Along }
 import ./rules/space { Row, Spot }
 import ./sound
-import ./rules/events
+import ./rules/events { Happening }
 
 // A hidden tab gets no frames, so a longer gap than this isn't made up.
 const longest_frame_ms = 250.0
@@ -81,7 +81,7 @@ fn tick() {
   for happening in happenings { show(happening) }
 }
 
-fn show(happening: events.Happening) {
+fn show(happening: Happening) {
   sound.play(happening)
 
   // At this pace, a flash for every catch would hide the glowworms.

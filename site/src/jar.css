@@ -18,8 +18,12 @@ h2 { margin: 0; font: italic 400 1.1rem/1.4 var(--font-heading); }
   align-content: center;
 }
 
-@media (max-width: 44rem) {
-  #caption { height: 6.4rem; padding-left: 0.8rem; }
+@media (max-width: 64rem) {
+  #caption { height: 5.4rem; }
+}
+
+@media (max-width: 50rem) {
+  #caption { height: 7rem; padding-left: 0.8rem; }
   h2 { font-size: 1rem; }
   .jar { flex-direction: column; gap: 0.2rem; text-align: center; }
 }

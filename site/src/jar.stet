@@ -21,7 +21,7 @@ pub view Jar() {
 
 pub view Caption() {
   <div id="caption">
-    <h2>{hand.caption.title}</h2>
+    <h2 aria-live="polite">{hand.caption.title}</h2>
     <p>{hand.caption.detail}</p>
   </div>
 }

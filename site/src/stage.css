@@ -43,9 +43,11 @@ canvas { display: block; width: 100%; outline-offset: -2px; }
 .legend .draft::before { width: 1.4rem; height: 2px; background: #8ccdff; }
 .legend .shelter::before { background: #4fd68a; }
 .legend .pool::before { background: var(--amber); }
+.swipe { display: none; color: var(--faint); }
 
 /* On a phone held upright, the cave is too small to touch unless it scrolls sideways. */
 @media (max-width: 50rem) and (orientation: portrait) {
   .picture { width: 200cqh; }
   .legend { justify-content: start; }
+  .swipe { display: inline; }
 }

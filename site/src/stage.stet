@@ -63,7 +63,14 @@ pub view Stage() {
           <Icon name={icons.download}/>"Save this map"
         </button>
       }
-      if outlook.shows_currents { <Legend/> }
+      if outlook.shows_currents {
+        <Legend/>
+      } else if outlook.sight == :cave {
+        <p class="legend">
+          if game.is_paused { <span>"Paused"</span> }
+          <span class="swipe">"Swipe to look along the cave →"</span>
+        </p>
+      }
     </div>
   </tabs.Panel>
 }
