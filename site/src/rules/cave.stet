@@ -1,6 +1,6 @@
 // The whole cave, a tick at a time, and the two things that its keeper can do.
 import random { Rng }
-import ./colony { Colony }
+import ./colony { Colony, nobody_moved }
 import ./currents { Currents }
 import ./dawn
 import ./events { Happening }
@@ -113,6 +113,8 @@ pub fn Cave.settle(edit self, perch: Spot) {
 
 // A stone breaks off any threads that are in its way. Returns false if there's no room for it.
 pub fn Cave.move_stone(edit self, index: Size, x: Along, row: Row) -> Bool {
+  claim nobody_moved(old @colony, @colony)
+
   if not @rock.move_stone(index, x, row) { return false }
   @currents = Currents(@rock)
   @colony.trim_threads(@rock.blocks())
@@ -121,6 +123,8 @@ pub fn Cave.move_stone(edit self, index: Size, x: Along, row: Row) -> Bool {
 
 // Runs one tick. Its chances come from the seed, so the same cave always goes the same way.
 pub fn Cave.advance(edit self) -> List<Happening> {
+  claim @ticks % ticks_per_night == 0 or nobody_moved(old @colony, @colony)
+
   @ticks += 1
   var rng = random.stream(@seed, @ticks)
   var happenings = @fish(edit rng)
@@ -130,6 +134,8 @@ pub fn Cave.advance(edit self) -> List<Happening> {
 }
 
 fn Cave.fish(edit self, edit rng: Rng) -> List<Happening> {
+  claim nobody_moved(old @colony, @colony)
+
   draft = @draft()
   caught = midges.feed(edit @colony, edit @midges)
   var happenings = caught.map(midge => Happening.caught(midge.position))

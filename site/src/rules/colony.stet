@@ -8,6 +8,7 @@ pub const hatchling_hunger = 55
 // The glowworms are in the order that they were settled, and an heir takes its parent's place.
 pub type Colony { pub readonly worms: List<Glowworm> = [], next_id: Size = 0 }
   // No two share a perch.
+  // allow(slow-guard): the ceiling has only 576 perches.
   claim every later in 0..@worms.size {
     every earlier in 0..later { @worms[earlier].perch != @worms[later].perch }
   }
@@ -55,7 +56,7 @@ pub fn Colony.settle(
 pub fn Colony.offer_midge(edit self, spot: Spot, depth: Int) -> Bool {
   claim result == (old @worms).any(worm => worm.catches(spot, depth))
   claim @meals() == old @meals() + (if result { 1 } else { 0 })
-  claim @worms.size == old @worms.size
+  claim nobody_moved(old self, self)
   claim every i, worm in old @worms { worm.catches(spot, depth) or @worms[i] == worm }
 
   index = @worms.find_where(worm => worm.catches(spot, depth)) else return false
@@ -118,9 +119,16 @@ pub fn Colony.hatch_heir(edit self, index: Size) {
   @next_id += 1
 }
 
-pub fn Colony.remove(edit self, index: Size) { _ = @worms.remove(index) }
+// Returns the perches that have gone dark.
+pub fn Colony.remove_faded(edit self) -> List<Spot> {
+  claim every worm in old @worms { worm.lean_nights >= 10 or @worms.has(worm) }
 
-spec fn nobody_moved(before: Colony, after: Colony) -> Bool {
+  faded = @worms.filter(worm => worm.has_faded()).map(worm => worm.perch)
+  @worms.retain(worm => not worm.has_faded())
+  faded
+}
+
+pub spec fn nobody_moved(before: Colony, after: Colony) -> Bool {
   after.worms.size == before.worms.size
     and every i, worm in before.worms { after.worms[i].perch == worm.perch }
 }

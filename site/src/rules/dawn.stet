@@ -22,20 +22,31 @@ pub fn end_night(
   edit rng: Rng,
 ) -> List<Happening> {
   colony.end_night()
-  var happenings = List<Happening>()
-  for index in reverse 0..colony.worms.size {
-    worm = copy colony.worms[index]
-    if worm.has_faded() {
-      colony.remove(index)
-      happenings.push(:faded(worm.perch))
-    } else if worm.is_restless() {
-      perch = better_perch(worm.perch, colony, rock, currents) else continue
-      if colony.crawl(index, perch) { happenings.push(:crawled(worm.perch, perch)) }
-    } else if worm.is_ready_to_fly() {
-      happenings.append(lay_eggs(index, edit colony, edit jar, rock, edit rng))
-    } else if worm.stage == :pupa(0) {
-      happenings.push(:pupated(worm.perch))
+  var happenings = colony.remove_faded().map(perch => Happening.faded(perch))
+  happenings.append(move_the_restless(edit colony, rock, currents))
+  for index in 0..colony.worms.size {
+    if colony.worms[index].stage == :pupa(0) {
+      happenings.push(:pupated(colony.worms[index].perch))
     }
+
+    if colony.worms[index].is_ready_to_fly() {
+      happenings.append(lay_eggs(index, edit colony, edit jar, rock, edit rng))
+    }
+  }
+
+  happenings
+}
+
+fn move_the_restless(edit colony: Colony, rock: Rock, currents: Currents) -> List<Happening> {
+  claim colony.worms.size == old colony.worms.size
+  claim every i, worm in old colony.worms { worm.hungry_nights >= 3 or colony.worms[i] == worm }
+
+  var happenings = List<Happening>()
+  for index in 0..colony.worms.size {
+    if not colony.worms[index].is_restless() { continue }
+    from = copy colony.worms[index].perch
+    to = better_perch(from, colony, rock, currents) else continue
+    if colony.crawl(index, to) { happenings.push(:crawled(from, to)) }
   }
 
   happenings

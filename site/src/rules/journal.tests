@@ -29,10 +29,10 @@ test "each kind of happening is counted under its own name, and is news only onc
 }
 
 test "every sighting can be made, and two of them only by moving stones" {
-  set_time_limit(120s)
+  set_time_limit(5m)
   var untouched = founding.found(1), tended = founding.found(1)
   for index, x in [2900, 4500, 3950, 2250, 3420] { expect tended.move_stone(index, x, 6) }
-  (idle, diligent) = (keep(edit untouched, 75), keep(edit tended, 75))
+  (idle, diligent) = (keep(edit untouched, 100), keep(edit tended, 100))
   expect Sighting.all.filter(it => idle.night_of(it) is none) == [:rich_water, :galaxy]
   expect Sighting.all.filter(it => diligent.night_of(it) is none) == []
   expect idle.night_of(:column) == 3 and idle.night_of(:colonnade) == 70

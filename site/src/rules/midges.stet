@@ -1,6 +1,6 @@
 // The midges, which hatch from the stream and fly up toward the lights.
 import random { Rng }
-import ./colony { Colony }
+import ./colony { Colony, nobody_moved }
 import ./currents { Currents, Flow }
 import ./space { Spot, all_spots, cave_height, lane_width, row_depth }
 
@@ -85,6 +85,7 @@ pub fn feed(edit colony: Colony, edit midges: List<Midge>) -> List<Midge> {
   claim colony.meals() == old colony.meals() + result.size
   claim midges.size == old midges.size - result.size
   claim is_permutation(midges + result, old midges)
+  claim nobody_moved(old colony, colony)
 
   var flying = List<Midge>(), caught = List<Midge>()
   for done, midge in midges {
