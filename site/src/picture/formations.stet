@@ -7,7 +7,7 @@ import ./brush { Brush }
 import ./noise { mix, ragged, wave }
 import ./perspective { Point, on_water, project, scale_at }
 
-const slice_count = 56
+const slice_count = 44
 
 // A level cut through a formation, in the cave's millimeters.
 data Slice { y: F64, left: F64, right: F64 }

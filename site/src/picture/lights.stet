@@ -25,8 +25,8 @@ pub fn draw_body(brush: Brush, worm: Glowworm) {
     brush.trace([on_ceiling(worm.perch), on_ceiling(worm.perch) + heading * length])
     brush.stroke("rgb(150 200 190 / 0.22)", 2.2 * scale_at(z))
   } else {
-    brush.trace([0.3, 0.55].map(share => project(x, share * F64(min(worm.threads, 130)), z)))
-    brush.stroke("rgb(215 205 160 / 0.45)", 4.5 * scale_at(z))
+    middle = project(x, 0.4 * F64(min(worm.threads, 130)), z)
+    brush.halo(middle, 7.0 * scale_at(z), 1.0, tint: :green, stretch: 2.6)
   }
 }
 

@@ -1,9 +1,16 @@
 // Irregularity that's the same in every frame, so nothing has to remember it.
+import random
+
+const deck_size = 4093
+const deck: List<F64> = deal()
+
+fn deal() -> List<F64> {
+  var rng = random.new(1)
+  List.filled_by(deck_size, _ => F64(rng.below(1000)) / 1000.0)
+}
 
 // A number from 0 to 1 that looks random, and depends only on the arguments.
-pub fn scatter(a: Int, b: Int) -> F64 {
-  ((F64(a) * 127.1 + F64(b) * 311.7 + 1.0).sin() * 43758.5453).floor_mod(1.0)
-}
+pub fn scatter(a: Int, b: Int) -> F64 { deck[(a + 619 * b).floor_mod(deck_size)] }
 
 // The same, from -1 to 1.
 pub fn wobble(a: Int, b: Int) -> F64 { 2.0 * scatter(a, b) - 1.0 }

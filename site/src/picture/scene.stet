@@ -38,7 +38,6 @@ pub fn Painter.on(canvas: HTMLCanvasElement) -> Painter? {
 pub fn Painter.draw(self, cave: Cave, motion: Motion, gaze: Gaze) {
   resolution = F64(@brush.pen.canvas.width) / width
   @brush.pen.set_transform(resolution, 0, 0, resolution, 0, 0)
-  @brush.pen.line_cap = :round
   if gaze.upturn < 0.5 {
     @draw_cave(cave, motion, gaze.shows_currents)
     if gaze.marked is some(perch) { guides.mark_perch(@brush, perch) }

@@ -56,9 +56,10 @@ pub fn draw(brush: Brush, worm: Glowworm, sweep: Block, glow: F64, seconds: F64)
   rgb = if worm.is_tangled() { "255 190 120" } else { "130 230 255" }
   brush.stroke("rgb({rgb} / {near * (0.06 + 0.16 * glow)})", 0.8)
 
-  // Dashes with no length are the beads of glue.
-  brush.pen.set_line_dash([0.01, near * mix(9.0, 14.0, scatter(worm.perch.index(), 9))])
-  brush.stroke("rgb({rgb} / {near * (0.16 + 0.42 * glow)})", 2.1 * near)
+  // Short dashes are the beads of glue. They're too small to need round ends, which are slow.
+  bead = 1.9 * near
+  brush.pen.set_line_dash([bead, near * mix(7.5, 12.5, scatter(worm.perch.index(), 9))])
+  brush.stroke("rgb({rgb} / {near * (0.16 + 0.42 * glow)})", bead)
   brush.pen.set_line_dash(List<F64>())
   if worm.is_tangled() { draw_knot(brush, lines[0], z) }
 }

@@ -2,8 +2,9 @@
 // much of that as the glowworms light up.
 import browser
 import ../rules/glowworm { Glowworm }
-import ../rules/space { cave_depth }
+import ../rules/space { cave_depth, cave_width }
 import ./brush { Brush }
+import ./lights
 import ./noise { mix, ragged, scatter }
 import ./perspective { Point, height, on_ceiling, on_water, project, recession, scale_at, width }
 
@@ -19,7 +20,7 @@ pub fn Vault.painted(brush: Brush) -> Vault? {
     paint_ledge(rock, z)
   }
 
-  Vault { rock, light: try brush.new_layer(0.2) }
+  Vault { rock, light: try brush.new_layer(0.07) }
 }
 
 pub fn Vault.draw(self, brush: Brush, worms: [Glowworm]) {
@@ -41,7 +42,12 @@ fn Vault.gather_light(self, worms: [Glowworm]) {
       (at, near) = (on_ceiling(worm.perch), scale_at(worm.perch.z()))
       glow = F64(worm.glow()) / 1000.0
       @light.halo(at, 230.0 * near, 0.24 * glow, stretch: 0.7)
-      @light.halo(Point { x: at.x, y: 540.0 }, 380.0, 0.028 * glow)
+    }
+
+    // The wall and the water are too far off to show each light, so a few wide halos do for all.
+    for x in 300..cave_width by 600 {
+      level = lights.light_at(F64(x), 1200.0, worms)
+      @light.halo(project(F64(x), 1400.0, 1200.0), 400.0, 0.5 * level)
     }
   })
 }
