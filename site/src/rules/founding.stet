@@ -1,21 +1,24 @@
 // Makes a new cave from a seed.
 import random { Rng }
-import ./cave { Cave }
+import ./cave { Cave, Snapshot }
 import ./colony { Colony }
 import ./currents { Currents }
 import ./dawn
 import ./glowworm { Lineage }
+import ./midges { Midge }
 import ./rock { Formation, Rock, Stone }
 import ./space { all_spots, cave_height }
+import ./weather { Weather }
 
 const wild_larvae = 64
+const midges_at_first = 50
 
 // Each formation has its usual place, and the number of nights that it takes to join. Their rows
 // are apart from the stones', so nothing overlaps wherever the seed puts it.
 data Plan { lane: Int, row: space.Row, nights: Int, drip: Int }
 
 const plans = [
-  Plan { lane: 17, row: 5, nights: 3, drip: 60 },
+  Plan { lane: 17, row: 5, nights: 2, drip: 70 },
   Plan { lane: 33, row: 9, nights: 9, drip: 50 },
   Plan { lane: 4, row: 2, nights: 16, drip: 35 },
   Plan { lane: 9, row: 9, nights: 25, drip: 32 },
@@ -45,7 +48,20 @@ pub fn found(seed: u32) -> Cave {
   }
 
   jar = List.filled_by(dawn.jar_size, i => Lineage { family: wild_larvae + i })
-  Cave(seed, layout, wild_colony(layout, edit rng), jar)
+  wild = wild_colony(layout, edit rng)
+  swarm = first_midges(Currents(layout), wild, edit rng)
+  Cave.restore(Snapshot { seed, ticks: 0, rock: layout, colony: wild, midges: swarm, jar })
+}
+
+// Some midges are already on their way up when the keeper arrives.
+fn first_midges(flows: Currents, wild: Colony, edit rng: Rng) -> List<Midge> {
+  var swarm = List<Midge>()
+  for _ in 0..midges_at_first {
+    swarm.push(Midge.hatch(flows, wild, edit rng))
+    for edit midge in swarm { midge.fly(flows.air, Weather.gentle.draft, edit rng) }
+  }
+
+  swarm
 }
 
 // The larvae that were here first have mostly found the midges, and have their threads out.

@@ -6,7 +6,7 @@ import ./weather { ticks_per_night }
 test "a new cave has 64 lights, a full jar, and no rock inside other rock" {
   for seed in 0..12 {
     fresh = found(u32(seed))
-    expect fresh.colony.worms.size == 64 and fresh.jar.size == 12
+    expect fresh.colony.worms.size == 64 and fresh.jar.size == 12 and fresh.midges.size == 50
     blocks = fresh.rock.blocks()
     for i, block in blocks { expect block.is_clear_of(blocks[..i]) }
   }

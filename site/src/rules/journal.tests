@@ -35,5 +35,5 @@ test "every sighting can be made, and two of them only by moving stones" {
   (idle, diligent) = (keep(edit untouched, 100), keep(edit tended, 100))
   expect Sighting.all.filter(it => idle.night_of(it) is none) == [:rich_water, :galaxy]
   expect Sighting.all.filter(it => diligent.night_of(it) is none) == []
-  expect idle.night_of(:column) == 3 and idle.night_of(:colonnade) == 70
+  expect idle.night_of(:column) == 2 and idle.night_of(:colonnade) == 70
 }
