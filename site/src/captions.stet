@@ -57,7 +57,8 @@ fn for_glowworm(worm: Glowworm) -> Caption {
   }
 
   var detail = "{appetite}, at {worm.glow() / 10}% glow. {about_threads(worm)}"
-  detail += " It has eaten {worm.meals.with_noun("midge", "midges")}, and needs {meals_to_pupate} to pupate."
+  needs = if worm.meals < meals_to_pupate { "{meals_to_pupate}" } else { "to end a night fed" }
+  detail += " It has eaten {worm.meals.with_noun("midge", "midges")}, and needs {needs} to pupate."
   if worm.hungry_nights > 0 {
     detail += " It has had {worm.hungry_nights.with_noun("hungry night", "hungry nights")} here."
   }

@@ -19,6 +19,8 @@ test "a larva's caption follows its life" {
   for _ in 0..400 { worm.tend_threads() }
   expect for_glowworm(worm).detail.contains("Since a tangle, it keeps its threads to 63 cm.")
   expect for_glowworm(worm).detail.ends_with("It has had 1 hungry night here.")
+  for _ in 0..9 { worm.eat() }
+  expect for_glowworm(worm).detail.contains("10 midges, and needs to end a night fed to pupate.")
 }
 
 test "a stalactite's caption counts the nights until it joins" {
