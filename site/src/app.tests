@@ -59,3 +59,10 @@ test "the whole page fits a phone, a tablet and a laptop, with no caption cut of
     expect words.y + words.height <= caption.y + caption.height
   }
 }
+
+test "nothing breaks when someone presses things at random" {
+  set_time_limit(5m)
+  tab = open_paused()
+  tab.run_random_steps(30)
+  expect text_of(tab, "h1") == "The Glowworm Ceiling"
+}

@@ -1,9 +1,62 @@
-import test_tabs
-import ./keeper { color_at, open_paused, point_at, text_of }
-import ./picture/perspective { on_ceiling, on_chart, on_water, project }
+import json
+import test_tabs { BrowserTab }
+import ./keeper { color_at, open_paused, open_saved, point_at, text_of }
+import ./picture/perspective { Point, on_ceiling, on_chart, on_water, project, seat_x, seat_z }
+import ./rules/cave { Cave }
+import ./rules/colony { Colony }
+import ./rules/glowworm { Lineage }
+import ./rules/rock { Formation, Rock }
 import ./rules/space { Spot }
+import ./saving { Saved }
 
 with test_tabs
+
+const starving = Spot { lane: 14, row: 1 }
+const full = Spot { lane: 32, row: 1 }
+const column = Formation { lane: 22, row: 9, grown: 2000, drip: 10 }
+const unjoined = Formation { lane: 27, row: 9, grown: 1500, drip: 10 }
+
+fn open_still_life() -> BrowserTab {
+  var pair = Colony()
+  expect pair.settle(Lineage { family: 0 }, starving, hunger: 100)
+  expect pair.settle(Lineage { family: 1 }, full, hunger: 0)
+  for _ in 0..400 { pair.tend_threads() }
+  kept = Cave(1, Rock { formations: [column, unjoined] }, pair, [Lineage { family: 2 }])
+  open_saved(json.encode(Saved { cave: kept.snapshot() }))
+}
+
+// Looks along a level line under a perch for pixels that stand out from the dark behind them.
+fn shows_threads(tab: BrowserTab, perch: Spot, depth: F64) -> Bool {
+  start = project(seat_x(perch), depth, seat_z(perch))
+  var greens = List<Int>()
+  for step in 0..48 {
+    greens.push(color_at(tab, start + Point { x: F64(step), y: 0.0 }).g)
+  }
+
+  (greens.max() else 0) - (greens.min() else 0) > 16
+}
+
+test "the hungry glowworm is drawn brighter, and with its threads a meter long" {
+  set_time_limit(120s)
+  tab = open_still_life()
+  beside = Point { x: 0.0, y: -7.0 }
+  expect color_at(tab, on_ceiling(starving) + beside).g
+    > 2 * color_at(tab, on_ceiling(full) + beside).g
+  expect shows_threads(tab, starving, 960.0) and not shows_threads(tab, starving, 1040.0)
+  expect not shows_threads(tab, full, 960.0)
+}
+
+test "a column is drawn whole, a younger formation has a gap, and neither takes a larva" {
+  tab = open_still_life()
+  [whole, gap] = [column, unjoined].map(it => project(it.spot().x() - 15.0, 1150.0, it.spot().z()))
+    else panic("there are two")
+  expect color_at(tab, whole).b > color_at(tab, gap).b + 15
+  keeper.click_perch(tab, column.spot())
+  expect text_of(tab, "#caption h2") == "A column"
+  keeper.click_perch(tab, unjoined.spot())
+  expect text_of(tab, "#caption h2") == "A stalactite, 50 cm from its stalagmite"
+  expect (text_of(tab, "#lights"), text_of(tab, "#jar b")) == ("2", "1")
+}
 
 test "the currents show shelter to the right of a cairn, and a pool to the left of a slab" {
   tab = open_paused()
