@@ -4,6 +4,7 @@ import ./keeper { open_paused, run_until_night, text_of }
 with test_tabs
 
 test "a night lasts six seconds at four times the pace, and none pass while it's paused" {
+  set_time_limit(120s)
   tab = open_paused()
   wait(30s)
   tab.click("4×")

@@ -40,3 +40,9 @@ test "a bare perch's caption tells of its shelter and its midges" {
   expect for_perch(kept, Spot { lane: 17, row: 11 }).title == "A windswept perch with few midges"
   expect for_perch(kept, Spot { lane: 45, row: 5 }).title == "An open perch with few midges"
 }
+
+// The 576 spots raise 40.3 midges with no pool, and this slab's is outside the cave.
+test "a stone's caption counts the midges of the whole stream" {
+  kept = Cave(1, Rock { stones: [Stone { shape: :slab, x: 0, row: 5 }] }, Colony(), [])
+  expect for_stone(kept, 0).detail.ends_with("raises about 40 midges a night.")
+}

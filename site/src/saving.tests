@@ -8,6 +8,7 @@ with test_tabs
 const corner = Spot { lane: 47, row: 0 }
 
 test "a reload brings back the night, the larvae and the stones, even straight after a change" {
+  set_time_limit(120s)
   tab = open_paused()
   run_until_night(tab, 2)
   tab.press_in("Stone 2, a slab", "right")

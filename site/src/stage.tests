@@ -16,20 +16,20 @@ const full = Spot { lane: 32, row: 1 }
 const column = Formation { lane: 22, row: 9, grown: 2000, drip: 10 }
 const unjoined = Formation { lane: 27, row: 9, grown: 1500, drip: 10 }
 
-fn open_still_life() -> BrowserTab {
+fn open_still_life(formations: List<Formation> = [column, unjoined]) -> BrowserTab {
   var pair = Colony()
   expect pair.settle(Lineage { family: 0 }, starving, hunger: 100)
   expect pair.settle(Lineage { family: 1 }, full, hunger: 0)
   for _ in 0..400 { pair.tend_threads() }
-  kept = Cave(1, Rock { formations: [column, unjoined] }, pair, [Lineage { family: 2 }])
+  kept = Cave(1, Rock { formations }, pair, [Lineage { family: 2 }])
   open_saved(json.encode(Saved { cave: kept.snapshot() }))
 }
 
 // Looks along a level line under a perch for pixels that stand out from the dark behind them.
-fn shows_threads(tab: BrowserTab, perch: Spot, depth: F64) -> Bool {
+fn shows_threads(tab: BrowserTab, perch: Spot, depth: F64, from: Int = 0) -> Bool {
   start = project(seat_x(perch), depth, seat_z(perch))
   var greens = List<Int>()
-  for step in 0..48 {
+  for step in from..48 {
     greens.push(color_at(tab, start + Point { x: F64(step), y: 0.0 }).g)
   }
 
@@ -92,4 +92,12 @@ test "four larvae that are settled on the star map make a constellation, and shi
   expect tab.downloads()[0].body[1..4] == "PNG"
   tab.click("Cave")
   expect perches.all(perch => color_at(tab, on_ceiling(perch)).g > 200)
+}
+
+test "threads are drawn leaning in the draft, unless there's rock just to their right" {
+  set_time_limit(120s)
+  expect shows_threads(open_still_life(), starving, 960.0, from: 15)
+  hemmed_in = open_still_life(formations: [Formation { lane: 16, row: 1, grown: 400, drip: 10 }])
+  expect shows_threads(hemmed_in, starving, 960.0, from: -15)
+  expect not shows_threads(hemmed_in, starving, 960.0, from: 15)
 }

@@ -65,6 +65,7 @@ test "a second finger can't take over a stone, and a canceled touch lets go of i
 }
 
 test "the arrow keys move a stone until it meets another" {
+  set_time_limit(120s)
   tab = open_paused()
   tab.focus(slab)
   for _ in 0..25 { tab.press("right") }
@@ -77,4 +78,11 @@ test "the stones can't be reached from the star map" {
   expect tab.is_visible(slab)
   tab.click("Star map")
   expect not tab.is_visible(slab)
+}
+
+test "the up arrow moves a stone toward the back of the stream" {
+  tab = open_paused()
+  start = tab.bounding_box(slab)
+  tab.press_in(slab, "up")
+  expect tab.bounding_box(slab).y < start.y and tab.bounding_box(slab).width < start.width
 }

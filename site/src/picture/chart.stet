@@ -89,15 +89,12 @@ fn draw_figures(brush: Brush, figures: [Figure]) {
 }
 
 fn draw_title(brush: Brush, kept: Cave) {
-  count = kept.colony.worms.size.with_noun("light", "lights")
   write(brush, "The Glowworm Ceiling", Point { x: width / 2.0, y: 718.0 }, 32, 0.95)
-  write(
-    brush,
-    "{count}, as they stood on night {kept.night()}",
-    Point { x: width / 2.0, y: 754.0 },
-    18,
-    0.7,
-  )
+  write(brush, subtitle(kept), Point { x: width / 2.0, y: 754.0 }, 18, 0.7)
+}
+
+fn subtitle(kept: Cave) -> Text {
+  "{kept.colony.worms.size.with_noun("light", "lights")}, as seen on night {kept.night()}"
 }
 
 fn write(brush: Brush, text: Str, at: Point, size: Int, alpha: F64) {

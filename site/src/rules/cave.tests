@@ -75,3 +75,10 @@ test "a restored cave is the cave that was saved" {
   _ = run(edit cave, 300)
   expect Cave.restore(cave.snapshot()) == cave
 }
+
+test "a night without a meal adds 30 to a larva's hunger" {
+  var cave = Cave(1, Rock {}, Colony(), [Lineage { family: 0 }])
+  cave.settle(Spot { lane: 0, row: 0 })
+  _ = run(edit cave, ticks_per_night)
+  expect (cave.colony.worms[0].meals, cave.colony.worms[0].hunger) == (0, 85)
+}
