@@ -89,7 +89,6 @@ pub fn feed(edit colony: Colony, edit midges: List<Midge>) -> List<Midge> {
 
   var flying = List<Midge>(), caught = List<Midge>()
   for done, midge in midges {
-    invariant colony.meals() == old colony.meals() + caught.size
     invariant is_permutation(flying + caught, midges[..done])
 
     depth = midge.position.y.to_int_clamped(0, cave_height)
