@@ -51,3 +51,8 @@ canvas { display: block; width: 100%; outline-offset: -2px; }
   .legend { justify-content: start; }
   .swipe { display: inline; }
 }
+
+/* On a phone held sideways, the cave takes the width and the page scrolls down to the controls. */
+@media (max-height: 30rem) {
+  .stage { min-height: min(50vw, 80dvh); }
+}
