@@ -4,7 +4,7 @@ import ./keeper { color_at, open_paused, open_saved, point_at, text_of }
 import ./picture/perspective { Point, on_ceiling, on_chart, on_water, project, seat_x, seat_z }
 import ./rules/cave { Cave }
 import ./rules/colony { Colony }
-import ./rules/glowworm { Lineage }
+import ./rules/glowworm { Hunger, Lineage }
 import ./rules/rock { Formation, Rock }
 import ./rules/space { Spot }
 import ./saving { Saved }
@@ -44,6 +44,44 @@ test "the hungry glowworm is drawn brighter, and with its threads a meter long" 
     > 2 * color_at(tab, on_ceiling(full) + beside).g
   expect shows_threads(tab, starving, 960.0) and not shows_threads(tab, starving, 1040.0)
   expect not shows_threads(tab, full, 960.0)
+}
+
+// These go from the best fed to the hungriest, which is neither their order along the ceiling nor
+// the order that they're settled in.
+const ladder: List<(Spot, Hunger)> = [
+  (Spot { lane: 28, row: 3 }, 0),
+  (Spot { lane: 10, row: 3 }, 30),
+  (Spot { lane: 38, row: 3 }, 60),
+  (Spot { lane: 19, row: 3 }, 100),
+]
+
+fn open_ladder() -> BrowserTab {
+  var larvae = Colony()
+  for (perch, hunger) in ladder.sorted_by(rung => rung.0.lane) {
+    expect larvae.settle(Lineage { family: 0 }, perch, hunger: hunger)
+  }
+
+  open_saved(json.encode(Saved { cave: Cave(1, Rock {}, larvae, []).snapshot() }))
+}
+
+// Reads each light's inner and outer halo. Its very middle is white for any hungry larva.
+fn expect_each_brighter(tab: BrowserTab, lights: [Point]) {
+  for above in [5.0, 16.0] {
+    var greens = List<Int>()
+    for light in lights {
+      greens.push(color_at(tab, light - Point { x: 0.0, y: above }).g)
+    }
+
+    expect greens[0] < greens[1] < greens[2] < greens[3]
+  }
+}
+
+test "the hungrier a glowworm is, the brighter it's drawn, in the cave and on the star map" {
+  set_time_limit(120s)
+  tab = open_ladder()
+  expect_each_brighter(tab, ladder.map(rung => on_ceiling(rung.0)))
+  tab.click("Star map")
+  expect_each_brighter(tab, ladder.map(rung => on_chart(rung.0)))
 }
 
 test "a column is drawn whole, a younger formation has a gap, and neither takes a larva" {
