@@ -34,7 +34,7 @@ test "a bare perch's caption tells of its shelter and its midges" {
     Stone { shape: :cairn, x: 1500, row: 5 },
     Stone { shape: :slab, x: 2100, row: 5 },
   ]
-  kept = Cave(1, Rock { stones }, Colony(), [])
+  kept = Cave(1, Rock(stones: stones), Colony(), [])
   expect for_perch(kept, Spot { lane: 17, row: 5 }).title
     == "A sheltered perch with clouds of midges"
   expect for_perch(kept, Spot { lane: 17, row: 11 }).title == "A windswept perch with few midges"
@@ -43,6 +43,6 @@ test "a bare perch's caption tells of its shelter and its midges" {
 
 // The 576 spots raise 40.3 midges with no pool, and this slab's is outside the cave.
 test "a stone's caption counts the midges of the whole stream" {
-  kept = Cave(1, Rock { stones: [Stone { shape: :slab, x: 0, row: 5 }] }, Colony(), [])
+  kept = Cave(1, Rock(stones: [Stone { shape: :slab, x: 0, row: 5 }]), Colony(), [])
   expect for_stone(kept, 0).detail.ends_with("raises about 40 midges a night.")
 }

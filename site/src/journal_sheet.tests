@@ -23,7 +23,7 @@ fn open_small_cave() -> BrowserTab {
   ]
 
   open_saved(json.encode(Saved {
-    cave: Snapshot { ..Cave(1, Rock {}, pair, []).snapshot(), ticks: 1100 },
+    cave: Snapshot { ..Cave(1, Rock(), pair, []).snapshot(), ticks: 1100 },
     journal: journal.Journal { nights, seen: [journal.FirstSeen { sighting: :gnat, night: 3 }] },
   }))
 }

@@ -1,4 +1,4 @@
-import test_tabs { css, wait }
+import test_tabs { BrowserTab, css, wait }
 import ./keeper { click_perch, open_paused, open_saved, run_until_night, text_of }
 import ./rules/founding
 import ./rules/space { Spot }
@@ -47,4 +47,46 @@ test "a saved cave in which two larvae share a perch is refused, and the keeper 
   )
 
   expect tab.has_text(css(".toast"), "couldn't be read")
+}
+
+// A cave on its fifth night, as the page saves one. The tests below each change one thing in it.
+const sample = `{"cave":{"seed":1,"ticks":1100,"midges":[],"jar":[{"family":2}],`
+  + `"rock":{"formations":[{"lane":10,"row":3,"grown":1000,"drip":10},`
+  + `{"lane":20,"row":3,"grown":0,"drip":10}],`
+  + `"stones":[{"shape":"slab","x":3000,"row":3},{"shape":"cairn","x":4000,"row":3}]},`
+  + `"colony":{"next_id":2,"worms":[`
+  + `{"id":0,"lineage":{"family":0},"perch":{"lane":5,"row":3},"hunger":50},`
+  + `{"id":1,"lineage":{"family":1},"perch":{"lane":6,"row":3},"hunger":50}]}}}`
+
+fn open_changed(from: Str, to: Str) -> BrowserTab {
+  expect sample.contains(from)
+  open_saved(sample.replace(from, to))
+}
+
+fn expect_opened(from: Str, to: Str) {
+  tab = open_changed(from, to)
+  expect tab.count(css(".toast")) == 0
+  expect (text_of(tab, "#night"), text_of(tab, "#lights")) == ("5", "2")
+}
+
+fn expect_refused(from: Str, to: Str) {
+  tab = open_changed(from, to)
+  expect tab.has_text(css(".toast"), "couldn't be read")
+  expect (text_of(tab, "#night"), text_of(tab, "#lights")) == ("1", "64")
+}
+
+test "a saved cave opens if a stone just touches a stalagmite or another stone" {
+  expect_opened(`"x":4000`, each(`"x":1400`, `"x":3460`))
+}
+
+test "a saved cave with a stone in another stone is refused" {
+  expect_refused(`"x":4000`, each(`"x":3000`, `"x":3459`))
+}
+
+test "a saved cave with a stone in a stalagmite, or where one will grow, is refused" {
+  expect_refused(`"x":4000`, each(`"x":1399`, `"x":2050`))
+}
+
+test "a saved cave with one stalactite in another is refused" {
+  expect_refused(`"lane":20`, `"lane":12`)
 }

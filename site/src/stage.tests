@@ -21,7 +21,7 @@ fn open_still_life(formations: List<Formation> = [column, unjoined]) -> BrowserT
   expect pair.settle(Lineage { family: 0 }, starving, hunger: 100)
   expect pair.settle(Lineage { family: 1 }, full, hunger: 0)
   for _ in 0..400 { pair.tend_threads() }
-  kept = Cave(1, Rock { formations }, pair, [Lineage { family: 2 }])
+  kept = Cave(1, Rock(formations: formations), pair, [Lineage { family: 2 }])
   open_saved(json.encode(Saved { cave: kept.snapshot() }))
 }
 
@@ -61,7 +61,7 @@ fn open_ladder() -> BrowserTab {
     expect larvae.settle(Lineage { family: 0 }, perch, hunger: hunger)
   }
 
-  open_saved(json.encode(Saved { cave: Cave(1, Rock {}, larvae, []).snapshot() }))
+  open_saved(json.encode(Saved { cave: Cave(1, Rock(), larvae, []).snapshot() }))
 }
 
 // Reads each light's inner and outer halo. Its very middle is white for any hungry larva.

@@ -10,10 +10,9 @@ fn small_cave(seed: u32 = 1) -> Cave {
   }
 
   for _ in 0..400 { larvae.tend_threads() }
-  layout = Rock {
-    formations: [Formation { lane: 24, row: 5, grown: 1990, drip: 10 }],
-    stones: [Stone { shape: :cairn, x: 4400, row: 0 }],
-  }
+  layout = Rock(formations: [Formation { lane: 24, row: 5, grown: 1990, drip: 10 }], stones: [
+    Stone { shape: :cairn, x: 4400, row: 0 },
+  ])
 
   Cave(seed, layout, larvae, [Lineage { family: 3 }, Lineage { family: 4 }])
 }
@@ -65,7 +64,7 @@ test "long threads often tangle in the open, and never behind a column" {
 }
 
 test "an empty jar gets one stray larva at dawn" {
-  var cave = Cave(1, Rock {}, Colony(), [])
+  var cave = Cave(1, Rock(), Colony(), [])
   _ = run(edit cave, 2 * ticks_per_night)
   expect cave.jar.size == 1
 }
@@ -77,7 +76,7 @@ test "a restored cave is the cave that was saved" {
 }
 
 test "a night without a meal adds 30 to a larva's hunger" {
-  var cave = Cave(1, Rock {}, Colony(), [Lineage { family: 0 }])
+  var cave = Cave(1, Rock(), Colony(), [Lineage { family: 0 }])
   cave.settle(Spot { lane: 0, row: 0 })
   _ = run(edit cave, ticks_per_night)
   expect (cave.colony.worms[0].meals, cave.colony.worms[0].hunger) == (0, 85)

@@ -3,15 +3,15 @@ const right_of_it = Spot { lane: 27, row: 5 }
 const beside_it = Spot { lane: 24, row: 10 }
 
 fn around_stone(shape: rock.Shape) -> Currents {
-  Currents(Rock { stones: [Stone { shape, x: 2450, row: 5 }] })
+  Currents(Rock(stones: [Stone { shape, x: 2450, row: 5 }]))
 }
 
 fn around_formation(grown: rock.Height) -> Currents {
-  Currents(Rock { formations: [Formation { lane: 24, row: 5, grown, drip: 1 }] })
+  Currents(Rock(formations: [Formation { lane: 24, row: 5, grown, drip: 1 }]))
 }
 
 test "an empty cave has even currents and few midges" {
-  currents = Currents(Rock {})
+  currents = Currents(Rock())
   expect all_spots.all(spot => currents.air.at(spot) == 1.0 and currents.water.at(spot) == 1.0)
   expect currents.midges_a_night().is_near(576.0 * 0.07, 0.001)
   expect currents.air.streamline(7, 0.25) == 600.0

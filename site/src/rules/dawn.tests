@@ -15,7 +15,7 @@ fn Scene.new(hunger: glowworm.Hunger, meals: Int = 0) -> Scene {
 }
 
 fn Scene.pass(edit self, nights: Size) -> List<List<Happening>> {
-  layout = Rock { stones: [Stone { shape: :slab, x: 2710, row: 5 }] }
+  layout = Rock(stones: [Stone { shape: :slab, x: 2710, row: 5 }])
   var rng = random.new(1), dawns = List<List<Happening>>()
   for _ in 0..nights {
     dawns.push(end_night(edit @larvae, edit @jar, layout, Currents(layout), edit rng))

@@ -39,13 +39,13 @@ const stones = [
 
 pub fn found(seed: u32) -> Cave {
   var rng = random.new(seed)
-  layout = Rock {
+  layout = Rock(
     formations: plans.map(plan => {
       grown = cave_height - plan.nights * plan.drip
       Formation { lane: plan.lane + rng.below(3) - 1, row: plan.row, grown, drip: plan.drip }
     }),
     stones: stones.map(stone => Stone { ..stone, x: stone.x + rng.below(201) - 100 }),
-  }
+  )
 
   jar = List.filled_by(dawn.jar_size, i => Lineage { family: wild_larvae + i })
   wild = wild_colony(layout, edit rng)

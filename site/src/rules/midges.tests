@@ -16,7 +16,7 @@ fn fishing(larvae: [(Spot, Hunger)]) -> Colony {
 
 // The pool behind this slab is under the two perches.
 fn pool() -> Currents {
-  Currents(Rock { stones: [Stone { shape: :slab, x: 2710, row: 5 }] })
+  Currents(Rock(stones: [Stone { shape: :slab, x: 2710, row: 5 }]))
 }
 
 fn midge_at(x: F64, y: F64) -> Midge {

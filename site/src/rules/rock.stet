@@ -1,5 +1,6 @@
 // All the rock in the cave: the formations that grow by themselves, and the stones that the keeper
 // moves.
+import json { Json }
 import ./space { Block, Lane, Row, Spot, cave_height, cave_width, lane_width }
 
 pub const formation_width = 3 * lane_width
@@ -41,7 +42,45 @@ pub fn Stone.block(self) -> Block {
   Block { row: @row, left, right: left + @shape.width, top, bottom: cave_height }
 }
 
-pub data Rock { formations: List<Formation> = [], stones: List<Stone> = [] }
+pub type Rock {
+  pub readonly formations: List<Formation> = [],
+  pub readonly stones: List<Stone> = [],
+}
+  claim are_apart(@formations, @stones)
+
+pub Rock is Json
+
+pub fn Rock.new(take formations: List<Formation> = [], take stones: List<Stone> = []) -> Rock {
+  proved require are_apart(formations, stones)
+
+  Rock { formations, stones }
+}
+
+// No rock is inside other rock, or where other rock is going to grow.
+fn are_apart(formations: [Formation], stones: [Stone]) -> Bool {
+  none_overlap(formations.map(formation => formation.shaft()))
+    and none_overlap(stones.map(stone => stone.block()))
+    and stones.all(stone => formations.all(it => not it.shaft().overlaps(stone.block())))
+}
+
+fn none_overlap(blocks: [Block]) -> Bool {
+  every later in 0..blocks.size {
+    every earlier in 0..later { not blocks[earlier].overlaps(blocks[later]) }
+  }
+}
+
+// No point of a stone is in another stone, a stalactite or a stalagmite.
+pub proof fn no_stone_is_in_other_rock(rock: Rock, row: Row, x: Int, y: Int) {
+  claim every i, stone in rock.stones {
+    if stone.block().holds(row, x, y) {
+      (every j, other in rock.stones { i == j or not other.block().holds(row, x, y) })
+        and every formation in rock.formations {
+          not formation.stalactite().holds(row, x, y)
+            and not formation.stalagmite().holds(row, x, y)
+        }
+    }
+  }
+}
 
 // Blocks that between them hold all of the rock.
 pub fn Rock.blocks(self) -> List<Block> {
@@ -65,7 +104,13 @@ pub fn Rock.covers(self, perch: Spot) -> Bool { @formation_over(perch) is not no
 // Returns false, and moves nothing, if other rock is there or is going to grow there.
 pub fn Rock.move_stone(edit self, index: Size, x: Along, row: Row) -> Bool {
   require index < @stones.size
+  spec wanted = Stone { ..old @stones[index], x, row }
+  claim result
+    == old ((every formation in @formations { not formation.shaft().overlaps(wanted.block()) })
+      and every i, other in @stones { i == index or not other.block().overlaps(wanted.block()) })
+  claim if result { @stones == (old @stones).with_item_at(index, wanted) }
   claim result or identical(self, old self)
+  claim @formations == old @formations
 
   moved = Stone { ..@stones[index], x, row }
   if @formations.any(formation => formation.shaft().overlaps(moved.block())) { return false }
@@ -79,6 +124,11 @@ pub fn Rock.move_stone(edit self, index: Size, x: Along, row: Row) -> Bool {
 
 // Adds a night's growth, and returns where that has made new columns.
 pub fn Rock.grow(edit self) -> List<Spot> {
+  claim @stones == old @stones and @formations.size == old @formations.size
+  claim every i, was in old @formations {
+    @formations[i] == Formation { ..was, grown: min(was.grown + was.drip, cave_height) }
+  }
+
   var joined = List<Spot>()
   for edit formation in @formations {
     if formation.is_column() { continue }

@@ -1,8 +1,8 @@
 fn small_rock() -> Rock {
-  Rock {
-    formations: [Formation { lane: 10, row: 3, grown: 1900, drip: 60 }],
-    stones: [Stone { shape: :slab, x: 3000, row: 3 }, Stone { shape: :cairn, x: 4000, row: 5 }],
-  }
+  Rock(formations: [Formation { lane: 10, row: 3, grown: 1900, drip: 60 }], stones: [
+    Stone { shape: :slab, x: 3000, row: 3 },
+    Stone { shape: :cairn, x: 4000, row: 5 },
+  ])
 }
 
 test "a stalactite and its stalagmite join once, and then stop growing" {
