@@ -1,7 +1,7 @@
 import json
 import test_tabs { BrowserTab, css }
 import ./keeper { open_paused, open_saved, run_until_night, text_of }
-import ./rules/cave { Cave, Snapshot }
+import ./rules/cave { Cave }
 import ./rules/colony { Colony }
 import ./rules/glowworm { Lineage }
 import ./rules/rock { Rock }
@@ -23,7 +23,7 @@ fn open_small_cave() -> BrowserTab {
   ]
 
   open_saved(json.encode(Saved {
-    cave: Snapshot { ..Cave(1, Rock(), pair, []).snapshot(), ticks: 1100 },
+    cave: Cave(1, Rock(), pair, [], ticks: 1100).snapshot(),
     journal: journal.Journal { nights, seen: [journal.FirstSeen { sighting: :gnat, night: 3 }] },
   }))
 }

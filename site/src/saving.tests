@@ -90,3 +90,19 @@ test "a saved cave with a stone in a stalagmite, or where one will grow, is refu
 test "a saved cave with one stalactite in another is refused" {
   expect_refused(`"lane":20`, `"lane":12`)
 }
+
+test "a saved cave opens with a larva just beside a stalactite's root" {
+  expect_opened(`"lane":5`, each(`"lane":8`, `"lane":12`))
+}
+
+test "a saved cave with a larva on a stalactite's root is refused, even if it has yet to grow" {
+  expect_refused(`"lane":5`, each(`"lane":9`, `"lane":11`, `"lane":20`))
+}
+
+fn jar_of(larvae: Size) -> Text { List.filled(larvae, `{"family":2}`).join(",") }
+
+test "a saved cave opens with twelve larvae in its jar" { expect_opened(jar_of(1), jar_of(12)) }
+
+test "a saved cave with more than twelve larvae in its jar is refused" {
+  expect_refused(jar_of(1), jar_of(each(13, 36)))
+}

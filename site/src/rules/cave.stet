@@ -1,4 +1,5 @@
 // The whole cave, a tick at a time, and the two things that its keeper can do.
+import json { Json }
 import random { Rng }
 import ./colony { Colony, nobody_moved }
 import ./currents { Currents }
@@ -32,9 +33,11 @@ pub type Cave {
 }
   // No thread hangs in rock.
   claim every worm in @colony.worms { worm.snare().is_clear_of(@rock.blocks()) }
+  claim @colony.is_off(@rock)
+  claim @jar.size <= dawn.jar_size
 
-// All of a cave that can't be worked out again.
-pub data Snapshot {
+// All of a cave that can't be worked out again. A saved one that breaks a claim can't be read.
+pub type Snapshot {
   seed: u32,
   ticks: Size,
   rock: Rock,
@@ -42,9 +45,22 @@ pub data Snapshot {
   midges: List<Midge>,
   jar: List<Lineage>,
 }
+  claim @colony.is_off(@rock)
+  claim @jar.size <= dawn.jar_size
 
-pub fn Cave.new(seed: u32, take rock: Rock, take colony: Colony, take jar: List<Lineage>) -> Cave {
-  Cave.restore(Snapshot { seed, ticks: 0, rock, colony, midges: [], jar })
+pub Snapshot is Json
+
+pub fn Cave.new(
+  seed: u32,
+  take rock: Rock,
+  take colony: Colony,
+  take jar: List<Lineage>,
+  take swarm: List<Midge> = [],
+  ticks: Size = 0,
+) -> Cave {
+  proved require colony.is_off(rock) and jar.size <= dawn.jar_size
+
+  Cave.restore(Snapshot { seed, ticks, rock, colony, midges: swarm, jar })
 }
 
 pub fn Cave.snapshot(self) -> Snapshot {
@@ -87,6 +103,16 @@ pub proof fn threads_never_pass_through_rock(cave: Cave, swing: Length, row: Row
           not formation.stalactite().holds(row, x, y)
             and not formation.stalagmite().holds(row, x, y)
         }
+    }
+  }
+}
+
+// No point of the ceiling that a larva perches on is rock, or is ever going to be.
+pub proof fn no_larva_perches_on_rock(cave: Cave, row: Row, x: Int) {
+  claim every worm in cave.colony.worms {
+    if worm.perch.air_below(1).holds(row, x, 0) {
+      (every stone in cave.rock.stones { not stone.block().holds(row, x, 0) })
+        and every formation in cave.rock.formations { not formation.shaft().holds(row, x, 0) }
     }
   }
 }

@@ -1,6 +1,7 @@
 // All the glowworms together. Only these methods can change one that's on the ceiling.
 import json { Json }
 import ./glowworm { Glowworm, Hunger, Lineage }
+import ./rock { Rock }
 import ./space { Block, Spot }
 
 pub const hatchling_hunger = 55
@@ -20,6 +21,9 @@ pub fn Colony.new() -> Colony { Colony {} }
 pub fn Colony.is_taken(self, perch: Spot) -> Bool { @worms.any(worm => worm.perch == perch) }
 
 pub fn Colony.at(self, perch: Spot) -> Glowworm? { @worms.first_where(worm => worm.perch == perch) }
+
+// No larva perches on a stalactite's root.
+pub fn Colony.is_off(self, rock: Rock) -> Bool { @worms.all(worm => not rock.covers(worm.perch)) }
 
 // The midges that the living glowworms have eaten.
 pub spec fn Colony.meals(self) -> Int { @worms.sum(worm => Int(worm.meals)) }

@@ -21,6 +21,9 @@ pub fn end_night(
   currents: Currents,
   edit rng: Rng,
 ) -> List<Happening> {
+  claim if (old colony).is_off(rock) { colony.is_off(rock) }
+  claim old jar.size <= jar.size <= max(old jar.size, jar_size)
+
   colony.end_night()
   var happenings = colony.remove_faded().map(perch => Happening.faded(perch))
   happenings.append(move_the_restless(edit colony, rock, currents))
@@ -40,6 +43,7 @@ pub fn end_night(
 fn move_the_restless(edit colony: Colony, rock: Rock, currents: Currents) -> List<Happening> {
   claim colony.worms.size == old colony.worms.size
   claim every i, worm in old colony.worms { worm.hungry_nights >= 3 or colony.worms[i] == worm }
+  claim if (old colony).is_off(rock) { colony.is_off(rock) }
 
   var happenings = List<Happening>()
   for index in 0..colony.worms.size {
@@ -61,6 +65,9 @@ fn lay_eggs(
   rock: Rock,
   edit rng: Rng,
 ) -> List<Happening> {
+  claim if (old colony).is_off(rock) { colony.is_off(rock) }
+  claim old jar.size <= jar.size <= max(old jar.size, jar_size)
+
   parent = copy colony.worms[index]
   colony.hatch_heir(index)
   if jar.size < jar_size { jar.push(parent.lineage.next()) }
@@ -87,6 +94,8 @@ fn prospects(perch: Spot, from: Spot, colony: Colony, currents: Currents) -> F64
 }
 
 fn free_perches(around: Spot, range: F64, colony: Colony, rock: Rock) -> List<Spot> {
+  claim every perch in result { not rock.covers(perch) }
+
   all_spots.filter(perch => {
     perch.distance_to(around) <= range and not colony.is_taken(perch) and not rock.covers(perch)
   })

@@ -1,6 +1,6 @@
 // Makes a new cave from a seed.
 import random { Rng }
-import ./cave { Cave, Snapshot }
+import ./cave { Cave }
 import ./colony { Colony }
 import ./currents { Currents }
 import ./dawn
@@ -50,7 +50,7 @@ pub fn found(seed: u32) -> Cave {
   jar = List.filled_by(dawn.jar_size, i => Lineage { family: wild_larvae + i })
   wild = wild_colony(layout, edit rng)
   swarm = first_midges(Currents(layout), wild, edit rng)
-  Cave.restore(Snapshot { seed, ticks: 0, rock: layout, colony: wild, midges: swarm, jar })
+  Cave(seed, layout, wild, jar, swarm: swarm)
 }
 
 // Some midges are already on their way up when the keeper arrives.
@@ -66,6 +66,8 @@ fn first_midges(flows: Currents, wild: Colony, edit rng: Rng) -> List<Midge> {
 
 // The larvae that were here first have mostly found the midges, and have their threads out.
 fn wild_colony(layout: Rock, edit rng: Rng) -> Colony {
+  claim result.is_off(layout)
+
   flows = Currents(layout)
   perches = all_spots.filter(perch => not layout.covers(perch))
   appeal = perches.map(perch => flows.midges_near(perch))

@@ -99,7 +99,11 @@ pub fn Rock.formation_over(self, perch: Spot) -> Formation? {
   @formations.first_where(formation => formation.shaft().lines_up_with(perch.air_below(0)))
 }
 
-pub fn Rock.covers(self, perch: Spot) -> Bool { @formation_over(perch) is not none }
+pub fn Rock.covers(self, perch: Spot) -> Bool {
+  claim result == any it in @formations { it.row == perch.row and -1 <= it.lane - perch.lane <= 1 }
+
+  @formation_over(perch) is not none
+}
 
 // Returns false, and moves nothing, if other rock is there or is going to grow there.
 pub fn Rock.move_stone(edit self, index: Size, x: Along, row: Row) -> Bool {
