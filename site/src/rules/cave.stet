@@ -1,13 +1,13 @@
 // The whole cave, a tick at a time, and the two things that its keeper can do.
 import json { Json }
 import random { Rng }
-import ./colony { Colony, nobody_moved }
+import ./colony { Colony, hatchling_hunger, nobody_moved, only_trimmed }
 import ./currents { Currents }
 import ./dawn
 import ./events { Happening }
 import ./glowworm { Glowworm, Length, Lineage }
 import ./midges { Midge }
-import ./rock { Along, Rock }
+import ./rock { Along, Rock, Stone }
 import ./space { Block, Row, Spot }
 import ./weather { Weather, ticks_per_night }
 
@@ -35,6 +35,7 @@ pub type Cave {
   claim every worm in @colony.worms { worm.snare().is_clear_of(@rock.blocks()) }
   claim @colony.is_off(@rock)
   claim @jar.size <= dawn.jar_size
+  claim identical(@currents, Currents(@rock))
 
 // All of a cave that can't be worked out again. A saved one that breaks a claim can't be read.
 pub type Snapshot {
@@ -68,6 +69,9 @@ pub fn Cave.snapshot(self) -> Snapshot {
 }
 
 pub fn Cave.restore(take saved: Snapshot) -> Cave {
+  claim only_trimmed(old saved.colony, result.colony, result.rock.blocks())
+  claim identical(result.snapshot(), Snapshot { ..old saved, colony: result.colony })
+
   saved.colony.trim_threads(saved.rock.blocks())
   Cave {
     seed: saved.seed,
@@ -133,13 +137,31 @@ pub fn Cave.settle(edit self, perch: Spot) {
   claim if fails { identical(self, old self) } else { @colony.is_taken(perch) }
   claim @jar.size + @colony.worms.size == old (@jar.size + @colony.worms.size)
 
+  // The newcomer is the first in the jar, and nothing else in the cave changes.
+  claim if succeeds {
+    newcomer = Glowworm(old @colony.next_id, old @jar[0], perch, hatchling_hunger)
+    @colony.worms == old @colony.worms + [newcomer] and @jar == (old @jar)[1..]
+  }
+
+  claim identical(self, Cave { ..old self, colony: @colony, jar: @jar })
+
   if @refusal_to_settle(perch) is some(refusal) { fail refusal }
   _ = @colony.settle(@jar.remove(0), perch)
 }
 
 // A stone breaks off any threads that are in its way. Returns false if there's no room for it.
 pub fn Cave.move_stone(edit self, index: Size, x: Along, row: Row) -> Bool {
+  require index < @rock.stones.size
+  spec wanted = Stone { ..old @rock.stones[index], x, row }
+  claim result == (old @rock).has_room_for(index, wanted)
+  claim if result {
+    @rock.stones == (old @rock.stones).with_item_at(index, wanted)
+  }
+
+  claim result or identical(self, old self)
   claim nobody_moved(old @colony, @colony)
+  claim only_trimmed(old @colony, @colony, @rock.blocks())
+  claim identical(self, Cave { ..old self, rock: @rock, currents: @currents, colony: @colony })
 
   if not @rock.move_stone(index, x, row) { return false }
   @currents = Currents(@rock)

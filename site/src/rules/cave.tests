@@ -31,6 +31,7 @@ test "larvae leave the jar in order, for free perches only" {
   cave.settle(Spot { lane: 47, row: 11 })
   expect cave.settle(Spot { lane: 1, row: 0 }) fails Refusal.jar_is_empty
   expect cave.colony.worms.map(worm => Int(worm.lineage.family)) == [0, 0, 3, 4]
+  expect cave.colony.worms[..2] == small_cave().colony.worms
 }
 
 test "a cairn breaks off the threads above it, and they can't grow back into it" {

@@ -7,7 +7,7 @@ import ./space { Block, Spot }
 pub const hatchling_hunger = 55
 
 // The glowworms are in the order that they were settled, and an heir takes its parent's place.
-pub type Colony { pub readonly worms: List<Glowworm> = [], next_id: Size = 0 }
+pub type Colony { pub readonly worms: List<Glowworm> = [], pub readonly next_id: Size = 0 }
   // No two share a perch.
   // allow(slow-guard): the ceiling has only 576 perches.
   claim every later in 0..@worms.size {
@@ -99,6 +99,7 @@ pub fn Colony.tend_threads(edit self) {
 
 pub fn Colony.trim_threads(edit self, rock: [Block]) {
   claim every worm in @worms { worm.snare().is_clear_of(rock) }
+  claim only_trimmed(old self, self, rock)
   claim nobody_moved(old self, self)
 
   for edit worm in @worms { worm.trim_threads(rock) }
@@ -135,4 +136,17 @@ pub fn Colony.remove_faded(edit self) -> List<Spot> {
 pub spec fn nobody_moved(before: Colony, after: Colony) -> Bool {
   after.worms.size == before.worms.size
     and every i, worm in before.worms { after.worms[i].perch == worm.perch }
+}
+
+// Nothing has changed, except that threads which met this rock are shorter.
+pub spec fn only_trimmed(before: Colony, after: Colony, rock: [Block]) -> Bool {
+  after.worms.size == before.worms.size
+    and after.next_id == before.next_id
+    and every i, was in before.worms {
+      now = after.worms[i]
+      now == was
+        or (not was.snare().is_clear_of(rock)
+          and now.threads < was.threads
+          and now.differs_only_in_threads(was))
+    }
 }

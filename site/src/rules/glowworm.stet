@@ -61,6 +61,10 @@ pub fn Glowworm.is_ready_to_fly(self) -> Bool {
 // The air that its threads hang in.
 pub fn Glowworm.snare(self) -> Block { @perch.air_below(@threads) }
 
+pub spec fn Glowworm.differs_only_in_threads(self, other: Glowworm) -> Bool {
+  Glowworm { ..self, threads: 0 } == Glowworm { ..other, threads: 0 }
+}
+
 // How brightly it shines, in thousandths of the most that it can.
 pub fn Glowworm.glow(self) -> Int {
   if @is_larva() { 100 + 9 * @hunger } else { 100 }
@@ -93,6 +97,7 @@ pub fn Glowworm.tend_threads(edit self) {
 pub fn Glowworm.trim_threads(edit self, rock: [Block]) {
   claim self == Glowworm { ..old self, threads: @threads }
   claim @threads <= old @threads and @snare().is_clear_of(rock)
+  claim if (old self).snare().is_clear_of(rock) { self == old self }
 
   @threads = space.room_to_hang(@perch, @threads, rock)
 }

@@ -105,13 +105,17 @@ pub fn Rock.covers(self, perch: Spot) -> Bool {
   @formation_over(perch) is not none
 }
 
+// Whether the stone at this index could stand as `wanted` does.
+pub spec fn Rock.has_room_for(self, index: Int, wanted: Stone) -> Bool {
+  (every formation in @formations { not formation.shaft().overlaps(wanted.block()) })
+    and every i, other in @stones { i == index or not other.block().overlaps(wanted.block()) }
+}
+
 // Returns false, and moves nothing, if other rock is there or is going to grow there.
 pub fn Rock.move_stone(edit self, index: Size, x: Along, row: Row) -> Bool {
   require index < @stones.size
   spec wanted = Stone { ..old @stones[index], x, row }
-  claim result
-    == old ((every formation in @formations { not formation.shaft().overlaps(wanted.block()) })
-      and every i, other in @stones { i == index or not other.block().overlaps(wanted.block()) })
+  claim result == (old self).has_room_for(index, wanted)
   claim if result { @stones == (old @stones).with_item_at(index, wanted) }
   claim result or identical(self, old self)
   claim @formations == old @formations
