@@ -106,3 +106,7 @@ test "a saved cave opens with twelve larvae in its jar" { expect_opened(jar_of(1
 test "a saved cave with more than twelve larvae in its jar is refused" {
   expect_refused(jar_of(1), jar_of(each(13, 36)))
 }
+
+test "a saved cave is refused if two larvae have the same id, or the next to hatch would" {
+  expect_refused(`"id":1`, each(`"id":0`, `"id":2`))
+}

@@ -1,6 +1,6 @@
 // All the glowworms together. Only these methods can change one that's on the ceiling.
 import json { Json }
-import ./glowworm { Glowworm, Hunger, Lineage }
+import ./glowworm { Glowworm, Hunger, Lineage, counted_a_night }
 import ./rock { Rock }
 import ./space { Block, Spot }
 
@@ -13,12 +13,22 @@ pub type Colony { pub readonly worms: List<Glowworm> = [], pub readonly next_id:
   claim every later in 0..@worms.size {
     every earlier in 0..later { @worms[earlier].perch != @worms[later].perch }
   }
+  // No id is given twice, so an id follows one glowworm from perch to perch.
+  // allow(slow-guard): the ceiling has only 576 perches.
+  claim every later in 0..@worms.size {
+    every earlier in 0..later { @worms[earlier].id != @worms[later].id }
+  }
+  claim every worm in @worms { worm.id < @next_id }
 
 pub Colony is Json
 
 pub fn Colony.new() -> Colony { Colony {} }
 
 pub fn Colony.is_taken(self, perch: Spot) -> Bool { @worms.any(worm => worm.perch == perch) }
+
+pub spec fn Colony.has_id(self, id: Int) -> Bool {
+  any worm in @worms { worm.id == id }
+}
 
 pub fn Colony.at(self, perch: Spot) -> Glowworm? { @worms.first_where(worm => worm.perch == perch) }
 
@@ -112,6 +122,8 @@ pub fn Colony.get_hungrier(edit self) {
 }
 
 pub fn Colony.end_night(edit self) {
+  claim @next_id == old @next_id
+  claim every i, was in old @worms { counted_a_night(was, @worms[i]) }
   claim nobody_moved(old self, self)
 
   for edit worm in @worms { worm.end_night() }
@@ -127,6 +139,8 @@ pub fn Colony.hatch_heir(edit self, index: Size) {
 // Returns the perches that have gone dark.
 pub fn Colony.remove_faded(edit self) -> List<Spot> {
   claim every worm in old @worms { worm.lean_nights >= 10 or @worms.has(worm) }
+  claim every worm in @worms { worm.lean_nights < 10 and (old @worms).has(worm) }
+  claim @next_id == old @next_id
 
   faded = @worms.filter(worm => worm.has_faded()).map(worm => worm.perch)
   @worms.retain(worm => not worm.has_faded())
@@ -149,4 +163,10 @@ pub spec fn only_trimmed(before: Colony, after: Colony, rock: [Block]) -> Bool {
           and now.threads < was.threads
           and now.differs_only_in_threads(was))
     }
+}
+
+// It has just hatched, and has an id that the colony had never given.
+pub spec fn is_newcomer(worm: Glowworm, colony: Colony) -> Bool {
+  worm.id >= colony.next_id
+    and worm == Glowworm(worm.id, worm.lineage, worm.perch, hatchling_hunger)
 }

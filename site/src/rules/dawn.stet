@@ -1,9 +1,9 @@
 // What becomes of each glowworm when a night ends.
 import random { Rng }
-import ./colony { Colony }
+import ./colony { Colony, is_newcomer }
 import ./currents { Currents }
 import ./events { Happening }
-import ./glowworm { Lineage }
+import ./glowworm { Glowworm, Lineage, crawled }
 import ./rock { Rock }
 import ./space { Spot, all_spots }
 
@@ -14,6 +14,26 @@ const laying_range = 650.0
 // A gnat has an egg to spare if it pupated with less hunger than this.
 const thriving_below = 30
 
+// What a dawn may do to one glowworm. It moves only at the end of a third hungry night in a row on
+// its perch, or a later one, and the count then starts again.
+pub spec fn saw_a_dawn(was: Glowworm, now: Glowworm) -> Bool {
+  nights = if was.is_hungry() { was.hungry_nights + 1 } else { 0 }
+  (if now.perch == was.perch {
+    now.hungry_nights == nights
+  } else {
+    nights >= 3 and now.hungry_nights == 0
+  })
+    and now.is_hungry() == was.is_hungry()
+    and now.hunger == was.hunger
+    and now.meals == was.meals
+    and now.threads <= was.threads
+}
+
+// It fades after its tenth hungry night in a row, or flies after its second as a pupa.
+pub spec fn leaves_at_dawn(worm: Glowworm) -> Bool {
+  (worm.is_hungry() and worm.lean_nights >= 9) or (worm.stage is :pupa(nights) and nights >= 1)
+}
+
 pub fn end_night(
   edit colony: Colony,
   edit jar: List<Lineage>,
@@ -23,11 +43,36 @@ pub fn end_night(
 ) -> List<Happening> {
   claim if (old colony).is_off(rock) { colony.is_off(rock) }
   claim old jar.size <= jar.size <= max(old jar.size, jar_size)
+  claim every was in old colony.worms {
+    every now in colony.worms {
+      if now.id == was.id { saw_a_dawn(was, now) }
+    }
+  }
+
+  claim every was in old colony.worms { colony.has_id(was.id) == not leaves_at_dawn(was) }
+  claim every now in colony.worms { (old colony).has_id(now.id) or is_newcomer(now, old colony) }
 
   colony.end_night()
   var happenings = colony.remove_faded().map(perch => Happening.faded(perch))
   happenings.append(move_the_restless(edit colony, rock, currents))
+  happenings.append(breed(edit colony, edit jar, rock, edit rng))
+  happenings
+}
+
+fn breed(
+  edit colony: Colony,
+  edit jar: List<Lineage>,
+  rock: Rock,
+  edit rng: Rng,
+) -> List<Happening> {
+  claim if (old colony).is_off(rock) { colony.is_off(rock) }
+  claim old jar.size <= jar.size <= max(old jar.size, jar_size)
+  claim bred(old colony, colony, old colony.worms.size)
+
+  var happenings = List<Happening>()
   for index in 0..colony.worms.size {
+    invariant bred(old colony, colony, index)
+
     if colony.worms[index].stage == :pupa(0) {
       happenings.push(:pupated(colony.worms[index].perch))
     }
@@ -40,9 +85,24 @@ pub fn end_night(
   happenings
 }
 
+// Of the first `count` glowworms, just those that were ready to fly have given way to an heir.
+spec fn bred(before: Colony, after: Colony, count: Int) -> Bool {
+  after.worms.size >= before.worms.size
+    and after.next_id >= before.next_id
+    and every i, now in after.worms {
+      if i >= before.worms.size or (i < count and before.worms[i].is_ready_to_fly()) {
+        is_newcomer(now, before)
+      } else {
+        now == before.worms[i]
+      }
+    }
+}
+
 fn move_the_restless(edit colony: Colony, rock: Rock, currents: Currents) -> List<Happening> {
   claim colony.worms.size == old colony.worms.size
   claim every i, worm in old colony.worms { worm.hungry_nights >= 3 or colony.worms[i] == worm }
+  claim every i, was in old colony.worms { colony.worms[i] == was or crawled(was, colony.worms[i]) }
+  claim colony.next_id == old colony.next_id
   claim if (old colony).is_off(rock) { colony.is_off(rock) }
 
   var happenings = List<Happening>()
@@ -67,6 +127,14 @@ fn lay_eggs(
 ) -> List<Happening> {
   claim if (old colony).is_off(rock) { colony.is_off(rock) }
   claim old jar.size <= jar.size <= max(old jar.size, jar_size)
+  claim colony.worms.size >= old colony.worms.size and colony.next_id >= old colony.next_id
+  claim every i, now in colony.worms {
+    if i == index or i >= old colony.worms.size {
+      is_newcomer(now, old colony)
+    } else {
+      now == (old colony.worms)[i]
+    }
+  }
 
   parent = copy colony.worms[index]
   colony.hatch_heir(index)

@@ -131,6 +131,7 @@ pub fn Glowworm.eat(edit self) {
 pub fn Glowworm.end_night(edit self) {
   claim @hungry_nights == if old @is_hungry() { old @hungry_nights + 1 } else { 0 }
   claim @perch == old @perch and @meals == old @meals
+  claim counted_a_night(old self, self)
 
   @hungry_nights = if @is_hungry() { @hungry_nights + 1 } else { 0 }
   @lean_nights = if @is_hungry() { @lean_nights + 1 } else { 0 }
@@ -139,6 +140,15 @@ pub fn Glowworm.end_night(edit self) {
     :larva => if @meals >= meals_to_pupate and not @is_hungry() { @stage = :pupa(0) }
     :pupa(nights) => @stage = :pupa(nights + 1)
   }
+}
+
+pub spec fn counted_a_night(was: Glowworm, now: Glowworm) -> Bool {
+  (now.id, now.perch, now.hunger, now.meals, now.threads)
+      == (was.id, was.perch, was.hunger, was.meals, was.threads)
+    and now.is_hungry() == was.is_hungry()
+    and now.hungry_nights == (if was.is_hungry() { was.hungry_nights + 1 } else { 0 })
+    and now.lean_nights == (if was.is_hungry() { was.lean_nights + 1 } else { 0 })
+    and now.is_ready_to_fly() == (was.stage is :pupa(nights) and nights >= 1)
 }
 
 // This is the only method that changes its perch, and every caller has to prove that it's earned.
@@ -150,4 +160,9 @@ pub fn Glowworm.crawl_to(edit self, perch: Spot) {
   @hungry_nights = 0
   @threads = 0
   @tangled_ticks = 0
+}
+
+pub spec fn crawled(was: Glowworm, now: Glowworm) -> Bool {
+  now.perch != was.perch
+    and now == Glowworm { ..was, perch: now.perch, hungry_nights: 0, threads: 0, tangled_ticks: 0 }
 }
