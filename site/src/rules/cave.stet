@@ -1,11 +1,11 @@
 // The whole cave, a tick at a time, and the two things that its keeper can do.
 import json { Json }
 import random { Rng }
-import ./colony { Colony, hatchling_hunger, nobody_moved, only_trimmed }
+import ./colony { Colony, hatchling_hunger, is_newcomer, nobody_moved, only_trimmed }
 import ./currents { Currents }
 import ./dawn
 import ./events { Happening }
-import ./glowworm { Glowworm, Length, Lineage }
+import ./glowworm { Glowworm, Length, Lineage, tangled }
 import ./midges { Midge }
 import ./rock { Along, Rock, Stone }
 import ./space { Block, Row, Spot }
@@ -171,7 +171,25 @@ pub fn Cave.move_stone(edit self, index: Size, x: Along, row: Row) -> Bool {
 
 // Runs one tick. Its chances come from the seed, so the same cave always goes the same way.
 pub fn Cave.advance(edit self) -> List<Happening> {
-  claim @ticks % ticks_per_night == 0 or nobody_moved(old @colony, @colony)
+  spec is_dawn = (old @ticks + 1) % ticks_per_night == 0
+  claim @ticks == old @ticks + 1 and result.has(:dawned) == is_dawn
+  claim is_dawn or nobody_moved(old @colony, @colony)
+  claim every was in old @colony.worms {
+    every now in @colony.worms {
+      if now.id == was.id {
+        moved_only_if_restless(was, now, is_dawn) and shortened_if_tangled(was, now, result)
+      }
+    }
+  }
+
+  // Nobody gets round those rules by vanishing, or by coming back under another id.
+  claim every was in old @colony.worms {
+    @colony.has_id(was.id) or (is_dawn and (was.lean_nights >= 9 or not was.is_larva()))
+  }
+
+  claim every now in @colony.worms {
+    (old @colony).has_id(now.id) or (is_dawn and is_newcomer(now, old @colony))
+  }
 
   @ticks += 1
   var rng = random.stream(@seed, @ticks)
@@ -181,26 +199,83 @@ pub fn Cave.advance(edit self) -> List<Happening> {
   happenings
 }
 
+// A larva moves only as its third hungry night in a row on a perch ends, or a later one. Nothing
+// but a dawn changes that count, and a move or a fed night starts it again.
+pub spec fn moved_only_if_restless(was: Glowworm, now: Glowworm, is_dawn: Bool) -> Bool {
+  if not is_dawn {
+    return now.perch == was.perch and now.hungry_nights == was.hungry_nights
+  }
+
+  nights = if now.is_larva() and now.hunger >= 70 { was.hungry_nights + 1 } else { 0 }
+  if now.perch == was.perch {
+    now.hungry_nights == nights
+  } else {
+    nights >= 3 and now.hungry_nights == 0
+  }
+}
+
+// A tangle counts whether the tick reports it or only the larva shows it. The length that a larva
+// dares to spin comes back only at dawn, by 3 cm.
+pub spec fn shortened_if_tangled(was: Glowworm, now: Glowworm, happenings: [Happening]) -> Bool {
+  regained = if happenings.has(:dawned) { 30 } else { 0 }
+  if happenings.has(:tangled(was.perch)) or now.tangled_ticks > was.tangled_ticks {
+    now.threads < was.threads and now.daring < was.threads + regained
+  } else {
+    now.daring <= was.daring + regained and (not was.is_tangled() or now.threads <= was.threads)
+  }
+}
+
+spec fn fished(was: Glowworm, now: Glowworm, happenings: [Happening]) -> Bool {
+  now.is_on_same_night_as(was) and shortened_if_tangled(was, now, happenings)
+}
+
 fn Cave.fish(edit self, edit rng: Rng) -> List<Happening> {
   claim nobody_moved(old @colony, @colony)
+  claim every i, was in old @colony.worms { fished(was, @colony.worms[i], result) }
+  claim @ticks == old @ticks and @colony.next_id == old @colony.next_id
+  claim not result.has(:dawned)
 
   draft = @draft()
   caught = midges.feed(edit @colony, edit @midges)
   var happenings = caught.map(midge => Happening.caught(midge.position))
-  for index in 0..@colony.worms.size {
-    excess = strain(@colony.worms[index], @currents, draft) - safe_strain
-    if excess > 0.0 and rng.float() < excess * tangle_chance_per_strain and @colony.tangle(index) {
-      happenings.push(:tangled(@colony.worms[index].perch))
-    }
-  }
-
+  happenings.append(tangle_the_strained(edit @colony, @currents, draft, edit rng))
   if @ticks % ticks_per_hunger == 0 { @colony.get_hungrier() }
   @colony.tend_threads()
   @colony.trim_threads(@rock.blocks())
   happenings
 }
 
+fn tangle_the_strained(
+  edit colony: Colony,
+  currents: Currents,
+  draft: F64,
+  edit rng: Rng,
+) -> List<Happening> {
+  claim colony.worms.size == old colony.worms.size and colony.next_id == old colony.next_id
+  claim every i, was in old colony.worms {
+    if result.has(:tangled(was.perch)) {
+      tangled(was, colony.worms[i])
+    } else {
+      colony.worms[i] == was
+    }
+  }
+
+  claim every happening in result { happening is :tangled(_) }
+
+  var happenings = List<Happening>()
+  for index in 0..colony.worms.size {
+    excess = strain(colony.worms[index], currents, draft) - safe_strain
+    if excess > 0.0 and rng.float() < excess * tangle_chance_per_strain and colony.tangle(index) {
+      happenings.push(:tangled(colony.worms[index].perch))
+    }
+  }
+
+  happenings
+}
+
 fn Cave.fly_midges(edit self, edit rng: Rng) {
+  claim identical(self, Cave { ..old self, midges: @midges })
+
   draft = @draft()
   for edit midge in @midges { midge.fly(@currents.air, draft, edit rng) }
   @midges.retain(midge => not midge.is_gone())
@@ -213,6 +288,10 @@ fn Cave.fly_midges(edit self, edit rng: Rng) {
 }
 
 fn Cave.end_night(edit self, edit rng: Rng) -> List<Happening> {
+  claim dawn.has_passed(old @colony, @colony)
+  claim @ticks == old @ticks and identical(@midges, old @midges)
+  claim result.has(:dawned) and every happening in result { not happening.is_of_fishing() }
+
   var happenings = @rock.grow().map(spot => Happening.joined(spot))
   @currents = Currents(@rock)
   happenings.append(dawn.end_night(edit @colony, edit @jar, @rock, @currents, edit rng))

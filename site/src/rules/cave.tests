@@ -82,3 +82,41 @@ test "a night without a meal adds 30 to a larva's hunger" {
   _ = run(edit cave, ticks_per_night)
   expect (cave.colony.worms[0].meals, cave.colony.worms[0].hunger) == (0, 85)
 }
+
+// Starving larvae on every other perch, with their threads right out, one tick before a dawn.
+fn crowd_before_dawn(seed: u32, hungry_nights: Size) -> Cave {
+  var crowd = Colony()
+  for perch in space.all_spots {
+    if perch.lane % 2 == 0 {
+      expect crowd.settle(Lineage { family: 0 }, perch, hunger: 100)
+    }
+  }
+
+  for _ in 0..400 { crowd.tend_threads() }
+  for _ in 0..hungry_nights { crowd.end_night() }
+  Cave(seed, Rock(), crowd, [], ticks: ticks_per_night - 1)
+}
+
+test "a larva that tangles on the tick of dawn ends it with half its threads" {
+  var tangles = 0
+  for seed in 0..8 {
+    var cave = crowd_before_dawn(u32(seed), 0)
+    happenings = cave.advance()
+    expect happenings.has(:dawned)
+    for worm in cave.colony.worms {
+      has_tangled = happenings.has(:tangled(worm.perch))
+      expect (worm.threads, worm.daring) == if has_tangled { (500, 780) } else { (1000, 1000) }
+      tangles += Int(has_tangled)
+    }
+  }
+
+  expect tangles > 0
+}
+
+test "starving larvae stay put at their second dawn, and move at their third" {
+  hungry_nights = each(1, 2)
+  var cave = crowd_before_dawn(1, hungry_nights)
+  perches = cave.colony.worms.map(worm => worm.perch)
+  _ = cave.advance()
+  expect (cave.colony.worms.map(worm => worm.perch) == perches) == (hungry_nights == 1)
+}

@@ -1,6 +1,6 @@
 // All the glowworms together. Only these methods can change one that's on the ceiling.
 import json { Json }
-import ./glowworm { Glowworm, Hunger, Lineage, counted_a_night }
+import ./glowworm { Glowworm, Hunger, Lineage, ate, counted_a_night, tended }
 import ./rock { Rock }
 import ./space { Block, Spot }
 
@@ -72,6 +72,7 @@ pub fn Colony.offer_midge(edit self, spot: Spot, depth: Int) -> Bool {
   claim @meals() == old @meals() + (if result { 1 } else { 0 })
   claim nobody_moved(old self, self)
   claim every i, worm in old @worms { worm.catches(spot, depth) or @worms[i] == worm }
+  claim every i, was in old @worms { ate(was, @worms[i], Int(was.catches(spot, depth))) }
 
   index = @worms.find_where(worm => worm.catches(spot, depth)) else return false
   @worms[index].eat()
@@ -102,6 +103,7 @@ pub fn Colony.tangle(edit self, index: Size) -> Bool {
 }
 
 pub fn Colony.tend_threads(edit self) {
+  claim every i, was in old @worms { tended(was, @worms[i]) }
   claim nobody_moved(old self, self)
 
   for edit worm in @worms { worm.tend_threads() }
@@ -116,6 +118,7 @@ pub fn Colony.trim_threads(edit self, rock: [Block]) {
 }
 
 pub fn Colony.get_hungrier(edit self) {
+  claim every i, was in old @worms { ate(was, @worms[i], 0) }
   claim nobody_moved(old self, self)
 
   for edit worm in @worms { worm.get_hungrier() }

@@ -14,6 +14,15 @@ const laying_range = 650.0
 // A gnat has an egg to spare if it pupated with less hunger than this.
 const thriving_below = 30
 
+// What a dawn may do to a colony: who leaves, who arrives, and what becomes of the rest.
+pub spec fn has_passed(before: Colony, after: Colony) -> Bool {
+  (every was in before.worms { after.has_id(was.id) == not leaves_at_dawn(was) })
+    and (every now in after.worms { before.has_id(now.id) or is_newcomer(now, before) })
+    and every was in before.worms {
+      every now in after.worms { now.id != was.id or saw_a_dawn(was, now) }
+    }
+}
+
 // What a dawn may do to one glowworm. It moves only at the end of a third hungry night in a row on
 // its perch, or a later one, and the count then starts again.
 pub spec fn saw_a_dawn(was: Glowworm, now: Glowworm) -> Bool {
@@ -27,6 +36,8 @@ pub spec fn saw_a_dawn(was: Glowworm, now: Glowworm) -> Bool {
     and now.hunger == was.hunger
     and now.meals == was.meals
     and now.threads <= was.threads
+    and now.daring <= was.daring + 30
+    and now.tangled_ticks <= was.tangled_ticks
 }
 
 // It fades after its tenth hungry night in a row, or flies after its second as a pupa.
@@ -43,14 +54,8 @@ pub fn end_night(
 ) -> List<Happening> {
   claim if (old colony).is_off(rock) { colony.is_off(rock) }
   claim old jar.size <= jar.size <= max(old jar.size, jar_size)
-  claim every was in old colony.worms {
-    every now in colony.worms {
-      if now.id == was.id { saw_a_dawn(was, now) }
-    }
-  }
-
-  claim every was in old colony.worms { colony.has_id(was.id) == not leaves_at_dawn(was) }
-  claim every now in colony.worms { (old colony).has_id(now.id) or is_newcomer(now, old colony) }
+  claim has_passed(old colony, colony)
+  claim every happening in result { not happening.is_of_fishing() }
 
   colony.end_night()
   var happenings = colony.remove_faded().map(perch => Happening.faded(perch))
@@ -67,6 +72,7 @@ fn breed(
 ) -> List<Happening> {
   claim if (old colony).is_off(rock) { colony.is_off(rock) }
   claim old jar.size <= jar.size <= max(old jar.size, jar_size)
+  claim every happening in result { not happening.is_of_fishing() }
   claim bred(old colony, colony, old colony.worms.size)
 
   var happenings = List<Happening>()
@@ -102,6 +108,7 @@ fn move_the_restless(edit colony: Colony, rock: Rock, currents: Currents) -> Lis
   claim colony.worms.size == old colony.worms.size
   claim every i, worm in old colony.worms { worm.hungry_nights >= 3 or colony.worms[i] == worm }
   claim every i, was in old colony.worms { colony.worms[i] == was or crawled(was, colony.worms[i]) }
+  claim every happening in result { not happening.is_of_fishing() }
   claim colony.next_id == old colony.next_id
   claim if (old colony).is_off(rock) { colony.is_off(rock) }
 
@@ -127,6 +134,7 @@ fn lay_eggs(
 ) -> List<Happening> {
   claim if (old colony).is_off(rock) { colony.is_off(rock) }
   claim old jar.size <= jar.size <= max(old jar.size, jar_size)
+  claim every happening in result { not happening.is_of_fishing() }
   claim colony.worms.size >= old colony.worms.size and colony.next_id >= old colony.next_id
   claim every i, now in colony.worms {
     if i == index or i >= old colony.worms.size {

@@ -13,3 +13,5 @@ pub type Happening =
   | spread(from: Spot, to: Spot)
   | joined(Spot)
   | dawned
+
+pub spec fn Happening.is_of_fishing(self) -> Bool { self is :caught(_) | :tangled(_) }

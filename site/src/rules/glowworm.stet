@@ -65,6 +65,15 @@ pub spec fn Glowworm.differs_only_in_threads(self, other: Glowworm) -> Bool {
   Glowworm { ..self, threads: 0 } == Glowworm { ..other, threads: 0 }
 }
 
+// They're one glowworm, and agree in all that only a dawn changes.
+pub spec fn Glowworm.is_on_same_night_as(self, other: Glowworm) -> Bool {
+  @id == other.id
+    and @perch == other.perch
+    and @stage == other.stage
+    and @hungry_nights == other.hungry_nights
+    and @lean_nights == other.lean_nights
+}
+
 // How brightly it shines, in thousandths of the most that it can.
 pub fn Glowworm.glow(self) -> Int {
   if @is_larva() { 100 + 9 * @hunger } else { 100 }
@@ -94,6 +103,12 @@ pub fn Glowworm.tend_threads(edit self) {
   @threads = wanted.clamp(@threads - spin_per_tick, @threads + spin_per_tick)
 }
 
+pub spec fn tended(was: Glowworm, now: Glowworm) -> Bool {
+  now == Glowworm { ..was, threads: now.threads, tangled_ticks: now.tangled_ticks }
+    and now.tangled_ticks <= was.tangled_ticks
+    and (not was.is_tangled() or now.threads == was.threads)
+}
+
 pub fn Glowworm.trim_threads(edit self, rock: [Block]) {
   claim self == Glowworm { ..old self, threads: @threads }
   claim @threads <= old @threads and @snare().is_clear_of(rock)
@@ -113,6 +128,18 @@ pub fn Glowworm.tangle(edit self) {
   @tangled_ticks = ticks_to_untangle
 }
 
+pub spec fn tangled(was: Glowworm, now: Glowworm) -> Bool {
+  now.is_tangled()
+    and now.threads < was.threads
+    and now.daring < was.threads
+    and now == Glowworm {
+      ..was,
+      threads: now.threads,
+      daring: now.daring,
+      tangled_ticks: now.tangled_ticks,
+    }
+}
+
 pub fn Glowworm.get_hungrier(edit self) {
   claim self == Glowworm { ..old self, hunger: @hunger }
 
@@ -125,6 +152,12 @@ pub fn Glowworm.eat(edit self) {
 
   @hunger = max(@hunger - hunger_per_meal, 0)
   @meals += 1
+}
+
+// It has eaten this many midges, and nothing else has changed but its hunger.
+pub spec fn ate(was: Glowworm, now: Glowworm, midges: Int) -> Bool {
+  now.meals == was.meals + midges
+    and now == Glowworm { ..was, hunger: now.hunger, meals: now.meals }
 }
 
 // Counts the night that has just ended, and pupates if it has eaten enough.
@@ -145,6 +178,8 @@ pub fn Glowworm.end_night(edit self) {
 pub spec fn counted_a_night(was: Glowworm, now: Glowworm) -> Bool {
   (now.id, now.perch, now.hunger, now.meals, now.threads)
       == (was.id, was.perch, was.hunger, was.meals, was.threads)
+    and now.tangled_ticks == was.tangled_ticks
+    and now.daring <= was.daring + 30
     and now.is_hungry() == was.is_hungry()
     and now.hungry_nights == (if was.is_hungry() { was.hungry_nights + 1 } else { 0 })
     and now.lean_nights == (if was.is_hungry() { was.lean_nights + 1 } else { 0 })

@@ -2,6 +2,7 @@
 import random { Rng }
 import ./colony { Colony, nobody_moved }
 import ./currents { Currents, Flow }
+import ./glowworm { Glowworm, ate }
 import ./space { Spot, all_spots, cave_height, lane_width, row_depth }
 
 pub const ticks_alive = 130
@@ -79,6 +80,13 @@ fn Midge.homing(self) -> Position {
   toward * (homing_speed / max(toward.x.hypot(toward.z), 40.0))
 }
 
+// Whether it's in threads that are out and not tangled.
+pub spec fn Midge.touches(self, worm: Glowworm) -> Bool {
+  @spot() == worm.perch
+    and @position.y.to_int_clamped(0, cave_height) <= worm.threads
+    and worm.is_fishing()
+}
+
 // Lets the colony eat the midges that are touching its threads, and returns those midges.
 pub fn feed(edit colony: Colony, edit midges: List<Midge>) -> List<Midge> {
   // There's one meal for each midge that's caught, and a midge that's caught is no longer flying.
@@ -86,10 +94,16 @@ pub fn feed(edit colony: Colony, edit midges: List<Midge>) -> List<Midge> {
   claim midges.size == old midges.size - result.size
   claim is_permutation(midges + result, old midges)
   claim nobody_moved(old colony, colony)
+  claim every i, was in old colony.worms {
+    ate(was, colony.worms[i], (old midges).count(midge => midge.touches(was)))
+  }
 
   var flying = List<Midge>(), caught = List<Midge>()
   for done, midge in midges {
     invariant is_permutation(flying + caught, midges[..done])
+    invariant every i, was in old colony.worms {
+      ate(was, colony.worms[i], midges[..done].count(it => it.touches(was)))
+    }
 
     depth = midge.position.y.to_int_clamped(0, cave_height)
     if midge.spot() is some(spot) and colony.offer_midge(spot, depth) {
