@@ -182,6 +182,16 @@ pub fn Cave.advance(edit self) -> List<Happening> {
     }
   }
 
+  // Each midge that's in a larva's threads is one meal for it and one catch, and flies no more.
+  claim every was in old @colony.worms {
+    every now in @colony.worms {
+      if now.id == was.id { ate_what_it_touched(was, now, old @midges) }
+    }
+  }
+
+  claim catches(result) == (old @midges).count(midge => midge.is_caught_by(old @colony))
+  claim midges.only_the_uncaught_fly_on(old @midges, old @colony, @midges)
+
   // Nobody gets round those rules by vanishing, or by coming back under another id.
   claim every was in old @colony.worms {
     @colony.has_id(was.id) or (is_dawn and (was.lean_nights >= 9 or not was.is_larva()))
@@ -225,6 +235,14 @@ pub spec fn shortened_if_tangled(was: Glowworm, now: Glowworm, happenings: [Happ
   }
 }
 
+// Nothing but a midge eases its hunger.
+pub spec fn ate_what_it_touched(was: Glowworm, now: Glowworm, swarm: [Midge]) -> Bool {
+  now.meals == was.meals + swarm.count(midge => midge.touches(was))
+    and (now.meals > was.meals or now.hunger >= was.hunger)
+}
+
+pub spec fn catches(happenings: [Happening]) -> Int { happenings.count(it => it is :caught(_)) }
+
 spec fn fished(was: Glowworm, now: Glowworm, happenings: [Happening]) -> Bool {
   now.is_on_same_night_as(was) and shortened_if_tangled(was, now, happenings)
 }
@@ -234,6 +252,12 @@ fn Cave.fish(edit self, edit rng: Rng) -> List<Happening> {
   claim every i, was in old @colony.worms { fished(was, @colony.worms[i], result) }
   claim @ticks == old @ticks and @colony.next_id == old @colony.next_id
   claim not result.has(:dawned)
+  claim every i, was in old @colony.worms {
+    ate_what_it_touched(was, @colony.worms[i], old @midges)
+  }
+
+  claim catches(result) == (old @midges).count(midge => midge.is_caught_by(old @colony))
+  claim identical(@midges, midges.uncaught(old @midges, old @colony))
 
   draft = @draft()
   caught = midges.feed(edit @colony, edit @midges)
@@ -275,6 +299,10 @@ fn tangle_the_strained(
 
 fn Cave.fly_midges(edit self, edit rng: Rng) {
   claim identical(self, Cave { ..old self, midges: @midges })
+  claim every midge: Midge {
+    @midges.count(it => it.is_like(midge) and not it.has_just_hatched())
+      <= (old @midges).count(it => it.is_like(midge))
+  }
 
   draft = @draft()
   for edit midge in @midges { midge.fly(@currents.air, draft, edit rng) }

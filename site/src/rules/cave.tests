@@ -1,3 +1,4 @@
+import ./midges { Position }
 import ./rock { Formation, Stone }
 
 const in_the_lee = Spot { lane: 26, row: 5 }
@@ -119,4 +120,19 @@ test "starving larvae stay put at their second dawn, and move at their third" {
   perches = cave.colony.worms.map(worm => worm.perch)
   _ = cave.advance()
   expect (cave.colony.worms.map(worm => worm.perch) == perches) == (hungry_nights == 1)
+}
+
+fn midge_under(perch: Spot, depth: F64) -> Midge {
+  Midge { position: Position { x: perch.x(), y: depth, z: perch.z() }, closest: depth, age: 60 }
+}
+
+test "four midges caught in one tick are four meals and fly no more, even at dawn" {
+  start = small_cave()
+  swarm = [100.0, 500.0, 1000.0].map(depth => midge_under(in_the_lee, depth))
+    + [700.0, 1001.0].map(depth => midge_under(in_the_open, depth))
+  var cave = Cave(1, start.rock, start.colony, [], swarm: swarm, ticks: each(0, 239))
+  expect cave.advance().count(it => it is :caught(_)) == 4
+  expect cave.midges.filter(midge => midge.age > 0).map(midge => midge.closest) == [1001.0]
+  _ = run(edit cave, 5)
+  expect cave.colony.worms.map(worm => Int(worm.meals)) == [3, 1]
 }

@@ -157,6 +157,7 @@ pub fn Glowworm.eat(edit self) {
 // It has eaten this many midges, and nothing else has changed but its hunger.
 pub spec fn ate(was: Glowworm, now: Glowworm, midges: Int) -> Bool {
   now.meals == was.meals + midges
+    and (midges > 0 or now.hunger >= was.hunger)
     and now == Glowworm { ..was, hunger: now.hunger, meals: now.meals }
 }
 

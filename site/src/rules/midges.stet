@@ -28,6 +28,8 @@ pub data Midge {
 
 // Hatches a midge, most likely from still water.
 pub fn Midge.hatch(currents: Currents, colony: Colony, edit rng: Rng) -> Midge {
+  claim result.has_just_hatched()
+
   index = rng.weighted(all_spots.map(spot => currents.hatching(spot)))
     else panic("some midges hatch everywhere")
   water = all_spots[index]
@@ -61,6 +63,8 @@ pub fn Midge.spot(self) -> Spot? { Spot.at(@position.x, @position.z) }
 pub fn Midge.is_gone(self) -> Bool { @age >= ticks_alive or @spot() is none }
 
 pub fn Midge.fly(edit self, air: Flow, draft: F64, edit rng: Rng) {
+  claim @is_like(old self)
+
   spot = @spot() else return
   flutter = Position { x: either_way(edit rng), y: either_way(edit rng), z: either_way(edit rng) }
   carried = Position {
@@ -87,12 +91,46 @@ pub spec fn Midge.touches(self, worm: Glowworm) -> Bool {
     and worm.is_fishing()
 }
 
+pub spec fn Midge.is_caught_by(self, colony: Colony) -> Bool {
+  any worm in colony.worms { @touches(worm) }
+}
+
+pub proof fn a_midge_touches_at_most_one_glowworm(midge: Midge, colony: Colony) {
+  claim every i, one in colony.worms {
+    every j, other in colony.worms { i == j or not (midge.touches(one) and midge.touches(other)) }
+  }
+}
+
+// It's still on the water, where no thread can reach.
+pub spec fn Midge.has_just_hatched(self) -> Bool { @age == 0 and @position.y == F64(cave_height) }
+
+// A midge has no id, so a proof knows it by the two things that it draws as it hatches and keeps
+// for life.
+pub spec fn Midge.is_like(self, other: Midge) -> Bool {
+  identical(@closest, other.closest) and @lure == other.lure
+}
+
+// Apart from new ones, the midges afterward are among those that the colony didn't catch, and none
+// has been doubled.
+pub spec fn only_the_uncaught_fly_on(before: [Midge], colony: Colony, after: [Midge]) -> Bool {
+  every midge: Midge {
+    after.count(it => it.is_like(midge) and not it.has_just_hatched())
+      <= uncaught(before, colony).count(it => it.is_like(midge))
+  }
+}
+
+pub spec fn uncaught(swarm: [Midge], colony: Colony) -> [Midge] {
+  swarm.filter(midge => not midge.is_caught_by(colony))
+}
+
 // Lets the colony eat the midges that are touching its threads, and returns those midges.
 pub fn feed(edit colony: Colony, edit midges: List<Midge>) -> List<Midge> {
   // There's one meal for each midge that's caught, and a midge that's caught is no longer flying.
   claim colony.meals() == old colony.meals() + result.size
   claim midges.size == old midges.size - result.size
   claim is_permutation(midges + result, old midges)
+  claim identical(midges, uncaught(old midges, old colony))
+  claim result.size == (old midges).count(midge => midge.is_caught_by(old colony))
   claim nobody_moved(old colony, colony)
   claim every i, was in old colony.worms {
     ate(was, colony.worms[i], (old midges).count(midge => midge.touches(was)))
@@ -101,6 +139,8 @@ pub fn feed(edit colony: Colony, edit midges: List<Midge>) -> List<Midge> {
   var flying = List<Midge>(), caught = List<Midge>()
   for done, midge in midges {
     invariant is_permutation(flying + caught, midges[..done])
+    invariant identical(flying, uncaught(midges[..done], old colony))
+    invariant caught.size == midges[..done].count(it => it.is_caught_by(old colony))
     invariant every i, was in old colony.worms {
       ate(was, colony.worms[i], midges[..done].count(it => it.touches(was)))
     }
