@@ -1,4 +1,5 @@
 // These keep whole caves for many nights, and watch the rules from outside.
+import json
 import ./events { Happening }
 import ./glowworm { Glowworm }
 import ./weather { ticks_per_night }
@@ -36,6 +37,35 @@ fn watch(before: Cave, after: Cave, happenings: [Happening], edit hungry_nights:
   expect meals == caught or (meals < caught and happenings.any(happening => happening is :faded(_)))
 }
 
+// A plain model of a catch, which shares no code with the real one.
+fn is_stuck(midge: Midge, worm: Glowworm) -> Bool {
+  (midge.position.x / 100.0).floor() == F64(worm.perch.lane)
+    and (midge.position.z / 200.0).floor() == F64(worm.perch.row)
+    and midge.position.y.floor() <= F64(worm.threads)
+    and worm.threads > 0
+    and worm.tangled_ticks == 0
+    and worm.stage == :larva
+}
+
+// Follows each midge through one tick by its `closest`, which is drawn at random and never changes.
+fn watch_midges(before: Cave, after: Cave, happenings: [Happening]) {
+  var catches = List<Happening>(), flown_on = 0
+  for midge in before.midges {
+    copies = after.midges.count(other => other.closest == midge.closest)
+    flown_on += copies
+    if before.colony.worms.any(worm => is_stuck(midge, worm)) {
+      catches.push(:caught(midge.position))
+      expect copies == 0
+    } else {
+      is_by_a_wall = not (60.0 < midge.position.x < 4740.0 and 60.0 < midge.position.z < 2340.0)
+      expect copies == 1 or (copies == 0 and (midge.age == 129 or is_by_a_wall))
+    }
+  }
+
+  expect happenings.filter(happening => happening is :caught(_)) == catches
+  expect after.midges.count(midge => midge.age > 0) == flown_on
+}
+
 fn meddle(edit kept: Cave, edit rng: Rng) {
   _ = kept.move_stone(rng.below(7), rng.below(4801), rng.below(12))
   perch = all_spots[rng.below(all_spots.size)]
@@ -51,6 +81,11 @@ test "the rules hold at every tick of fifteen nights, while a keeper meddles" {
     before = copy kept
     happenings = kept.advance()
     watch(before, kept, happenings, edit hungry_nights)
+    watch_midges(before, kept, happenings)
+    if happenings.has(:dawned) {
+      expect Cave.restore(json.decode<cave.Snapshot>(json.encode(kept.snapshot()))) == kept
+    }
+
     expect not kept.colony.worms.any(worm => kept.rock.covers(worm.perch))
     seen.append(happenings)
   }
