@@ -8,7 +8,7 @@ import ./events { Happening }
 import ./glowworm { Glowworm, Length, Lineage, tangled }
 import ./midges { Midge }
 import ./rock { Along, Rock, Stone }
-import ./space { Block, Row, Spot }
+import ./space { Block, Row, Spot, lane_width }
 import ./weather { Weather, ticks_per_night }
 
 // Strain is the threads' length times the draft on them. Past this, they may tangle.
@@ -95,6 +95,10 @@ pub fn Cave.swing(self, worm: Glowworm, draft: F64) -> Length {
 
 // All the air that its threads sweep through, when they're blown aside that hard.
 pub fn Cave.sweep(self, worm: Glowworm, swing: Length) -> Block {
+  // It holds their whole length, so the proof below can't be met by leaving some out.
+  claim result.row == worm.perch.row and result.top == 0 and result.bottom == worm.threads
+  claim result.left == worm.perch.lane * lane_width and result.right >= result.left + lane_width
+
   space.room_to_swing(worm.snare(), swing, @rock.blocks())
 }
 
