@@ -77,6 +77,7 @@ fn breed(
 
   var happenings = List<Happening>()
   for index in 0..colony.worms.size {
+    // Eggs laid nearby go on the end of the list, where this loop never reaches them.
     invariant bred(old colony, colony, index)
 
     if colony.worms[index].stage == :pupa(0) {

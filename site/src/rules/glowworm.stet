@@ -103,6 +103,7 @@ pub fn Glowworm.tend_threads(edit self) {
   @threads = wanted.clamp(@threads - spin_per_tick, @threads + spin_per_tick)
 }
 
+// A tick of tending starts no tangle, and spins nothing during one.
 pub spec fn tended(was: Glowworm, now: Glowworm) -> Bool {
   now == Glowworm { ..was, threads: now.threads, tangled_ticks: now.tangled_ticks }
     and now.tangled_ticks <= was.tangled_ticks
@@ -128,6 +129,7 @@ pub fn Glowworm.tangle(edit self) {
   @tangled_ticks = ticks_to_untangle
 }
 
+// A tangle has shortened its threads and its daring, and changed nothing else.
 pub spec fn tangled(was: Glowworm, now: Glowworm) -> Bool {
   now.is_tangled()
     and now.threads < was.threads
@@ -176,6 +178,7 @@ pub fn Glowworm.end_night(edit self) {
   }
 }
 
+// A hungry night adds one to each of its counts, and any other night clears them.
 pub spec fn counted_a_night(was: Glowworm, now: Glowworm) -> Bool {
   (now.id, now.perch, now.hunger, now.meals, now.threads)
       == (was.id, was.perch, was.hunger, was.meals, was.threads)
@@ -198,6 +201,7 @@ pub fn Glowworm.crawl_to(edit self, perch: Spot) {
   @tangled_ticks = 0
 }
 
+// It has left its threads behind, and starts counting afresh on another perch.
 pub spec fn crawled(was: Glowworm, now: Glowworm) -> Bool {
   now.perch != was.perch
     and now == Glowworm { ..was, perch: now.perch, hungry_nights: 0, threads: 0, tangled_ticks: 0 }
