@@ -20,18 +20,29 @@ Press `?` for the guide and the keys. The cave is saved in your browser, and wai
 
 ## The rules
 
+A *tick* is `Cave.advance`, the one step by which the page lets time pass. What's proved of every tick includes the tick of dawn.
+
 | Rule | Proved | Only tested |
 |-|-|-|
-| Each midge feeds at most one glowworm | Each feeding adds just one meal for each midge that's caught, and those midges leave the air. Only a glowworm that catches a midge is changed by it | Which midges count as touching a thread, and that meals match catches over whole nights |
-| A larva shortens its threads after a tangle | A tangle leaves its threads shorter, and the most that it dares to spin is then less than it had. It spins none while it's tangled | When threads tangle, and how its daring comes back |
-| It moves only after several hungry nights | Nobody moves between dawns, or when a stone is moved. A larva can crawl only after three hungry nights in a row on its perch, and the count then starts again | That nothing else at dawn moves a larva, and where it chooses to go |
-| Threads never pass through rock | In every cave, the air that threads hang and swing in holds no point of any stone's, stalactite's or stalagmite's block, however hard they're blown | That the strands are drawn inside that air, and the rock inside those blocks. Seen in perspective, a thread can still pass in front of rock or behind it |
-| No two larvae share a perch | This is true of every colony | That a saved cave which breaks it is refused |
-| Hungry glowworms shine brighter | Of two larvae, the hungrier has the greater glow, and a meal never adds to it | That the canvas shows this |
+| Each midge feeds at most one glowworm | A midge touches at most one larva's threads. In every tick, each larva that stays gains just one meal for each midge that touches its threads, and nothing else eases its hunger. Each such midge is one catch and leaves the air, and no other is doubled. A midge has no id, so the proof knows it by its lure and the height that it flies to | Which perch a midge's position is under, and that an uncaught midge stays until it's old or leaves the cave |
+| A larva shortens its threads after a tangle | A larva that tangles ends that tick with shorter threads, and spins none while it's tangled. The most that it dares to spin drops below what it had, and rises only at dawn, by at most 3 cm | When threads tangle, that they're halved, and that its daring does come back |
+| It moves only after several hungry nights | In every tick, a larva moves only at a dawn that ends at least its third hungry night in a row on that perch. Only a dawn changes that count, and a move or a fed night starts it again. A tick adds or removes a glowworm only at dawn, as one hatches, fades or flies. Nobody moves when a larva is settled, a stone is moved or a cave is restored | That a restless larva does move, where it chooses to go, and how fast hunger grows |
+| Threads never pass through rock | In every cave, the air that threads hang and swing in holds their whole length, and no point of any stone's, stalactite's or stalagmite's block, however hard they're blown | That the strands are drawn inside that air, and the rock inside those blocks. Seen in perspective, a thread can still pass in front of rock or behind it |
+| No two larvae share a perch | This is true of every colony, and no two share an id either | |
+| No larva perches on rock | In every cave, none is on the three perches that a stalactite's root covers | |
+| No stone is in other rock | In every cave, no stone's block overlaps another's, or the room that a column takes or will take. Nor do two columns. A stone's move is refused just when it would overlap | That blocks which only touch don't count as overlapping |
+| The jar holds at most twelve | This is true of every cave | |
+| Hungry glowworms shine brighter | Of two larvae, the hungrier has the greater glow, and a meal never adds to it | That the canvas shows this, in the cave and on the star map, for four larvae from full to starving. Each light flickers by up to 16%, so two that are about as hungry can change places |
 
-It's also proved that settling a larva is refused just when the perch is taken or is rock, or the jar is empty, and that it neither makes nor loses a larva. Which perches count as rock is only tested.
+"Every cave" includes a new one, whatever its seed. It's also proved that:
 
-The currents, the midges' flight, breeding, the constellations, the journal, saving and the controls are only tested. Nobody has listened to the sound.
+- Settling a larva is refused just when the perch is taken or is rock, or the jar is empty. Otherwise it puts the jar's first larva on that perch. Either way, nothing else changes.
+- Moving a stone changes no glowworm, except to shorten threads that it meets.
+- A cave's currents are always those worked out from its rock as it now is.
+
+**A saved cave is checked each time that it's read.** If it has two larvae with one perch or id, a larva on rock, rock inside other rock or too many in the jar, the keeper is told that it couldn't be read, and gets a new cave. Tests open such saves in the page. Saved threads that reach into rock are just shortened.
+
+The shape of the currents, the midges' flight, when larvae pupate and where eggs go, the constellations, the journal, saving and the controls are only tested. Nobody has listened to the sound.
 
 ## The code
 
