@@ -34,6 +34,17 @@ test "two tabs keep one cave, and the one that isn't being used pauses" {
   expect text_of(first, "#lights") == "66" and text_of(second, "#lights") == "66"
 }
 
+test "a tab that slept through another's save doesn't erase it" {
+  set_time_limit(120s)
+  tab = open_paused()
+  tab.click("1×")
+  wait(1s)
+  tab.store(:local, "glowworm-ceiling", sample, is_heard: false)
+  wait(6s)
+  tab.reload()
+  expect (text_of(tab, "#night"), text_of(tab, "#lights")) == ("5", "2")
+}
+
 test "a saved cave in which two larvae share a perch is refused, and the keeper is told" {
   kept = founding.found(1)
   [one, other] = [0, 1].map(i => kept.colony.worms[i].perch) else panic("there are two")
