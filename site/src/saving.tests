@@ -45,6 +45,45 @@ test "a tab that slept through another's save doesn't erase it" {
   expect (text_of(tab, "#night"), text_of(tab, "#lights")) == ("5", "2")
 }
 
+// Everything that a keeper can do to a cave.
+type Deed = settle | nudge_a_stone | drag_a_stone | begin_again
+
+fn perform(tab: BrowserTab, deed: Deed) {
+  match deed {
+    :settle => click_perch(tab, corner)
+    :nudge_a_stone => tab.press_in("Stone 1, a slab", "left")
+    :drag_a_stone => tab.drag("Stone 1, a slab", css("#cave"))
+    :begin_again => {
+      for button in ["Journal", "Begin a new cave", "Leave it"] { tab.click(button) }
+    }
+  }
+}
+
+// The sample's figures, as the top of the page gives them.
+const sample_figures = "5 | Gentle draft | Still air | 2 | 55% peckish | 1"
+
+test "whatever is done in a tab that missed a save, it goes on from that save" {
+  set_time_limit(120s)
+  tab = open_paused()
+  wait(1s)
+  tab.store(:local, "glowworm-ceiling", sample, is_heard: false)
+  perform(tab, Deed.all[each(0..Deed.all.size)])
+  wait(1s)
+  expect text_of(tab, "header dd") == sample_figures
+  tab.reload()
+  expect text_of(tab, "header dd") == sample_figures
+}
+
+test "a tab catches up as soon as it's shown, before anything can be done to its old cave" {
+  set_time_limit(120s)
+  tab = open_paused()
+  if each(false, true) { tab.click("1×") }
+  tab.hide()
+  tab.store(:local, "glowworm-ceiling", sample, is_heard: false)
+  tab.show()
+  expect text_of(tab, "header dd") == sample_figures
+}
+
 test "a saved cave in which two larvae share a perch is refused, and the keeper is told" {
   kept = founding.found(1)
   [one, other] = [0, 1].map(i => kept.colony.worms[i].perch) else panic("there are two")
