@@ -22,6 +22,8 @@ fn load() {
 }
 
 fn save() {
+  // A tab that was frozen hasn't heard what others saved meanwhile, and has to follow that first.
+  @slot.read_again()
   if @saved_at == (game.cave.ticks, game.deeds) { return }
   @saved_at = (game.cave.ticks, game.deeds)
   @slot.set(Saved { cave: game.cave.snapshot(), journal: game.journal })
