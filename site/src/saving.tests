@@ -84,6 +84,17 @@ test "a tab catches up as soon as it's shown, before anything can be done to its
   expect text_of(tab, "header dd") == sample_figures
 }
 
+test "a larva that's settled just before another tab's save is due stays settled" {
+  set_time_limit(120s)
+  running = open_saved(sample)
+  used = open_paused()
+  running.click("1×")
+  wait(5100ms)
+  click_perch(used, corner)
+  wait(1s)
+  expect (text_of(used, "#lights"), text_of(running, "#lights")) == ("3", "3")
+}
+
 test "a saved cave in which two larvae share a perch is refused, and the keeper is told" {
   kept = founding.found(1)
   [one, other] = [0, 1].map(i => kept.colony.worms[i].perch) else panic("there are two")
