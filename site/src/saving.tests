@@ -95,6 +95,20 @@ test "a larva that's settled just before another tab's save is due stays settled
   expect (text_of(used, "#lights"), text_of(running, "#lights")) == ("3", "3")
 }
 
+fn figures_and_stone(tab: BrowserTab) -> (Text, test_tabs.BoundingBox) {
+  (text_of(tab, "header dd"), tab.bounding_box("Stone 1, a slab"))
+}
+
+test "every deed reaches the other tabs at once, which leaves them no time to undo it" {
+  set_time_limit(120s)
+  used = open_saved(sample)
+  other = open_paused()
+  before = figures_and_stone(used)
+  perform(used, Deed.all[each(0..Deed.all.size)])
+  expect figures_and_stone(used) != before
+  expect figures_and_stone(other) == figures_and_stone(used)
+}
+
 test "a saved cave in which two larvae share a perch is refused, and the keeper is told" {
   kept = founding.found(1)
   [one, other] = [0, 1].map(i => kept.colony.worms[i].perch) else panic("there are two")
