@@ -50,8 +50,15 @@ pub view Saving() {
     load()
   }
 
+  // A deed can't wait, or a tab that's running could save first and undo it.
+  task save_each_deed {
+    restart on game.deeds
+
+    save()
+  }
+
   task save_often {
-    restart on game.deeds, game.is_paused
+    restart on game.is_paused
 
     await sleep(300ms)
     loop {
