@@ -109,6 +109,18 @@ test "every deed reaches the other tabs at once, which leaves them no time to un
   expect figures_and_stone(other) == figures_and_stone(used)
 }
 
+test "a larva that was settled while storage was full is saved once there's room" {
+  set_time_limit(120s)
+  tab = open_saved(sample)
+  tab.set_storage_full(true)
+  click_perch(tab, corner)
+  wait(1s)
+  expect tab.screen().contains("couldn't be saved")
+  tab.set_storage_full(false)
+  tab.reload()
+  expect text_of(tab, "#lights") == "3"
+}
+
 test "a saved cave in which two larvae share a perch is refused, and the keeper is told" {
   kept = founding.found(1)
   [one, other] = [0, 1].map(i => kept.colony.worms[i].perch) else panic("there are two")
