@@ -121,6 +121,25 @@ test "a larva that was settled while storage was full is saved once there's room
   expect text_of(tab, "#lights") == "3"
 }
 
+test "every deed that couldn't be saved is tried again, unless another tab has saved since" {
+  set_time_limit(120s)
+  tab = open_saved(sample)
+  tab.set_storage_full(true)
+  perform(tab, Deed.all[each(0..Deed.all.size)])
+  wait(1s)
+  unsaved = figures_and_stone(tab)
+  tab.set_storage_full(false)
+  if each(false, true) {
+    later = sample.replace(`"ticks":1100`, `"ticks":9000`)
+    tab.store(:local, "glowworm-ceiling", later)
+    wait(6s)
+    expect tab.stored(:local, "glowworm-ceiling") == later
+  } else {
+    wait(6s)
+    expect figures_and_stone(open_paused()) == unsaved
+  }
+}
+
 test "a saved cave in which two larvae share a perch is refused, and the keeper is told" {
   kept = founding.found(1)
   [one, other] = [0, 1].map(i => kept.colony.worms[i].perch) else panic("there are two")
