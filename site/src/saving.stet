@@ -12,7 +12,7 @@ pub Saved is Json
 
 live slot = storage.slot("glowworm-ceiling", Saved {}, on.outside_change: follow_other_tab())
 
-// The cave's ticks and the keeper's deeds, as they were at the last save or load.
+// The cave's ticks and the keeper's deeds, as they were at the last load or attempt to save.
 var saved_at: (Size, Int)? = none
 
 fn load() {
@@ -24,9 +24,13 @@ fn load() {
 fn save() {
   // A tab that was frozen hasn't heard what others saved meanwhile, and has to follow that first.
   @slot.read_again()
-  if @saved_at == (game.cave.ticks, game.deeds) { return }
+  if @saved_at == (game.cave.ticks, game.deeds) and not @slot.has_failed { return }
   @saved_at = (game.cave.ticks, game.deeds)
-  @slot.set(Saved { cave: game.cave.snapshot(), journal: game.journal })
+  newest = Saved { cave: game.cave.snapshot(), journal: game.journal }
+
+  // After a failure the slot hears no other tab. `change` won't erase one's save then, as `set`
+  // would.
+  @slot.change(it => it = copy newest)
 }
 
 // If two tabs both ran the cave, each would keep erasing the other's work.
