@@ -1,5 +1,5 @@
 import json
-import test_tabs { BrowserTab }
+import test_tabs { BrowserTab, wait }
 import ./keeper { color_at, open_paused, open_saved, point_at, text_of }
 import ./picture/perspective { Point, on_ceiling, on_chart, on_water, project, seat_x, seat_z }
 import ./rules/cave { Cave }
@@ -138,4 +138,28 @@ test "threads are drawn leaning in the draft, unless there's rock just to their 
   hemmed_in = open_still_life(formations: [Formation { lane: 16, row: 1, grown: 400, drip: 10 }])
   expect shows_threads(hemmed_in, starving, 960.0, from: -15)
   expect not shows_threads(hemmed_in, starving, 960.0, from: 15)
+}
+
+// Unlike the other tests' tabs, this one takes its time to turn from the cave to the star map.
+fn open_turning_to_map() -> BrowserTab {
+  tab = open_paused()
+  tab.set_reduced_motion(false)
+  tab.click("Star map")
+  tab
+}
+
+fn saved_map(tab: BrowserTab) -> List<u8> {
+  earlier = tab.downloads().size
+  tab.press_in("Save this map", "enter")
+  expect test_tabs.becomes_true(5s, () => tab.downloads().size > earlier)
+  tab.downloads()[earlier].body
+}
+
+test "a map that's saved while the view is still turning is the finished map" {
+  set_time_limit(120s)
+  tab = open_turning_to_map()
+  wait(800ms)
+  early = saved_map(tab)
+  wait(2s)
+  expect early == saved_map(tab)
 }
