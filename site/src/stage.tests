@@ -163,3 +163,21 @@ test "a map that's saved while the view is still turning is the finished map" {
   wait(2s)
   expect early == saved_map(tab)
 }
+
+test "a saved map shows the cave as it is, whatever the view and the pointer are doing" {
+  set_time_limit(120s)
+  tab = open_turning_to_map()
+  wait(each(0ms, 1200ms, 2s))
+  tab.focus("Save this map")
+  point_at(tab, on_chart(Spot { lane: 47, row: 0 }))
+  pointed_at = saved_map(tab)
+  tab.hover("Pause")
+  wait(2s)
+  at_rest = saved_map(tab)
+  expect pointed_at == at_rest
+
+  point_at(tab, on_chart(Spot { lane: 47, row: 0 }))
+  tab.pointer_down()
+  tab.pointer_up()
+  expect saved_map(tab) != at_rest
+}
