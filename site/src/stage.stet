@@ -41,7 +41,8 @@ task paint {
 
 fn save_picture() {
   name = "glowworm-ceiling-night-{game.cave.night()}.png"
-  if await document.element("canvas#cave").blob("image/png") is some(picture) {
+  map = @painter?.print_map(game.cave, outlook.figures, game.motion.seconds)
+  if map is some(canvas) and await canvas.blob("image/png") is some(picture) {
     Files.download(File([picture], name, type: "image/png"))
   } else {
     toasts.show("This browser couldn't make a picture of the map.", kind: :error)

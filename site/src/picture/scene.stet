@@ -35,9 +35,10 @@ pub fn Painter.on(canvas: HTMLCanvasElement) -> Painter? {
   Painter { vault: try Vault.painted(brush), brush }
 }
 
+fn Painter.resolution(self) -> F64 { F64(@brush.pen.canvas.width) / width }
+
 pub fn Painter.draw(self, cave: Cave, motion: Motion, gaze: Gaze) {
-  resolution = F64(@brush.pen.canvas.width) / width
-  @brush.pen.set_transform(resolution, 0, 0, resolution, 0, 0)
+  @brush.pen.set_transform(@resolution(), 0, 0, @resolution(), 0, 0)
   if gaze.upturn < 0.5 {
     @draw_cave(cave, motion, gaze.shows_currents)
     if gaze.marked is some(perch) { guides.mark_perch(@brush, perch) }
@@ -48,6 +49,13 @@ pub fn Painter.draw(self, cave: Cave, motion: Motion, gaze: Gaze) {
     chart.draw(@brush, cave, gaze.figures, gaze.upturn, motion.seconds)
     if gaze.marked is some(perch) { guides.ring_perch(@brush, on_chart(perch), 14.0) }
   }
+}
+
+// The finished star map on a canvas of its own, since the page's may be turning or have a mark on it.
+pub fn Painter.print_map(self, cave: Cave, figures: [Figure], seconds: F64) -> HTMLCanvasElement? {
+  sheet = try @brush.new_layer(@resolution())
+  chart.draw(sheet, cave, figures, 1.0, seconds)
+  sheet.pen.canvas
 }
 
 fn Painter.draw_cave(self, cave: Cave, motion: Motion, shows_currents: Bool) {
