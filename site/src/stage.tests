@@ -1,6 +1,7 @@
 import json
 import test_tabs { BrowserTab, wait }
 import ./keeper { color_at, open_paused, open_saved, point_at, text_of }
+import ./picture/lettering
 import ./picture/perspective { Point, on_ceiling, on_chart, on_water, project, seat_x, seat_z }
 import ./rules/cave { Cave }
 import ./rules/colony { Colony }
@@ -180,4 +181,19 @@ test "a saved map shows the cave as it is, whatever the view and the pointer are
   tab.pointer_down()
   tab.pointer_up()
   expect saved_map(tab) != at_rest
+}
+
+test "the keeper isn't told to look for a constellation that's too hemmed in to be named" {
+  set_time_limit(120s)
+  middle = Spot { lane: 24, row: 5 }
+  crowd = space.all_spots.sorted_by(spot => spot.distance_to(middle).to_int_clamped())[..100]
+  var larvae = Colony()
+  for perch in crowd { expect larvae.settle(Lineage { family: 0 }, perch) }
+  hemmed_in = lettering.lay_out(crowd)[0]
+  expect hemmed_in.label_at is none
+
+  tab = open_saved(json.encode(Saved { cave: Cave(1, Rock(), larvae, []).snapshot() }))
+  tab.click("Star map")
+  expect text_of(tab, "#caption p").starts_with("Look for ")
+  expect not text_of(tab, "#caption p").contains(hemmed_in.name)
 }
