@@ -1,5 +1,6 @@
 // The words under the picture, about whatever is being pointed at.
 import ./names
+import ./picture/lettering { Figure }
 import ./rules/cave { Cave }
 import ./rules/glowworm { Glowworm, meals_to_pupate }
 import ./rules/rock { Formation, Shape }
@@ -108,9 +109,9 @@ table use_of(shape: Shape) -> Str {
   :cairn   => "It shelters the ceiling to its right, but quickens the draft on either side."
 }
 
-pub fn for_star_map(figures: [Text]) -> Caption {
+pub fn for_star_map(figures: [Figure]) -> Caption {
   var detail = "Four or more lights close together make a figure. You can settle larvae here too."
-  if figures.first() is some(name) { detail = "Look for {name}. {detail}" }
+  if figures.first() is some(figure) { detail = "Look for {figure.name}. {detail}" }
 
   Caption { title: figures.size.with_noun("constellation", "constellations"), detail }
 }

@@ -1,3 +1,4 @@
+import ./picture/perspective { Point }
 import ./rules/colony { Colony }
 import ./rules/glowworm { Lineage }
 import ./rules/rock { Rock, Stone }
@@ -45,4 +46,16 @@ test "a bare perch's caption tells of its shelter and its midges" {
 test "a stone's caption counts the midges of the whole stream" {
   kept = Cave(1, Rock(stones: [Stone { shape: :slab, x: 0, row: 5 }]), Colony(), [])
   expect for_stone(kept, 0).detail.ends_with("raises about 40 midges a night.")
+}
+
+test "the map's caption counts every figure, but only names one with a label" (
+  labels: List<Point?>,
+) {
+  figures =
+    List.filled_by(labels.size, i => Figure { name: "No. {i}", lines: [], label_at: labels[i] })
+  caption = for_star_map(figures)
+  expect caption.title.starts_with("{labels.size} constellation")
+  sought = figures.filter(figure => caption.detail.contains("Look for {figure.name}."))
+  expect sought.size == Int(labels.any(label => label is not none))
+  expect sought.all(figure => figure.label_at is not none)
 }

@@ -19,8 +19,7 @@ var drag: Drag? = none
 pub live perch: Spot? = if @aim is :perch(spot) { spot } else { none }
 
 pub live caption = match @aim {
-  :nothing if outlook.sight == :star_map =>
-    captions.for_star_map(outlook.figures.map(figure => figure.name))
+  :nothing if outlook.sight == :star_map => captions.for_star_map(outlook.figures)
   :nothing => captions.invitation
   :perch(spot) => captions.for_perch(game.cave, spot)
   :stone(index) => captions.for_stone(game.cave, index)
