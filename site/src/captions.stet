@@ -111,7 +111,9 @@ table use_of(shape: Shape) -> Str {
 
 pub fn for_star_map(figures: [Figure]) -> Caption {
   var detail = "Four or more lights close together make a figure. You can settle larvae here too."
-  if figures.first() is some(figure) { detail = "Look for {figure.name}. {detail}" }
+  if figures.first_where(it => it.label_at is not none) is some(figure) {
+    detail = "Look for {figure.name}. {detail}"
+  }
 
   Caption { title: figures.size.with_noun("constellation", "constellations"), detail }
 }
