@@ -1,5 +1,6 @@
 import test_tabs { BrowserTab, css }
 import ./keeper { click_perch, open_paused, point_at, text_of }
+import ./picture/perspective { on_ceiling, on_chart }
 
 with test_tabs
 
@@ -55,5 +56,34 @@ test "in a narrow window, the view follows the keys to a perch on the right" {
   tab = open_narrow()
   tab.focus(css("#cave"))
   for _ in 0..7 { tab.press("right") }
-  expect is_in_view(tab, perspective.on_ceiling(Spot { lane: 30, row: 4 }))
+  expect is_in_view(tab, on_ceiling(Spot { lane: 30, row: 4 }))
+}
+
+test "in a narrow window, the chosen perch stays in view from one wall to the other" {
+  set_time_limit(3m)
+  tab = open_narrow()
+  is_on_map = each(false, true)
+  if is_on_map { tab.click("Star map") }
+  tab.press_in(css("#cave"), "right")
+  var chosen = middle_perch
+  for (key, step) in [("right", 1), ("left", -1)] {
+    while chosen.shifted(step, 0) is some(next) {
+      tab.press(key)
+      chosen = next
+      expect is_in_view(tab, if is_on_map { on_chart(chosen) } else { on_ceiling(chosen) })
+    }
+  }
+}
+
+test "in a narrow window, a stone that the keys move stays in view" {
+  set_time_limit(120s)
+  tab = open_narrow()
+  tab.focus("Stone 1, a slab")
+  for key in ["right", "left"] {
+    for _ in 0..30 {
+      tab.press(key)
+      stone = tab.bounding_box("Stone 1, a slab")
+      expect 0.0 < stone.x + stone.width / 2.0 < 700.0
+    }
+  }
 }
