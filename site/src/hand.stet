@@ -1,4 +1,5 @@
 // What the keeper is pointing at or holding, with the pointer or the keys.
+import page
 import ./captions
 import ./game
 import ./outlook
@@ -25,13 +26,21 @@ pub live caption = match @aim {
   :stone(index) => captions.for_stone(game.cave, index)
 }
 
-pub fn point_at_ceiling(event: PointerEvent) {
-  at = Point { x: event.x, y: event.y } * (perspective.width / max(event.width, 1.0))
-  found = perspective.perch_near(at, game.lit_perches, spot => match outlook.sight {
+fn drawn_at(spot: Spot) -> Point {
+  match outlook.sight {
     :cave => perspective.on_ceiling(spot)
     :star_map => perspective.on_chart(spot)
-  })
+  }
+}
 
+fn foot_of_stone(index: Size) -> Point {
+  stone = game.cave.rock.stones[index]
+  perspective.on_water(F64(stone.x), space.middle_of(stone.row))
+}
+
+pub fn point_at_ceiling(event: PointerEvent) {
+  at = Point { x: event.x, y: event.y } * (perspective.width / max(event.width, 1.0))
+  found = perspective.perch_near(at, game.lit_perches, spot => drawn_at(spot))
   @aim = if found is some(spot) { :perch(spot) } else { :nothing }
 }
 
@@ -53,8 +62,9 @@ pub fn press_on_ceiling(event: KeyEvent) {
   (right, up) = arrow_of(event) else return
 
   // The back of the ceiling is lower in the picture.
-  @aim =
-    :perch(if @aim is :perch(perch) { perch.shifted(right, -up) else perch } else { middle_perch })
+  chosen = if @aim is :perch(perch) { perch.shifted(right, -up) else perch } else { middle_perch }
+  @aim = :perch(chosen)
+  bring_into_view(drawn_at(chosen))
 }
 
 pub fn point_at_stone(index: Size) {
@@ -63,9 +73,7 @@ pub fn point_at_stone(index: Size) {
 
 pub fn pick_up(index: Size, event: PointerEvent) {
   if event.button != 0 or (@drag is some(held) and held.pointer != event.id) { return }
-  stone = game.cave.rock.stones[index]
-  foot = perspective.on_water(F64(stone.x), space.middle_of(stone.row))
-  @drag = Drag { index, pointer: event.id, foot, grip: on_screen(event) }
+  @drag = Drag { index, pointer: event.id, foot: foot_of_stone(index), grip: on_screen(event) }
   @aim = :stone(index)
 }
 
@@ -100,6 +108,17 @@ pub fn press_on_stone(index: Size, event: KeyEvent) {
   x = (stone.x + right * lane_width).clamp(0, cave_width)
   game.move_stone(index, x, (stone.row + up).clamp(0, rows - 1))
   point_at_stone(index)
+  bring_into_view(foot_of_stone(index))
+}
+
+// A narrow window shows only part of the picture. This scrolls until the point is in its middle
+// half.
+fn bring_into_view(at: Point) {
+  (some(stage), some(picture)) =
+    (page.rect(".stage"), page.rect(".picture")) else panic("the cave is always on the page")
+  x = at.x * picture.width / perspective.width
+  scrolled = (stage.x - picture.x).clamp(x - 0.75 * stage.width, x - 0.25 * stage.width)
+  Window.scroll("sights-panel", scrolled.round().to_int_clamped(), 0)
 }
 
 // The step that an arrow key asks for, to the right and up.
