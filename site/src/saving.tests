@@ -216,3 +216,8 @@ test "a saved cave with more than twelve larvae in its jar is refused" {
 test "a saved cave is refused if two larvae have the same id, or the next to hatch would" {
   expect_refused(`"id":1`, each(`"id":0`, `"id":2`))
 }
+
+test "a saved cave opens with a midge that's outside it" {
+  stray = `{"position":{"x":100,"y":100,"z":-5000},"closest":250}`
+  expect_opened(`"midges":[`, `"midges":[` + stray)
+}
