@@ -1,6 +1,7 @@
 import test_tabs { BrowserTab, css, wait }
 import ./keeper { click_perch, open_paused, open_saved, run_until_night, text_of }
 import ./rules/founding
+import ./rules/midges { Midge, Position }
 import ./rules/space { Spot }
 
 with test_tabs
@@ -220,4 +221,27 @@ test "a saved cave is refused if two larvae have the same id, or the next to hat
 test "a saved cave opens with a midge that's outside it" {
   stray = `{"position":{"x":100,"y":100,"z":-5000},"closest":250}`
   expect_opened(`"midges":[`, `"midges":[` + stray)
+}
+
+test "a saved cave opens and runs, wherever its midges are and however fast they fly" {
+  set_time_limit(120s)
+  usual = Midge { position: Position { x: 100.0, y: 500.0, z: 100.0 }, closest: 250.0 }
+  var swarm = List<Midge>()
+  for far in [-1.7e308, -1e19, -5000.0, -3500.0, 5000.0, 1e19, 1.7e308] {
+    swarm.push(Midge { ..usual, closest: far })
+    for step in [Position { x: far }, Position { y: far }, Position { z: far }] {
+      swarm.push(Midge { ..usual, position: usual.position + step })
+      swarm.push(Midge { ..usual, velocity: step })
+      swarm.push(Midge { ..usual, position: usual.position + step, velocity: step })
+    }
+  }
+
+  fresh = founding.found(1)
+  kept = Cave(1, fresh.rock, fresh.colony, [], swarm: swarm, ticks: 1100)
+  tab = open_saved(json.encode(Saved { cave: kept.snapshot() }))
+  tab.click("1×")
+  wait(1s)
+  tab.reload()
+  expect text_of(tab, "#night") == "5"
+  run_until_night(tab, 6)
 }
