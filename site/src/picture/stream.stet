@@ -82,6 +82,9 @@ fn draw_reflection(brush: Brush, worm: Glowworm, speed: F64, seconds: F64) {
 
 pub fn draw_midge(brush: Brush, midge: Midge, between_ticks: F64) {
   place = midge.position + midge.velocity * (between_ticks - 1.0)
+
+  // A saved midge may be anywhere, and the perspective only makes sense near the cave.
+  if Spot.at(place.x, place.z) is none { return }
   at = project(place.x, place.y, place.z)
   presence = ease(F64(midge.age) / 5.0) * ease(F64(midges.ticks_alive - midge.age) / 15.0)
   brush.halo(at, 9.0 * scale_at(place.z), 0.4 * presence, tint: :amber)
