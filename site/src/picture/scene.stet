@@ -51,7 +51,8 @@ pub fn Painter.draw(self, cave: Cave, motion: Motion, gaze: Gaze) {
   }
 }
 
-// The finished star map on a canvas of its own, since the page's may be turning or have a mark on it.
+// The finished star map on a canvas of its own, since the page's may be turning or have a mark on
+// it.
 pub fn Painter.print_map(self, cave: Cave, figures: [Figure], seconds: F64) -> HTMLCanvasElement? {
   sheet = try @brush.new_layer(@resolution())
   chart.draw(sheet, cave, figures, 1.0, seconds)
