@@ -7,7 +7,7 @@ import ./dawn
 import ./events { Happening }
 import ./glowworm { Glowworm, Length, Lineage, tangled }
 import ./midges { Midge }
-import ./rock { Along, Rock, Stone }
+import ./rock { Along, Formation, Rock, Stone }
 import ./space { Block, Row, Spot, lane_width }
 import ./weather { Weather, ticks_per_night }
 
@@ -205,6 +205,10 @@ pub fn Cave.advance(edit self) -> List<Happening> {
     (old @colony).has_id(now.id) or (is_dawn and is_newcomer(now, old @colony))
   }
 
+  // Time takes nothing that the keeper has arranged or put by, and each dawn adds a night's growth.
+  claim @rock.stones == old @rock.stones and dawn.still_holds(old @jar, @jar)
+  claim if is_dawn { grew_for_a_night(old @rock, @rock) } else { @rock == old @rock }
+
   @ticks += 1
   var rng = random.stream(@seed, @ticks)
   var happenings = @fish(edit rng)
@@ -245,6 +249,12 @@ pub spec fn ate_what_it_touched(was: Glowworm, now: Glowworm, swarm: [Midge]) ->
     and (now.meals > was.meals or now.hunger >= was.hunger)
 }
 
+pub spec fn grew_for_a_night(before: Rock, after: Rock) -> Bool {
+  after.formations.size == before.formations.size and every i, was in before.formations {
+    after.formations[i] == Formation { ..was, grown: min(was.grown + was.drip, space.cave_height) }
+  }
+}
+
 pub spec fn catches(happenings: [Happening]) -> Int { happenings.count(it => it is :caught(_)) }
 
 spec fn fished(was: Glowworm, now: Glowworm, happenings: [Happening]) -> Bool {
@@ -255,6 +265,7 @@ fn Cave.fish(edit self, edit rng: Rng) -> List<Happening> {
   claim nobody_moved(old @colony, @colony)
   claim every i, was in old @colony.worms { fished(was, @colony.worms[i], result) }
   claim @ticks == old @ticks and @colony.next_id == old @colony.next_id
+  claim identical(@rock, old @rock) and identical(@jar, old @jar)
   claim not result.has(:dawned)
   claim every i, was in old @colony.worms {
     ate_what_it_touched(was, @colony.worms[i], old @midges)
@@ -322,6 +333,8 @@ fn Cave.fly_midges(edit self, edit rng: Rng) {
 fn Cave.end_night(edit self, edit rng: Rng) -> List<Happening> {
   claim dawn.has_passed(old @colony, @colony)
   claim @ticks == old @ticks and identical(@midges, old @midges)
+  claim @rock.stones == old @rock.stones and grew_for_a_night(old @rock, @rock)
+  claim dawn.still_holds(old @jar, @jar)
   claim result.has(:dawned) and every happening in result { not happening.is_of_fishing() }
 
   var happenings = @rock.grow().map(spot => Happening.joined(spot))

@@ -45,6 +45,11 @@ pub spec fn leaves_at_dawn(worm: Glowworm) -> Bool {
   (worm.is_hungry() and worm.lean_nights >= 9) or (worm.stage is :pupa(nights) and nights >= 1)
 }
 
+// Every larva that was in the jar is still there, and in its place in the queue.
+pub spec fn still_holds(before: [Lineage], after: [Lineage]) -> Bool {
+  after.size >= before.size and every i, larva in before { after[i] == larva }
+}
+
 pub fn end_night(
   edit colony: Colony,
   edit jar: List<Lineage>,
@@ -53,7 +58,7 @@ pub fn end_night(
   edit rng: Rng,
 ) -> List<Happening> {
   claim if (old colony).is_off(rock) { colony.is_off(rock) }
-  claim old jar.size <= jar.size <= max(old jar.size, jar_size)
+  claim still_holds(old jar, jar) and jar.size <= max(old jar.size, jar_size)
   claim has_passed(old colony, colony)
   claim every happening in result { not happening.is_of_fishing() }
 
@@ -71,7 +76,7 @@ fn breed(
   edit rng: Rng,
 ) -> List<Happening> {
   claim if (old colony).is_off(rock) { colony.is_off(rock) }
-  claim old jar.size <= jar.size <= max(old jar.size, jar_size)
+  claim still_holds(old jar, jar) and jar.size <= max(old jar.size, jar_size)
   claim every happening in result { not happening.is_of_fishing() }
   claim bred(old colony, colony, old colony.worms.size)
 
@@ -134,7 +139,7 @@ fn lay_eggs(
   edit rng: Rng,
 ) -> List<Happening> {
   claim if (old colony).is_off(rock) { colony.is_off(rock) }
-  claim old jar.size <= jar.size <= max(old jar.size, jar_size)
+  claim still_holds(old jar, jar) and jar.size <= max(old jar.size, jar_size)
   claim every happening in result { not happening.is_of_fishing() }
   claim colony.worms.size >= old colony.worms.size and colony.next_id >= old colony.next_id
   claim every i, now in colony.worms {
