@@ -136,3 +136,15 @@ test "four midges caught in one tick are four meals and fly no more, even at daw
   _ = run(edit cave, 5)
   expect cave.colony.worms.map(worm => Int(worm.meals)) == [3, 1]
 }
+
+// The proofs can't tell these two apart, since they have the same lure and `closest`.
+test "of two like midges, the one in the threads is eaten and the other flies on" {
+  start = small_cave()
+  elsewhere = Spot { lane: 40, row: 9 }
+  swarm = [in_the_lee, elsewhere].map(perch => midge_under(perch, 500.0))
+  var cave = Cave(1, start.rock, start.colony, [], swarm: swarm)
+  _ = run(edit cave, 2)
+  expect cave.colony.worms.map(worm => Int(worm.meals)) == [1, 0]
+  expect cave.midges.filter(midge => midge.age > 60).filter_map(midge => midge.spot())
+    == [elsewhere]
+}
