@@ -8,6 +8,18 @@ with test_tabs
 
 const corner = Spot { lane: 47, row: 0 }
 
+// A cave on its fifth night, as the page saves one.
+const sample = `{"cave":{"seed":1,"ticks":1100,"midges":[],"jar":[{"family":2}],`
+  + `"rock":{"formations":[{"lane":10,"row":3,"grown":1000,"drip":10},`
+  + `{"lane":20,"row":3,"grown":0,"drip":10}],`
+  + `"stones":[{"shape":"slab","x":3000,"row":3},{"shape":"cairn","x":4000,"row":3}]},`
+  + `"colony":{"next_id":2,"worms":[`
+  + `{"id":0,"lineage":{"family":0},"perch":{"lane":5,"row":3},"hunger":50},`
+  + `{"id":1,"lineage":{"family":1},"perch":{"lane":6,"row":3},"hunger":50}]}}}`
+
+// The sample's figures, as the top of the page gives them.
+const sample_figures = "5 | Gentle draft | Still air | 2 | 55% peckish | 1"
+
 test "a reload brings back the night, the larvae and the stones, even straight after a change" {
   set_time_limit(120s)
   tab = open_paused()
@@ -59,9 +71,6 @@ fn perform(tab: BrowserTab, deed: Deed) {
     }
   }
 }
-
-// The sample's figures, as the top of the page gives them.
-const sample_figures = "5 | Gentle draft | Still air | 2 | 55% peckish | 1"
 
 test "whatever is done in a tab that missed a save, it goes on from that save" {
   set_time_limit(120s)
@@ -155,15 +164,6 @@ test "a saved cave in which two larvae share a perch is refused, and the keeper 
 
   expect tab.has_text(css(".toast"), "couldn't be read")
 }
-
-// A cave on its fifth night, as the page saves one. The tests below each change one thing in it.
-const sample = `{"cave":{"seed":1,"ticks":1100,"midges":[],"jar":[{"family":2}],`
-  + `"rock":{"formations":[{"lane":10,"row":3,"grown":1000,"drip":10},`
-  + `{"lane":20,"row":3,"grown":0,"drip":10}],`
-  + `"stones":[{"shape":"slab","x":3000,"row":3},{"shape":"cairn","x":4000,"row":3}]},`
-  + `"colony":{"next_id":2,"worms":[`
-  + `{"id":0,"lineage":{"family":0},"perch":{"lane":5,"row":3},"hunger":50},`
-  + `{"id":1,"lineage":{"family":1},"perch":{"lane":6,"row":3},"hunger":50}]}}}`
 
 fn open_changed(from: Str, to: Str) -> BrowserTab {
   expect sample.contains(from)
