@@ -8,6 +8,17 @@ A quiet cave to keep, drawn on a 2D canvas. Hungry glowworms shine brighter, and
 
 It's written in Stet, whose pages are experimental. It has been tried only in Chromium with no GPU, which paints it at about 10 frames a second when the colony is large.
 
+## Questions for the owner
+
+1. **Must the hungrier larva always look brighter?** Flicker can swap two lights that are up to 17 of 100 apart in hunger, and a pause or a saved map keeps that moment. In the cave, distant lights are also smaller, so a starving one at the back looks dimmer than a half-fed one in front. The alternative is steady lights of one size.
+2. **May a thread cross rock in the picture?** Seen in perspective, it can pass in front of a column or behind it. The alternative is to cut threads short for rock that's in other rows.
+3. **Should an unreadable save be repaired?** Any fault, even in the journal, gives a new cave. The browser keeps the old text under "glowworm-ceiling.unread", but the page offers no way back to it.
+4. **Is one browser a safe enough home for a cave?** Clearing its data loses the cave, and killing it can lose the last minute. The alternative is a file to export and import.
+5. **Should the journal forget?** It keeps 200 nights, and its table shows the last ten.
+6. **Should every family and constellation have a name of its own?** There are 84 family names, so a stray can share one with a living family. On a map of over 200 lights, a few figures have no room for a label.
+7. **Should rock stop midges?** They fly through it.
+8. **Should Alt and an arrow be left to the browser?** On the ceiling or a stone it acts as the plain arrow, in place of Back or Forward.
+
 ## Keeping the cave
 
 - **Click the ceiling** to settle a larva from your jar. Point at any light, perch or stalactite to read about it.
@@ -18,13 +29,15 @@ It's written in Stet, whose pages are experimental. It has been tried only in Ch
 
 Press `?` for the guide and the keys. The cave is saved in your browser, and waits while you're away. It opens paused if your device asks for less motion.
 
+What you do is saved at once, and the passing of time every five seconds and as you leave. When one tab saves, the others pause and follow it. If a save fails, you're told and it's tried again. But if another tab has saved by then, that one's cave is kept, and this tab can't save until it's reloaded.
+
 ## The rules
 
 A *tick* is `Cave.advance`, the one step by which the page lets time pass. What's proved of every tick includes the tick of dawn.
 
 | Rule | Proved | Only tested |
 |-|-|-|
-| Each midge feeds at most one glowworm | A midge touches at most one larva's threads. In every tick, each larva that stays gains just one meal for each midge that touches its threads, and nothing else eases its hunger. Each such midge is one catch and leaves the air, and no other is doubled. A midge has no id, so the proof knows it by its lure and the height that it flies to | Which perch a midge's position is under, and that an uncaught midge stays until it's old or leaves the cave |
+| Each midge feeds at most one glowworm | A midge touches at most one larva's threads. In every tick, each larva that stays gains just one meal for each midge that touches its threads, and nothing else eases its hunger. Each such midge is one catch and leaves the air, and no other is doubled. A midge has no id, so the proof knows it by its lure and the height that it flies to | Which perch a midge's position is under, that the right one goes when two are alike in both, and that an uncaught midge stays until it's old or leaves the cave |
 | A larva shortens its threads after a tangle | A larva that tangles ends that tick with shorter threads, and spins none while it's tangled. The most that it dares to spin drops below what it had, and rises only at dawn, by at most 3 cm | When threads tangle, that they're halved, and that its daring does come back |
 | It moves only after several hungry nights | In every tick, a larva moves only at a dawn that ends at least its third hungry night in a row on that perch. Only a dawn changes that count, and a move or a fed night starts it again. A tick adds or removes a glowworm only at dawn, as one hatches, fades or flies. Nobody moves when a larva is settled, a stone is moved or a cave is restored | That a restless larva does move, where it chooses to go, and how fast hunger grows |
 | Threads never pass through rock | In every cave, the air that threads hang and swing in holds their whole length, and no point of any stone's, stalactite's or stalagmite's block, however hard they're blown | That the strands are drawn inside that air, and the rock inside those blocks. Seen in perspective, a thread can still pass in front of rock or behind it |
@@ -32,15 +45,16 @@ A *tick* is `Cave.advance`, the one step by which the page lets time pass. What'
 | No larva perches on rock | In every cave, none is on the three perches that a stalactite's root covers | |
 | No stone is in other rock | In every cave, no stone's block overlaps another's, or the room that a column takes or will take. Nor do two columns. A stone's move is refused just when it would overlap | That blocks which only touch don't count as overlapping |
 | The jar holds at most twelve | This is true of every cave | |
-| Hungry glowworms shine brighter | Of two larvae, the hungrier has the greater glow, and a meal never adds to it | That the canvas shows this, in the cave and on the star map, for four larvae from full to starving. Each light flickers by up to 16%, so two that are about as hungry can change places |
+| Hungry glowworms shine brighter | Of two larvae, the hungrier has the greater glow, and a meal never adds to it | That the canvas shows this, in the cave and on the star map, for four larvae in one row, from full to starving. Flicker, of up to 16%, and distance can change the order (question 1) |
 
 "Every cave" includes a new one, whatever its seed. It's also proved that:
 
 - Settling a larva is refused just when the perch is taken or is rock, or the jar is empty. Otherwise it puts the jar's first larva on that perch. Either way, nothing else changes.
 - Moving a stone changes no glowworm, except to shorten threads that it meets.
+- No tick moves a stone or takes a larva from the jar. Each dawn grows every stalactite and its stalagmite by their night's drip until they join, and no other tick changes the rock.
 - A cave's currents are always those worked out from its rock as it now is.
 
-**A saved cave is checked each time that it's read.** If it has two larvae with one perch or id, a larva on rock, rock inside other rock or too many in the jar, the keeper is told that it couldn't be read, and gets a new cave. Tests open such saves in the page. Saved threads that reach into rock are just shortened.
+**A saved cave is checked each time that it's read.** If it has two larvae with one perch or id, a larva on rock, rock inside other rock or too many in the jar, the keeper is told that it couldn't be read, and gets a new cave. Tests open such saves in the page. Saved threads that reach into rock are just shortened, and midges outside the cave are dropped. Counts aren't checked for sense, so one that's been set by hand to the largest possible number can stop the page with an error.
 
 The shape of the currents, the midges' flight, when larvae pupate and where eggs go, the constellations, the journal, saving and the controls are only tested. Nobody has listened to the sound.
 
@@ -50,4 +64,4 @@ The shape of the currents, the midges' flight, when larvae pupate and where eggs
 - site/src/picture/ paints a cave on a canvas. Start at scene.stet.
 - The rest of site/src/ is the page. game.stet, hand.stet and outlook.stet have most of its state.
 
-The page uses Stet's look, icons, tabs, dialogs, toasts, tooltips, shortcuts and data table. It leaves out extra/zoomable, whose drags, double clicks and arrow keys are the ones that move stones and settle larvae here. On a phone, the cave scrolls sideways instead.
+The page uses Stet's look, icons, tabs, dialogs, toasts, tooltips, shortcuts and data table. It leaves out extra/zoomable, whose drags, double clicks and arrow keys are the ones that move stones and settle larvae here. On a phone, the cave scrolls sideways instead, and follows the arrow keys.
