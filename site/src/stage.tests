@@ -110,6 +110,13 @@ test "the currents show shelter to the right of a cairn, and a pool to the left 
   expect tab.is_visible("Shelter")
 }
 
+// The browser encodes a picture in real time, which the page's clock can outrun. So only the test's
+// time limit bounds this wait.
+fn wait_for_downloads(tab: BrowserTab, count: Size) {
+  while tab.downloads().size < count { wait(250ms) }
+  expect tab.downloads().size == count
+}
+
 test "four larvae that are settled on the star map make a constellation, and shine in the cave" {
   set_time_limit(120s)
   tab = open_paused()
@@ -126,7 +133,7 @@ test "four larvae that are settled on the star map make a constellation, and shi
 
   tab.click("Save this map")
   expect text_of(tab, "#caption h2") == "7 constellations" and color_at(tab, between).r > 30
-  expect test_tabs.becomes_true(5s, () => tab.downloads().size == 1)
+  wait_for_downloads(tab, 1)
   expect tab.downloads()[0].name == "glowworm-ceiling-night-1.png"
   expect tab.downloads()[0].body[1..4] == "PNG"
   tab.click("Cave")
@@ -152,7 +159,7 @@ fn open_turning_to_map() -> BrowserTab {
 fn saved_map(tab: BrowserTab) -> List<u8> {
   earlier = tab.downloads().size
   tab.press_in("Save this map", "enter")
-  expect test_tabs.becomes_true(5s, () => tab.downloads().size > earlier)
+  wait_for_downloads(tab, earlier + 1)
   tab.downloads()[earlier].body
 }
 
