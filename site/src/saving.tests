@@ -1,5 +1,6 @@
 import test_tabs { BrowserTab, css, wait }
 import ./keeper { click_perch, open_paused, open_saved, run_until_night, text_of }
+import ./picture/perspective
 import ./rules/founding
 import ./rules/midges { Midge, Position }
 import ./rules/space { Spot }
@@ -148,6 +149,36 @@ test "every deed that couldn't be saved is tried again, unless another tab has s
     wait(6s)
     expect figures_and_stone(open_paused()) == unsaved
   }
+}
+
+fn sample_on_night(night: Int) -> Text {
+  sample.replace(`"ticks":1100`, `"ticks":` + "{240 * (night - 1)}")
+}
+
+fn is_lit(tab: BrowserTab, perch: Spot) -> Bool {
+  keeper.point_at(tab, perspective.on_ceiling(perch))
+  text_of(tab, "#caption h2").contains("family")
+}
+
+const changes_lost =
+  "This cave is being kept in another tab, so it's paused here. " + "Your unsaved changes are lost."
+
+test "a tab that couldn't save says so when another does, and goes on from that tab's cave" {
+  set_time_limit(120s)
+  tab = open_saved(sample_on_night(11))
+  tab.set_storage_full(true)
+  click_perch(tab, corner)
+  wait(1s)
+  tab.set_storage_full(false)
+  tab.store(:local, "glowworm-ceiling", sample_on_night(21))
+  wait(5s)
+  expect text_of(tab, "#night") == "21" and tab.is_visible("Paused")
+  expect tab.is_visible(changes_lost) and not tab.screen().contains("couldn't be saved")
+
+  second = Spot { lane: 40, row: 0 }
+  click_perch(tab, second)
+  tab.reload()
+  expect text_of(tab, "#night") == "21" and is_lit(tab, second) and not is_lit(tab, corner)
 }
 
 test "a saved cave in which two larvae share a perch is refused, and the keeper is told" {
