@@ -43,6 +43,7 @@ test "two tabs keep one cave, and the one that isn't being used pauses" {
   click_perch(second, corner)
   wait(1s)
   expect first.attribute("Pause", "aria-pressed") == "true"
+  expect first.is_visible("This cave is being kept in another tab, so it's paused here.")
   click_perch(first, Spot { lane: 45, row: 0 })
   wait(20s)
   expect text_of(first, "#lights") == "66" and text_of(second, "#lights") == "66"
@@ -80,7 +81,7 @@ test "whatever is done in a tab that missed a save, it goes on from that save" {
   tab.store(:local, "glowworm-ceiling", sample, is_heard: false)
   perform(tab, Deed.all[each(0..Deed.all.size)])
   wait(1s)
-  expect text_of(tab, "header dd") == sample_figures
+  expect text_of(tab, "header dd") == sample_figures and tab.is_visible(changes_lost)
   tab.reload()
   expect text_of(tab, "header dd") == sample_figures
 }
@@ -147,6 +148,7 @@ test "every deed that couldn't be saved is tried again, unless another tab has s
     expect tab.stored(:local, "glowworm-ceiling") == later
   } else {
     wait(6s)
+    expect not tab.screen().contains("another tab")
     expect figures_and_stone(open_paused()) == unsaved
   }
 }
@@ -179,6 +181,82 @@ test "a tab that couldn't save says so when another does, and goes on from that 
   click_perch(tab, second)
   tab.reload()
   expect text_of(tab, "#night") == "21" and is_lit(tab, second) and not is_lit(tab, corner)
+}
+
+// A tab that couldn't save this deed, or with none, the time that it's still letting pass.
+fn open_unsaved(deed: Deed?) -> BrowserTab {
+  tab = open_saved(sample_on_night(2))
+  tab.set_storage_full(true)
+  if deed is some(done) { perform(tab, done) } else { tab.click("1×") }
+  wait(1s)
+  expect tab.screen().contains("couldn't be saved")
+  tab
+}
+
+fn expect_saving_again(tab: BrowserTab) {
+  tab.set_storage_full(false)
+  before = figures_and_stone(tab)
+  perform(tab, :nudge_a_stone)
+  after = figures_and_stone(tab)
+  tab.reload()
+  expect after != before and figures_and_stone(tab) == after
+}
+
+fn expect_to_go_on_from_sample(tab: BrowserTab) {
+  expect text_of(tab, "header dd") == sample_figures
+  expect tab.attribute("Pause", "aria-pressed") == "true"
+
+  // The keeper is probably in the other tab, so the news has to wait for them.
+  wait(1m)
+  expect tab.count(changes_lost) == 1 and tab.stored(:local, "glowworm-ceiling") == sample
+  expect_saving_again(tab)
+}
+
+test "whatever a tab couldn't save, it gives that up as soon as it hears of another's save" {
+  set_time_limit(120s)
+  tab = open_unsaved(Deed.all.get(each(0..=Deed.all.size)))
+  tab.store(:local, "glowworm-ceiling", sample)
+  expect_to_go_on_from_sample(tab)
+}
+
+test "a tab that couldn't save finds one that it missed in five seconds, or when it's next used" {
+  set_time_limit(120s)
+  tab = open_unsaved(:nudge_a_stone)
+  occasion = each("waited", "shown", "used")
+  if occasion == "shown" { tab.hide() }
+  tab.set_storage_full(false)
+  tab.store(:local, "glowworm-ceiling", sample, is_heard: false)
+  match occasion {
+    "waited" => wait(5s)
+    "shown" => tab.show()
+    else => perform(tab, :settle)
+  }
+
+  expect_to_go_on_from_sample(tab)
+}
+
+test "a tab that couldn't save keeps its cave if the old save is cleared or spoiled" {
+  set_time_limit(120s)
+  tab = open_unsaved(:settle)
+  tab.set_storage_full(false)
+  tab.store(:local, "glowworm-ceiling", if each(false, true) { "spoiled" } else { none })
+  wait(5s)
+  expect tab.count(css(".toast")) == 0
+  tab.reload()
+  expect (text_of(tab, "#night"), text_of(tab, "#lights")) == ("2", "3")
+}
+
+test "of two tabs that couldn't save, one's cave is kept and the other is told" {
+  set_time_limit(120s)
+  tabs = [open_saved(sample), open_paused()]
+  for tab in tabs { tab.set_storage_full(true) }
+  perform(tabs[0], :settle)
+  perform(tabs[1], :nudge_a_stone)
+  for tab in tabs { tab.set_storage_full(false) }
+  wait(5s)
+  expect figures_and_stone(tabs[0]) == figures_and_stone(tabs[1])
+  [told] = tabs.filter(tab => tab.is_visible(changes_lost)) else panic("just one has lost a deed")
+  expect_saving_again(told)
 }
 
 test "a saved cave in which two larvae share a perch is refused, and the keeper is told" {
