@@ -29,7 +29,7 @@ It's written in Stet, whose pages are experimental. It has been tried only in Ch
 
 Press `?` for the guide and the keys. The cave is saved in your browser, and waits while you're away. It opens paused if your device asks for less motion.
 
-What you do is saved at once, and the passing of time every five seconds and as you leave. When one tab saves, the others pause and follow it. If a save fails, you're told and it's tried again. But if another tab has saved by then, that one's cave is kept, and this tab can't save until it's reloaded.
+What you do is saved at once, and the passing of time every five seconds and as you leave. When one tab saves, the others pause and follow it. If a save fails, you're told and it's tried again. But if another tab saves first, this one pauses, tells you that its unsaved changes are lost, and goes on from that tab's cave.
 
 ## The rules
 

@@ -208,7 +208,8 @@ fn expect_to_go_on_from_sample(tab: BrowserTab) {
 
   // The keeper is probably in the other tab, so the news has to wait for them.
   wait(1m)
-  expect tab.count(changes_lost) == 1 and tab.stored(:local, "glowworm-ceiling") == sample
+  expect tab.count(css(".toast"), showing: changes_lost) == 1
+    and tab.stored(:local, "glowworm-ceiling") == sample
   expect_saving_again(tab)
 }
 
@@ -244,6 +245,20 @@ test "a tab that couldn't save keeps its cave if the old save is cleared or spoi
   expect tab.count(css(".toast")) == 0
   tab.reload()
   expect (text_of(tab, "#night"), text_of(tab, "#lights")) == ("2", "3")
+}
+
+test "a tab whose old save was replaced is warned again if storage is still full" {
+  set_time_limit(120s)
+  tab = open_unsaved(:nudge_a_stone)
+  tab.store(:local, "glowworm-ceiling", each(sample, "spoiled"))
+  perform(tab, :settle)
+  wait(6s)
+  expect tab.screen().contains("couldn't be saved")
+  tab.set_storage_full(false)
+  wait(20s)
+  expect not tab.screen().contains("couldn't be saved")
+  tab.reload()
+  expect text_of(tab, "#lights") == "3"
 }
 
 test "of two tabs that couldn't save, one's cave is kept and the other is told" {
