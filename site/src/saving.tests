@@ -369,3 +369,55 @@ test "a saved cave opens and runs, wherever its midges are and however fast they
   expect text_of(tab, "#night") == "5"
   run_until_night(tab, 6)
 }
+
+// The cave of seed 1 and its journal, as they're saved when night 11 begins.
+fn eleventh_night() -> Text {
+  var kept = founding.found(1), book = Journal {}
+  while kept.night() < 11 {
+    happenings = kept.advance()
+    _ = book.record(kept, happenings)
+  }
+
+  json.encode(Saved { cave: kept.snapshot(), journal: book })
+}
+
+fn sample_with_journal(journal: Str) -> Text { `{"journal":` + journal + "," + sample[1..] }
+
+const cave_lost = "Your saved cave couldn't be read, so this is a new one."
+const journal_lost = "Your journal was damaged, so this is a fresh one. Only the journal was lost."
+
+fn expect_fresh_journal(tab: BrowserTab) {
+  expect tab.is_visible(journal_lost) and tab.count(css(".toast")) == 1
+  tab.press("j")
+  expect tab.is_visible("The first night isn't over yet.") and tab.is_visible("0 of 10")
+  tab.press("escape")
+}
+
+test "a cave whose journal can't be read opens with a fresh one, and is then saved as usual" {
+  set_time_limit(120s)
+  sound = eleventh_night()
+  tab = open_saved(sound)
+  (jar, stones) = (text_of(tab, "#jar b"), tab.bounding_boxes(css(".picture button")))
+  damaged = if each(false, true) {
+    sound.cut_text(`"journal":`).0 + `"journal":7}`
+  } else {
+    sound.replace(`"tangle"`, `"tangel"`)
+  }
+
+  tab.close()
+  opened = open_saved(damaged)
+  expect (text_of(opened, "#night"), text_of(opened, "#lights")) == ("11", "108")
+  expect text_of(opened, "#jar b") == jar
+    and opened.bounding_boxes(css(".picture button")) == stones
+  expect_fresh_journal(opened)
+  click_perch(opened, corner)
+  opened.reload()
+  expect text_of(opened, "#lights") == "109" and opened.count(css(".toast")) == 0
+}
+
+test "a save whose journal and cave are both damaged gives a new cave" {
+  misspelled = sample_with_journal(`{"seen":[{"sighting":"tangel","night":1}]}`)
+  tab = open_saved(misspelled.replace(`"lane":5`, `"lane":6`))
+  expect tab.is_visible(cave_lost) and tab.count(css(".toast")) == 1
+  expect (text_of(tab, "#night"), text_of(tab, "#lights")) == ("1", "64")
+}
