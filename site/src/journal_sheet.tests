@@ -5,8 +5,8 @@ import ./rules/cave { Cave }
 import ./rules/colony { Colony }
 import ./rules/glowworm { Lineage }
 import ./rules/rock { Rock }
+import ./rules/saves { Saved }
 import ./rules/space { Spot }
-import ./saving { Saved }
 
 with test_tabs
 

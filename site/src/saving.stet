@@ -1,15 +1,11 @@
 // Keeps the cave in the browser between visits. No time passes in it while the page is closed.
-import json { Json }
 import notices
 import storage
 import widgets/toasts
 import ./game
 import ./hand
-import ./rules/cave { Cave, Snapshot }
-import ./rules/journal { Journal }
-
-pub data Saved { cave: Snapshot? = none, journal: Journal = Journal {} }
-pub Saved is Json
+import ./rules/cave { Cave }
+import ./rules/saves { Saved }
 
 const storage_key = "glowworm-ceiling"
 
@@ -30,7 +26,12 @@ pub view Saving() {
 }
 
 view Slot(is_replacement: Bool, on.overtaken) {
-  live slot = storage.slot(storage_key, Saved {}, on.outside_change: follow_other_tab())
+  live slot = storage.slot(
+    storage_key,
+    Saved {},
+    from_text: saves.from_text,
+    on.outside_change: follow_other_tab(),
+  )
   live other_tabs = storage.watch(storage_key, on.outside_change: if @slot.has_failed { save() })
 
   // What was stored before the last attempt to save.

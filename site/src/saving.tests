@@ -1,7 +1,9 @@
+import json
 import test_tabs { BrowserTab, css, wait }
 import ./keeper { click_perch, open_paused, open_saved, run_until_night, text_of }
 import ./picture/perspective
 import ./rules/founding
+import ./rules/journal { Journal }
 import ./rules/midges { Midge, Position }
 import ./rules/space { Spot }
 

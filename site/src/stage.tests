@@ -7,8 +7,8 @@ import ./rules/cave { Cave }
 import ./rules/colony { Colony }
 import ./rules/glowworm { Hunger, Lineage }
 import ./rules/rock { Formation, Rock }
+import ./rules/saves { Saved }
 import ./rules/space { Spot }
-import ./saving { Saved }
 
 with test_tabs
 

@@ -1,0 +1,62 @@
+// This has every part that a save can have.
+const sample = `{"cave":{"seed":1,"ticks":1199,`
+  + `"rock":{"formations":[{"lane":10,"row":3,"grown":1000,"drip":10}],`
+  + `"stones":[{"shape":"slab","x":3000,"row":3}]},`
+  + `"colony":{"worms":[`
+  + `{"id":0,"lineage":{"family":0,"generation":2},"perch":{"lane":5,"row":3},"hunger":100,`
+  + `"stage":"larva","meals":1,"threads":500,"daring":900,"tangled_ticks":0,`
+  + `"hungry_nights":1,"lean_nights":1},`
+  + `{"id":1,"lineage":{"family":1,"generation":3},"perch":{"lane":6,"row":3},"hunger":10,`
+  + `"stage":{"pupa":1},"meals":9,"threads":130,"daring":900,"tangled_ticks":4,`
+  + `"hungry_nights":0,"lean_nights":0}],"next_id":2},`
+  + `"midges":[{"position":{"x":550.5,"y":400.5,"z":700.5},"velocity":{"x":0.5,"y":0.5,"z":0.5},`
+  + `"closest":250.5,"age":9},{"position":{"x":950.5,"y":900.5,"z":300.5},`
+  + `"velocity":{"x":0.5,"y":0.5,"z":0.5},"closest":350.5,"lure":{"lane":5,"row":3},"age":7}],`
+  + `"jar":[{"family":2,"generation":4}]},`
+  + `"journal":{"nights":[{"number":3,"weather":"gale","lights":2,"glow":60,`
+  + `"tally":{"caught":9,"tangles":1,"moves":2,"gnats":3,"faded":4}},`
+  + `{"number":4,"weather":"still","lights":2,"glow":55,`
+  + `"tally":{"caught":8,"tangles":0,"moves":0,"gnats":0,"faded":0}}],`
+  + `"tonight":{"caught":5,"tangles":4,"moves":3,"gnats":2,"faded":1},`
+  + `"seen":[{"sighting":"tangle","night":1}]}}`
+
+fn sound() -> Saved { json.decode<Saved>(sample) }
+
+test "a sound save is read whole, and is written as it was" {
+  expect from_text(sample) == sound() and json.encode(sound()) == sample
+}
+
+// The way down to this value, and to every value inside it.
+fn paths_from(path: List<Text>, value: json.Tree) -> List<List<Text>> {
+  var paths: List<List<Text>> = [path]
+  match value {
+    :list(items) => for i, item in items { paths.append(paths_from(path + ["{i}"], item)) }
+    :object(fields) => for i, name in fields.names {
+      paths.append(paths_from(path + [name], fields.values[i]))
+    }
+    else => {}
+  }
+
+  paths
+}
+
+fn paths_in(part: Str) -> List<List<Text>> {
+  paths_from([part], json.parse(sample).at(part).tree())
+}
+
+// The sample with this JSON at the end of the path.
+fn sample_with(path: [Text], written: Str) -> Text {
+  var tree = json.parse(sample).tree()
+  expect tree.put_at(path.map(step => step[..]), :text("here"))
+  tree.json().replace(`"here"`, written)
+}
+
+test "whichever part of a journal can't be read, the cave is kept and the journal is fresh" {
+  deep = "[".repeat(500) + "]".repeat(500)
+  for path in paths_in("journal") {
+    for fault in [`"tangel"`, `"\ud800"`, "true", "1.5", "1e999", "[7]", deep] {
+      opened = from_text(sample_with(path, fault))
+      expect opened?.cave == sound().cave and opened?.journal == Journal {}
+    }
+  }
+}
