@@ -54,7 +54,7 @@ A *tick* is `Cave.advance`, the one step by which the page lets time pass. What'
 - No tick moves a stone or takes a larva from the jar. Each dawn grows every stalactite and its stalagmite by their night's drip until they join, and no other tick changes the rock.
 - A cave's currents are always those worked out from its rock as it now is.
 
-**A saved cave is checked each time that it's read.** If it has two larvae with one perch or id, a larva on rock, rock inside other rock or too many in the jar, the keeper is told that it couldn't be read, and gets a new cave. Tests open such saves in the page. Saved threads that reach into rock are just shortened, and midges outside the cave are dropped. Counts aren't checked for sense, so one that's been set by hand to the largest possible number can stop the page with an error.
+**A saved cave is checked each time that it's read.** If it has two larvae with one perch or id, a larva on rock, rock inside other rock or too many in the jar, the keeper is told that it couldn't be read, and gets a new cave. If only its journal can't be read, the cave opens with a fresh journal, the keeper is told, and the sightings can be made again. Tests open such saves in the page. Saved threads that reach into rock are just shortened, and midges outside the cave are dropped. Counts aren't checked for sense, so one that's been set by hand to the largest possible number can stop the page with an error.
 
 The shape of the currents, the midges' flight, when larvae pupate and where eggs go, the constellations, the journal, saving and the controls are only tested. Nobody has listened to the sound.
 

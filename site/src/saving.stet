@@ -41,6 +41,12 @@ view Slot(is_replacement: Bool, on.overtaken) {
     game.enter(Cave.restore(@slot.value.cave else return), @slot.value.journal)
     hand.empty()
     @saved_at = (game.cave.ticks, game.deeds)
+    if @slot.value.is_journal_lost {
+      toasts.show(
+        "Your journal was damaged, so this is a fresh one. Only the journal was lost.",
+        kind: :warning,
+      )
+    }
   }
 
   // If two tabs both ran the cave, each would keep erasing the other's work.

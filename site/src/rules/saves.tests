@@ -22,6 +22,10 @@ const sample = `{"cave":{"seed":1,"ticks":1199,`
 
 fn sound() -> Saved { json.decode<Saved>(sample) }
 
+fn journal_lost() -> Saved {
+  Saved { cave: sound().cave, journal: Journal {}, is_journal_lost: true }
+}
+
 test "a sound save is read whole, and is written as it was" {
   expect from_text(sample) == sound() and json.encode(sound()) == sample
 }
@@ -55,8 +59,7 @@ test "whichever part of a journal can't be read, the cave is kept and the journa
   deep = "[".repeat(500) + "]".repeat(500)
   for path in paths_in("journal") {
     for fault in [`"tangel"`, `"\ud800"`, "true", "1.5", "1e999", "[7]", deep] {
-      opened = from_text(sample_with(path, fault))
-      expect opened?.cave == sound().cave and opened?.journal == Journal {}
+      expect from_text(sample_with(path, fault)) == journal_lost()
     }
   }
 }
