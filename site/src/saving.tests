@@ -423,3 +423,39 @@ test "a save whose journal and cave are both damaged gives a new cave" {
   expect tab.is_visible(cave_lost) and tab.count(css(".toast")) == 1
   expect (text_of(tab, "#night"), text_of(tab, "#lights")) == ("1", "64")
 }
+
+const huge = "72057594037927936"
+
+test "a saved cave with a huge count is refused" {
+  set_time_limit(120s)
+  (from, to) = each(
+    (`"ticks":1100`, `"ticks":N`),
+    (`"next_id":2`, `"next_id":N`),
+    (`"id":0`, `"id":0,"hungry_nights":N`),
+    (`"id":0`, `"id":0,"lean_nights":N`),
+    (`"id":0`, `"id":0,"meals":N`),
+    (`"family":2`, `"family":2,"generation":N`),
+  )
+
+  expect_refused(from, to.replace("N", huge))
+}
+
+test "a huge count in the journal costs only the journal" {
+  tab = open_saved(sample_with_journal(`{"tonight":{"caught":` + huge + `}}`))
+  expect text_of(tab, "header dd") == sample_figures
+  expect_fresh_journal(tab)
+}
+
+test "a million nights is not too huge a count, and the cave runs on" {
+  set_time_limit(120s)
+  tab = open_saved(
+    sample
+      .replace(`"ticks":1100`, `"ticks":240000230`)
+      .replace(`"next_id":2`, `"next_id":5000000`)
+      .replace(`"family":0`, `"family":0,"generation":100000`)
+  )
+
+  expect tab.count(css(".toast")) == 0
+  expect (text_of(tab, "#night"), text_of(tab, "#generation")) == ("1000001", "100000")
+  run_until_night(tab, 1_000_002)
+}
