@@ -459,3 +459,16 @@ test "a million nights is not too huge a count, and the cave runs on" {
   expect (text_of(tab, "#night"), text_of(tab, "#generation")) == ("1000001", "100000")
   run_until_night(tab, 1_000_002)
 }
+
+test "a save with every count at the limit can be looked at, added to and run" {
+  set_time_limit(120s)
+  tab = open_saved(saves.sample_at_the_limit())
+  expect tab.count(css(".toast")) == 0 and text_of(tab, "#night") == "4166666667"
+  expect is_lit(tab, Spot { lane: 5, row: 3 })
+  click_perch(tab, corner)
+  run_until_night(tab, 4_166_666_668)
+  expect text_of(tab, "#generation") == "1000000000001"
+  tab.click("Star map")
+  tab.click("Journal")
+  expect tab.has_text(css("figcaption"), "Glow over 3 nights at most 1000000000000%")
+}

@@ -63,3 +63,41 @@ test "whichever part of a journal can't be read, the cave is kept and the journa
     }
   }
 }
+
+fn is_whole_number(path: [Text]) -> Bool {
+  var tree = json.parse(sample).tree()
+  tree.edit_at(path.map(step => step[..]), value => value.as_int() is not none) == true
+}
+
+test "any whole number that's over the limit, or negative, spoils just its own part of a save" {
+  for number in [1_000_000_000_001, 1 << 56, Int.max_value(), -1, Int.min_value()] {
+    for path in paths_in("cave").filter(it => is_whole_number(it)) {
+      expect from_text(sample_with(path, "{number}")) is none
+    }
+
+    for path in paths_in("journal").filter(it => is_whole_number(it)) {
+      expect from_text(sample_with(path, "{number}")) == journal_lost()
+    }
+  }
+}
+
+// These have smaller limits of their own, and an id has to be under `next_id`.
+const not_counts: List<Text> = [
+  "seed", "lane", "row", "grown", "drip", "x", "hunger", "threads", "daring", "id",
+]
+
+// The sample with every one of its counts at the limit.
+pub fn sample_at_the_limit() -> Text {
+  var tree = json.parse(sample).tree()
+  for path in paths_in("cave") + paths_in("journal") {
+    if is_whole_number(path) and not not_counts.has(path[path.size - 1]) {
+      expect tree.put_at(path.map(step => step[..]), json.from_int(1_000_000_000_000))
+    }
+  }
+
+  tree.json()
+}
+
+test "a save with every count at the limit is read whole" {
+  expect from_text(sample_at_the_limit()) == json.decode<Saved>(sample_at_the_limit())
+}
