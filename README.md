@@ -54,7 +54,9 @@ A *tick* is `Cave.advance`, the one step by which the page lets time pass. What'
 - No tick moves a stone or takes a larva from the jar. Each dawn grows every stalactite and its stalagmite by their night's drip until they join, and no other tick changes the rock.
 - A cave's currents are always those worked out from its rock as it now is.
 
-**A saved cave is checked each time that it's read.** If it has two larvae with one perch or id, a larva on rock, rock inside other rock or too many in the jar, the keeper is told that it couldn't be read, and gets a new cave. If only its journal can't be read, the cave opens with a fresh journal, the keeper is told, and the sightings can be made again. Tests open such saves in the page. Saved threads that reach into rock are just shortened, and midges outside the cave are dropped. Counts aren't checked for sense, so one that's been set by hand to the largest possible number can stop the page with an error.
+**A saved cave is checked each time that it's read.** If it has two larvae with one perch or id, a larva on rock, rock inside other rock or too many in the jar, the keeper is told that it couldn't be read, and gets a new cave. If only its journal can't be read, the cave opens with a fresh journal, the keeper is told, and the sightings can be made again. Tests open such saves in the page. Saved threads that reach into rock are just shortened, and midges outside the cave are dropped.
+
+**Every count in a save has to be from 0 to 1,000,000,000,000.** That goes for ticks, ids, families, generations, meals, nights, midges' ages and every number in the journal. Any other makes the cave unreadable, or just the journal if that's where it is. The ticks would take almost 200 years at 16× to get there. A count that's been set by hand near the limit can run past it with no error, but the save is then unreadable in the same way.
 
 The shape of the currents, the midges' flight, when larvae pupate and where eggs go, the constellations, the journal, saving and the controls are only tested. Nobody has listened to the sound.
 

@@ -51,6 +51,20 @@ pub type Snapshot {
 
 pub Snapshot is Json
 
+// The whole numbers in it that the cave's rules put no limit on.
+pub fn Snapshot.counts(self) -> List<Int> {
+  var counts: List<Int> = [@ticks, @colony.next_id]
+  for worm in @colony.worms {
+    counts.extend([worm.id, worm.lineage.family, worm.lineage.generation, worm.meals])
+    counts.extend([worm.tangled_ticks, worm.hungry_nights, worm.lean_nights])
+    if worm.stage is :pupa(nights) { counts.push(nights) }
+  }
+
+  for midge in @midges { counts.push(midge.age) }
+  for larva in @jar { counts.extend([larva.family, larva.generation]) }
+  counts
+}
+
 pub fn Cave.new(
   seed: u32,
   take rock: Rock,

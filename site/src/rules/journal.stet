@@ -57,6 +57,8 @@ pub data Tally {
   faded: Size = 0,
 }
 
+fn Tally.counts(self) -> List<Int> { [@caught, @tangles, @moves, @gnats, @faded] }
+
 fn Tally.add(edit self, happening: Happening) {
   match happening {
     :caught(_) => @caught += 1
@@ -72,6 +74,13 @@ fn Tally.add(edit self, happening: Happening) {
 pub data Night { number: Int, weather: Weather, lights: Size, glow: Int, tally: Tally }
 pub data FirstSeen { sighting: Sighting, night: Int }
 pub data Journal { nights: List<Night> = [], tonight: Tally = Tally {}, seen: List<FirstSeen> = [] }
+
+// Every number in it.
+pub fn Journal.counts(self) -> List<Int> {
+  @nights.flat_map(night => night.tally.counts() + [night.number, night.lights, night.glow])
+    + @tonight.counts()
+    + @seen.map(first => first.night)
+}
 
 pub fn Journal.night_of(self, sighting: Sighting) -> Int? {
   @seen.first_where(first => first.sighting == sighting)?.night
