@@ -86,3 +86,10 @@ test "the up arrow moves a stone toward the back of the stream" {
   tab.press_in(slab, "up")
   expect tab.bounding_box(slab).y < start.y and tab.bounding_box(slab).width < start.width
 }
+
+test "the browser's Back key leaves a stone where it is" {
+  tab = open_paused()
+  start = left_of(tab, slab)
+  tab.press_in(slab, "alt+left")
+  expect left_of(tab, slab) == start
+}
