@@ -87,3 +87,41 @@ test "in a narrow window, a stone that the keys move stays in view" {
     }
   }
 }
+
+// `look` sees whatever the arrows move, and is different after a step in any direction.
+fn expect_only_our_arrows_to_move<T: Equal + Owned>(tab: BrowserTab, look: fn() -> T) {
+  start = look()
+  for (arrow, back) in [("left", "right"), ("right", "left"), ("up", "down"), ("down", "up")] {
+    for held in ["alt", "ctrl", "meta", "ctrl+shift"] {
+      tab.press("{held}+{arrow}")
+      expect look() == start
+    }
+
+    tab.press("shift+{arrow}")
+    expect look() != start
+    tab.press(back)
+    expect look() == start
+  }
+}
+
+test "an arrow moves a stone alone or with Shift, but not with Alt, Ctrl or Command" {
+  set_time_limit(120s)
+  tab = open_paused()
+  tab.focus("Stone 2, a slab")
+  expect_only_our_arrows_to_move(tab, () => tab.bounding_box("Stone 2, a slab"))
+}
+
+test "an arrow moves the chosen perch alone or with Shift, but not with Alt, Ctrl or Command" {
+  set_time_limit(120s)
+  tab = open_paused()
+  is_on_map = each(false, true)
+  if is_on_map { tab.click("Star map") }
+  tab.press_in(css("#cave"), "right")
+  on_ring = if is_on_map {
+    on_chart(middle_perch) + Point { x: 14.0, y: 0.0 }
+  } else {
+    on_ceiling(middle_perch) + Point { x: 17.0 * perspective.scale_at(middle_perch.z()), y: 0.0 }
+  }
+
+  expect_only_our_arrows_to_move(tab, () => keeper.color_at(tab, on_ring))
+}
