@@ -27,7 +27,7 @@ It's written in Stet, whose pages are experimental. It has been tried only in Ch
 - **Star map** charts and names your constellations, and saves them as a picture.
 - **Journal** has the record of the nights, ten sightings to make, and a way to begin again.
 
-Press `?` for the guide and the keys. The cave is saved in your browser, and waits while you're away. It opens paused if your device asks for less motion.
+Press `?` for the guide and the keys. An arrow with Alt, Ctrl or Command is left to the browser. The cave is saved in your browser, and waits while you're away. It opens paused if your device asks for less motion.
 
 What you do is saved at once, and the passing of time every five seconds and as you leave. When one tab saves, the others pause and follow it. If a save fails, you're told and it's tried again. But if another tab saves first, this one pauses, tells you that its unsaved changes are lost, and goes on from that tab's cave.
 

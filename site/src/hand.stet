@@ -123,6 +123,8 @@ fn bring_into_view(at: Point) {
 
 // The step that an arrow key asks for, to the right and up.
 fn arrow_of(event: KeyEvent) -> (Int, Int)? {
+  // These are the browser's own shortcuts, such as Back.
+  if event.alt or event.ctrl or event.meta { return none }
   step = match event.key {
     "ArrowLeft" => (-1, 0)
     "ArrowRight" => (1, 0)
