@@ -3,6 +3,7 @@ import test_tabs { BrowserTab, wait }
 import ./keeper { color_at, open_paused, open_saved, point_at, text_of }
 import ./picture/lettering
 import ./picture/perspective { Point, on_ceiling, on_chart, on_water, project, seat_x, seat_z }
+import ./png { Picture }
 import ./rules/cave { Cave }
 import ./rules/colony { Colony }
 import ./rules/glowworm { Hunger, Lineage }
@@ -203,4 +204,35 @@ test "the keeper isn't told to look for a constellation that's too hemmed in to 
   tab.click("Star map")
   expect text_of(tab, "#caption p").starts_with("Look for ")
   expect not text_of(tab, "#caption p").contains(hemmed_in.name)
+}
+
+fn save_of(larvae: [(Spot, Hunger)]) -> Text {
+  var settled = Colony()
+  for (perch, hunger) in larvae {
+    expect settled.settle(Lineage { family: 0 }, perch, hunger: hunger)
+  }
+
+  json.encode(Saved { cave: Cave(1, Rock(), settled, []).snapshot() })
+}
+
+fn open_map_of(larvae: [(Spot, Hunger)]) -> BrowserTab {
+  tab = open_saved(save_of(larvae))
+  tab.click("Star map")
+  tab
+}
+
+// The average green, from 0 to 255, in a square that's about a lane across.
+fn brightness_on(map: Picture, perch: Spot) -> F64 {
+  scale = F64(map.width) / 1600.0
+  corner = (on_chart(perch) - Point { x: 12.0, y: 12.0 }) * scale
+  [left, top, side] = [corner.x, corner.y, 24.0 * scale].map(it => it.round().to_int_clamped())
+    else panic("there are three")
+  greens = List.filled_by(side * side, i => map.green_at(left + i % side, top + i / side))
+  F64(greens.sum()) / F64(greens.size)
+}
+
+test "a saved map is bright where there's a larva, and dark where there's none" {
+  set_time_limit(120s)
+  map = png.decode(saved_map(open_map_of([(starving, 100)])))
+  expect brightness_on(map, starving) > 100.0 and 20.0 < brightness_on(map, full) < 26.0
 }
