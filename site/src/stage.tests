@@ -236,3 +236,16 @@ test "a saved map is bright where there's a larva, and dark where there's none" 
   map = png.decode(saved_map(open_map_of([(starving, 100)])))
   expect brightness_on(map, starving) > 100.0 and 20.0 < brightness_on(map, full) < 26.0
 }
+
+test "a paused cave saves the same map after a reload" {
+  set_time_limit(120s)
+  tab = open_paused()
+  tab.click("1×")
+  wait(2s)
+  tab.click("Pause")
+  tab.click("Star map")
+  first = saved_map(tab)
+  tab.reload()
+  tab.click("Star map")
+  expect saved_map(tab) == first
+}
