@@ -249,3 +249,37 @@ test "a paused cave saves the same map after a reload" {
   tab.click("Star map")
   expect saved_map(tab) == first
 }
+
+test "a cave's saved map is the same in any window, and whatever that tab showed before" {
+  set_time_limit(120s)
+  tab = open_map_of(ladder)
+  first = saved_map(tab)
+  for (width, height, pixel_ratio) in [(390, 800, 3.0), (1920, 1080, 1.0), (1440, 900, 2.0)] {
+    tab.resize(width, height, pixel_ratio: pixel_ratio)
+    expect saved_map(tab) == first
+  }
+
+  tab.click("1×")
+  wait(1s)
+  tab.store(:local, "glowworm-ceiling", save_of(ladder) + " ")
+  expect saved_map(tab) == first
+}
+
+fn saved_brightness(tab: BrowserTab, larvae: [(Spot, Hunger)]) -> List<F64> {
+  tab.store(:local, "glowworm-ceiling", save_of(larvae))
+  map = png.decode(saved_map(tab))
+  larvae.map(larva => brightness_on(map, larva.0))
+}
+
+test "on any two perches of a saved map, a lone larva with hunger 100 outshines one with 85" {
+  set_time_limit(5m)
+  tab = open_map_of([])
+  var hungry = List<F64>(), hungrier = List<F64>()
+  for group in 0..15 {
+    apart = space.all_spots.filter(spot => spot.lane % 5 * 3 + spot.row % 3 == group)
+    hungry.append(saved_brightness(tab, apart.map(perch => (perch, Hunger(85)))))
+    hungrier.append(saved_brightness(tab, apart.map(perch => (perch, Hunger(100)))))
+  }
+
+  expect hungry.size == 576 and (hungry.max() else 0.0) < (hungrier.min() else 0.0)
+}
