@@ -24,7 +24,7 @@ It's written in Stet, whose pages are experimental. It has been tried only in Ch
 - **Click the ceiling** to settle a larva from your jar. Point at any light, perch or stalactite to read about it.
 - **Drag the stones.** Midges hatch in the pool to a stone's left, and pools that run together raise more. A cairn shelters the ceiling to its right. **Currents** shows both.
 - **Let the nights pass,** at 24 seconds each, or 4 or 16 times as fast. A larva that eats nine midges pupates, and leaves an heir. One that stays hungry crawls away, and in the end fades.
-- **Star map** charts and names your constellations, and saves them as a picture.
+- **Star map** charts and names your constellations, and saves them as a picture of 2400 by 1200 pixels, in any window. That shows each light at its true glow, with no flicker.
 - **Journal** has the record of the nights, ten sightings to make, and a way to begin again.
 
 Press `?` for the guide and the keys. An arrow with Alt, Ctrl or Command is left to the browser. The cave is saved in your browser, and waits while you're away. It opens paused if your device asks for less motion.

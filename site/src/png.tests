@@ -1,9 +1,9 @@
 // Reads the pictures that the page saves, so that tests can look at them. It knows only the PNGs
-// that a canvas makes, with four bytes for each pixel.
+// that a canvas makes, with four bytes for each pixel, and keeps only the green.
 
-pub data Picture { width: Int, height: Int, pixels: List<u8> }
+pub data Picture { width: Int, height: Int, greens: List<u8> }
 
-pub fn Picture.green_at(self, x: Int, y: Int) -> Int { @pixels[4 * (y * @width + x) + 1] }
+pub fn Picture.green_at(self, x: Int, y: Int) -> Int { @greens[y * @width + x] }
 
 pub fn decode(file: [u8]) -> Picture {
   expect file[1..4] == "PNG" and file[24..29] == [8, 6, 0, 0, 0]
@@ -15,26 +15,26 @@ pub fn decode(file: [u8]) -> Picture {
     at += size + 12
   }
 
-  Picture { width, height, pixels: unfilter(inflate(packed[2..]), 4 * width) }
+  Picture { width, height, greens: greens_of(inflate(packed[2..]), width) }
 }
 
 fn number_at(file: [u8], at: Int) -> Int { file.be32(at) else panic("the file is cut short") }
 
 // Each row starts with a byte that says how to guess the rest from their neighbors.
-fn unfilter(rows: [u8], stride: Int) -> List<u8> {
-  var pixels = List<u8>()
-  for y in 0..rows.size / (stride + 1) {
-    row = rows[y * (stride + 1)..]
-    for x in 0..stride {
-      at = y * stride + x
-      left: Int = if x >= 4 { pixels[at - 4] } else { 0 }
-      above: Int = if y > 0 { pixels[at - stride] } else { 0 }
-      corner: Int = if x >= 4 and y > 0 { pixels[at - stride - 4] } else { 0 }
-      pixels.push(u8.wrap(guess(row[0], left, above, corner) + row[x + 1]))
+fn greens_of(rows: [u8], width: Int) -> List<u8> {
+  var greens = List<u8>()
+  for row in rows.chunks(1 + 4 * width) {
+    is_top = greens.is_empty()
+    for x in 0..width {
+      at = greens.size
+      left: Int = if x == 0 { 0 } else { greens[at - 1] }
+      above: Int = if is_top { 0 } else { greens[at - width] }
+      corner: Int = if x == 0 or is_top { 0 } else { greens[at - width - 1] }
+      greens.push(u8.wrap(guess(row[0], left, above, corner) + row[2 + 4 * x]))
     }
   }
 
-  pixels
+  greens
 }
 
 fn guess(filter: u8, left: Int, above: Int, corner: Int) -> Int {

@@ -41,7 +41,7 @@ task paint {
 
 fn save_picture() {
   name = "glowworm-ceiling-night-{game.cave.night()}.png"
-  map = @painter?.print_map(game.cave, outlook.figures, game.motion.seconds)
+  map = @painter?.print_map(game.cave)
   if map is some(canvas) and await canvas.blob("image/png") is some(picture) {
     Files.download(File([picture], name, type: "image/png"))
   } else {

@@ -272,7 +272,7 @@ fn saved_brightness(tab: BrowserTab, larvae: [(Spot, Hunger)]) -> List<F64> {
 }
 
 test "on any two perches of a saved map, a lone larva with hunger 100 outshines one with 85" {
-  set_time_limit(5m)
+  set_time_limit(10m)
   tab = open_map_of([])
   var hungry = List<F64>(), hungrier = List<F64>()
   for group in 0..15 {

@@ -1,6 +1,7 @@
 // The ceiling as it looks from straight below, drawn as a page from an atlas of the stars.
 import browser
 import ../rules/cave { Cave }
+import ../rules/glowworm { Glowworm }
 import ../rules/space { cave_depth, cave_width, lane_width }
 import ./brush { Brush }
 import ./lettering { Figure }
@@ -11,7 +12,13 @@ import ./perspective { Point, chart_point, on_ceiling, on_chart, scale_at, width
 const gold = "217 190 140"
 
 // As `upturn` goes from 0 to 1, the cave fades and its lights drift to their places on the chart.
-pub fn draw(brush: Brush, kept: Cave, figures: [Figure], upturn: F64, seconds: F64) {
+pub fn draw(
+  brush: Brush,
+  kept: Cave,
+  figures: [Figure],
+  upturn: F64,
+  glow_of: fn(Glowworm) -> F64,
+) {
   brush.pen.fill_style = "rgb(3 6 13 / {ease(2.5 * upturn)})"
   brush.fill_all()
   brush.pen.global_alpha = ease(3.0 * upturn - 2.0)
@@ -24,7 +31,7 @@ pub fn draw(brush: Brush, kept: Cave, figures: [Figure], upturn: F64, seconds: F
     for worm in kept.colony.worms {
       at = on_ceiling(worm.perch) + (on_chart(worm.perch) - on_ceiling(worm.perch)) * ease(upturn)
       size = mix(scale_at(worm.perch.z()), 1.0, upturn)
-      lights.draw_light(brush, at, size, lights.brightness(worm, seconds))
+      lights.draw_light(brush, at, size, glow_of(worm))
     }
   })
 }

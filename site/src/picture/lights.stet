@@ -5,9 +5,12 @@ import ./brush { Brush }
 import ./noise { wave, wobble }
 import ./perspective { Point, on_ceiling, project, scale_at, seat_x, seat_z }
 
-// Its glow from 0 to 1, with a slow flicker of its own.
+// Its glow from 0 to 1.
+pub fn true_glow(worm: Glowworm) -> F64 { F64(worm.glow()) / 1000.0 }
+
+// The same, with a slow flicker of its own.
 pub fn brightness(worm: Glowworm, seconds: F64) -> F64 {
-  F64(worm.glow()) / 1000.0 * (0.92 + 0.08 * wave(seconds * 0.8, worm.perch.index()))
+  true_glow(worm) * (0.92 + 0.08 * wave(seconds * 0.8, worm.perch.index()))
 }
 
 pub fn draw_light(brush: Brush, at: Point, size: F64, glow: F64) {

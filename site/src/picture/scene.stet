@@ -17,6 +17,9 @@ import ./stream
 import ./threads
 import ./vault { Vault }
 
+// A saved map has this many pixels for each of the picture's units, as the sharpest screen does.
+const print_resolution = 1.5
+
 // What moves in the picture, apart from the cave's own ticks.
 pub data Motion {
   seconds: F64 = 0.0,
@@ -46,16 +49,27 @@ pub fn Painter.draw(self, cave: Cave, motion: Motion, gaze: Gaze) {
   }
 
   if gaze.upturn > 0.0 {
-    chart.draw(@brush, cave, gaze.figures, gaze.upturn, motion.seconds)
+    chart.draw(
+      @brush,
+      cave,
+      gaze.figures,
+      gaze.upturn,
+      worm => lights.brightness(worm, motion.seconds),
+    )
     if gaze.marked is some(perch) { guides.ring_perch(@brush, on_chart(perch), 14.0) }
   }
 }
 
 // The finished star map on a canvas of its own, since the page's may be turning or have a mark on
-// it.
-pub fn Painter.print_map(self, cave: Cave, figures: [Figure], seconds: F64) -> HTMLCanvasElement? {
-  sheet = try @brush.new_layer(@resolution())
-  chart.draw(sheet, cave, figures, 1.0, seconds)
+// it. It's the keeper's record, so it depends on the cave alone, and not on the clock or the
+// window.
+pub fn Painter.print_map(self, cave: Cave) -> HTMLCanvasElement? {
+  sheet = try @brush.new_layer(print_resolution)
+
+  // Otherwise the browser shapes the letters to suit the screen.
+  sheet.pen.text_rendering = :geometric_precision
+  figures = lettering.lay_out(cave.colony.worms.map(worm => worm.perch))
+  chart.draw(sheet, cave, figures, 1.0, lights.true_glow)
   sheet.pen.canvas
 }
 
