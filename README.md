@@ -8,28 +8,19 @@ A quiet cave to keep, drawn on a 2D canvas. Hungry glowworms shine brighter, and
 
 It's written in Stet, whose pages are experimental. It has been tried only in Chromium with no GPU, which paints it at about 10 frames a second when the colony is large.
 
-## Questions for the owner
-
-1. **Must the hungrier larva always look brighter?** Flicker can swap two lights that are up to 17 of 100 apart in hunger, and a pause or a saved map keeps that moment. In the cave, distant lights are also smaller, so a starving one at the back looks dimmer than a half-fed one in front. The alternative is steady lights of one size.
-2. **May a thread cross rock in the picture?** Seen in perspective, it can pass in front of a column or behind it. The alternative is to cut threads short for rock that's in other rows.
-3. **Should an unreadable save be repaired?** Any fault, even in the journal, gives a new cave. The browser keeps the old text under "glowworm-ceiling.unread", but the page offers no way back to it.
-4. **Is one browser a safe enough home for a cave?** Clearing its data loses the cave, and killing it can lose the last minute. The alternative is a file to export and import.
-5. **Should the journal forget?** It keeps 200 nights, and its table shows the last ten.
-6. **Should every family and constellation have a name of its own?** There are 84 family names, so a stray can share one with a living family. On a map of over 200 lights, a few figures have no room for a label.
-7. **Should rock stop midges?** They fly through it.
-8. **Should Alt and an arrow be left to the browser?** On the ceiling or a stone it acts as the plain arrow, in place of Back or Forward.
-
 ## Keeping the cave
 
 - **Click the ceiling** to settle a larva from your jar. Point at any light, perch or stalactite to read about it.
 - **Drag the stones.** Midges hatch in the pool to a stone's left, and pools that run together raise more. A cairn shelters the ceiling to its right. **Currents** shows both.
-- **Let the nights pass,** at 24 seconds each, or 4 or 16 times as fast. A larva that eats nine midges pupates, and leaves an heir. One that stays hungry crawls away, and in the end fades.
-- **Star map** charts and names your constellations, and saves them as a picture of 2400 by 1200 pixels, in any window. That shows each light at its true glow, with no flicker.
-- **Journal** has the record of the nights, ten sightings to make, and a way to begin again.
+- **Let the nights pass,** at 24 seconds each, or 4 or 16 times as fast. A larva that eats nine midges pupates, and leaves an heir. One that stays hungry crawls away, and in the end fades. There are 84 family names, so two families may share one.
+- **Star map** charts and names your constellations, and saves them as a picture of 2400 by 1200 pixels, in any window. That shows each light at its true glow, with no flicker. A crowded figure may go unlabeled.
+- **Journal** has the record of the nights, ten sightings to make, and a way to begin again. It keeps the last 200 nights, and its table shows ten.
 
-Press `?` for the guide and the keys. An arrow with Alt, Ctrl or Command is left to the browser. The cave is saved in your browser, and waits while you're away. It opens paused if your device asks for less motion.
+Press `?` for the guide and the keys. An arrow with Alt, Ctrl or Command is left to the browser. The cave opens paused if your device asks for less motion.
 
-What you do is saved at once, and the passing of time every five seconds and as you leave. When one tab saves, the others pause and follow it. If a save fails, you're told and it's tried again. But if another tab saves first, this one pauses, tells you that its unsaved changes are lost, and goes on from that tab's cave.
+The cave is saved in this one browser, and waits while you're away. Clearing the browser's data loses it, and killing the browser can lose the last minute.
+
+What you do is saved at once, and the passing of time every five seconds and as you leave. When one tab saves, the others pause and follow it. If a save fails, you're told and it's tried again. But if another tab saves first, this one pauses, tells you that its unsaved changes are lost, and goes on from that tab's cave. A browser has no lock on its storage, so if two tabs save within a few milliseconds, one's change can be lost.
 
 ## The rules
 
@@ -40,12 +31,12 @@ A *tick* is `Cave.advance`, the one step by which the page lets time pass. What'
 | Each midge feeds at most one glowworm | A midge touches at most one larva's threads. In every tick, each larva that stays gains just one meal for each midge that touches its threads, and nothing else eases its hunger. Each such midge is one catch and leaves the air, and no other is doubled. A midge has no id, so the proof knows it by its lure and the height that it flies to | Which perch a midge's position is under, that the right one goes when two are alike in both, and that an uncaught midge stays until it's old or leaves the cave |
 | A larva shortens its threads after a tangle | A larva that tangles ends that tick with shorter threads, and spins none while it's tangled. The most that it dares to spin drops below what it had, and rises only at dawn, by at most 3 cm | When threads tangle, that they're halved, and that its daring does come back |
 | It moves only after several hungry nights | In every tick, a larva moves only at a dawn that ends at least its third hungry night in a row on that perch. Only a dawn changes that count, and a move or a fed night starts it again. A tick adds or removes a glowworm only at dawn, as one hatches, fades or flies. Nobody moves when a larva is settled, a stone is moved or a cave is restored | That a restless larva does move, where it chooses to go, and how fast hunger grows |
-| Threads never pass through rock | In every cave, the air that threads hang and swing in holds their whole length, and no point of any stone's, stalactite's or stalagmite's block, however hard they're blown | That the strands are drawn inside that air, and the rock inside those blocks. Seen in perspective, a thread can still pass in front of rock or behind it |
+| Threads never pass through rock | In every cave, the air that threads hang and swing in holds their whole length, and no point of any stone's, stalactite's or stalagmite's block, however hard they're blown | That the strands are drawn inside that air, and the rock inside those blocks. Seen in perspective, a thread can still pass in front of rock in another row, or behind it. Midges do fly through rock |
 | No two larvae share a perch | This is true of every colony, and no two share an id either | |
 | No larva perches on rock | In every cave, none is on the three perches that a stalactite's root covers | |
 | No stone is in other rock | In every cave, no stone's block overlaps another's, or the room that a column takes or will take. Nor do two columns. A stone's move is refused just when it would overlap | That blocks which only touch don't count as overlapping |
 | The jar holds at most twelve | This is true of every cave | |
-| Hungry glowworms shine brighter | Of two larvae, the hungrier has the greater glow, and a meal never adds to it | That the canvas shows this, in the cave and on the star map, for four larvae in one row, from full to starving. Flicker, of up to 16%, and distance can change the order (question 1) |
+| Hungry glowworms shine brighter | Of two larvae, the hungrier has the greater glow, and a meal never adds to it | That the canvas shows this, in the cave and on the star map, for four larvae in one row, from full to starving. On the screen, paused or not, flicker of up to 16% can change the order, and so can distance in the cave. On a saved map, that a lone larva with hunger 100 outshines one with 85 on any two perches, and that the picture doesn't depend on the clock, the window or the pointer. Each light there is added to the sky and to its neighbors' halos, and the lettering is in the device's own fonts |
 
 "Every cave" includes a new one, whatever its seed. It's also proved that:
 
@@ -53,12 +44,13 @@ A *tick* is `Cave.advance`, the one step by which the page lets time pass. What'
 - Moving a stone changes no glowworm, except to shorten threads that it meets.
 - No tick moves a stone or takes a larva from the jar. Each dawn grows every stalactite and its stalagmite by their night's drip until they join, and no other tick changes the rock.
 - A cave's currents are always those worked out from its rock as it now is.
+- Reading a save gives its cave just when that cave can be read by itself and its counts are within the limit below, whatever the journal holds. That the JSON reader passes over any well-formed journal, that every count is looked at, and that a save at the limit runs with no error are only tested.
 
-**A saved cave is checked each time that it's read.** If it has two larvae with one perch or id, a larva on rock, rock inside other rock or too many in the jar, the keeper is told that it couldn't be read, and gets a new cave. If only its journal can't be read, the cave opens with a fresh journal, the keeper is told, and the sightings can be made again. Tests open such saves in the page. Saved threads that reach into rock are just shortened, and midges outside the cave are dropped.
+**A saved cave is checked each time that it's read.** If it has two larvae with one perch or id, a larva on rock, rock inside other rock or too many in the jar, the keeper is told that it couldn't be read, and gets a new cave. It isn't repaired. The browser keeps the old text under "glowworm-ceiling.unread", but the page offers no way back to it. If only its journal can't be read, the cave opens with a fresh journal, the keeper is told, and the sightings can be made again. Tests open such saves in the page. Saved threads that reach into rock are just shortened, and midges outside the cave are dropped.
 
 **Every count in a save has to be from 0 to 1,000,000,000,000.** That goes for ticks, ids, families, generations, meals, nights, midges' ages and every number in the journal. Any other makes the cave unreadable, or just the journal if that's where it is. The ticks would take almost 200 years at 16× to get there. A count that's been set by hand near the limit can run past it with no error, but the save is then unreadable in the same way.
 
-The shape of the currents, the midges' flight, when larvae pupate and where eggs go, the constellations, the journal, saving and the controls are only tested. Nobody has listened to the sound.
+The shape of the currents, the midges' flight, when larvae pupate and where eggs go, the constellations, the journal, the rest of saving and the controls are only tested. That the browser gets an arrow that's left to it was checked by hand. Nobody has listened to the sound.
 
 ## The code
 
