@@ -1,6 +1,6 @@
 # The Glowworm Ceiling
 
-A quiet cave to keep, drawn on a 2D canvas. Hungry glowworms shine brighter, and lower sticky threads for the midges that rise from the stream. Long threads catch more, but tangle in the draft. Stalactites slowly join into columns and change where the shelter is. Over the generations the ceiling becomes a star map, and the better you feed it, the dimmer it gets.
+A quiet cave to keep, drawn on a 2D canvas. Hungry glowworms shine brighter, and lower sticky threads for the midges that rise from the stream. Long threads catch more, but tangle in the draft. Stalactites slowly join into columns and change where the shelter is. Over the generations the ceiling becomes a star map, on which you can draw figures of your own. A meal dims a larva, but the colony grows to meet its food, so in the long run more midges give you more lights, at much the same glow.
 
     stet run --watch    # serves the page, and needs Node 22.15 or later
     stet test           # the page tests need Chromium
@@ -11,16 +11,27 @@ It's written in Stet, whose pages are experimental. It has been tried only in Ch
 ## Keeping the cave
 
 - **Click the ceiling** to settle a larva from your jar. Point at any light, perch or stalactite to read about it.
-- **Drag the stones.** Midges hatch in the pool to a stone's left, and pools that run together raise more. A cairn shelters the ceiling to its right. **Currents** shows both.
+- **Drag the stones.** Midges hatch in the pool to a stone's left, and pools that run together raise more. A cairn shelters the ceiling to its right. **Currents** shows both, in the cave or on the star map.
 - **Let the nights pass,** at 24 seconds each, or 4 or 16 times as fast. A larva that eats nine midges pupates, and leaves an heir. One that stays hungry crawls away, and in the end fades. There are 84 family names, so two families may share one.
-- **Star map** charts and names your constellations, and saves them as a picture of 2400 by 1200 pixels, in any window. That shows each light at its true glow, with no flicker. A crowded figure may go unlabeled.
-- **Journal** has the record of the nights, ten sightings to make, and a way to begin again. It keeps the last 200 nights, and its table shows ten.
+- **Star map** charts and names the constellations, and saves them as a picture of 2400 by 1200 pixels, in any window. That shows each light at its true glow, with no flicker. A crowded automatic figure may go unlabeled.
+- **Journal** has the record of the nights, eleven sightings to make, and a way to begin again. It keeps the last 200 nights, and its table shows ten.
+
+On a phone, swipe to look along the cave or the star map. In either, a finger's first tap on a bare perch shows its caption, and a second tap there settles a larva. A mouse or a pen takes one click.
 
 Press `?` for the guide and the keys. An arrow with Alt, Ctrl or Command is left to the browser. The cave opens paused if your device asks for less motion.
 
 The cave is saved in this one browser, and waits while you're away. Clearing the browser's data loses it, and killing the browser can lose the last minute.
 
 What you do is saved at once, and the passing of time every five seconds and as you leave. When one tab saves, the others pause and follow it. If a save fails, you're told and it's tried again. But if another tab saves first, this one pauses, tells you that its unsaved changes are lost, and goes on from that tab's cave. A browser has no lock on its storage, so if two tabs save within a few milliseconds, one's change can be lost.
+
+## Your own figures
+
+- **Drawing.** On the star map, press **Draw a figure**, and pick perches in turn, lit or bare, by a click, a tap, or the arrows and Enter. Picking settles nothing, and swiping picks nothing. Each star is joined to the one picked before. Pick one again to close a loop, or to branch from it. Going back along a line adds no second line, and picking the star that you've just picked does nothing. **Take back** or Backspace undoes the last pick. Cancel, Escape, leaving the star map or beginning again drops the drawing.
+- **Limits.** A figure has 3 to 12 stars, and you can keep eight. No star is on rock or in two figures. A name has 1 to 24 characters once trimmed, and differs from your others, ignoring case. A letter with its accents, or an emoji, is one character however it's typed. Each refusal says why, and keeps your drawing.
+- **Seeing.** A star is a perch, lit by whatever larva or pupa is on it. Otherwise it's a gap, with a small hollow ring in both views. Your figures are rose, and are always named. In a crowd, a name may lie over some lights, or stand apart with a dotted line to its figure. Automatic figures use neither your stars nor your names. A star's caption names its figure. The saved picture leaves out Currents and any unfinished drawing.
+- **Runs.** At each dawn, once glowworms have faded, crawled and hatched, a figure with no gap adds one to its run, and any other's run becomes 0. **My figures**, on the star map, lists each one's lit stars, run and best run, and lets you rename or erase it. A dawn that leaves a figure of five stars or more with a run of 30 or more is the sighting "A fixed constellation".
+- **Tending.** Each figure has a **Tend** switch, off at first. At dawn, after runs are counted, the gaps of tended figures are settled from the jar until it's empty: oldest figure first, and stars in the order first picked. The stray larva for an empty jar comes after that. This is the only way that time takes from the jar. Glowworms know nothing of figures, so only your stones can make them stay.
+- **Saving.** Figures, runs and switches are saved with the cave, and go when you begin again. They outlive a lost journal. If saved figures can't be read or break a rule, you lose all the figures and nothing else, and you're told. A save from before there were figures opens with none. An unfinished drawing isn't saved. It outlasts another tab's save, and is checked against that tab's cave when you finish.
 
 ## The rules
 
