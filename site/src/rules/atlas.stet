@@ -1,0 +1,173 @@
+// The figures that the keeper has drawn on the star map. Only these methods can change one.
+import json { Json }
+import unicode
+import ./rock { Rock }
+import ./space { Spot }
+
+pub const fewest_stars = 3
+pub const most_stars = 12
+pub const most_figures = 8
+pub const longest_name = 24
+
+pub type Objection =
+  | too_many_figures
+  | too_few_stars
+  | too_many_stars
+  | star_is_rock
+  | star_is_in(figure: Text)
+  | name_is_blank
+  | name_is_too_long
+  | name_is_taken
+
+// The perches that were picked, each once, in the order that they were first picked.
+pub fn stars_of(picks: [Spot]) -> List<Spot> {
+  claim every perch: Spot { result.has(perch) == picks.has(perch) }
+  claim every later in 0..result.size {
+    every earlier in 0..later { result[earlier] != result[later] }
+  }
+
+  var stars = List<Spot>()
+  for pick in picks {
+    if not stars.has(pick) { stars.push(pick) }
+  }
+
+  stars
+}
+
+// Each pick is joined to the one before, unless those two are joined already.
+pub fn lines_of(picks: [Spot]) -> List<(Spot, Spot)> {
+  var lines = List<(Spot, Spot)>()
+  for i in 1..picks.size {
+    (from, to) = (picks[i - 1], picks[i])
+    if from != to and not lines.has((from, to)) and not lines.has((to, from)) {
+      lines.push((from, to))
+    }
+  }
+
+  lines
+}
+
+pub type Name = Text
+  where unicode.trim(it) == it and 1 <= unicode.grapheme_count(it) <= longest_name
+
+// Its stars and its lines both follow from its picks, so they can't disagree.
+pub data Figure { name: Name, picks: List<Spot> }
+
+pub fn Figure.stars(self) -> List<Spot> { stars_of(@picks) }
+
+pub fn Figure.is_called(self, name: Str) -> Bool {
+  unicode.name_key(@name) == unicode.name_key(name)
+}
+
+// The oldest figure is first. A saved atlas that breaks a claim can't be read.
+pub type Atlas { pub readonly figures: List<Figure> }
+  claim @figures.size <= 8
+  claim every figure in @figures { 3 <= figure.stars().size <= 12 }
+  // No star is in two figures.
+  // allow(slow-guard): the claims above allow only eight figures of twelve stars.
+  claim every later in 0..@figures.size {
+    every earlier in 0..later {
+      every star in @figures[later].stars() { not @figures[earlier].picks.has(star) }
+    }
+  }
+  // No two have the same name, ignoring case.
+  // allow(slow-guard): there are at most eight figures.
+  claim every later in 0..@figures.size {
+    every earlier in 0..later { not @figures[earlier].is_called(@figures[later].name) }
+  }
+
+pub Atlas is Json
+
+pub fn Atlas.new() -> Atlas { Atlas { figures: [] } }
+
+pub fn Atlas.is_full(self) -> Bool { @figures.size >= most_figures }
+
+pub fn Atlas.is_off(self, rock: Rock) -> Bool {
+  @figures.all(figure => figure.picks.all(star => not rock.covers(star)))
+}
+
+pub fn Atlas.figure_at(self, perch: Spot) -> Figure? {
+  @figures.first_where(figure => figure.picks.has(perch))
+}
+
+// Why no new figure could begin with these picks.
+pub fn Atlas.objection_to(self, picks: [Spot], rock: Rock) -> Objection? {
+  claim (result is none) == (@has_room_for(picks, rock) and stars_of(picks).size <= 12)
+
+  for pick in picks {
+    if rock.covers(pick) { return :star_is_rock }
+    if @figure_at(pick) is some(figure) { return :star_is_in(figure.name) }
+  }
+
+  if stars_of(picks).size > most_stars { :too_many_stars } else { none }
+}
+
+pub spec fn Atlas.has_room_for(self, picks: [Spot], rock: Rock) -> Bool {
+  every pick in picks {
+    not rock.covers(pick) and every figure in @figures { not figure.picks.has(pick) }
+  }
+}
+
+// Whether the figure at this index, or a new one at the end, may take the name that was typed.
+pub spec fn Atlas.allows_name(self, index: Int, typed: Str) -> Bool {
+  1 <= unicode.grapheme_count(unicode.trim(typed)) <= 24
+    and every i, other in @figures { i == index or not other.is_called(unicode.trim(typed)) }
+}
+
+fn Atlas.name_for(self, index: Size, typed: Str) -> Name {
+  claim succeeds == @allows_name(index, typed)
+  claim if succeeds { result == unicode.trim(typed) }
+
+  trimmed = unicode.trim(typed)
+  name = Name.of(trimmed) else {
+    fail if trimmed.is_empty() { Objection.name_is_blank } else { Objection.name_is_too_long }
+  }
+
+  for i, other in @figures {
+    if i != index and other.is_called(name) { fail Objection.name_is_taken }
+  }
+
+  name
+}
+
+pub fn Atlas.add(edit self, typed: Str, picks: List<Spot>, rock: Rock) {
+  claim succeeds
+    == old (@figures.size < 8
+      and 3 <= stars_of(picks).size <= 12
+      and @has_room_for(picks, rock)
+      and @allows_name(@figures.size, typed))
+  claim if fails {
+    identical(self, old self)
+  } else {
+    @figures == old @figures + [Figure { name: unicode.trim(typed), picks }]
+  }
+
+  if @is_full() { fail Objection.too_many_figures }
+  if @objection_to(picks, rock) is some(objection) { fail objection }
+  if stars_of(picks).size < fewest_stars { fail Objection.too_few_stars }
+  name = @name_for(@figures.size, typed)
+  @figures.push(Figure { name, picks })
+}
+
+pub fn Atlas.rename(edit self, index: Size, typed: Str) {
+  require index < @figures.size
+  claim succeeds == old @allows_name(index, typed)
+  claim if fails {
+    identical(self, old self)
+  } else {
+    @figures == (old @figures).with_item_at(index, Figure {
+      ..old @figures[index],
+      name: unicode.trim(typed),
+    })
+  }
+
+  name = @name_for(index, typed)
+  @figures[index].name = name
+}
+
+pub fn Atlas.erase(edit self, index: Size) {
+  require index < @figures.size
+  claim @figures == (old @figures)[..index] + (old @figures)[index + 1..]
+
+  _ = @figures.remove(index)
+}
