@@ -37,14 +37,14 @@ test "the figures, the trends and the table show what's in the cave and its jour
   expect tab.attribute(css("figure:first-child polyline"), "points") == "0,20 200,0 400,96"
   expect tab.attribute(css("figure:last-child polyline"), "points") == "0,0 200,75 400,25"
   expect text_of(tab, "tbody tr:first-child > *") == "3 | Gale | 90 | 14 | 5 | 6 | 7"
-  expect text_of(tab, ".seen h4") == "A gnat night 3" and tab.is_visible("1 of 10")
+  expect text_of(tab, ".seen h4") == "A gnat night 3" and tab.is_visible("1 of 11")
 }
 
 test "the journal starts empty, and a first tangle is announced and written down" {
   set_time_limit(120s)
   tab = open_paused()
   tab.click("Journal")
-  expect tab.is_visible("The first night isn't over yet.") and tab.is_visible("0 of 10")
+  expect tab.is_visible("The first night isn't over yet.") and tab.is_visible("0 of 11")
   tab.click("Close")
   run_until_night(tab, 2)
   expect tab.has_text(css(".toast"), "A tangle.")

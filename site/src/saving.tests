@@ -391,7 +391,7 @@ const journal_lost = "Your journal was damaged, so this is a fresh one. Only the
 fn expect_fresh_journal(tab: BrowserTab) {
   expect tab.is_visible(journal_lost) and tab.count(css(".toast")) == 1
   tab.press("j")
-  expect tab.is_visible("The first night isn't over yet.") and tab.is_visible("0 of 10")
+  expect tab.is_visible("The first night isn't over yet.") and tab.is_visible("0 of 11")
   tab.press("escape")
 }
 

@@ -1,6 +1,7 @@
 // The figures that the keeper has drawn on the star map. Only these methods can change one.
 import json { Json }
 import unicode
+import ./colony { Colony }
 import ./rock { Rock }
 import ./space { Spot }
 
@@ -51,9 +52,20 @@ pub type Name = Text
   where unicode.trim(it) == it and 1 <= unicode.grapheme_count(it) <= longest_name
 
 // Its stars and its lines both follow from its picks, so they can't disagree.
-pub data Figure { name: Name, picks: List<Spot> }
+pub data Figure {
+  name: Name,
+  picks: List<Spot>,
+  // The dawns in a row that have found it with no gap, and the most that there have ever been.
+  run: Size = 0,
+  best_run: Size = 0,
+}
 
 pub fn Figure.stars(self) -> List<Spot> { stars_of(@picks) }
+
+// Its stars that have no larva or pupa on them.
+pub fn Figure.gaps(self, colony: Colony) -> List<Spot> {
+  @stars().filter(star => not colony.is_taken(star))
+}
 
 pub fn Figure.is_called(self, name: Str) -> Bool {
   unicode.name_key(@name) == unicode.name_key(name)
@@ -62,7 +74,9 @@ pub fn Figure.is_called(self, name: Str) -> Bool {
 // The oldest figure is first. A saved atlas that breaks a claim can't be read.
 pub type Atlas { pub readonly figures: List<Figure> }
   claim @figures.size <= 8
-  claim every figure in @figures { 3 <= figure.stars().size <= 12 }
+  claim every figure in @figures {
+    3 <= figure.stars().size <= 12 and figure.run <= figure.best_run
+  }
   // No star is in two figures.
   // allow(slow-guard): the claims above allow only eight figures of twelve stars.
   claim every later in 0..@figures.size {
@@ -170,4 +184,23 @@ pub fn Atlas.erase(edit self, index: Size) {
   claim @figures == (old @figures)[..index] + (old @figures)[index + 1..]
 
   _ = @figures.remove(index)
+}
+
+pub fn Atlas.count_runs(edit self, colony: Colony) {
+  claim @figures.size == old @figures.size
+  claim every i, was in old @figures {
+    counted_a_run(was, @figures[i], every star in was.picks { colony.is_taken(star) })
+  }
+
+  for edit figure in @figures {
+    figure.run = if figure.gaps(colony).is_empty() { figure.run + 1 } else { 0 }
+    figure.best_run = max(figure.best_run, figure.run)
+  }
+}
+
+// A dawn has lengthened its run or ended it, and changed nothing else about it.
+pub spec fn counted_a_run(was: Figure, now: Figure, is_whole: Bool) -> Bool {
+  now.run == (if is_whole { was.run + 1 } else { 0 })
+    and now.best_run == max(was.best_run, now.run)
+    and now == Figure { ..was, run: now.run, best_run: now.best_run }
 }

@@ -1,6 +1,7 @@
-// The whole cave, a tick at a time, and the two things that its keeper can do.
+// The whole cave, a tick at a time, and the things that its keeper can do.
 import json { Json }
 import random { Rng }
+import ./atlas { Atlas, counted_a_run }
 import ./colony { Colony, hatchling_hunger, is_newcomer, nobody_moved, only_trimmed }
 import ./currents { Currents }
 import ./dawn
@@ -30,18 +31,21 @@ pub type Cave {
   pub readonly midges: List<Midge> = [],
   // The larvae that are waiting to be settled, with the next one first.
   pub readonly jar: List<Lineage>,
+  pub readonly atlas: Atlas,
 }
   // No thread hangs in rock.
   claim every worm in @colony.worms { worm.snare().is_clear_of(@rock.blocks()) }
   claim @colony.is_off(@rock)
   claim @jar.size <= dawn.jar_size
   claim identical(@currents, Currents(@rock))
+  claim @atlas.is_off(@rock)
 
-// All of a cave that can't be worked out again. A saved one that breaks a claim can't be read.
+// All of a cave that can't be worked out again, apart from its atlas, which it can outlive. A saved
+// one that breaks a claim can't be read.
 pub type Snapshot {
   seed: u32,
   ticks: Size,
-  rock: Rock,
+  pub readonly rock: Rock,
   colony: Colony,
   midges: List<Midge>,
   jar: List<Lineage>,
@@ -82,7 +86,9 @@ pub fn Cave.snapshot(self) -> Snapshot {
   Snapshot { seed: @seed, ticks: @ticks, rock: @rock, colony: @colony, midges: @midges, jar: @jar }
 }
 
-pub fn Cave.restore(take saved: Snapshot) -> Cave {
+pub fn Cave.restore(take saved: Snapshot, take drawn: Atlas = Atlas()) -> Cave {
+  require drawn.is_off(saved.rock)
+  claim identical(result.atlas, old drawn)
   claim only_trimmed(old saved.colony, result.colony, result.rock.blocks())
   claim identical(result.snapshot(), Snapshot { ..old saved, colony: result.colony })
 
@@ -95,6 +101,7 @@ pub fn Cave.restore(take saved: Snapshot) -> Cave {
     colony: saved.colony,
     midges: saved.midges,
     jar: saved.jar,
+    atlas: drawn,
   }
 }
 
@@ -187,6 +194,24 @@ pub fn Cave.move_stone(edit self, index: Size, x: Along, row: Row) -> Bool {
   true
 }
 
+pub fn Cave.add_figure(edit self, name: Str, picks: List<Spot>) {
+  claim identical(self, Cave { ..old self, atlas: @atlas })
+
+  @atlas.add(name, picks, @rock)
+}
+
+pub fn Cave.rename_figure(edit self, index: Size, name: Str) {
+  claim identical(self, Cave { ..old self, atlas: @atlas })
+
+  @atlas.rename(index, name)
+}
+
+pub fn Cave.erase_figure(edit self, index: Size) {
+  claim identical(self, Cave { ..old self, atlas: @atlas })
+
+  @atlas.erase(index)
+}
+
 // Runs one tick. Its chances come from the seed, so the same cave always goes the same way.
 pub fn Cave.advance(edit self) -> List<Happening> {
   spec is_dawn = (old @ticks + 1) % ticks_per_night == 0
@@ -222,6 +247,9 @@ pub fn Cave.advance(edit self) -> List<Happening> {
   // Time takes nothing that the keeper has arranged or put by, and each dawn adds a night's growth.
   claim @rock.stones == old @rock.stones and dawn.still_holds(old @jar, @jar)
   claim if is_dawn { grew_for_a_night(old @rock, @rock) } else { @rock == old @rock }
+
+  // Time changes nothing about a figure but its runs.
+  claim if is_dawn { counted_runs(old @atlas, self) } else { @atlas == old @atlas }
 
   @ticks += 1
   var rng = random.stream(@seed, @ticks)
@@ -269,6 +297,14 @@ pub spec fn grew_for_a_night(before: Rock, after: Rock) -> Bool {
   }
 }
 
+pub spec fn counted_runs(before: Atlas, after: Cave) -> Bool {
+  after.atlas.figures.size == before.figures.size and every i, was in before.figures {
+    counted_a_run(was, after.atlas.figures[i], every star in was.picks {
+      after.colony.is_taken(star)
+    })
+  }
+}
+
 pub spec fn catches(happenings: [Happening]) -> Int { happenings.count(it => it is :caught(_)) }
 
 spec fn fished(was: Glowworm, now: Glowworm, happenings: [Happening]) -> Bool {
@@ -279,7 +315,7 @@ fn Cave.fish(edit self, edit rng: Rng) -> List<Happening> {
   claim nobody_moved(old @colony, @colony)
   claim every i, was in old @colony.worms { fished(was, @colony.worms[i], result) }
   claim @ticks == old @ticks and @colony.next_id == old @colony.next_id
-  claim identical(@rock, old @rock) and identical(@jar, old @jar)
+  claim identical(@rock, old @rock) and identical(@jar, old @jar) and identical(@atlas, old @atlas)
   claim not result.has(:dawned)
   claim every i, was in old @colony.worms {
     ate_what_it_touched(was, @colony.worms[i], old @midges)
@@ -349,12 +385,14 @@ fn Cave.end_night(edit self, edit rng: Rng) -> List<Happening> {
   claim @ticks == old @ticks and identical(@midges, old @midges)
   claim @rock.stones == old @rock.stones and grew_for_a_night(old @rock, @rock)
   claim dawn.still_holds(old @jar, @jar)
+  claim counted_runs(old @atlas, self)
   claim result.has(:dawned) and every happening in result { not happening.is_of_fishing() }
 
   var happenings = @rock.grow().map(spot => Happening.joined(spot))
   @currents = Currents(@rock)
   happenings.append(dawn.end_night(edit @colony, edit @jar, @rock, @currents, edit rng))
   @colony.trim_threads(@rock.blocks())
+  @atlas.count_runs(@colony)
 
   // A stray gnat from outside founds a new family, so a keeper can always begin again.
   if @jar.is_empty() {

@@ -6,17 +6,18 @@ import ./weather { Weather }
 const nights_kept = 200
 
 // Its hint shows until it has been seen, and its note afterward.
-pub table Sighting | title: Str          | hint: Str {
-  tangle           | "A tangle"          | "Watch long threads in a draft."
-  crawl            | "A wanderer"        | "Watch a larva that stays hungry."
-  pupa             | "A pupa"            | "Feed one larva nine midges."
-  gnat             | "A gnat"            | "Wait for a pupa to open."
-  column           | "A column"          | "Wait for a stalactite to reach its stalagmite."
-  contentment      | "A dim contentment" | "End a night with fifty lights or more, under 45% glow."
-  rich_water       | "Rich water"        | "Arrange the stones to raise 300 midges a night."
-  galaxy           | "A galaxy"          | "Keep 200 lights at once."
-  dynasty          | "A dynasty"         | "Raise a tenth generation."
-  colonnade        | "A colonnade"       | "See every column join."
+pub table Sighting | title: Str              | hint: Str {
+  tangle           | "A tangle"              | "Watch long threads in a draft."
+  crawl            | "A wanderer"            | "Watch a larva that stays hungry."
+  pupa             | "A pupa"                | "Feed one larva nine midges."
+  gnat             | "A gnat"                | "Wait for a pupa to open."
+  column           | "A column"              | "Wait for a stalactite to reach its stalagmite."
+  contentment      | "A dim contentment"     | "End a night with fifty lights or more, under 45% glow."
+  rich_water       | "Rich water"            | "Arrange the stones to raise 300 midges a night."
+  galaxy           | "A galaxy"              | "Keep 200 lights at once."
+  dynasty          | "A dynasty"             | "Raise a tenth generation."
+  colonnade        | "A colonnade"           | "See every column join."
+  fixed_stars      | "A fixed constellation" | "Keep your own figure of five stars or more whole for 30 dawns."
 }
 
 pub table note_on(sighting: Sighting) -> Str {
@@ -30,6 +31,7 @@ pub table note_on(sighting: Sighting) -> Str {
   :galaxy      => "Two hundred lights, and no sky at all."
   :dynasty     => "Ten generations have fished the same dark."
   :colonnade   => "The last drip has fallen. Only your stones can change the draft now."
+  :fixed_stars => "Thirty dawns in a row have found every star of your figure alight."
 }
 
 fn is_seen(sighting: Sighting, kept: Cave, happenings: [Happening]) -> Bool {
@@ -46,6 +48,7 @@ fn is_seen(sighting: Sighting, kept: Cave, happenings: [Happening]) -> Bool {
     :galaxy => lights >= 200
     :dynasty => kept.colony.latest_generation() >= 10
     :colonnade => is_dawn and kept.rock.formations.all(formation => formation.is_column())
+    :fixed_stars => is_dawn and kept.atlas.figures.any(it => it.run >= 30 and it.stars().size >= 5)
   }
 }
 

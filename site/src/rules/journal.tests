@@ -1,3 +1,4 @@
+import ./atlas
 import ./founding
 import ./midges { Position }
 import ./space { Spot }
@@ -28,12 +29,31 @@ test "each kind of happening is counted under its own name, and is news only onc
   expect book.nights.size == 200 and book.nights[0].tally == Tally {}
 }
 
-test "every sighting can be made, and two of them only by moving stones" {
+test "every sighting can be made, and three of them only with the keeper's help" {
   set_time_limit(5m)
   var untouched = founding.found(1), tended = founding.found(1)
   for index, x in [2900, 4500, 3950, 2250, 3420] { expect tended.move_stone(index, x, 6) }
+  tended.add_figure("The Weir", atlas.perches([(24, 6), (26, 6), (28, 6), (30, 6), (32, 6)]))
   (idle, diligent) = (keep(edit untouched, 100), keep(edit tended, 100))
-  expect Sighting.all.filter(it => idle.night_of(it) is none) == [:rich_water, :galaxy]
+  expect Sighting.all.filter(it => idle.night_of(it) is none)
+    == [:rich_water, :galaxy, :fixed_stars]
   expect Sighting.all.filter(it => diligent.night_of(it) is none) == []
   expect idle.night_of(:column) == 2 and idle.night_of(:colonnade) == 70
+}
+
+test "a figure that the stones keep whole is a fixed constellation after 30 nights, if it has five stars" {
+  set_time_limit(120s)
+  var kept = founding.found(1)
+  for index, row in [7, 8, 6] { expect kept.move_stone(index, 3000, row) }
+  stars = atlas.perches([(19, 7), (21, 8), (23, 7), (25, 8), (27, 7)])
+  count = each(4, 5)
+  kept.add_figure("The Weir", stars[..count] + [stars[0]])
+  bare = stars.filter(star => not kept.colony.is_taken(star))
+  expect bare.size == 3
+  for star in bare { kept.settle(star) }
+
+  book = keep(edit kept, 31)
+  expect kept.atlas.figures[0].run == 31
+  expect stars.all(star => kept.colony.at(star) is some(heir) and heir.lineage.generation > 1)
+  expect book.night_of(:fixed_stars) == if count == 5 { some(30) } else { none }
 }
