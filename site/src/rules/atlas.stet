@@ -58,6 +58,7 @@ pub data Figure {
   // The dawns in a row that have found it with no gap, and the most that there have ever been.
   run: Size = 0,
   best_run: Size = 0,
+  is_tended: Bool = false,
 }
 
 pub fn Figure.stars(self) -> List<Spot> { stars_of(@picks) }
@@ -184,6 +185,24 @@ pub fn Atlas.erase(edit self, index: Size) {
   claim @figures == (old @figures)[..index] + (old @figures)[index + 1..]
 
   _ = @figures.remove(index)
+}
+
+pub fn Atlas.set_tended(edit self, index: Size, is_tended: Bool) {
+  require index < @figures.size
+  claim @figures == (old @figures).with_item_at(index, Figure { ..old @figures[index], is_tended })
+
+  @figures[index].is_tended = is_tended
+}
+
+pub spec fn Atlas.tends(self, perch: Spot) -> Bool {
+  any figure in @figures { figure.is_tended and figure.picks.has(perch) }
+}
+
+// These are in the order that they're served.
+pub fn Atlas.tended_stars(self) -> List<Spot> {
+  claim every perch: Spot { result.has(perch) == @tends(perch) }
+
+  @figures.filter(figure => figure.is_tended).flat_map(figure => figure.stars())
 }
 
 pub fn Atlas.count_runs(edit self, colony: Colony) {

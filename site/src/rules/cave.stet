@@ -212,6 +212,12 @@ pub fn Cave.erase_figure(edit self, index: Size) {
   @atlas.erase(index)
 }
 
+pub fn Cave.set_tended(edit self, index: Size, is_tended: Bool) {
+  claim identical(self, Cave { ..old self, atlas: @atlas })
+
+  @atlas.set_tended(index, is_tended)
+}
+
 // Runs one tick. Its chances come from the seed, so the same cave always goes the same way.
 pub fn Cave.advance(edit self) -> List<Happening> {
   spec is_dawn = (old @ticks + 1) % ticks_per_night == 0
@@ -244,12 +250,17 @@ pub fn Cave.advance(edit self) -> List<Happening> {
     (old @colony).has_id(now.id) or (is_dawn and is_newcomer(now, old @colony))
   }
 
-  // Time takes nothing that the keeper has arranged or put by, and each dawn adds a night's growth.
-  claim @rock.stones == old @rock.stones and dawn.still_holds(old @jar, @jar)
+  // Time takes from the jar only to tend a figure at dawn.
+  claim only_tending_took(old self, self, tendings(result))
+  claim (is_dawn and any figure in old @atlas.figures { figure.is_tended })
+    or (tendings(result) == 0 and dawn.still_holds(old @jar, @jar))
+
+  // Time moves no stone, and each dawn adds a night's growth.
+  claim @rock.stones == old @rock.stones
   claim if is_dawn { grew_for_a_night(old @rock, @rock) } else { @rock == old @rock }
 
   // Time changes nothing about a figure but its runs.
-  claim if is_dawn { counted_runs(old @atlas, self) } else { @atlas == old @atlas }
+  claim if is_dawn { counted_runs(old @atlas, self, result) } else { @atlas == old @atlas }
 
   @ticks += 1
   var rng = random.stream(@seed, @ticks)
@@ -297,11 +308,30 @@ pub spec fn grew_for_a_night(before: Rock, after: Rock) -> Bool {
   }
 }
 
-pub spec fn counted_runs(before: Atlas, after: Cave) -> Bool {
+// Runs are counted before tending, so a star that has just been tended was a gap.
+pub spec fn counted_runs(before: Atlas, after: Cave, happenings: [Happening]) -> Bool {
   after.atlas.figures.size == before.figures.size and every i, was in before.figures {
-    counted_a_run(was, after.atlas.figures[i], every star in was.picks {
-      after.colony.is_taken(star)
-    })
+    was_whole = every star in was.picks {
+      after.colony.is_taken(star) and not happenings.has(:tended(star))
+    }
+
+    counted_a_run(was, after.atlas.figures[i], was_whole)
+  }
+}
+
+pub spec fn tendings(happenings: [Happening]) -> Int { happenings.count(it => it is :tended(_)) }
+
+// The jar's first `count` larvae are now the colony's newest, in that order, and each is on a star
+// of a tended figure. The rest are still in the jar, at the front of the queue.
+pub spec fn only_tending_took(before: Cave, after: Cave, count: Int) -> Bool {
+  first = after.colony.worms.size - count
+  first >= 0 and after.jar.size >= before.jar.size - count and every i, larva in before.jar {
+    if i < count {
+      worm = after.colony.worms[first + i]
+      worm.lineage == larva and is_newcomer(worm, before.colony) and before.atlas.tends(worm.perch)
+    } else {
+      after.jar[i - count] == larva
+    }
   }
 }
 
@@ -384,8 +414,9 @@ fn Cave.end_night(edit self, edit rng: Rng) -> List<Happening> {
   claim dawn.has_passed(old @colony, @colony)
   claim @ticks == old @ticks and identical(@midges, old @midges)
   claim @rock.stones == old @rock.stones and grew_for_a_night(old @rock, @rock)
-  claim dawn.still_holds(old @jar, @jar)
-  claim counted_runs(old @atlas, self)
+  claim only_tending_took(old self, self, tendings(result))
+  claim tendings(result) == 0 or any figure in old @atlas.figures { figure.is_tended }
+  claim counted_runs(old @atlas, self, result)
   claim result.has(:dawned) and every happening in result { not happening.is_of_fishing() }
 
   var happenings = @rock.grow().map(spot => Happening.joined(spot))
@@ -393,6 +424,7 @@ fn Cave.end_night(edit self, edit rng: Rng) -> List<Happening> {
   happenings.append(dawn.end_night(edit @colony, edit @jar, @rock, @currents, edit rng))
   @colony.trim_threads(@rock.blocks())
   @atlas.count_runs(@colony)
+  happenings.append(@tend_figures().map(star => Happening.tended(star)))
 
   // A stray gnat from outside founds a new family, so a keeper can always begin again.
   if @jar.is_empty() {
@@ -401,4 +433,40 @@ fn Cave.end_night(edit self, edit rng: Rng) -> List<Happening> {
 
   happenings.push(:dawned)
   happenings
+}
+
+// Settles the gaps of tended figures just as the keeper would, and returns those that it filled.
+fn Cave.tend_figures(edit self) -> List<Spot> {
+  claim every star in result { @atlas.tends(star) and not (old @colony).is_taken(star) }
+  claim @jar.is_empty() or every star: Spot {
+    if @atlas.tends(star) { @colony.is_taken(star) }
+  }
+
+  // Each takes the jar's next larva, and nothing else in the cave changes.
+  claim result.size <= old @jar.size and @jar == (old @jar)[result.size..]
+  claim settled_in_turn(old @colony, @colony, old @jar, result)
+  claim identical(self, Cave { ..old self, colony: @colony, jar: @jar })
+  claim (any figure in @atlas.figures { figure.is_tended }) or identical(self, old self)
+
+  var filled = List<Spot>()
+  for star in @atlas.tended_stars() {
+    // This is refused if the star is lit, or the jar is empty.
+    @settle(star) catch _ { continue }
+    filled.push(star)
+  }
+
+  filled
+}
+
+// The colony has gained one larva from the queue on each of these perches, and is otherwise as it
+// was.
+spec fn settled_in_turn(before: Colony, after: Colony, queue: [Lineage], perches: [Spot]) -> Bool {
+  after.worms.size == before.worms.size + perches.size
+    and after.next_id == before.next_id + perches.size
+    and perches.size <= queue.size
+    and (every i, was in before.worms { after.worms[i] == was })
+    and every i, perch in perches {
+      worm = after.worms[before.worms.size + i]
+      is_newcomer(worm, before) and worm.lineage == queue[i] and worm.perch == perch
+    }
 }

@@ -5,6 +5,7 @@ import ./space { Spot }
 pub type Happening =
   | caught(Position)
   | settled(Spot)
+  | tended(Spot)
   | tangled(Spot)
   | crawled(from: Spot, to: Spot)
   | faded(Spot)

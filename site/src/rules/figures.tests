@@ -1,9 +1,15 @@
 // These keep caves in which the keeper has drawn figures.
 import crc
 import json
-import ./atlas { crown, row_of }
+import random
+import ../names
+import ./atlas { crown, perches, row_of }
 import ./cave { Cave }
+import ./colony { Colony }
 import ./founding
+import ./glowworm { Lineage }
+import ./rock { Rock }
+import ./space { Spot }
 
 fn pass_nights(edit kept: Cave, nights: Int) {
   until = kept.night() + nights
@@ -51,4 +57,99 @@ test "with no figure tended, a cave lives exactly as it did before there were fi
   }
 
   expect crc.crc32(0, json.encode(drawn_on.colony)) == checksum
+}
+
+fn families_on(kept: Cave, stars: [Spot]) -> List<Size> {
+  stars.filter_map(star => kept.colony.at(star)?.lineage.family)
+}
+
+fn crown_families(kept: Cave) -> Text { families_on(kept, crown()).map(names.of_family).join(" ") }
+
+test "a tended figure's gaps are settled at dawn, after its run has been counted" {
+  var kept = crowned()
+  kept.set_tended(0, true)
+  for _ in 0..239 { _ = kept.advance() }
+  expect lights_and_jar(kept) == (64, 12)
+  _ = kept.advance()
+  expect crown_families(kept) == "Merak Enif Ankaa Sabik Aludra"
+  expect standing(kept) == (5, 0, 0) and lights_and_jar(kept) == (69, 7)
+  pass_nights(edit kept, 2)
+  expect standing(kept) == (5, 2, 2)
+  pass_nights(edit kept, 1)
+  expect crown_families(kept) == "Merak Enif Ankaa Sabik Markab"
+  expect standing(kept) == (5, 0, 2) and lights_and_jar(kept) == (70, 6)
+}
+
+test "the oldest tended figure is served first, in the order of its picks, and the stray comes last" {
+  untended = perches([(1, 0), (2, 0), (3, 0)])
+  older = perches([(30, 8), (20, 8), (10, 8), (30, 8)])
+  newer = perches([(1, 4), (9, 4), (5, 4)])
+  var larvae = Colony()
+  for star in [untended[0], untended[1], older[1], newer[0]] {
+    expect larvae.settle(Lineage { family: 0 }, star)
+  }
+
+  var kept = Cave(1, Rock(), larvae, [1, 2, 3].map(family => Lineage { family }), ticks: 239)
+  for (name, picks) in [("C", untended), ("B", older), ("A", newer)] {
+    kept.add_figure(name, picks)
+  }
+
+  for index in [1, 2] { kept.set_tended(index, true) }
+  _ = kept.advance()
+  expect families_on(kept, [older[0], older[2], newer[1]]) == [1, 2, 3]
+  expect kept.atlas.figures.flat_map(it => it.gaps(kept.colony)) == [untended[2], newer[2]]
+  expect kept.jar == [Lineage { family: 101 }]
+}
+
+// A plain model of a figure, for a keeper who has only a notebook.
+data Note { stars: List<Spot>, is_tended: Bool, run: Int = 0, best: Int = 0 }
+
+// Counts and tends by hand, in a cave with no figures that has just had its dawn.
+fn do_the_rounds(edit kept: Cave, edit notes: List<Note>) {
+  for edit note in notes {
+    note.run = if note.stars.all(star => kept.colony.is_taken(star)) { note.run + 1 } else { 0 }
+    if note.run > note.best { note.best = note.run }
+  }
+
+  stray = Lineage { family: 99 + kept.night() }
+  if kept.jar == [stray] { return }
+  for note in notes {
+    for star in note.stars {
+      if note.is_tended and kept.refusal_to_settle(star) is none { kept.settle(star) }
+    }
+  }
+
+  if kept.jar.is_empty() {
+    kept = Cave(kept.seed, kept.rock, kept.colony, [stray], swarm: kept.midges, ticks: kept.ticks)
+  }
+}
+
+test "for 25 nights, eight figures are counted and tended just as they could be by hand" {
+  set_time_limit(120s)
+  seed = each(1, 2, 3)
+  var kept = founding.found(u32(seed)), by_hand = founding.found(u32(seed))
+  var rng = random.new(seed), notes = List<Note>()
+  var free = space.all_spots.filter(perch => not kept.rock.covers(perch))
+  rng.shuffle(edit free)
+  for i in 0..8 {
+    notes.push(Note { stars: free[12 * i..12 * i + 3 + rng.below(10)], is_tended: i % 3 != 0 })
+    kept.add_figure("{i}", notes[i].stars + notes[i].stars.reversed())
+    kept.set_tended(i, notes[i].is_tended)
+  }
+
+  while kept.night() <= 25 {
+    pass_nights(edit kept, 1)
+    pass_nights(edit by_hand, 1)
+    do_the_rounds(edit by_hand, edit notes)
+    expect kept.snapshot() == by_hand.snapshot()
+    expect notes == kept.atlas.figures.map(it => {
+      Note { stars: it.stars(), is_tended: it.is_tended, run: it.run, best: it.best_run }
+    })
+
+    switched = rng.below(8)
+    notes[switched].is_tended = not notes[switched].is_tended
+    kept.set_tended(switched, notes[switched].is_tended)
+  }
+
+  expect notes.any(note => note.best > 0)
 }

@@ -69,7 +69,7 @@ fn Tally.add(edit self, happening: Happening) {
     :crawled(_, _) => @moves += 1
     :flew(_) => @gnats += 1
     :faded(_) => @faded += 1
-    :settled(_) | :pupated(_) | :spread(_, _) | :joined(_) | :dawned => {}
+    :settled(_) | :tended(_) | :pupated(_) | :spread(_, _) | :joined(_) | :dawned => {}
   }
 }
 
