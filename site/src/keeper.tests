@@ -1,6 +1,9 @@
 // What the page tests share.
+import json
 import test_tabs { BrowserTab, css, open_blank_tab, wait }
 import ./picture/perspective { Point }
+import ./rules/cave { Cave }
+import ./rules/saves { Saved }
 import ./rules/space { Spot }
 
 // Asking for less motion opens the cave paused, so nothing happens until a test lets it.
@@ -23,6 +26,14 @@ pub fn open_saved(text: Str) -> BrowserTab {
   tab.store(:local, "glowworm-ceiling", text)
   tab.visit("/")
   tab
+}
+
+pub fn text_of_save(kept: Cave) -> Text {
+  json.encode(Saved { cave: kept.snapshot(), atlas: kept.atlas })
+}
+
+pub fn stored_save(tab: BrowserTab) -> Saved {
+  json.decode<Saved>(tab.stored(:local, "glowworm-ceiling") else panic("nothing is saved"))
 }
 
 pub fn text_of(tab: BrowserTab, selector: Str) -> Text { tab.texts(css(selector)).join(" | ") }

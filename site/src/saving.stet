@@ -12,6 +12,13 @@ const storage_key = "glowworm-ceiling"
 // The cave's ticks and the keeper's deeds, as they were at the last load or successful save.
 var saved_at: (Size, Int)? = none
 
+table warning_of(is_journal_lost: Bool, is_atlas_lost: Bool) -> Str? {
+  false | false => none
+  true  | false => "Your journal was damaged, so this is a fresh one. Only the journal was lost."
+  false | true  => "Your figures were damaged, so you have none now. Only the figures were lost."
+  true  | true  => "Your journal and your figures were damaged, and are lost. The cave is safe."
+}
+
 // Draws nothing, and keeps the cave saved for as long as it's on the page.
 pub view Saving() {
   // A slot whose save has failed hears no other tab, and once one has saved, it can never save
@@ -38,14 +45,14 @@ view Slot(is_replacement: Bool, on.overtaken) {
   var last_seen: Text? = none
 
   fn load() {
-    game.enter(Cave.restore(@slot.value.cave else return), @slot.value.journal)
+    game.enter(
+      Cave.restore(@slot.value.cave else return, drawn: @slot.value.atlas),
+      @slot.value.journal,
+    )
     hand.empty()
     @saved_at = (game.cave.ticks, game.deeds)
-    if @slot.value.is_journal_lost {
-      toasts.show(
-        "Your journal was damaged, so this is a fresh one. Only the journal was lost.",
-        kind: :warning,
-      )
+    if warning_of(@slot.value.is_journal_lost, @slot.value.is_atlas_lost) is some(warning) {
+      toasts.show(warning, kind: :warning)
     }
   }
 
@@ -72,7 +79,7 @@ view Slot(is_replacement: Bool, on.overtaken) {
     // A tab that was frozen hasn't heard what others saved meanwhile, and has to follow that first.
     @slot.read_again()
     if @saved_at == (game.cave.ticks, game.deeds) { return }
-    newest = Saved { cave: game.cave.snapshot(), journal: game.journal }
+    newest = Saved { cave: game.cave.snapshot(), journal: game.journal, atlas: game.cave.atlas }
 
     // `change` won't erase another tab's save after a failure, as `set` would.
     @slot.change(it => it = copy newest)

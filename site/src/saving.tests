@@ -1,7 +1,10 @@
 import json
 import test_tabs { BrowserTab, css, wait }
-import ./keeper { click_perch, open_paused, open_saved, run_until_night, text_of }
+import ./keeper {
+  click_perch, open_paused, open_saved, run_until_night, stored_save, text_of, text_of_save,
+}
 import ./picture/perspective
+import ./rules/figures { crowned }
 import ./rules/founding
 import ./rules/journal { Journal }
 import ./rules/midges { Midge, Position }
@@ -471,4 +474,57 @@ test "a save with every count at the limit can be looked at, added to and run" {
   tab.click("Star map")
   tab.click("Journal")
   expect tab.has_text(css("figcaption"), "Glow over 3 nights at most 1000000000000%")
+}
+
+const figures_lost = "Your figures were damaged, so you have none now. Only the figures were lost."
+
+// The cave of seed 1, with two figures and one sighting.
+fn save_with_figures() -> Text {
+  var kept = crowned()
+  kept.add_figure("The Oar", [1, 2, 3].map(lane => Spot { lane, row: 11 }))
+  text_of_save(kept)
+    .replace(`"seen":[]`, `"seen":[{"sighting":"tangle","night":1}]`)
+    .replace(`"run":0,"best_run":0`, `"run":4,"best_run":6`)
+}
+
+// Does a deed, so that the tab saves all that it has.
+fn saved_anew(tab: BrowserTab) -> Saved {
+  perform(tab, :settle)
+  expect text_of(tab, "#lights") == "65"
+  stored_save(tab)
+}
+
+test "damaged figures cost only the figures, and the keeper is told until the next save" {
+  set_time_limit(120s)
+  sound = save_with_figures()
+  tab = open_saved(
+    each(
+      sound.replace(`{"lane":42,"row":0}`, `{"lane":18,"row":5}`),
+      sound.replace(`{"lane":42,"row":0}`, `{"lane":2,"row":11}`),
+      sound.replace(`"run":4,"best_run":6`, `"run":N,"best_run":N`.replace("N", huge)),
+      sound.cut_text(`"figures":`).0 + `"figures":7}}`,
+    )
+  )
+
+  expect tab.is_visible(figures_lost) and tab.count(css(".toast")) == 1
+  saved = saved_anew(tab)
+  expect saved.cave?.rock == crowned().rock and saved.journal.seen.size == 1
+  expect saved.atlas.figures.is_empty()
+  tab.reload()
+  expect tab.count(css(".toast")) == 0
+}
+
+test "figures and their runs outlive a damaged journal" {
+  tab = open_saved(save_with_figures().replace(`"tangle"`, `"tangel"`))
+  expect_fresh_journal(tab)
+  expect saved_anew(tab).atlas.figures.map(it => "{it.name} {it.run} {it.best_run}")
+    == ["The Crown 4 6", "The Oar 4 6"]
+}
+
+test "if the journal and the figures are both damaged, one warning names both" {
+  tab = open_saved(`{"journal":7,"atlas":7,` + sample[1..])
+  expect text_of(tab, "header dd") == sample_figures and tab.count(css(".toast")) == 1
+  expect tab.is_visible(
+    "Your journal and your figures were damaged, and are lost. The cave is safe."
+  )
 }

@@ -39,7 +39,8 @@ pub fn Flourish.draw(self, brush: Brush) {
     }
     :faded(perch) =>
       brush.halo(on_ceiling(perch) + Point { x: 0.0, y: 90.0 * @progress.powi(2) }, 14.0, left)
-    :settled(perch) | :tended(perch) | :pupated(perch) => brush.halo(on_ceiling(perch), 40.0, 0.5 * left)
+    :settled(perch) | :tended(perch) | :pupated(perch) =>
+      brush.halo(on_ceiling(perch), 40.0, 0.5 * left)
     :flew(perch) => draw_gnat(brush, perch, perch, @progress)
     :spread(from, to) => draw_gnat(brush, from, to, @progress)
     :joined(spot) => {

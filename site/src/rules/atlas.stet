@@ -61,6 +61,8 @@ pub data Figure {
   is_tended: Bool = false,
 }
 
+pub Figure is Json
+
 pub fn Figure.stars(self) -> List<Spot> { stars_of(@picks) }
 
 // Its stars that have no larva or pupa on them.
@@ -94,6 +96,11 @@ pub type Atlas { pub readonly figures: List<Figure> }
 pub Atlas is Json
 
 pub fn Atlas.new() -> Atlas { Atlas { figures: [] } }
+
+// The whole numbers in it that its rules put no limit on.
+pub fn Atlas.counts(self) -> List<Int> {
+  @figures.map(figure => Int(figure.run)) + @figures.map(figure => Int(figure.best_run))
+}
 
 pub fn Atlas.is_full(self) -> Bool { @figures.size >= most_figures }
 

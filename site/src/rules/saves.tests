@@ -1,3 +1,5 @@
+import ./atlas { Figure, row_of }
+
 // This has every part that a save can have.
 const sample = `{"cave":{"seed":1,"ticks":1199,`
   + `"rock":{"formations":[{"lane":10,"row":3,"grown":1000,"drip":10}],`
@@ -18,13 +20,20 @@ const sample = `{"cave":{"seed":1,"ticks":1199,`
   + `{"number":4,"weather":"still","lights":2,"glow":55,`
   + `"tally":{"caught":8,"tangles":0,"moves":0,"gnats":0,"faded":0}}],`
   + `"tonight":{"caught":5,"tangles":4,"moves":3,"gnats":2,"faded":1},`
-  + `"seen":[{"sighting":"tangle","night":1}]}}`
+  + `"seen":[{"sighting":"tangle","night":1}]},`
+  + `"atlas":{"figures":[{"name":"The Crown",`
+  + `"picks":[{"lane":5,"row":3},{"lane":6,"row":3},{"lane":8,"row":3}],`
+  + `"run":1,"best_run":2,"is_tended":true},{"name":"Te Wētā",`
+  + `"picks":[{"lane":1,"row":1},{"lane":2,"row":2},{"lane":3,"row":1},{"lane":1,"row":1}],`
+  + `"run":0,"best_run":3,"is_tended":false}]}}`
 
 fn sound() -> Saved { json.decode<Saved>(sample) }
 
 fn journal_lost() -> Saved {
-  Saved { cave: sound().cave, journal: Journal {}, is_journal_lost: true }
+  Saved { ..sound(), journal: Journal {}, is_journal_lost: true }
 }
+
+fn atlas_lost() -> Saved { Saved { ..sound(), atlas: Atlas(), is_atlas_lost: true } }
 
 test "a sound save is read whole, and is written as it was" {
   expect from_text(sample) == sound() and json.encode(sound()) == sample
@@ -55,7 +64,7 @@ fn sample_with(path: [Text], written: Str) -> Text {
   tree.json().replace(`"here"`, written)
 }
 
-test "whichever part of a journal can't be read, the cave is kept and the journal is fresh" {
+test "whichever part of a journal can't be read, the rest is kept and the journal is fresh" {
   deep = "[".repeat(500) + "]".repeat(500)
   for path in paths_in("journal") {
     for fault in [`"tangel"`, `"\ud800"`, "true", "1.5", "1e999", "[7]", deep] {
@@ -77,6 +86,10 @@ test "any whole number that's over the limit, or negative, spoils just its own p
 
     for path in paths_in("journal").filter(it => is_whole_number(it)) {
       expect from_text(sample_with(path, "{number}")) == journal_lost()
+    }
+
+    for path in paths_in("atlas").filter(it => is_whole_number(it)) {
+      expect from_text(sample_with(path, "{number}")) == atlas_lost()
     }
   }
 }
@@ -100,4 +113,42 @@ pub fn sample_at_the_limit() -> Text {
 
 test "a save with every count at the limit is read whole" {
   expect from_text(sample_at_the_limit()) == json.decode<Saved>(sample_at_the_limit())
+}
+
+test "whichever part of the figures can't be read, just the figures are lost" {
+  deep = "[".repeat(500) + "]".repeat(500)
+  for path in paths_in("atlas") {
+    for fault in [`""`, `{}`, "1.5", "1e999", "[7]", deep] {
+      expect from_text(sample_with(path, fault)) == atlas_lost()
+    }
+  }
+}
+
+test "saved figures are lost if a star, a name or a run breaks a rule" {
+  for (from, to) in [
+    (`{"lane":8,"row":3}`, `{"lane":9,"row":3}`),  // On rock
+    (`{"lane":8,"row":3}`, `{"lane":2,"row":2}`),  // In both figures
+    (`{"lane":8,"row":3}`, `{"lane":5,"row":3}`),  // Only two stars
+    ("The Crown", "TE WĒTĀ"),
+    ("The Crown", " The Crown"),
+    ("The Crown", "The Crown of the Ceilings"),
+    (`"run":1`, `"run":3`),
+  ] {
+    expect from_text(sample.replace(from, to)) == atlas_lost()
+  }
+}
+
+test "a save can have eight figures of twelve stars, and no more of either" {
+  (count, stars) = (each(8, 9), each(12, 13))
+  figures = List.filled_by(count, i => Figure { name: "{i}", picks: row_of(stars, (4 + i) % 12) })
+  read = from_text(sample_with(["atlas", "figures"], json.encode(figures)))
+  expect if (count, stars) == (8, 12) {
+    read?.atlas.figures == figures
+  } else {
+    read == atlas_lost()
+  }
+}
+
+test "a save from before there were figures has none, and has lost nothing" {
+  expect from_text(sample.cut_text(`,"atlas":`).0 + "}") == Saved { ..sound(), atlas: Atlas() }
 }
