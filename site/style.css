@@ -47,6 +47,7 @@ dialog h2 { margin: 0; font: italic 400 1.6rem var(--font-heading); color: #d5f6
 
 /* A toast lies over the stream, so it mustn't stop anyone from reaching a stone. */
 .toasts { --toasts-inset: auto var(--gutter) 5.6rem auto; }
+main:has(.map-bar) .toasts { --toasts-inset: auto var(--gutter) 10rem auto; }
 .toasts, .toast { pointer-events: none; }
 .toast { background: #0a1424e0; font-size: 0.84rem; }
 .toast button { pointer-events: auto; }
@@ -59,4 +60,5 @@ dialog h2 { margin: 0; font: italic 400 1.6rem var(--font-heading); color: #d5f6
 @media (max-width: 44rem) {
   .controls { width: 100%; }
   .toasts { --toasts-inset: auto var(--gutter) 13.5rem auto; }
+  main:has(.map-bar) .toasts { --toasts-inset: auto var(--gutter) 18rem auto; }
 }

@@ -14,6 +14,13 @@ pub const invitation = Caption {
 }
 
 pub fn for_perch(kept: Cave, perch: Spot) -> Caption {
+  plain = for_what_is_on(kept, perch)
+  figure = kept.atlas.figure_at(perch) else return plain
+  part = if kept.colony.is_taken(perch) { "A star of" } else { "A gap in" }
+  Caption { ..plain, detail: "{part} {figure.name}. {plain.detail}" }
+}
+
+fn for_what_is_on(kept: Cave, perch: Spot) -> Caption {
   if kept.colony.at(perch) is some(worm) { return for_glowworm(worm) }
   if kept.rock.formation_over(perch) is some(formation) { return for_formation(formation) }
 
@@ -109,11 +116,13 @@ table use_of(shape: Shape) -> Str {
   :cairn   => "It shelters the ceiling to its right, but quickens the draft on either side."
 }
 
-pub fn for_star_map(figures: [Figure]) -> Caption {
+pub fn for_star_map(figures: [Figure], own_names: [Text]) -> Caption {
   var detail = "Four or more lights close together make a figure. You can settle larvae here too."
-  if figures.first_where(it => it.label_at is not none) is some(figure) {
-    detail = "Look for {figure.name}. {detail}"
-  }
+  labeled = own_names + figures.filter(it => it.label_at is not none).map(it => it.name)
+  if labeled.first() is some(name) { detail = "Look for {name}. {detail}" }
 
-  Caption { title: figures.size.with_noun("constellation", "constellations"), detail }
+  Caption {
+    title: (own_names.size + figures.size).with_noun("constellation", "constellations"),
+    detail,
+  }
 }

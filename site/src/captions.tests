@@ -1,5 +1,6 @@
 import ./picture/perspective { Point }
 import ./rules/colony { Colony }
+import ./rules/figures { crowned }
 import ./rules/glowworm { Lineage }
 import ./rules/rock { Rock, Stone }
 
@@ -53,9 +54,26 @@ test "the map's caption counts every figure, but only names one with a label" (
 ) {
   figures =
     List.filled_by(labels.size, i => Figure { name: "No. {i}", lines: [], label_at: labels[i] })
-  caption = for_star_map(figures)
+  caption = for_star_map(figures, [])
   expect caption.title.starts_with("{labels.size} constellation")
   sought = figures.filter(figure => caption.detail.contains("Look for {figure.name}."))
   expect sought.size == Int(labels.any(label => label is not none))
   expect sought.all(figure => figure.label_at is not none)
+}
+
+test "the map's caption counts the keeper's figures too, and points out the oldest" {
+  automatic = Figure { name: "The Eel", lines: [], label_at: Point { x: 0.0, y: 0.0 } }
+  caption = for_star_map([automatic], ["The Crown", "The Weir"])
+  expect caption.title == "3 constellations" and caption.detail.starts_with("Look for The Crown.")
+}
+
+test "a star's caption names its figure, whether it's lit or a gap" {
+  var kept = crowned()
+  star = Spot { lane: 40, row: 1 }
+  expect for_perch(kept, star).detail
+    == "A gap in The Crown. Settle a larva of the Merak family here."
+  kept.settle(star)
+  expect for_perch(kept, star).title == "Merak family, generation 1"
+  expect for_perch(kept, star).detail.starts_with("A star of The Crown. Peckish, at 59% glow.")
+  expect not for_perch(kept, Spot { lane: 41, row: 1 }).detail.contains("The Crown")
 }

@@ -20,7 +20,8 @@ var drag: Drag? = none
 pub live perch: Spot? = if @aim is :perch(spot) { spot } else { none }
 
 pub live caption = match @aim {
-  :nothing if outlook.sight == :star_map => captions.for_star_map(outlook.figures)
+  :nothing if outlook.sight == :star_map =>
+    captions.for_star_map(outlook.figures, game.figures.map(it => it.name))
   :nothing => captions.invitation
   :perch(spot) => captions.for_perch(game.cave, spot)
   :stone(index) => captions.for_stone(game.cave, index)
@@ -53,7 +54,14 @@ pub fn empty() {
   @aim = :nothing
 }
 
-pub fn settle() {
+// A finger can't hover, so its first tap on a perch only points there.
+pub fn click_ceiling(event: PointerEvent, is_finger: Bool) {
+  before = copy @aim
+  point_at_ceiling(event)
+  if not is_finger or @aim == before { settle() }
+}
+
+fn settle() {
   if @aim is :perch(perch) { game.settle(perch) }
 }
 

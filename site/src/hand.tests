@@ -1,6 +1,9 @@
 import test_tabs { BrowserTab, css }
-import ./keeper { click_perch, open_paused, point_at, text_of }
+import ./keeper {
+  click_perch, open_paused, open_phone, point_at, swipe_to_far_end, tap_at, text_of,
+}
 import ./picture/perspective { on_ceiling, on_chart }
+import ./rules/founding
 
 with test_tabs
 
@@ -124,4 +127,31 @@ test "an arrow moves the chosen perch alone or with Shift, but not with Alt, Ctr
   }
 
   expect_only_our_arrows_to_move(tab, () => keeper.color_at(tab, on_ring))
+}
+
+test "a finger's first tap on a bare perch shows its caption, and only a second there settles it" {
+  set_time_limit(120s)
+  tab = open_phone(founding.found(1))
+  is_on_map = each(false, true)
+  if is_on_map { tab.tap("Star map") }
+  [one, other, third] = [38, 42, 46].map(lane => {
+    if is_on_map { on_chart(Spot { lane, row: 0 }) } else { on_ceiling(Spot { lane, row: 0 }) }
+  }) else panic("there are three")
+
+  swipe_to_far_end(tab)
+  for at in [one, other, one] {
+    tap_at(tab, at)
+    expect text_of(tab, "#caption p") == "Settle a larva of the Merak family here."
+    expect text_of(tab, "#jar b") == "12"
+  }
+
+  tap_at(tab, one)
+  expect text_of(tab, "#caption h2") == "Merak family, generation 1"
+  expect text_of(tab, "#jar b") == "11"
+
+  // A mouse on the same device takes one click.
+  point_at(tab, third)
+  tab.pointer_down()
+  tab.pointer_up()
+  expect text_of(tab, "#jar b") == "10"
 }

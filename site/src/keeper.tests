@@ -28,6 +28,15 @@ pub fn open_saved(text: Str) -> BrowserTab {
   tab
 }
 
+pub fn open_phone(kept: Cave) -> BrowserTab {
+  tab = blank_tab()
+  tab.add_touch_screen()
+  tab.resize(390, 800)
+  tab.store(:local, "glowworm-ceiling", text_of_save(kept))
+  tab.visit("/")
+  tab
+}
+
 pub fn text_of_save(kept: Cave) -> Text {
   json.encode(Saved { cave: kept.snapshot(), atlas: kept.atlas })
 }
@@ -58,6 +67,23 @@ pub fn click_perch(tab: BrowserTab, perch: Spot) {
   point_at(tab, perspective.on_ceiling(perch))
   tab.pointer_down()
   tab.pointer_up()
+}
+
+pub fn tap_at(tab: BrowserTab, at: Point) {
+  pixel = on_screen(tab, at)
+  tab.finger_down(css(".picture"), pixel.x, pixel.y)
+  tab.finger_up()
+}
+
+pub fn swipe_to_far_end(tab: BrowserTab) {
+  for _ in 0..2 {
+    tab.finger_down(css(".stage"), 370.0, 150.0)
+    tab.finger_move(css(".stage"), 20.0, 150.0)
+    tab.finger_up()
+  }
+
+  picture = tab.bounding_box(css(".picture"))
+  expect (picture.x + picture.width).is_near(390.0, 1.0)
 }
 
 pub fn color_at(tab: BrowserTab, at: Point) -> test_tabs.TestColor {

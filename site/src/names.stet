@@ -1,3 +1,4 @@
+import unicode
 import ./rules/constellations { Constellation }
 import ./rules/space
 
@@ -24,23 +25,28 @@ const figure_names: List<Text> = """
   .map(name => name.utf8_lossy())
 
 // A constellation's name comes from its first perch, so it lasts as the figure gains and loses
-// other stars. If an earlier figure has that name, it takes the next that's free.
-pub fn of_constellations(figures: [Constellation]) -> List<Text> {
+// other stars. If an earlier figure or the keeper has that name, it takes the next that's free.
+pub fn of_constellations(figures: [Constellation], keepers: [Text]) -> List<Text> {
+  reserved = keepers.map(name => unicode.name_key(name))
   var chosen = List<Int>()
   for figure in figures {
     var choice = figure.stars[0].index() % figure_names.size
-    while chosen.has(choice) { choice += 1 }
+    while chosen.has(choice) or reserved.has(unicode.name_key(figure_name(choice))) { choice += 1 }
     chosen.push(choice)
   }
 
-  chosen.map(choice => {
-    "The {"Lesser ".repeat(choice / figure_names.size)}{figure_names[choice % figure_names.size]}"
-  })
+  chosen.map(figure_name)
+}
+
+fn figure_name(choice: Int) -> Text {
+  "The {"Lesser ".repeat(choice / figure_names.size)}{figure_names[choice % figure_names.size]}"
 }
 
 test "constellations that want the same name get different ones" {
   figures = [0, 47, 46, 93].map(i => Constellation { stars: [space.all_spots[i]], lines: [] })
-  expect of_constellations(figures) == ["The Eel", "The Wētā", "The Hare", "The Lesser Eel"]
+  expect of_constellations(figures, []) == ["The Eel", "The Wētā", "The Hare", "The Lesser Eel"]
+  expect of_constellations(figures, ["THE WĒTĀ", "the lesser eel"])
+    == ["The Eel", "The Lantern", "The Hare", "The Lesser Wētā"]
 }
 
 expect of_family(1) == "Mira"

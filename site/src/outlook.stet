@@ -2,6 +2,7 @@
 import ./game
 import ./hand
 import ./picture/lettering { Figure }
+import ./picture/own_figures { OwnFigure }
 
 const turning_ms = 1400.0
 
@@ -22,8 +23,14 @@ pub var upturn = 0.0
 // They show by themselves for a stone that's in hand, since steering them is what it's for.
 pub live shows_currents = @sight == :cave and (@wants_currents or hand.aim is :stone(_))
 
+pub live own: List<OwnFigure> = if @sight == :star_map {
+  own_figures.lay_out(game.figures, game.lit_perches)
+} else {
+  []
+}
+
 pub live figures: List<Figure> = if @sight == :star_map {
-  lettering.lay_out(game.lit_perches)
+  lettering.lay_out(game.lit_perches, @own)
 } else {
   []
 }

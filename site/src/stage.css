@@ -1,3 +1,5 @@
+.frame { position: relative; display: grid; grid-template: 1fr auto / minmax(0, 1fr); }
+
 .stage {
   container-type: size;
   display: grid;
@@ -20,24 +22,21 @@
   -webkit-tap-highlight-color: transparent;
 }
 
-canvas { display: block; width: 100%; outline-offset: -2px; }
+canvas { display: block; width: 100%; outline-offset: -2px; touch-action: manipulation; }
 .aiming { cursor: pointer; }
 
-.save { position: absolute; inset: auto auto 0.3rem var(--gutter); color: var(--amber); }
-
 .legend {
-  position: absolute;
-  inset: auto 0 0.3rem;
   display: flex;
   justify-content: center;
   gap: 1.4rem;
   margin: 0;
-  padding: 0 1rem;
+  padding: 0;
   list-style: none;
   font-size: 0.8rem;
   pointer-events: none;
 }
 
+.picture .legend { position: absolute; inset: auto 1rem 0.3rem; }
 .legend li { display: flex; align-items: center; gap: 0.4rem; margin: 0; }
 .legend li::before { content: ""; width: 0.7rem; height: 0.7rem; border-radius: 1rem; }
 .legend .draft::before { width: 1.4rem; height: 2px; background: #8ccdff; }

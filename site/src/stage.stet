@@ -1,10 +1,10 @@
 // The canvas, which is painted again whenever anything in it changes.
 import browser
-import icons { Icon }
 import widgets/tabs
 import widgets/toasts
 import ./game
 import ./hand
+import ./map_bar { MapBar }
 import ./outlook
 import ./picture/scene { Gaze, Painter }
 import ./stone_handles { StoneHandles }
@@ -15,6 +15,7 @@ var pixels_across = sharp_width()
 live gaze = Gaze {
   upturn: outlook.upturn,
   figures: outlook.figures,
+  own: outlook.own,
   marked: hand.perch,
   shows_currents: outlook.shows_currents,
 }
@@ -50,6 +51,17 @@ fn save_picture() {
 }
 
 pub view Stage() {
+  <div class="frame">
+    <Scroller/>
+    if outlook.sight == :star_map {
+      <MapBar on.save={await save_picture()}>
+        <p class="legend"><span class="swipe">"Swipe to look along the map →"</span></p>
+      </MapBar>
+    }
+  </div>
+}
+
+view Scroller() {
   <tabs.Panel id="sights" class="stage">
     <div
       class="picture"
@@ -58,12 +70,7 @@ pub view Stage() {
       on.pointercancel={hand.let_go(event)}
     >
       <Canvas/>
-      match outlook.sight {
-        :cave => <StoneHandles/>
-        :star_map => <button class="ghost save" on.click={await save_picture()}>
-          <Icon name={icons.download}/>"Save this map"
-        </button>
-      }
+      if outlook.sight == :cave { <StoneHandles/> }
       if outlook.shows_currents {
         <Legend/>
       } else if outlook.sight == :cave {
@@ -77,15 +84,16 @@ pub view Stage() {
 }
 
 view Canvas() {
+  // Not every browser's click says whether it came from a finger.
+  var is_finger = false
+
   <div
     role="presentation"
     class.aiming={hand.perch is not none}
-    on.pointermove={hand.point_at_ceiling(event)}
-    on.pointerleave={hand.look_away()}
-    on.click={
-      hand.point_at_ceiling(event)
-      hand.settle()
-    }
+    on.pointermove={if not event.touch { hand.point_at_ceiling(event) }}
+    on.pointerleave={if not event.touch { hand.look_away() }}
+    on.pointerup={@is_finger = event.touch}
+    on.click={hand.click_ceiling(event, @is_finger)}
   >
     <canvas
       id="cave"

@@ -1,11 +1,14 @@
 import json
 import test_tabs { BrowserTab, wait }
-import ./keeper { color_at, open_paused, open_saved, point_at, text_of }
+import ./keeper { color_at, open_paused, open_saved, point_at, text_of, text_of_save }
 import ./picture/lettering
+import ./picture/own_figures
 import ./picture/perspective { Point, on_ceiling, on_chart, on_water, project, seat_x, seat_z }
 import ./png { Picture }
+import ./rules/atlas { crown }
 import ./rules/cave { Cave }
 import ./rules/colony { Colony }
+import ./rules/figures { crowned }
 import ./rules/glowworm { Hunger, Lineage }
 import ./rules/rock { Formation, Rock }
 import ./rules/saves { Saved }
@@ -157,7 +160,7 @@ fn open_turning_to_map() -> BrowserTab {
   tab
 }
 
-fn saved_map(tab: BrowserTab) -> List<u8> {
+pub fn saved_map(tab: BrowserTab) -> List<u8> {
   earlier = tab.downloads().size
   tab.press_in("Save this map", "enter")
   wait_for_downloads(tab, earlier + 1)
@@ -197,7 +200,7 @@ test "the keeper isn't told to look for a constellation that's too hemmed in to 
   crowd = space.all_spots.sorted_by(spot => spot.distance_to(middle).to_int_clamped())[..100]
   var larvae = Colony()
   for perch in crowd { expect larvae.settle(Lineage { family: 0 }, perch) }
-  hemmed_in = lettering.lay_out(crowd)[0]
+  hemmed_in = lettering.lay_out(crowd, [])[0]
   expect hemmed_in.label_at is none
 
   tab = open_saved(json.encode(Saved { cave: Cave(1, Rock(), larvae, []).snapshot() }))
@@ -282,4 +285,61 @@ test "on any two perches of a saved map, a lone larva with hunger 100 outshines 
   }
 
   expect hungry.size == 576 and (hungry.max() else 0.0) < (hungrier.min() else 0.0)
+}
+
+// Nothing else on the ceiling or the chart is rose. A thin line may fall between two pixels.
+pub fn is_rose(tab: BrowserTab, at: Point) -> Bool {
+  for y in [-0.7, 0.0, 0.7] {
+    color = color_at(tab, at + Point { x: 0.0, y })
+    if color.r > 110 and color.r > color.b > color.g { return true }
+  }
+
+  false
+}
+
+fn is_ringed(tab: BrowserTab, at: Point, size: F64 = 1.0) -> Bool {
+  is_rose(tab, at + Point { x: 0.0, y: 6.5 * size }) and not is_rose(tab, at)
+}
+
+test "a gap has a hollow ring in both views until it's lit, and the map joins the stars in rose" {
+  set_time_limit(120s)
+  var kept = crowned()
+  stars = crown()
+  kept.settle(stars[2])
+  tab = open_saved(text_of_save(kept))
+  for star in stars {
+    expect is_ringed(tab, on_ceiling(star), size: perspective.scale_at(star.z()))
+      == (star != stars[2])
+  }
+
+  tab.click("Star map")
+  for i, star in stars {
+    expect is_ringed(tab, on_chart(star)) == (star != stars[2])
+    expect is_rose(tab, (on_chart(star) * 3.0 + on_chart(stars[(i + 1) % 5])) / 4.0) == (i < 4)
+  }
+}
+
+// Counts the pixels in a name's place that have the green of its ink, and of its dark edge.
+pub fn ink_and_edge(map: Picture, label: own_figures.Label) -> (Int, Int) {
+  corner = (label.middle - Point { x: label.half_width, y: 12.0 }) * 1.5
+  [left, top, width] = [corner.x, corner.y, 3.0 * label.half_width].map(it => it.to_int_clamped())
+    else panic("there are three")
+  greens = List.filled_by(width * 36, i => map.green_at(left + i % width, top + i / width))
+  (greens.count(green => green == 205), greens.count(green => green == 17))
+}
+
+test "on a ceiling that's full of lights, the saved map has a figure's name in light ink on dark" {
+  set_time_limit(120s)
+  var larvae = Colony()
+  for perch in space.all_spots {
+    expect larvae.settle(Lineage { family: 0 }, perch, hunger: 100)
+  }
+
+  var kept = Cave(1, Rock(), larvae, [])
+  kept.add_figure("The Crown", crown())
+  tab = open_saved(text_of_save(kept))
+  tab.click("Star map")
+  label = own_figures.lay_out(kept.atlas.figures, space.all_spots)[0].label
+  (ink, edge) = ink_and_edge(png.decode(saved_map(tab)), label)
+  expect ink > 100 and edge > 1000
 }

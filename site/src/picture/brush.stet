@@ -89,6 +89,14 @@ pub fn Brush.stroke(self, color: Str, width: F64) {
   @pen.stroke()
 }
 
+// The next text is in italics of this size, and centered on its point.
+pub fn Brush.set_lettering(self, size: Int) {
+  @pen.font =
+    "italic {size}px 'Iowan Old Style', 'Palatino Linotype', Palatino, 'Liberation Serif', serif"
+  @pen.text_baseline = :middle
+  @pen.text_align = :center
+}
+
 // A gradient whose colors are evenly spaced.
 pub fn Brush.gradient(self, from: Point, to: Point, colors: [Text]) -> CanvasGradient {
   gradient = @pen.create_linear_gradient(from.x, from.y, to.x, to.y)

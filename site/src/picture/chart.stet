@@ -7,6 +7,7 @@ import ./brush { Brush }
 import ./lettering { Figure }
 import ./lights
 import ./noise { ease, mix }
+import ./own_figures { OwnFigure }
 import ./perspective { Point, chart_point, on_ceiling, on_chart, scale_at, width }
 
 const gold = "217 190 140"
@@ -16,15 +17,18 @@ pub fn draw(
   brush: Brush,
   kept: Cave,
   figures: [Figure],
+  own: [OwnFigure],
   upturn: F64,
   glow_of: fn(Glowworm) -> F64,
 ) {
   brush.pen.fill_style = "rgb(3 6 13 / {ease(2.5 * upturn)})"
   brush.fill_all()
-  brush.pen.global_alpha = ease(3.0 * upturn - 2.0)
+  ink = ease(3.0 * upturn - 2.0)
+  brush.pen.global_alpha = ink
   draw_frame(brush)
   draw_formations(brush, kept)
   draw_figures(brush, figures)
+  for figure in own { figure.draw(brush) }
   draw_title(brush, kept)
   brush.pen.global_alpha = 1
   brush.shine(() => {
@@ -34,6 +38,10 @@ pub fn draw(
       lights.draw_light(brush, at, size, glow_of(worm))
     }
   })
+
+  brush.pen.global_alpha = ink
+  for figure in own { figure.write_name(brush) }
+  brush.pen.global_alpha = 1
 }
 
 // A curve along the whole cave at this z, and `margin` beyond each end.
@@ -105,10 +113,7 @@ fn subtitle(kept: Cave) -> Text {
 }
 
 fn write(brush: Brush, text: Str, at: Point, size: Int, alpha: F64) {
-  brush.pen.font =
-    "italic {size}px 'Iowan Old Style', 'Palatino Linotype', Palatino, 'Liberation Serif', serif"
-  brush.pen.text_baseline = :middle
-  brush.pen.text_align = :center
+  brush.set_lettering(size)
   brush.pen.fill_style = "rgb({gold} / {alpha})"
   brush.pen.fill_text(text, at.x, at.y)
 }

@@ -1,7 +1,8 @@
-// Lays the constellations out on the star map, and finds room for their names.
+// Lays the automatic constellations out on the star map, and finds room for their names.
 import ../names
 import ../rules/constellations
 import ../rules/space { Spot }
+import ./own_figures { Label, OwnFigure }
 import ./perspective { Point, chart_holds, on_chart }
 
 // Half the size of the room that a name needs.
@@ -11,11 +12,12 @@ const half_height = 17.0
 // `label_at` is none if the figure is too hemmed in to be named.
 pub data Figure { name: Text, lines: List<(Point, Point)>, label_at: Point? }
 
-pub fn lay_out(lit: [Spot]) -> List<Figure> {
-  found = constellations.among(lit)
-  var obstacles = lit.map(on_chart), figures = List<Figure>()
-  for i, name in names.of_constellations(found) {
-    label_at = room_beside(found[i].stars.map(on_chart), obstacles)
+// They use neither the stars nor the names of the keeper's own figures.
+pub fn lay_out(lit: [Spot], own: [OwnFigure]) -> List<Figure> {
+  found = constellations.among(lit.filter(light => not own.any(it => it.stars.has(light))))
+  var obstacles = (lit + own.flat_map(it => it.gaps)).map(on_chart), figures = List<Figure>()
+  for i, name in names.of_constellations(found, own.map(it => it.name)) {
+    label_at = room_beside(found[i].stars.map(on_chart), obstacles, own)
     if label_at is some(at) {
       obstacles.append(around(at, half_width - 2.0, half_height / 2.0))
     }
@@ -28,11 +30,12 @@ pub fn lay_out(lit: [Spot]) -> List<Figure> {
 }
 
 // The free place next to one of the stars that's closest to their middle.
-fn room_beside(stars: [Point], obstacles: [Point]) -> Point? {
+fn room_beside(stars: [Point], obstacles: [Point], own: [OwnFigure]) -> Point? {
   middle = Point { x: stars.sum(star => star.x), y: stars.sum(star => star.y) } / F64(stars.size)
   stars
     .flat_map(star => around(star, half_width + 6.0, half_height + 5.0))
     .filter(at => around(at, half_width, 0.0).all(chart_holds) and is_free(at, obstacles))
+    .filter(at => not own.any(it => it.label.overlaps(Label { middle: at, half_width })))
     .min_by(at => at.distance_to(middle))
 }
 
@@ -49,7 +52,7 @@ fn around(at: Point, across: F64, down: F64) -> List<Point> {
 
 test "names keep clear of the stars and of each other" {
   lit = space.all_spots.filter(spot => spot.lane % 12 < 3 and spot.row % 4 < 2)
-  labels = lay_out(lit).filter_map(figure => figure.label_at)
+  labels = lay_out(lit, []).filter_map(figure => figure.label_at)
   expect labels.size == 12
   for i, label in labels {
     expect lit.all(star => on_chart(star).distance_to(label) > 17.0)

@@ -11,6 +11,7 @@ import ./guides
 import ./lettering { Figure }
 import ./lights
 import ./noise { mix }
+import ./own_figures { OwnFigure }
 import ./perspective { Point, height, on_ceiling, on_chart, scale_at, width }
 import ./stones
 import ./stream
@@ -29,7 +30,13 @@ pub data Motion {
 }
 
 // How the cave is being looked at. `upturn` is 0 for the cave itself, and 1 for the star map.
-pub data Gaze { upturn: F64, figures: List<Figure>, marked: Spot?, shows_currents: Bool }
+pub data Gaze {
+  upturn: F64,
+  figures: List<Figure>,
+  own: List<OwnFigure>,
+  marked: Spot?,
+  shows_currents: Bool,
+}
 
 pub type Painter { brush: Brush, vault: Vault }
 
@@ -53,6 +60,7 @@ pub fn Painter.draw(self, cave: Cave, motion: Motion, gaze: Gaze) {
       @brush,
       cave,
       gaze.figures,
+      gaze.own,
       gaze.upturn,
       worm => lights.brightness(worm, motion.seconds),
     )
@@ -68,8 +76,9 @@ pub fn Painter.print_map(self, cave: Cave) -> HTMLCanvasElement? {
 
   // Otherwise the browser shapes the letters to suit the screen.
   sheet.pen.text_rendering = :geometric_precision
-  figures = lettering.lay_out(cave.colony.worms.map(worm => worm.perch))
-  chart.draw(sheet, cave, figures, 1.0, lights.true_glow)
+  lit = cave.colony.worms.map(worm => worm.perch)
+  own = own_figures.lay_out(cave.atlas.figures, lit)
+  chart.draw(sheet, cave, lettering.lay_out(lit, own), own, 1.0, lights.true_glow)
   sheet.pen.canvas
 }
 
@@ -84,6 +93,11 @@ fn Painter.draw_cave(self, cave: Cave, motion: Motion, shows_currents: Bool) {
   for row in reverse 0..rows {
     draw_rock(@brush, cave, row, motion.seconds)
     @brush.shine(() => draw_glowworms(@brush, cave, row, draft, motion.seconds))
+  }
+
+  // No rock hides a gap, since it's where the keeper will want to click.
+  for gap in cave.atlas.figures.flat_map(figure => figure.gaps(cave.colony)) {
+    own_figures.ring_gap(@brush, on_ceiling(gap), scale_at(gap.z()))
   }
 
   @brush.shine(() => {

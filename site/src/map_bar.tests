@@ -1,0 +1,39 @@
+import test_tabs { BrowserTab, css }
+import ./keeper { open_paused, open_phone, swipe_to_far_end }
+import ./rules/founding
+
+with test_tabs
+
+const hint = "Swipe to look along the map →"
+
+// The chart's lowest corners are 737 of the picture's 800 units down.
+fn expect_buttons_in_reach(tab: BrowserTab, width: Int, height: Int) {
+  picture = tab.bounding_box(css("#cave"))
+  for control in tab.bounding_boxes(css(".map-bar :is(button, input)")) {
+    expect control.y >= picture.y + picture.height * 737.0 / 800.0
+    expect 0.0 <= control.x and control.x + control.width <= F64(width)
+  }
+
+  expect not tab.overflows_horizontally(css("html"))
+  expect tab.bounding_box(css("main")).height == F64(height)
+}
+
+test "on a phone, the map hints at a swipe, and its buttons stay in reach after one" {
+  tab = open_phone(founding.found(1))
+  tab.tap("Star map")
+  expect tab.is_visible(hint)
+  expect_buttons_in_reach(tab, 390, 800)
+  swipe_to_far_end(tab)
+  expect_buttons_in_reach(tab, 390, 800)
+}
+
+test "the map's buttons are off the chart in any window" {
+  set_time_limit(120s)
+  tab = open_paused()
+  tab.click("Star map")
+  for (width, height) in [(360, 740), (768, 1024), (1024, 640), (1248, 720), (1920, 720)] {
+    tab.resize(width, height)
+    expect_buttons_in_reach(tab, width, height)
+    expect tab.is_visible(hint) == (width < height)
+  }
+}
