@@ -29,6 +29,7 @@ pub var is_paused = Window.matches_media("(prefers-reduced-motion: reduce)")
 pub var deeds = 0
 
 pub live lit_perches = @cave.colony.worms.map(worm => worm.perch)
+pub live currents = @cave.currents
 pub live figures = @cave.atlas.figures
 
 fn new_cave() -> Cave { founding.found(u32(Random.below(1_000_000))) }

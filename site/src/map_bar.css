@@ -8,6 +8,7 @@
 }
 
 .buttons { display: flex; align-items: center; gap: 0.3rem; }
+.notes { display: flex; justify-content: space-between; white-space: nowrap; }
 .ghost { color: var(--amber); }
 
 @media (max-width: 50rem) and (orientation: portrait) {

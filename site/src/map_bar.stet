@@ -8,6 +8,6 @@ pub view MapBar(on.save, children: view()) {
         <Icon name={icons.download}/>"Save this map"
       </button>
     </div>
-    children()
+    <div class="notes">children()</div>
   </div>
 }

@@ -31,6 +31,7 @@ test "the map's buttons are off the chart in any window" {
   set_time_limit(120s)
   tab = open_paused()
   tab.click("Star map")
+  tab.click("Currents")
   for (width, height) in [(360, 740), (768, 1024), (1024, 640), (1248, 720), (1920, 720)] {
     tab.resize(width, height)
     expect_buttons_in_reach(tab, width, height)

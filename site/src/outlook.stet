@@ -1,6 +1,7 @@
 // How the keeper has chosen to look at the cave.
 import ./game
 import ./hand
+import ./picture/guides { Prospect }
 import ./picture/lettering { Figure }
 import ./picture/own_figures { OwnFigure }
 
@@ -23,6 +24,12 @@ pub var upturn = 0.0
 // They show by themselves for a stone that's in hand, since steering them is what it's for.
 pub live shows_currents = @sight == :cave and (@wants_currents or hand.aim is :stone(_))
 
+pub live prospects: List<Prospect> = if @sight == :star_map and @wants_currents {
+  guides.survey(game.currents)
+} else {
+  []
+}
+
 pub live own: List<OwnFigure> = if @sight == :star_map {
   own_figures.lay_out(game.figures, game.lit_perches)
 } else {
@@ -40,10 +47,7 @@ pub fn read(chosen: Reading?) {
   hand.empty()
 }
 
-pub fn toggle_currents() {
-  @wants_currents = not @wants_currents
-  if @wants_currents { @sight = :cave }
-}
+pub fn toggle_currents() { @wants_currents = not @wants_currents }
 
 pub fn look_at(chosen: Sight) {
   @sight = chosen

@@ -28,7 +28,7 @@ canvas { display: block; width: 100%; outline-offset: -2px; touch-action: manipu
 .legend {
   display: flex;
   justify-content: center;
-  gap: 1.4rem;
+  gap: 0.7rem;
   margin: 0;
   padding: 0;
   list-style: none;
@@ -36,7 +36,7 @@ canvas { display: block; width: 100%; outline-offset: -2px; touch-action: manipu
   pointer-events: none;
 }
 
-.picture .legend { position: absolute; inset: auto 1rem 0.3rem; }
+.picture .legend { position: absolute; inset: auto 1rem 0.3rem; gap: 1.4rem; }
 .legend li { display: flex; align-items: center; gap: 0.4rem; margin: 0; }
 .legend li::before { content: ""; width: 0.7rem; height: 0.7rem; border-radius: 1rem; }
 .legend .draft::before { width: 1.4rem; height: 2px; background: #8ccdff; }

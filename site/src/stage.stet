@@ -18,6 +18,7 @@ live gaze = Gaze {
   own: outlook.own,
   marked: hand.perch,
   shows_currents: outlook.shows_currents,
+  prospects: outlook.prospects,
 }
 
 // Enough pixels for the screen, but not so many that drawing is slow.
@@ -55,7 +56,7 @@ pub view Stage() {
     <Scroller/>
     if outlook.sight == :star_map {
       <MapBar on.save={await save_picture()}>
-        <p class="legend"><span class="swipe">"Swipe to look along the map →"</span></p>
+        <MapLegend/>
       </MapBar>
     }
   </div>
@@ -115,4 +116,11 @@ view Legend() {
     <li class="shelter">"Shelter"</li>
     <li class="pool">"Midge pools"</li>
   </ul>
+}
+
+view MapLegend() {
+  if outlook.wants_currents {
+    <ul class="legend"><li class="shelter">"Shelter"</li><li class="pool">"Midges"</li></ul>
+  }
+  <p class="legend swipe">"Swipe to look along the map →"</p>
 }

@@ -1,6 +1,7 @@
 import json
 import test_tabs { BrowserTab, wait }
 import ./keeper { color_at, open_paused, open_saved, point_at, text_of, text_of_save }
+import ./picture/guides
 import ./picture/lettering
 import ./picture/own_figures
 import ./picture/perspective { Point, on_ceiling, on_chart, on_water, project, seat_x, seat_z }
@@ -10,7 +11,7 @@ import ./rules/cave { Cave }
 import ./rules/colony { Colony }
 import ./rules/figures { crowned }
 import ./rules/glowworm { Hunger, Lineage }
-import ./rules/rock { Formation, Rock }
+import ./rules/rock { Formation, Rock, Stone }
 import ./rules/saves { Saved }
 import ./rules/space { Spot }
 
@@ -342,4 +343,28 @@ test "on a ceiling that's full of lights, the saved map has a figure's name in l
   label = own_figures.lay_out(kept.atlas.figures, space.all_spots)[0].label
   (ink, edge) = ink_and_edge(png.decode(saved_map(tab)), label)
   expect ink > 100 and edge > 1000
+}
+
+fn shows_midges(tab: BrowserTab, perch: Spot) -> Bool {
+  color = color_at(tab, guides.speck_at(perch, 0))
+  color.r > 90 and color.r > color.b
+}
+
+test "the currents show shelter and midges on the star map too, but not on its saved picture" {
+  set_time_limit(120s)
+  stones = [Stone { shape: :cairn, x: 900, row: 6 }, Stone { shape: :slab, x: 3500, row: 3 }]
+  tab = open_saved(text_of_save(Cave(1, Rock(stones: stones), Colony(), [])))
+  tab.click("Star map")
+  [lee, pool, open] = atlas.perches([(11, 6), (30, 3), (44, 9)]) else panic("there are three")
+  (plain, lee_before, open_before) =
+    (saved_map(tab), color_at(tab, on_chart(lee)), color_at(tab, on_chart(open)))
+  tab.click("Currents")
+  expect tab.is_visible("Shelter") and tab.is_visible("Midges")
+  expect color_at(tab, on_chart(lee)).g > lee_before.g + 25
+    and color_at(tab, on_chart(open)) == open_before
+  expect shows_midges(tab, pool) and not shows_midges(tab, open)
+  expect saved_map(tab) == plain
+  tab.click("Currents")
+  expect color_at(tab, on_chart(lee)) == lee_before and not shows_midges(tab, pool)
+  expect not tab.is_visible("Shelter")
 }

@@ -4,6 +4,7 @@ import ../rules/cave { Cave }
 import ../rules/glowworm { Glowworm }
 import ../rules/space { cave_depth, cave_width, lane_width }
 import ./brush { Brush }
+import ./guides { Prospect }
 import ./lettering { Figure }
 import ./lights
 import ./noise { ease, mix }
@@ -20,12 +21,15 @@ pub fn draw(
   own: [OwnFigure],
   upturn: F64,
   glow_of: fn(Glowworm) -> F64,
+  prospects: [Prospect] = [],
 ) {
   brush.pen.fill_style = "rgb(3 6 13 / {ease(2.5 * upturn)})"
   brush.fill_all()
   ink = ease(3.0 * upturn - 2.0)
   brush.pen.global_alpha = ink
   draw_frame(brush)
+  guides.chart_currents(brush, prospects, ink)
+  brush.pen.global_alpha = ink
   draw_formations(brush, kept)
   draw_figures(brush, figures)
   for figure in own { figure.draw(brush) }

@@ -3,11 +3,12 @@ import browser
 import ../rules/currents { Currents }
 import ../rules/space { Spot }
 import ./brush { Brush }
-import ./noise { ease, scatter }
-import ./perspective { Point, on_ceiling, on_water, project, scale_at, seat_x, seat_z }
+import ./noise { ease, scatter, wobble }
+import ./perspective { Point, chart_point, on_ceiling, on_water, project, scale_at, seat_x, seat_z }
 import ./stream
 
 const streak_count = 18
+const midges_per_speck = 8.0
 
 pub fn ring_perch(brush: Brush, at: Point, radius: F64) {
   brush.ring(at, radius, "#e6fbffd0", stretch: 1.0)
@@ -23,11 +24,13 @@ pub fn mark_perch(brush: Brush, perch: Spot) {
   brush.stroke("#e6fbff20", 1.0)
 }
 
+fn shelter_at(flows: Currents, spot: Spot) -> F64 { ease((0.92 - flows.air.at(spot)) / 0.6) }
+
 // Shows the draft as streaks on the ceiling, its shelter in green, and the midges' pools in amber.
 pub fn show_currents(brush: Brush, flows: Currents, seconds: F64) {
   for spot in space.all_spots {
     (x, z) = (spot.x(), spot.z())
-    shelter = ease((0.92 - flows.air.at(spot)) / 0.6)
+    shelter = shelter_at(flows, spot)
     if shelter > 0.0 {
       brush.halo(
         project(x, 0.0, z),
@@ -53,4 +56,41 @@ pub fn show_currents(brush: Brush, flows: Currents, seconds: F64) {
   }
 
   brush.pen.set_line_dash(List<F64>())
+}
+
+// What a larva would find on a perch. Its shelter is from 0 to 1.
+pub data Prospect { perch: Spot, shelter: F64, midges: F64 }
+
+// This is too slow to work out for every frame.
+pub fn survey(flows: Currents) -> List<Prospect> {
+  space.all_spots.map(perch => {
+    Prospect { perch, shelter: shelter_at(flows, perch), midges: flows.midges_near(perch) }
+  })
+}
+
+// Shows shelter on the star map as a green wash, and midges as amber specks, which it doesn't hide.
+pub fn chart_currents(brush: Brush, prospects: [Prospect], strength: F64) {
+  for it in prospects {
+    if it.shelter > 0.0 {
+      brush.halo(
+        chart_point(it.perch.x(), it.perch.z()),
+        90.0,
+        0.2 * it.shelter * strength,
+        tint: :green,
+      )
+    }
+  }
+
+  brush.pen.fill_style = "rgb(255 190 110 / {0.75 * strength})"
+  for it in prospects {
+    for speck in 0..(it.midges / midges_per_speck).floor().to_int_clamped() {
+      at = speck_at(it.perch, speck)
+      brush.pen.fill_rect(at.x - 1.2, at.y - 1.2, 2.4, 2.4)
+    }
+  }
+}
+
+pub fn speck_at(perch: Spot, speck: Int) -> Point {
+  (along, across) = (wobble(perch.index(), 2 * speck + 3), wobble(perch.index(), 2 * speck + 4))
+  chart_point(perch.x() + 50.0 * along, perch.z() + 100.0 * across)
 }

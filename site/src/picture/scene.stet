@@ -7,7 +7,7 @@ import ./brush { Brush }
 import ./chart
 import ./flourishes { Flourish }
 import ./formations
-import ./guides
+import ./guides { Prospect }
 import ./lettering { Figure }
 import ./lights
 import ./noise { mix }
@@ -36,6 +36,8 @@ pub data Gaze {
   own: List<OwnFigure>,
   marked: Spot?,
   shows_currents: Bool,
+  // The currents as the star map shows them, if it does.
+  prospects: List<Prospect>,
 }
 
 pub type Painter { brush: Brush, vault: Vault }
@@ -63,6 +65,7 @@ pub fn Painter.draw(self, cave: Cave, motion: Motion, gaze: Gaze) {
       gaze.own,
       gaze.upturn,
       worm => lights.brightness(worm, motion.seconds),
+      prospects: gaze.prospects,
     )
     if gaze.marked is some(perch) { guides.ring_perch(@brush, on_chart(perch), 14.0) }
   }
