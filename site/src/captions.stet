@@ -1,6 +1,7 @@
 // The words under the picture, about whatever is being pointed at.
 import ./names
 import ./picture/lettering { Figure }
+import ./rules/atlas { Objection, lines_of, stars_of }
 import ./rules/cave { Cave }
 import ./rules/glowworm { Glowworm, meals_to_pupate }
 import ./rules/rock { Formation, Shape }
@@ -124,5 +125,38 @@ pub fn for_star_map(figures: [Figure], own_names: [Text]) -> Caption {
   Caption {
     title: (own_names.size + figures.size).with_noun("constellation", "constellations"),
     detail,
+  }
+}
+
+pub fn for_drawing(kept: Cave, picks: [Spot], aim: Spot?) -> Caption {
+  var title = "Drawing a figure"
+  var advice =
+    "Pick perches in turn, or one again to close a loop or branch. Then name it and finish."
+  if aim is some(perch) {
+    title = for_perch(kept, perch).title
+    if kept.atlas.objection_to([perch], kept.rock) is some(objection) {
+      advice = reason_for(objection)
+    }
+  }
+
+  Caption { title, detail: "{progress_of(picks)} {advice}" }
+}
+
+pub fn progress_of(picks: [Spot]) -> Text {
+  (stars, lines) = (stars_of(picks).size, lines_of(picks).size)
+  "{stars.with_noun("star", "stars")} and {lines.with_noun("line", "lines")} so far."
+}
+
+pub fn reason_for(objection: Objection) -> Text {
+  match objection {
+    :too_many_figures =>
+      "You can keep only {atlas.most_figures} figures. Erase one to draw another."
+    :too_few_stars => "A figure needs at least {atlas.fewest_stars} stars."
+    :too_many_stars => "A figure can have at most {atlas.most_stars} stars."
+    :star_is_rock => "A star can't be on rock."
+    :star_is_in(figure) => "A star of {figure} can't be in another figure."
+    :name_is_blank => "A figure needs a name."
+    :name_is_too_long => "A name can have at most {atlas.longest_name} characters."
+    :name_is_taken => "Another of your figures has that name."
   }
 }

@@ -1,10 +1,11 @@
 // The keyboard's shortcuts.
 import widgets/shortcuts { Command }
+import ./drawing
 import ./game { Pace }
 import ./hand
 import ./outlook
 
-pub type Action = pause | pace(Pace) | currents | star_map | journal | guide | put_back
+pub type Action = pause | pace(Pace) | currents | star_map | journal | guide | take_back | cancel
 
 pub const all: List<Command<Action>> = [
   Command { id: :pause, label: "Pause, or go on", keys: "p" },
@@ -15,7 +16,8 @@ pub const all: List<Command<Action>> = [
   Command { id: :star_map, label: "Look at the star map, or the cave", keys: "m" },
   Command { id: :journal, label: "Open the journal", keys: "j" },
   Command { id: :guide, label: "Open this guide", keys: "?" },
-  Command { id: :put_back, label: "Put back the stone that you're dragging", keys: "escape" },
+  Command { id: :take_back, label: "Take back your last pick", keys: "backspace" },
+  Command { id: :cancel, label: "Drop your drawing, or put back a dragged stone", keys: "escape" },
 ]
 
 var listener = shortcuts.Listener()
@@ -29,6 +31,7 @@ pub fn press(event: KeyEvent) {
     :star_map => outlook.look_at(if outlook.sight == :cave { :star_map } else { :cave })
     :journal => outlook.read(:journal)
     :guide => outlook.read(:guide)
-    :put_back => hand.put_back()
+    :take_back => drawing.take_back()
+    :cancel => if drawing.is_under_way { drawing.drop() } else { hand.put_back() }
   }
 }

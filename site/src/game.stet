@@ -102,3 +102,8 @@ pub fn settle(perch: Spot) {
 pub fn move_stone(index: Size, x: Along, row: Row) {
   if @cave.move_stone(index, x, row) { @deeds += 1 }
 }
+
+pub fn add_figure(name: Str, picks: List<Spot>) {
+  @cave.add_figure(name, picks)
+  @deeds += 1
+}

@@ -1,6 +1,7 @@
 // What the keeper is pointing at or holding, with the pointer or the keys.
 import page
 import ./captions
+import ./drawing
 import ./game
 import ./outlook
 import ./picture/perspective { Point }
@@ -20,6 +21,7 @@ var drag: Drag? = none
 pub live perch: Spot? = if @aim is :perch(spot) { spot } else { none }
 
 pub live caption = match @aim {
+  _ if drawing.picks is some(picks) => captions.for_drawing(game.cave, picks, @perch)
   :nothing if outlook.sight == :star_map =>
     captions.for_star_map(outlook.figures, game.figures.map(it => it.name))
   :nothing => captions.invitation
@@ -41,7 +43,8 @@ fn foot_of_stone(index: Size) -> Point {
 
 pub fn point_at_ceiling(event: PointerEvent) {
   at = Point { x: event.x, y: event.y } * (perspective.width / max(event.width, 1.0))
-  found = perspective.perch_near(at, game.lit_perches, spot => drawn_at(spot))
+  marked = game.lit_perches + game.figures.flat_map(it => it.stars()) + (drawing.picks else [])
+  found = perspective.perch_near(at, marked, spot => drawn_at(spot))
   @aim = if found is some(spot) { :perch(spot) } else { :nothing }
 }
 
@@ -54,19 +57,20 @@ pub fn empty() {
   @aim = :nothing
 }
 
-// A finger can't hover, so its first tap on a perch only points there.
+// A finger can't hover, so it takes one tap to read about a perch, and another to settle it.
 pub fn click_ceiling(event: PointerEvent, is_finger: Bool) {
   before = copy @aim
   point_at_ceiling(event)
-  if not is_finger or @aim == before { settle() }
+  if drawing.is_under_way or not is_finger or @aim == before { use_perch() }
 }
 
-fn settle() {
-  if @aim is :perch(perch) { game.settle(perch) }
+fn use_perch() {
+  :perch(spot) = @aim else return
+  if drawing.is_under_way { drawing.pick(spot) } else { game.settle(spot) }
 }
 
 pub fn press_on_ceiling(event: KeyEvent) {
-  if event.key == "Enter" { settle() }
+  if event.key == "Enter" { use_perch() }
   (right, up) = arrow_of(event) else return
 
   // The back of the ceiling is lower in the picture.

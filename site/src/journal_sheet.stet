@@ -3,6 +3,7 @@ import fields
 import icons { Icon }
 import extra/data_table
 import widgets/dialog
+import ./drawing
 import ./game
 import ./rules/journal { Night, Sighting }
 
@@ -33,13 +34,17 @@ pub view JournalSheet(on.close) {
 fn begin_again() -> Bool {
   is_sure = await dialog.confirm(
     "Leave this cave for good?",
-    detail: "Its glowworms, its star map and this journal will be lost.",
+    detail: "Its glowworms, its star map, your figures and this journal will be lost.",
     accept: "Leave it",
     decline: "Stay",
     is_destructive: true,
   )
 
-  if is_sure { game.begin_again() }
+  if is_sure {
+    drawing.drop()
+    game.begin_again()
+  }
+
   is_sure
 }
 

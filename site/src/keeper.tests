@@ -69,6 +69,31 @@ pub fn click_perch(tab: BrowserTab, perch: Spot) {
   tab.pointer_up()
 }
 
+pub fn open_map(kept: Cave) -> BrowserTab {
+  tab = open_saved(text_of_save(kept))
+  tab.click("Star map")
+  tab
+}
+
+pub fn click_on_map(tab: BrowserTab, perches: [Spot]) {
+  for perch in perches {
+    point_at(tab, perspective.on_chart(perch))
+    tab.pointer_down()
+    tab.pointer_up()
+  }
+}
+
+pub fn finish_as(tab: BrowserTab, name: Str) {
+  tab.type("Name", name)
+  tab.click("Finish")
+}
+
+pub fn draw(tab: BrowserTab, name: Str, picks: [Spot]) {
+  tab.click("Draw a figure")
+  click_on_map(tab, picks)
+  finish_as(tab, name)
+}
+
 pub fn tap_at(tab: BrowserTab, at: Point) {
   pixel = on_screen(tab, at)
   tab.finger_down(css(".picture"), pixel.x, pixel.y)

@@ -1,4 +1,5 @@
 // How the keeper has chosen to look at the cave.
+import ./drawing
 import ./game
 import ./hand
 import ./picture/guides { Prospect }
@@ -51,6 +52,7 @@ pub fn toggle_currents() { @wants_currents = not @wants_currents }
 
 pub fn look_at(chosen: Sight) {
   @sight = chosen
+  if chosen != :star_map { drawing.drop() }
   hand.empty()
 }
 

@@ -2,6 +2,7 @@
 import browser
 import widgets/tabs
 import widgets/toasts
+import ./drawing
 import ./game
 import ./hand
 import ./map_bar { MapBar }
@@ -16,6 +17,7 @@ live gaze = Gaze {
   upturn: outlook.upturn,
   figures: outlook.figures,
   own: outlook.own,
+  picks: drawing.picks else [],
   marked: hand.perch,
   shows_currents: outlook.shows_currents,
   prospects: outlook.prospects,
@@ -87,6 +89,7 @@ view Scroller() {
 view Canvas() {
   // Not every browser's click says whether it came from a finger.
   var is_finger = false
+  live use_of_enter = if drawing.is_under_way { "picks a star" } else { "settles a larva" }
 
   <div
     role="presentation"
@@ -102,7 +105,7 @@ view Canvas() {
       height={@pixels_across / 2}
       tabindex="0"
       role="application"
-      aria-label="The ceiling. The arrow keys choose a perch, and Enter settles a larva there."
+      aria-label="The ceiling. The arrow keys choose a perch, and Enter {@use_of_enter} there."
       aria-describedby="caption"
       on.blur={hand.look_away()}
       on.keydown={hand.press_on_ceiling(event)}

@@ -298,7 +298,7 @@ pub fn is_rose(tab: BrowserTab, at: Point) -> Bool {
   false
 }
 
-fn is_ringed(tab: BrowserTab, at: Point, size: F64 = 1.0) -> Bool {
+pub fn is_ringed(tab: BrowserTab, at: Point, size: F64 = 1.0) -> Bool {
   is_rose(tab, at + Point { x: 0.0, y: 6.5 * size }) and not is_rose(tab, at)
 }
 

@@ -1,10 +1,13 @@
 // Marks that help the keeper, and aren't part of the cave.
 import browser
+import ../rules/atlas
 import ../rules/currents { Currents }
 import ../rules/space { Spot }
 import ./brush { Brush }
 import ./noise { ease, scatter, wobble }
-import ./perspective { Point, chart_point, on_ceiling, on_water, project, scale_at, seat_x, seat_z }
+import ./perspective {
+  Point, chart_point, on_ceiling, on_chart, on_water, project, scale_at, seat_x, seat_z,
+}
 import ./stream
 
 const streak_count = 18
@@ -22,6 +25,20 @@ pub fn mark_perch(brush: Brush, perch: Spot) {
   brush.ring(below, radius, "#e6fbff80", stretch: 0.3)
   brush.trace([above, below])
   brush.stroke("#e6fbff20", 1.0)
+}
+
+// An unfinished figure is dashed. The star that its next line will start from is filled in.
+pub fn show_drawing(brush: Brush, picks: [Spot]) {
+  brush.pen.set_line_dash([7.0, 5.0])
+  brush.pen.line_dash_offset = 0
+  for (from, to) in atlas.lines_of(picks) {
+    brush.trace([on_chart(from), on_chart(to)])
+    brush.stroke("#ffd9e6", 2.2)
+  }
+
+  brush.pen.set_line_dash(List<F64>())
+  for star in atlas.stars_of(picks) { brush.ring(on_chart(star), 9.0, "#ffd9e6", stretch: 1.0) }
+  if picks.last() is some(last) { brush.dot(on_chart(last), 9.0, "#ffd9e680") }
 }
 
 fn shelter_at(flows: Currents, spot: Spot) -> F64 { ease((0.92 - flows.air.at(spot)) / 0.6) }

@@ -61,9 +61,10 @@ pub fn chart_holds(at: Point) -> Bool {
 
 pub fn on_chart(perch: Spot) -> Point { chart_point(seat_x(perch), seat_z(perch)) }
 
-// The perch that someone means by pointing here. A light is easier to hit than the rock beside it.
-pub fn perch_near(at: Point, lit: [Spot], drawn_at: fn(Spot) -> Point) -> Spot? {
-  nearest(at, lit, 11.0, drawn_at) else nearest(at, space.all_spots, 36.0, drawn_at)
+// The perch that someone means by pointing here. One that's marked, by a light or a ring, is easier
+// to hit than the rock beside it.
+pub fn perch_near(at: Point, marked: [Spot], drawn_at: fn(Spot) -> Point) -> Spot? {
+  nearest(at, marked, 11.0, drawn_at) else nearest(at, space.all_spots, 36.0, drawn_at)
 }
 
 fn nearest(at: Point, perches: [Spot], within: F64, drawn_at: fn(Spot) -> Point) -> Spot? {

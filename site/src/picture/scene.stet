@@ -34,6 +34,7 @@ pub data Gaze {
   upturn: F64,
   figures: List<Figure>,
   own: List<OwnFigure>,
+  picks: List<Spot>,
   marked: Spot?,
   shows_currents: Bool,
   // The currents as the star map shows them, if it does.
@@ -67,6 +68,7 @@ pub fn Painter.draw(self, cave: Cave, motion: Motion, gaze: Gaze) {
       worm => lights.brightness(worm, motion.seconds),
       prospects: gaze.prospects,
     )
+    guides.show_drawing(@brush, gaze.picks)
     if gaze.marked is some(perch) { guides.ring_perch(@brush, on_chart(perch), 14.0) }
   }
 }
