@@ -107,3 +107,24 @@ pub fn add_figure(name: Str, picks: List<Spot>) {
   @cave.add_figure(name, picks)
   @deeds += 1
 }
+
+// The page knows a figure by its name, since another tab may erase one while a question is open.
+fn index_of_figure(name: Str) -> Size? { @cave.atlas.figures.find_where(it => it.name == name) }
+
+pub fn rename_figure(name: Str, new_name: Str) {
+  index = index_of_figure(name) else return
+  @cave.rename_figure(index, new_name)
+  @deeds += 1
+}
+
+pub fn erase_figure(name: Str) {
+  index = index_of_figure(name) else return
+  @cave.erase_figure(index)
+  @deeds += 1
+}
+
+pub fn set_tended(name: Str, is_tended: Bool) {
+  index = index_of_figure(name) else return
+  @cave.set_tended(index, is_tended)
+  @deeds += 1
+}

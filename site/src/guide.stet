@@ -15,15 +15,15 @@ pub view Guide(on.close) {
     <h3>"Light is hunger"</h3>
     <p>
       "A hungry larva shines brighter and lowers longer threads, to draw in the midges that rise "
-      "from the stream. Each meal dims it. So a brilliant ceiling is a starving one, and it's for "
-      "you to choose how bright yours will be."
+      "from the stream. Each meal dims it. But the colony grows to meet its food, so in the long "
+      "run more midges give you more lights, at much the same glow."
     </p>
     <h3>"Settle larvae"</h3>
     <p>
       "Click a bare perch on the ceiling to settle a larva from your jar. The best perches are out "
       "of the draft and over still water. After nine midges a larva pupates, once it isn't hungry, "
       "and its heir takes over the perch. After three hungry nights it may crawl away, and after "
-      "ten it fades."
+      "ten it fades. With a finger, tap a perch once to read about it, and again to settle it."
     </p>
     <h3>"Move stones"</h3>
     <p>
@@ -31,8 +31,29 @@ pub view Guide(on.close) {
       "together raise far more. The draft blows to the right, and tangles long threads. A cairn "
       "shelters the ceiling behind it, and so does a column, once its two halves have joined."
     </p>
+    <h3>"Draw your own figures"</h3>
+    <p>
+      "On the star map, press Draw a figure, and pick 3 to 12 perches in turn, lit or bare. Each is "
+      "joined to the one before, and you can pick one again to close a loop or branch. Take back "
+      "undoes your last pick. Then give it a name of its own, of up to 24 characters, and finish. "
+      "Cancel, Escape or leaving the map drops the drawing. You can keep eight figures, and no "
+      "star can be on rock or in two of them. To choose a place, turn on Currents, which shows "
+      "shelter in green and midges in amber. On a phone, swipe to see the rest of the map."
+    </p>
+    <h3>"Keep them alight"</h3>
+    <p>
+      "A star with no larva or pupa on it is a gap, and has a hollow ring. Each dawn adds one to "
+      "the run of a figure with no gap, and ends any other's. My figures, on the star map, lists "
+      "the runs, and lets you rename, erase or tend each figure. After the runs are counted, the "
+      "gaps of tended figures are settled from your jar until it's empty, oldest figure first. "
+      "Glowworms know nothing of figures, so only your stones can make them stay. Your figures are "
+      "saved with the cave, and go when you begin a new one."
+    </p>
     <h3>"Keys"</h3>
-    <p>"Tab to the ceiling or to a stone, and use the arrow keys. Enter settles a larva."</p>
+    <p>
+      "Tab to the ceiling or to a stone, and use the arrow keys. Enter settles a larva, or picks a "
+      "star if you're drawing."
+    </p>
     <shortcuts.Sheet commands={commands.all}/>
   </dialog.Sheet>
 }

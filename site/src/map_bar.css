@@ -11,7 +11,7 @@
 .buttons { display: flex; flex-flow: row; align-items: center; gap: 0.3rem; margin: 0; }
 button { flex: none; }
 input { flex: 1; width: 11rem; min-width: 0; }
-.notes { display: flex; justify-content: space-between; white-space: nowrap; }
+.notes { display: flex; flex-wrap: wrap; justify-content: space-between; white-space: nowrap; }
 .ghost { color: var(--amber); }
 
 /* A refusal takes no room, or the chart would jump under the pointer. */
@@ -35,7 +35,7 @@ input { flex: 1; width: 11rem; min-width: 0; }
 
 @media (max-width: 30rem) {
   .buttons { justify-content: space-between; gap: 0.2rem; }
-  button { padding-inline: 0.5rem; }
+  button { padding-inline: 0.35rem; font-size: min(0.875rem, 4.2vw); }
   button:not(.icon) :global(svg) { display: none; }
 }
 

@@ -2,6 +2,7 @@
 import icons { Icon }
 import ./captions
 import ./drawing
+import ./outlook
 import ./rules/space { Spot }
 
 pub view MapBar(on.save, children: view()) {
@@ -12,6 +13,9 @@ pub view MapBar(on.save, children: view()) {
       <div class="buttons">
         <button class="ghost" on.click={drawing.begin()}>
           <Icon name={icons.pencil}/>"Draw a figure"
+        </button>
+        <button class="ghost" on.click={outlook.read(:figures)}>
+          <Icon name={icons.list}/>"My figures"
         </button>
         <button class="ghost" on.click={await on.save()}>
           <Icon name={icons.download}/>"Save this map"

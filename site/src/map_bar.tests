@@ -27,6 +27,9 @@ test "on a phone, the map hints at a swipe, and its buttons stay in reach after 
   expect_buttons_in_reach(tab, 390, 800)
   swipe_to_far_end(tab)
   expect_buttons_in_reach(tab, 390, 800)
+  tab.tap("Currents")
+  tab.resize(360, 740)
+  expect_buttons_in_reach(tab, 360, 740)
 }
 
 test "the map's buttons are off the chart in any window" {

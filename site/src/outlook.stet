@@ -13,7 +13,7 @@ pub table Sight | label: Str {
   star_map      | "Star map"
 }
 
-pub type Reading = journal | guide
+pub type Reading = journal | guide | figures
 
 pub var reading: Reading? = none
 pub var sight = Sight.cave
