@@ -70,8 +70,9 @@ pub fn Figure.gaps(self, colony: Colony) -> List<Spot> {
   @stars().filter(star => not colony.is_taken(star))
 }
 
-pub fn Figure.is_called(self, name: Str) -> Bool {
-  unicode.name_key(@name) == unicode.name_key(name)
+// The keys also match if an accent was typed in another way.
+fn Figure.is_called(self, name: Str) -> Bool {
+  unicode.equals_no_case(@name, name) or unicode.name_key(@name) == unicode.name_key(name)
 }
 
 // The oldest figure is first. A saved atlas that breaks a claim can't be read.
@@ -90,7 +91,9 @@ pub type Atlas { pub readonly figures: List<Figure> }
   // No two have the same name, ignoring case.
   // allow(slow-guard): there are at most eight figures.
   claim every later in 0..@figures.size {
-    every earlier in 0..later { not @figures[earlier].is_called(@figures[later].name) }
+    every earlier in 0..later {
+      not unicode.equals_no_case(@figures[earlier].name, @figures[later].name)
+    }
   }
 
 pub Atlas is Json

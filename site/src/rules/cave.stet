@@ -419,12 +419,17 @@ fn Cave.end_night(edit self, edit rng: Rng) -> List<Happening> {
   claim counted_runs(old @atlas, self, result)
   claim result.has(:dawned) and every happening in result { not happening.is_of_fishing() }
 
-  var happenings = @rock.grow().map(spot => Happening.joined(spot))
-  @currents = Currents(@rock)
-  happenings.append(dawn.end_night(edit @colony, edit @jar, @rock, @currents, edit rng))
-  @colony.trim_threads(@rock.blocks())
+  var happenings = @grow_and_breed(edit rng)
   @atlas.count_runs(@colony)
-  happenings.append(@tend_figures().map(star => Happening.tended(star)))
+  spec counted = @colony
+  filled = @tend_figures()
+  happenings.append(filled.map(star => Happening.tended(star)))
+  proof settling_keeps_the_dawn(old @colony, counted, @colony)
+  prove tendings(happenings) == filled.size
+  prove every star: Spot { happenings.has(:tended(star)) == filled.has(star) }
+  prove every star: Spot {
+    counted.is_taken(star) == (@colony.is_taken(star) and not filled.has(star))
+  }
 
   // A stray gnat from outside founds a new family, so a keeper can always begin again.
   if @jar.is_empty() {
@@ -433,6 +438,31 @@ fn Cave.end_night(edit self, edit rng: Rng) -> List<Happening> {
 
   happenings.push(:dawned)
   happenings
+}
+
+// The part of a dawn that knows nothing of figures.
+fn Cave.grow_and_breed(edit self, edit rng: Rng) -> List<Happening> {
+  claim dawn.has_passed(old @colony, @colony) and @colony.next_id >= old @colony.next_id
+  claim @ticks == old @ticks and identical(@midges, old @midges) and identical(@atlas, old @atlas)
+  claim @rock.stones == old @rock.stones and grew_for_a_night(old @rock, @rock)
+  claim dawn.still_holds(old @jar, @jar)
+  claim every happening in result { happening is :joined(_) or happening.is_of_life_cycle() }
+
+  var happenings = @rock.grow().map(spot => Happening.joined(spot))
+  @currents = Currents(@rock)
+  happenings.append(dawn.end_night(edit @colony, edit @jar, @rock, @currents, edit rng))
+  @colony.trim_threads(@rock.blocks())
+  happenings
+}
+
+proof fn settling_keeps_the_dawn(before: Colony, bred: Colony, after: Colony) {
+  require dawn.has_passed(before, bred) and bred.next_id >= before.next_id
+  require after.worms.size >= bred.worms.size
+  require every i, now in after.worms {
+    if i < bred.worms.size { now == bred.worms[i] } else { is_newcomer(now, bred) }
+  }
+
+  claim dawn.has_passed(before, after)
 }
 
 // Settles the gaps of tended figures just as the keeper would, and returns those that it filled.
@@ -449,7 +479,10 @@ fn Cave.tend_figures(edit self) -> List<Spot> {
   claim (any figure in @atlas.figures { figure.is_tended }) or identical(self, old self)
 
   var filled = List<Spot>()
-  for star in @atlas.tended_stars() {
+  stars = @atlas.tended_stars()
+  for done, star in stars {
+    invariant @jar.is_empty() or every served in stars[..done] { @colony.is_taken(served) }
+
     // This is refused if the star is lit, or the jar is empty.
     @settle(star) catch _ { continue }
     filled.push(star)

@@ -59,8 +59,8 @@ pub fn end_night(
 ) -> List<Happening> {
   claim if (old colony).is_off(rock) { colony.is_off(rock) }
   claim still_holds(old jar, jar) and jar.size <= max(old jar.size, jar_size)
-  claim has_passed(old colony, colony)
-  claim every happening in result { not happening.is_of_fishing() }
+  claim has_passed(old colony, colony) and colony.next_id >= old colony.next_id
+  claim every happening in result { happening.is_of_life_cycle() }
 
   colony.end_night()
   var happenings = colony.remove_faded().map(perch => Happening.faded(perch))
@@ -77,7 +77,7 @@ fn breed(
 ) -> List<Happening> {
   claim if (old colony).is_off(rock) { colony.is_off(rock) }
   claim still_holds(old jar, jar) and jar.size <= max(old jar.size, jar_size)
-  claim every happening in result { not happening.is_of_fishing() }
+  claim every happening in result { happening.is_of_life_cycle() }
   claim bred(old colony, colony, old colony.worms.size)
 
   var happenings = List<Happening>()
@@ -114,7 +114,7 @@ fn move_the_restless(edit colony: Colony, rock: Rock, currents: Currents) -> Lis
   claim colony.worms.size == old colony.worms.size
   claim every i, worm in old colony.worms { worm.hungry_nights >= 3 or colony.worms[i] == worm }
   claim every i, was in old colony.worms { colony.worms[i] == was or crawled(was, colony.worms[i]) }
-  claim every happening in result { not happening.is_of_fishing() }
+  claim every happening in result { happening.is_of_life_cycle() }
   claim colony.next_id == old colony.next_id
   claim if (old colony).is_off(rock) { colony.is_off(rock) }
 
@@ -140,7 +140,7 @@ fn lay_eggs(
 ) -> List<Happening> {
   claim if (old colony).is_off(rock) { colony.is_off(rock) }
   claim still_holds(old jar, jar) and jar.size <= max(old jar.size, jar_size)
-  claim every happening in result { not happening.is_of_fishing() }
+  claim every happening in result { happening.is_of_life_cycle() }
   claim colony.worms.size >= old colony.worms.size and colony.next_id >= old colony.next_id
   claim every i, now in colony.worms {
     if i == index or i >= old colony.worms.size {

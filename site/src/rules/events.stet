@@ -16,3 +16,7 @@ pub type Happening =
   | dawned
 
 pub spec fn Happening.is_of_fishing(self) -> Bool { self is :caught(_) | :tangled(_) }
+
+pub spec fn Happening.is_of_life_cycle(self) -> Bool {
+  self is :crawled(_, _) | :faded(_) | :pupated(_) | :flew(_) | :spread(_, _)
+}
