@@ -28,7 +28,7 @@ What you do is saved at once, and the passing of time every five seconds and as 
 
 - **Drawing.** On the star map, press **Draw a figure**, and pick perches in turn, lit or bare, by a click, a tap, or the arrows and Enter. Picking settles nothing, and swiping picks nothing. Each star is joined to the one picked before. Pick one again to close a loop, or to branch from it. Going back along a line adds no second line, and picking the star that you've just picked does nothing. **Take back** or Backspace undoes the last pick. Cancel, Escape, leaving the star map or beginning again drops the drawing.
 - **Limits.** A figure has 3 to 12 stars, and you can keep eight. No star is on rock or in two figures. A name has 1 to 24 characters once trimmed, and differs from your others, ignoring case. A letter with its accents, or an emoji, is one character however it's typed. Each refusal says why, and keeps your drawing.
-- **Seeing.** A star is a perch, lit by whatever larva or pupa is on it. Otherwise it's a gap, with a small hollow ring in both views. Your figures are rose, and are always named. In a crowd, a name may lie over some lights, or stand apart with a dotted line to its figure. Automatic figures use neither your stars nor your names. A star's caption names its figure. The saved picture leaves out Currents and any unfinished drawing.
+- **Seeing.** A star is a perch, lit by whatever larva or pupa is on it. Otherwise it's a gap, with a small hollow ring in both views. Your figures are rose, and are always named. In a crowd, a name may lie over some lights, or stand apart with a dotted line to its figure. Automatic figures use neither your stars nor your names. A star's caption names its figure. On the star map, **Currents** shows shelter as a green wash, and midges as amber specks. The saved picture leaves out Currents and any unfinished drawing.
 - **Runs.** At each dawn, once glowworms have faded, crawled and hatched, a figure with no gap adds one to its run, and any other's run becomes 0. **My figures**, on the star map, lists each one's lit stars, run and best run, and lets you rename or erase it. A dawn that leaves a figure of five stars or more with a run of 30 or more is the sighting "A fixed constellation".
 - **Tending.** Each figure has a **Tend** switch, off at first. At dawn, after runs are counted, the gaps of tended figures are settled from the jar until it's empty: oldest figure first, and stars in the order first picked. The stray larva for an empty jar comes after that. This is the only way that time takes from the jar. Glowworms know nothing of figures, so only your stones can make them stay.
 - **Saving.** Figures, runs and switches are saved with the cave, and go when you begin again. They outlive a lost journal. If saved figures can't be read or break a rule, you lose all the figures and nothing else, and you're told. A save from before there were figures opens with none. An unfinished drawing isn't saved. It outlasts another tab's save, and is checked against that tab's cave when you finish.
@@ -41,32 +41,37 @@ A *tick* is `Cave.advance`, the one step by which the page lets time pass. What'
 |-|-|-|
 | Each midge feeds at most one glowworm | A midge touches at most one larva's threads. In every tick, each larva that stays gains just one meal for each midge that touches its threads, and nothing else eases its hunger. Each such midge is one catch and leaves the air, and no other is doubled. A midge has no id, so the proof knows it by its lure and the height that it flies to | Which perch a midge's position is under, that the right one goes when two are alike in both, and that an uncaught midge stays until it's old or leaves the cave |
 | A larva shortens its threads after a tangle | A larva that tangles ends that tick with shorter threads, and spins none while it's tangled. The most that it dares to spin drops below what it had, and rises only at dawn, by at most 3 cm | When threads tangle, that they're halved, and that its daring does come back |
-| It moves only after several hungry nights | In every tick, a larva moves only at a dawn that ends at least its third hungry night in a row on that perch. Only a dawn changes that count, and a move or a fed night starts it again. A tick adds or removes a glowworm only at dawn, as one hatches, fades or flies. Nobody moves when a larva is settled, a stone is moved or a cave is restored | That a restless larva does move, where it chooses to go, and how fast hunger grows |
+| It moves only after several hungry nights | In every tick, a larva moves only at a dawn that ends at least its third hungry night in a row on that perch. Only a dawn changes that count, and a move or a fed night starts it again. A tick adds or removes a glowworm only at dawn, as one hatches, fades, flies or is settled by tending. Nobody moves when a larva is settled, a stone is moved or a cave is restored | That a restless larva does move, where it chooses to go, and how fast hunger grows |
 | Threads never pass through rock | In every cave, the air that threads hang and swing in holds their whole length, and no point of any stone's, stalactite's or stalagmite's block, however hard they're blown | That the strands are drawn inside that air, and the rock inside those blocks. Seen in perspective, a thread can still pass in front of rock in another row, or behind it. Midges do fly through rock |
 | No two larvae share a perch | This is true of every colony, and no two share an id either | |
 | No larva perches on rock | In every cave, none is on the three perches that a stalactite's root covers | |
 | No stone is in other rock | In every cave, no stone's block overlaps another's, or the room that a column takes or will take. Nor do two columns. A stone's move is refused just when it would overlap | That blocks which only touch don't count as overlapping |
+| No star is on rock or in two figures | This is true of every cave. So is that it has at most eight figures, each of 3 to 12 stars, with names that differ in more than case. The atlas refuses a figure or a name just when it breaks a limit, and is then unchanged | Which reason is given, that the page keeps the drawing, and which lines the picks make |
+| Only you change a figure's stars, lines or name | A figure's stars and lines follow from its picks. No tick changes its picks, name or switch, or adds or removes a figure. Nor does settling a larva, moving a stone or restoring a cave. Drawing, renaming, erasing or switching a figure changes no other, and nothing else in the cave | That the page acts on the figure that you chose |
+| A run counts the dawns that find a figure whole | Each dawn adds one to a figure's run if every star was lit before tending, and otherwise makes it 0. The best run rises to meet it. No other tick changes either | The sighting, and what the list shows |
+| Tending does just what you could by hand | The step that tends puts the jar's first larvae, one each and in order, on gaps of tended figures, until there's no such gap or the jar is empty. It changes no other glowworm, and nothing else. Over a whole tick, each larva that was in the jar is either on such a star or still in the queue, in order | The order of the gaps, and that the stray comes afterward. Three caves are also compared, for 25 nights, with ones that are tended by hand |
+| With no figure tended, the cave lives as it did before there were figures | With none tended, the step that tends changes nothing, and no tick takes from the jar | That nothing else in a tick depends on figures. Two caves are compared for 20 nights with twins that have none, and with checksums from the earlier program |
 | The jar holds at most twelve | This is true of every cave | |
-| Hungry glowworms shine brighter | Of two larvae, the hungrier has the greater glow, and a meal never adds to it | That the canvas shows this, in the cave and on the star map, for four larvae in one row, from full to starving. On the screen, paused or not, flicker of up to 16% can change the order, and so can distance in the cave. On a saved map, that a lone larva with hunger 100 outshines one with 85 on any two perches, and that the picture doesn't depend on the clock, the window or the pointer. Each light there is added to the sky and to its neighbors' halos, and the lettering is in the device's own fonts |
+| Hungry glowworms shine brighter | Of two larvae, the hungrier has the greater glow, and a meal never adds to it | That the canvas shows this, in the cave and on the star map, for four larvae in one row, from full to starving. On the screen, paused or not, flicker of up to 16% can change the order, and so can distance in the cave. On a saved map, that a lone larva with hunger 100 outshines one with 85 on any two perches, and that the picture doesn't depend on the clock, the window or the pointer. Each light there is added to the sky and to its neighbors' halos, one of your figures' names may lie over it, and the lettering is in the device's own fonts |
 
 "Every cave" includes a new one, whatever its seed. It's also proved that:
 
 - Settling a larva is refused just when the perch is taken or is rock, or the jar is empty. Otherwise it puts the jar's first larva on that perch. Either way, nothing else changes.
 - Moving a stone changes no glowworm, except to shorten threads that it meets.
-- No tick moves a stone or takes a larva from the jar. Each dawn grows every stalactite and its stalagmite by their night's drip until they join, and no other tick changes the rock.
+- No tick moves a stone, and only tending takes a larva from the jar. Each dawn grows every stalactite and its stalagmite by their night's drip until they join, and no other tick changes the rock.
 - A cave's currents are always those worked out from its rock as it now is.
-- Reading a save gives its cave just when that cave can be read by itself and its counts are within the limit below, whatever the journal holds. That the JSON reader passes over any well-formed journal, that every count is looked at, and that a save at the limit runs with no error are only tested.
+- Reading a save gives its cave just when that cave can be read by itself and its counts are within the limit below, whatever the journal and the figures hold. It gives the figures too just when they can be read by themselves, are off that cave's rock and have runs within the limit. Otherwise it gives none, and marks them as lost. That the JSON reader passes over the other parts, that every count is looked at, and that a save at the limit runs with no error are only tested.
 
 **A saved cave is checked each time that it's read.** If it has two larvae with one perch or id, a larva on rock, rock inside other rock or too many in the jar, the keeper is told that it couldn't be read, and gets a new cave. It isn't repaired. The browser keeps the old text under "glowworm-ceiling.unread", but the page offers no way back to it. If only its journal can't be read, the cave opens with a fresh journal, the keeper is told, and the sightings can be made again. Tests open such saves in the page. Saved threads that reach into rock are just shortened, and midges outside the cave are dropped.
 
-**Every count in a save has to be from 0 to 1,000,000,000,000.** That goes for ticks, ids, families, generations, meals, nights, midges' ages and every number in the journal. Any other makes the cave unreadable, or just the journal if that's where it is. The ticks would take almost 200 years at 16× to get there. A count that's been set by hand near the limit can run past it with no error, but the save is then unreadable in the same way.
+**Every count in a save has to be from 0 to 1,000,000,000,000.** That goes for ticks, ids, families, generations, meals, nights, midges' ages, runs and every number in the journal. Any other makes the cave unreadable, or just the journal or the figures if that's where it is. The ticks would take almost 200 years at 16× to get there. A count that's been set by hand near the limit can run past it with no error, but the save is then unreadable in the same way.
 
-The shape of the currents, the midges' flight, when larvae pupate and where eggs go, the constellations, the journal, the rest of saving and the controls are only tested. That the browser gets an arrow that's left to it was checked by hand. Nobody has listened to the sound.
+The shape of the currents, the midges' flight, when larvae pupate and where eggs go, the automatic constellations, how your figures and their names are drawn, the journal, the rest of saving and the controls are only tested. That the browser gets an arrow that's left to it was checked by hand. Touch has been tried only in Chromium's emulation of a phone. Nobody has listened to the sound.
 
 ## The code
 
-- site/src/rules/ is the simulation, with no vars or views. Start at cave.stet.
+- site/src/rules/ is the simulation, with no vars or views. Start at cave.stet. Your figures are in atlas.stet.
 - site/src/picture/ paints a cave on a canvas. Start at scene.stet.
-- The rest of site/src/ is the page. game.stet, hand.stet and outlook.stet have most of its state.
+- The rest of site/src/ is the page. game.stet, hand.stet, drawing.stet and outlook.stet have most of its state.
 
-The page uses Stet's look, icons, tabs, dialogs, toasts, tooltips, shortcuts and data table. It leaves out extra/zoomable, whose drags, double clicks and arrow keys are the ones that move stones and settle larvae here. On a phone, the cave scrolls sideways instead, and follows the arrow keys.
+The page uses Stet's look, icons, tabs, dialogs, toasts, tooltips, shortcuts and data table. It leaves out extra/zoomable, whose drags, double clicks and arrow keys are the ones that move stones and settle larvae here. On a phone, the cave and the star map scroll sideways instead, and follow the arrow keys.

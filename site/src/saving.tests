@@ -65,7 +65,8 @@ test "a tab that slept through another's save doesn't erase it" {
   expect (text_of(tab, "#night"), text_of(tab, "#lights")) == ("5", "2")
 }
 
-// Everything that a keeper can do to a cave.
+// Everything that a keeper can do to a cave, apart from its figures, whose own tests check that
+// each change is saved at once.
 type Deed = settle | nudge_a_stone | drag_a_stone | begin_again
 
 fn perform(tab: BrowserTab, deed: Deed) {
