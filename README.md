@@ -46,8 +46,8 @@ A *tick* is `Cave.advance`, the one step by which the page lets time pass. What'
 | No two larvae share a perch | This is true of every colony, and no two share an id either | |
 | No larva perches on rock | In every cave, none is on the three perches that a stalactite's root covers | |
 | No stone is in other rock | In every cave, no stone's block overlaps another's, or the room that a column takes or will take. Nor do two columns. A stone's move is refused just when it would overlap | That blocks which only touch don't count as overlapping |
-| No star is on rock or in two figures | This is true of every cave. So is that it has at most eight figures, each of 3 to 12 stars, with names that differ in more than case. The atlas refuses a figure or a name just when it breaks a limit, and is then unchanged | Which reason is given, that the page keeps the drawing, and which lines the picks make |
-| Only you change a figure's stars, lines or name | A figure's stars and lines follow from its picks. No tick changes its picks, name or switch, or adds or removes a figure. Nor does settling a larva, moving a stone or restoring a cave. Drawing, renaming, erasing or switching a figure changes no other, and nothing else in the cave | That the page acts on the figure that you chose |
+| No star is on rock or in two figures | This is true of every cave. So is that it has at most eight figures, each of 3 to 12 stars, with names that differ in more than case. The atlas, which holds them, refuses a figure or a name just when it breaks a limit, and is then unchanged | Which reason is given, that the page keeps the drawing, and which lines the picks make |
+| Only you change a figure's stars, lines or name | A figure's stars and lines follow from its picks. No tick changes its picks, name or switch, or adds or removes a figure. Nor does settling a larva, moving a stone or restoring a cave. Drawing, renaming, erasing or switching a figure changes nothing outside the atlas, and the atlas makes just the change that it's asked for | That it's asked for the change that you chose |
 | A run counts the dawns that find a figure whole | Each dawn adds one to a figure's run if every star was lit before tending, and otherwise makes it 0. The best run rises to meet it. No other tick changes either | The sighting, and what the list shows |
 | Tending does just what you could by hand | The step that tends puts the jar's first larvae, one each and in order, on gaps of tended figures, until there's no such gap or the jar is empty. It changes no other glowworm, and nothing else. Over a whole tick, each larva that was in the jar is either on such a star or still in the queue, in order | The order of the gaps, and that the stray comes afterward. Three caves are also compared, for 25 nights, with ones that are tended by hand |
 | With no figure tended, the cave lives as it did before there were figures | With none tended, the step that tends changes nothing, and no tick takes from the jar | That nothing else in a tick depends on figures. Two caves are compared for 20 nights with twins that have none, and with checksums from the earlier program |
