@@ -153,6 +153,7 @@ pub fn reason_for(objection: Objection) -> Text {
       "You can keep only {atlas.most_figures} figures. Erase one to draw another."
     :too_few_stars => "A figure needs at least {atlas.fewest_stars} stars."
     :too_many_stars => "A figure can have at most {atlas.most_stars} stars."
+    :star_is_off_ceiling => "A star would be off the ceiling."
     :star_is_rock => "A star can't be on rock."
     :star_is_in(figure) => "A star of {figure} can't be in another figure."
     :name_is_blank => "A figure needs a name."

@@ -14,6 +14,7 @@ pub type Objection =
   | too_many_figures
   | too_few_stars
   | too_many_stars
+  | star_is_off_ceiling
   | star_is_rock
   | star_is_in(figure: Text)
   | name_is_blank
@@ -68,6 +69,11 @@ pub fn Figure.stars(self) -> List<Spot> { stars_of(@picks) }
 // Its stars that have no larva or pupa on them.
 pub fn Figure.gaps(self, colony: Colony) -> List<Spot> {
   @stars().filter(star => not colony.is_taken(star))
+}
+
+// The lanes and rows that every star shifts by, if its first star goes to this perch.
+pub fn Figure.step_to(self, perch: Spot) -> (Int, Int) {
+  (perch.lane - @picks[0].lane, perch.row - @picks[0].row)
 }
 
 // The keys also match if an accent was typed in another way.
@@ -188,6 +194,37 @@ pub fn Atlas.rename(edit self, index: Size, typed: Str) {
 
   name = @name_for(index, typed)
   @figures[index].name = name
+}
+
+// The picks that the figure at this index would have, if its first star were on this perch. Its own
+// old stars aren't in its way.
+pub fn Atlas.picks_after_move(self, index: Size, perch: Spot, rock: Rock) -> List<Spot> {
+  require index < @figures.size
+
+  (by_lanes, by_rows) = @figures[index].step_to(perch)
+  var picks = List<Spot>()
+  for pick in @figures[index].picks {
+    picks.push(pick.shifted(by_lanes, by_rows) else fail Objection.star_is_off_ceiling)
+  }
+
+  for pick in picks {
+    if rock.covers(pick) { fail Objection.star_is_rock }
+    for i, other in @figures {
+      if i != index and other.picks.has(pick) { fail Objection.star_is_in(other.name) }
+    }
+  }
+
+  picks
+}
+
+// Returns false if it's put down just where it was.
+pub fn Atlas.move(edit self, index: Size, perch: Spot, rock: Rock) -> Bool {
+  require index < @figures.size
+
+  if perch == @figures[index].picks[0] { return false }
+  picks = @picks_after_move(index, perch, rock)
+  @figures[index] = Figure { ..@figures[index], picks, run: 0 }
+  true
 }
 
 pub fn Atlas.erase(edit self, index: Size) {

@@ -86,3 +86,37 @@ test "there's no ninth figure until one is erased, which frees its name and its 
   drawn.add("2", row_of(3, 2), Rock())
   expect names_in(drawn) == "0|1|3|4|5|6|7|2"
 }
+
+test "a move is refused if any star would be off the ceiling, on rock or in another figure" {
+  var drawn = with_crown()
+  drawn.add("The Oar", perches([(2, 3), (1, 2), (0, 1)]), Rock())
+  before = copy drawn
+  for (index, lane, row) in [(0, 40, 0), (0, 38, 11), (1, 1, 3), (1, 2, 1)] {
+    expect drawn.move(index, Spot { lane, row }, Rock()) fails Objection.star_is_off_ceiling
+  }
+
+  expect drawn.move(0, Spot { lane: 9, row: 5 }, one_stalactite()) fails Objection.star_is_rock
+  expect drawn.move(1, Spot { lane: 44, row: 2 }, Rock()) fails Objection.star_is_in("The Crown")
+  expect drawn == before
+  expect drawn.move(0, Spot { lane: 39, row: 0 }, Rock())
+  expect drawn.figures[0].picks.last() == Spot { lane: 47, row: 0 }
+}
+
+test "wherever a figure with a loop and a branch is moved, it has the same lines and order" {
+  places = [(12, 4), (10, 3), (14, 6), (12, 4), (10, 3), (11, 1)]
+  var moves = 0
+  for perch in space.all_spots {
+    var drawn = Atlas()
+    drawn.add("The Kite", perches(places), Rock())
+    _ = drawn.move(0, perch, Rock()) catch _ { continue }
+    stars = drawn.figures[0].stars()
+    expect stars.map(star => (star.lane - perch.lane, star.row - perch.row))
+      == [(0, 0), (-2, -1), (2, 2), (-1, -3)]
+    expect lines_of(drawn.figures[0].picks)
+      == [(0, 1), (1, 2), (2, 0), (1, 3)].map(((from, to)) => (stars[from], stars[to]))
+    moves += 1
+  }
+
+  // It's five lanes wide and six rows deep.
+  expect moves == 44 * 7
+}

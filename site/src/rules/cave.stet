@@ -206,6 +206,12 @@ pub fn Cave.rename_figure(edit self, index: Size, name: Str) {
   @atlas.rename(index, name)
 }
 
+pub fn Cave.move_figure(edit self, index: Size, perch: Spot) -> Bool {
+  claim identical(self, Cave { ..old self, atlas: @atlas })
+
+  @atlas.move(index, perch, @rock)
+}
+
 pub fn Cave.erase_figure(edit self, index: Size) {
   claim identical(self, Cave { ..old self, atlas: @atlas })
 

@@ -101,6 +101,30 @@ test "the oldest tended figure is served first, in the order of its picks, and t
   expect kept.jar == [Lineage { family: 101 }]
 }
 
+test "a moved figure leaves its glowworms and its run behind, unless it's put back where it was" {
+  var kept = crowned()
+  for star in crown() { kept.settle(star) }
+  pass_nights(edit kept, 2)
+  (cave_before, atlas_before) = (kept.snapshot(), copy kept.atlas)
+  expect not kept.move_figure(0, Spot { lane: 38, row: 0 })
+  expect kept.atlas == atlas_before and standing(kept) == (5, 2, 2)
+  expect kept.move_figure(0, Spot { lane: 34, row: 0 })
+  expect standing(kept) == (3, 0, 2)
+  expect kept.atlas.figures[0].gaps(kept.colony) == perches([(34, 0), (36, 1)])
+  expect kept.snapshot() == cave_before and lights_and_jar(kept) == (69, 7)
+}
+
+test "a moved figure keeps its turn at the jar, and is tended in its new place" {
+  var kept = crowned()
+  kept.add_figure("The Triangle", perches([(10, 4), (12, 3), (14, 4), (10, 4)]))
+  for index in [0, 1] { kept.set_tended(index, true) }
+  expect kept.move_figure(0, Spot { lane: 19, row: 7 })
+  pass_nights(edit kept, 1)
+  gaps = perches([(21, 8), (23, 7), (25, 8), (10, 4), (14, 4)])
+  expect families_on(kept, gaps).map(names.of_family).join(" ") == "Merak Enif Ankaa Sabik Aludra"
+  expect crown_families(kept) == ""
+}
+
 // A plain model of a figure, for a keeper who has only a notebook.
 data Note { stars: List<Spot>, is_tended: Bool, run: Int = 0, best: Int = 0 }
 
