@@ -142,6 +142,13 @@ pub fn for_drawing(kept: Cave, picks: [Spot], aim: Spot?) -> Caption {
   Caption { title, detail: "{progress_of(picks)} {advice}" }
 }
 
+pub fn for_moving(kept: Cave, name: Str, aim: Spot?) -> Caption {
+  Caption {
+    title: if aim is some(perch) { for_perch(kept, perch).title } else { "Moving {name}" },
+    detail: "Choose a new perch for the first star of {name}. Its glowworms will stay behind.",
+  }
+}
+
 pub fn progress_of(picks: [Spot]) -> Text {
   (stars, lines) = (stars_of(picks).size, lines_of(picks).size)
   "{stars.with_noun("star", "stars")} and {lines.with_noun("line", "lines")} so far."

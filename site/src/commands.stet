@@ -3,6 +3,7 @@ import widgets/shortcuts { Command }
 import ./drawing
 import ./game { Pace }
 import ./hand
+import ./moving
 import ./outlook
 
 pub type Action = pause | pace(Pace) | currents | star_map | journal | guide | take_back | cancel
@@ -17,7 +18,7 @@ pub const all: List<Command<Action>> = [
   Command { id: :journal, label: "Open the journal", keys: "j" },
   Command { id: :guide, label: "Open this guide", keys: "?" },
   Command { id: :take_back, label: "Take back your last pick", keys: "backspace" },
-  Command { id: :cancel, label: "Drop your drawing, or put back a dragged stone", keys: "escape" },
+  Command { id: :cancel, label: "Drop your drawing or move, or put back a dragged stone", keys: "escape" },
 ]
 
 var listener = shortcuts.Listener()
@@ -32,6 +33,8 @@ pub fn press(event: KeyEvent) {
     :journal => outlook.read(:journal)
     :guide => outlook.read(:guide)
     :take_back => drawing.take_back()
-    :cancel => if drawing.is_under_way { drawing.drop() } else { hand.put_back() }
+    :cancel if drawing.is_under_way => drawing.drop()
+    :cancel if moving.is_under_way => moving.drop()
+    :cancel => hand.put_back()
   }
 }

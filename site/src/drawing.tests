@@ -14,8 +14,8 @@ import ./stage { ink_and_edge, is_ringed, is_rose, saved_map }
 with test_tabs
 
 fn progress(tab: BrowserTab) -> Text { text_of(tab, "#caption p").cut_text(" so far.").0 }
-fn refusal(tab: BrowserTab) -> Text { text_of(tab, ".map-bar [role=alert]") }
-fn kept_figures(tab: BrowserTab) -> List<Figure> { stored_save(tab).atlas.figures }
+pub fn refusal(tab: BrowserTab) -> Text { text_of(tab, ".map-bar [role=alert]") }
+pub fn kept_figures(tab: BrowserTab) -> List<Figure> { stored_save(tab).atlas.figures }
 
 test "a figure is drawn with the pointer and saved at once, and picking settles nothing" {
   set_time_limit(120s)

@@ -5,6 +5,7 @@ import extra/data_table
 import widgets/dialog
 import ./captions
 import ./game
+import ./moving
 import ./rules/atlas { Objection }
 
 data FigureRow { name: Text, stars: Text, run: Int, best_run: Int, is_tended: Bool }
@@ -38,7 +39,7 @@ view FigureTable(on.rename: Text) {
     data_table.column("run", "Run", sortable: false),
     data_table.column("best_run", "Best run", sortable: false),
     data_table.column("is_tended", "Tend", sortable: false),
-    data_table.actions_column("Changes", width: 170),
+    data_table.actions_column("Changes", width: 220),
   ]
   live rows = game.figures.map(figure => {
     stars = figure.stars().size
@@ -65,6 +66,13 @@ view FigureTable(on.rename: Text) {
           on.change={game.set_tended(row.name, checked)}
         />
         "actions" => {
+          <button
+            class="ghost small"
+            aria-label="Move {row.name}"
+            on.click={moving.begin(row.name)}
+          >
+            "Move"
+          </button>
           <button class="ghost small" aria-label="Rename {row.name}" on.click={on.rename(row.name)}>
             "Rename"
           </button>

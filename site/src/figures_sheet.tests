@@ -12,14 +12,14 @@ with test_tabs
 // Each figure's name, lit stars, run and best run.
 fn listed(tab: BrowserTab) -> Text { text_of(tab, "tbody tr:has(input) > :nth-child(-n+4)") }
 
-fn look_at_list(tab: BrowserTab) -> Text {
+pub fn look_at_list(tab: BrowserTab) -> Text {
   tab.click("My figures")
   rows = listed(tab)
   tab.click("Close")
   rows
 }
 
-fn lights_and_jar(tab: BrowserTab) -> Text { text_of(tab, "#lights, #jar b") }
+pub fn lights_and_jar(tab: BrowserTab) -> Text { text_of(tab, "#lights, #jar b") }
 
 fn crown_and_oar() -> Cave {
   var kept = crowned()

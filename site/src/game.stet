@@ -117,6 +117,11 @@ pub fn rename_figure(name: Str, new_name: Str) {
   @deeds += 1
 }
 
+pub fn move_figure(name: Str, perch: Spot) {
+  index = index_of_figure(name) else return
+  if @cave.move_figure(index, perch) { @deeds += 1 }
+}
+
 pub fn erase_figure(name: Str) {
   index = index_of_figure(name) else return
   @cave.erase_figure(index)

@@ -3,6 +3,7 @@ import page
 import ./captions
 import ./drawing
 import ./game
+import ./moving
 import ./outlook
 import ./picture/perspective { Point }
 import ./rules/space { Spot, cave_width, lane_width, rows }
@@ -20,8 +21,12 @@ var drag: Drag? = none
 
 pub live perch: Spot? = if @aim is :perch(spot) { spot } else { none }
 
+// The perch that Enter would use. A figure that's being moved starts from its first star.
+pub live target: Spot? = if @perch is none { moving.figure?.picks[0] } else { @perch }
+
 pub live caption = match @aim {
   _ if drawing.picks is some(picks) => captions.for_drawing(game.cave, picks, @perch)
+  _ if moving.figure is some(figure) => captions.for_moving(game.cave, figure.name, @perch)
   :nothing if outlook.sight == :star_map =>
     captions.for_star_map(outlook.figures, game.figures.map(it => it.name))
   :nothing => captions.invitation
@@ -61,20 +66,28 @@ pub fn empty() {
 pub fn click_ceiling(event: PointerEvent, is_finger: Bool) {
   before = copy @aim
   point_at_ceiling(event)
-  if drawing.is_under_way or not is_finger or @aim == before { use_perch() }
+
+  // Otherwise a double click that puts a figure down would go on to settle a larva there.
+  if not is_finger and event.click_count > 1 { return }
+  if drawing.is_under_way or not is_finger or @aim == before { use_perch(@perch else return) }
 }
 
-fn use_perch() {
-  :perch(spot) = @aim else return
-  if drawing.is_under_way { drawing.pick(spot) } else { game.settle(spot) }
+fn use_perch(spot: Spot) {
+  if drawing.is_under_way {
+    drawing.pick(spot)
+  } else if moving.is_under_way {
+    moving.put_down(spot)
+  } else {
+    game.settle(spot)
+  }
 }
 
 pub fn press_on_ceiling(event: KeyEvent) {
-  if event.key == "Enter" { use_perch() }
+  if event.key == "Enter" { use_perch(@target else return) }
   (right, up) = arrow_of(event) else return
 
   // The back of the ceiling is lower in the picture.
-  chosen = if @aim is :perch(perch) { perch.shifted(right, -up) else perch } else { middle_perch }
+  chosen = if @target is some(from) { from.shifted(right, -up) else from } else { middle_perch }
   @aim = :perch(chosen)
   bring_into_view(drawn_at(chosen))
 }

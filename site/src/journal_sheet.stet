@@ -5,6 +5,7 @@ import extra/data_table
 import widgets/dialog
 import ./drawing
 import ./game
+import ./moving
 import ./rules/journal { Night, Sighting }
 
 const nights_in_table = 10
@@ -42,6 +43,7 @@ fn begin_again() -> Bool {
 
   if is_sure {
     drawing.drop()
+    moving.drop()
     game.begin_again()
   }
 

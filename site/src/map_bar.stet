@@ -2,6 +2,7 @@
 import icons { Icon }
 import ./captions
 import ./drawing
+import ./moving
 import ./outlook
 import ./rules/space { Spot }
 
@@ -9,6 +10,8 @@ pub view MapBar(on.save, children: view()) {
   <div class="map-bar" tabindex="-1">
     if drawing.picks is some(picks) {
       <DrawingForm picks={picks} on.save={await on.save()}/>
+    } else if moving.is_under_way {
+      <MovingButtons on.save={await on.save()}/>
     } else {
       <div class="buttons">
         <button class="ghost" on.click={drawing.begin()}>
@@ -17,13 +20,25 @@ pub view MapBar(on.save, children: view()) {
         <button class="ghost" on.click={outlook.read(:figures)}>
           <Icon name={icons.list}/>"My figures"
         </button>
-        <button class="ghost" on.click={await on.save()}>
-          <Icon name={icons.download}/>"Save this map"
-        </button>
+        <SaveButton on.save={await on.save()}/>
       </div>
     }
     <div class="notes">children()</div>
   </div>
+}
+
+view SaveButton(on.save) {
+  <button class="ghost" on.click={await on.save()}>
+    <Icon name={icons.download}/>"Save this map"
+  </button>
+}
+
+view MovingButtons(on.save) {
+  <div class="buttons" role="group" aria-label="Your move">
+    <button class="ghost" on.click={moving.drop()}><Icon name={icons.x}/>"Cancel"</button>
+    <SaveButton on.save={await on.save()}/>
+  </div>
+  if moving.objection is some(objection) { <p role="alert">{captions.reason_for(objection)}</p> }
 }
 
 view DrawingForm(picks: List<Spot>, on.save) {

@@ -7,7 +7,7 @@ with test_tabs
 const hint = "Swipe to look along the map →"
 
 // The chart's lowest corners are 737 of the picture's 800 units down.
-fn expect_buttons_in_reach(tab: BrowserTab, width: Int, height: Int) {
+pub fn expect_buttons_in_reach(tab: BrowserTab, width: Int, height: Int) {
   picture = tab.bounding_box(css("#cave"))
   for control in tab.bounding_boxes(css(".map-bar :is(button, input)")) {
     expect control.y >= picture.y + picture.height * 737.0 / 800.0

@@ -2,6 +2,7 @@
 import ./drawing
 import ./game
 import ./hand
+import ./moving
 import ./picture/guides { Prospect }
 import ./picture/lettering { Figure }
 import ./picture/own_figures { OwnFigure }
@@ -52,7 +53,11 @@ pub fn toggle_currents() { @wants_currents = not @wants_currents }
 
 pub fn look_at(chosen: Sight) {
   @sight = chosen
-  if chosen != :star_map { drawing.drop() }
+  if chosen != :star_map {
+    drawing.drop()
+    moving.drop()
+  }
+
   hand.empty()
 }
 

@@ -4,6 +4,7 @@ import storage
 import widgets/toasts
 import ./game
 import ./hand
+import ./moving
 import ./rules/cave { Cave }
 import ./rules/saves { Saved }
 
@@ -68,6 +69,7 @@ view Slot(is_replacement: Bool, on.overtaken) {
     }
 
     game.pause()
+    moving.drop()
     load()
   }
 

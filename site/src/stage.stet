@@ -6,6 +6,7 @@ import ./drawing
 import ./game
 import ./hand
 import ./map_bar { MapBar }
+import ./moving
 import ./outlook
 import ./picture/scene { Gaze, Painter }
 import ./stone_handles { StoneHandles }
@@ -89,7 +90,13 @@ view Scroller() {
 view Canvas() {
   // Not every browser's click says whether it came from a finger.
   var is_finger = false
-  live use_of_enter = if drawing.is_under_way { "picks a star" } else { "settles a larva" }
+  live use_of_enter = if drawing.is_under_way {
+    "picks a star"
+  } else if moving.is_under_way {
+    "puts the figure down"
+  } else {
+    "settles a larva"
+  }
 
   <div
     role="presentation"

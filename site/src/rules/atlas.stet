@@ -198,7 +198,7 @@ pub fn Atlas.rename(edit self, index: Size, typed: Str) {
 
 // The picks that the figure at this index would have, if its first star were on this perch. Its own
 // old stars aren't in its way.
-pub fn Atlas.picks_after_move(self, index: Size, perch: Spot, rock: Rock) -> List<Spot> {
+fn Atlas.picks_after_move(self, index: Size, perch: Spot, rock: Rock) -> List<Spot> {
   require index < @figures.size
 
   (by_lanes, by_rows) = @figures[index].step_to(perch)

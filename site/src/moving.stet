@@ -1,0 +1,39 @@
+// The figure that the keeper is moving, which stays in its old place until it's put down.
+import ./game
+import ./hand
+import ./outlook
+import ./rules/atlas { Figure, Objection }
+import ./rules/space { Spot }
+
+// This is none unless a figure is being moved.
+var name: Text? = none
+
+// Why it couldn't be put down, if the keeper has tried.
+pub var objection: Objection? = none
+
+pub live figure: Figure? = game.figures.first_where(it => it.name == @name)
+pub live is_under_way = @name is not none
+
+pub fn begin(chosen: Text) {
+  @name = chosen
+  outlook.read(none)
+  Window.focus("cave")
+}
+
+pub fn put_down(perch: Spot) {
+  game.move_figure(@name else return, perch) catch refused {
+    @objection = refused
+    return
+  }
+
+  drop()
+}
+
+pub fn drop() {
+  if @name is none { return }
+  @name = none
+  @objection = none
+
+  // Otherwise the next tap or Enter would settle a larva where the keeper was choosing.
+  hand.empty()
+}

@@ -1,0 +1,181 @@
+import test_tabs { BrowserTab, css }
+import ./drawing { kept_figures, refusal }
+import ./figures_sheet { lights_and_jar, look_at_list }
+import ./keeper {
+  click_on_map, open_map, open_phone, point_at, run_until_night, swipe_to_far_end, tap_at, text_of,
+}
+import ./map_bar { expect_buttons_in_reach }
+import ./picture/perspective { on_ceiling, on_chart }
+import ./rules/atlas { crown, lines_of, perches, row_of }
+import ./rules/figures { crowned }
+import ./stage { is_ringed, is_rose }
+
+with test_tabs
+
+const weir = Spot { lane: 19, row: 7 }
+
+fn crown_at_weir() -> List<Spot> { perches([(19, 7), (21, 8), (23, 7), (25, 8), (27, 7)]) }
+
+fn press_move(tab: BrowserTab, figure: Str = "The Crown") {
+  for button in ["My figures", "Move {figure}"] { tab.click(button) }
+}
+
+fn move_crown(tab: BrowserTab, lane: Int, row: Int) {
+  press_move(tab)
+  click_on_map(tab, perches([(lane, row)]))
+}
+
+fn is_choosing(tab: BrowserTab) -> Bool { tab.is_visible("Cancel") }
+
+fn stored_text(tab: BrowserTab) -> Text? { tab.stored(:local, "glowworm-ceiling") }
+
+fn caption_of(tab: BrowserTab, perch: Spot) -> Text {
+  point_at(tab, on_chart(perch))
+  text_of(tab, "#caption p")
+}
+
+test "a click puts a figure down and settles nothing, and its new place is saved at once" {
+  set_time_limit(120s)
+  tab = open_map(crowned())
+  press_move(tab)
+  expect is_choosing(tab) and tab.count(css("dialog")) == 0
+  expect text_of(tab, "#caption h2") == "Moving The Crown"
+  click_on_map(tab, [weir])
+  expect not is_choosing(tab)
+  expect kept_figures(tab) == [Figure { name: "The Crown", picks: crown_at_weir() }]
+  for (from, to) in lines_of(crown_at_weir()) {
+    expect is_rose(tab, (on_chart(from) + on_chart(to)) / 2.0)
+  }
+
+  for star in crown() { expect not is_ringed(tab, on_chart(star)) }
+  tab.click("Cave")
+  for star in crown() + crown_at_weir()[1..4] {
+    expect is_ringed(tab, on_ceiling(star), size: perspective.scale_at(star.z())) == (star.row > 1)
+  }
+
+  tab.reload()
+  tab.click("Star map")
+  expect look_at_list(tab) == "The Crown | 2 of 5 lit | 0 | 0" and lights_and_jar(tab) == "64 | 12"
+}
+
+test "a move ends the run and leaves the glowworms, unless the figure is put back where it was" {
+  set_time_limit(3m)
+  tab = open_map(crowned())
+  click_on_map(tab, crown())
+  run_until_night(tab, 3)
+  move_crown(tab, 38, 0)
+  expect look_at_list(tab) == "The Crown | 5 of 5 lit | 2 | 2"
+  move_crown(tab, 34, 0)
+  expect look_at_list(tab) == "The Crown | 3 of 5 lit | 0 | 2" and lights_and_jar(tab) == "69 | 7"
+  for gap in perches([(34, 0), (36, 1)]) {
+    expect caption_of(tab, gap).starts_with("A gap in The Crown.")
+  }
+
+  for i, star in crown() {
+    expect caption_of(tab, star).contains("The Crown") == (i < 3)
+  }
+}
+
+test "each refusal says why, changes nothing and lets the keeper choose again" {
+  set_time_limit(120s)
+  var kept = crowned()
+  kept.add_figure("The Oar", row_of(3, 7))
+  tab = open_map(kept)
+  before = stored_text(tab)
+  press_move(tab)
+  for (lane, row, reason) in [
+    (40, 0, "A star would be off the ceiling."),
+    (14, 5, "A star can't be on rock."),
+    (38, 11, "A star would be off the ceiling."),
+    (0, 6, "A star of The Oar can't be in another figure."),
+  ] {
+    click_on_map(tab, perches([(lane, row)]))
+    expect refusal(tab) == reason and is_choosing(tab) and stored_text(tab) == before
+  }
+
+  click_on_map(tab, perches([(39, 0)]))
+  expect kept_figures(tab)[0].picks.last() == Spot { lane: 47, row: 0 }
+  press_move(tab)
+  expect refusal(tab) == ""
+}
+
+test "the keys alone move a figure, starting from its first star" {
+  set_time_limit(120s)
+  var kept = crowned()
+  kept.add_figure("The Triangle", perches([(10, 4), (12, 3), (14, 4), (10, 4)]))
+  for index in [0, 1] { kept.set_tended(index, true) }
+  tab = open_map(kept)
+  move_crown(tab, 19, 7)
+  for keys in ["enter enter", "right right enter enter"] {
+    for button in ["My figures", "Move The Triangle"] {
+      while not tab.is_focused(button) { tab.press("tab") }
+      tab.press("enter")
+    }
+
+    for key in keys.split(' ') { tab.press(key) }
+    expect not is_choosing(tab) and lights_and_jar(tab) == "64 | 12"
+  }
+
+  expect kept_figures(tab) == [
+    Figure { name: "The Crown", picks: crown_at_weir(), is_tended: true },
+    Figure {
+      name: "The Triangle",
+      picks: perches([(12, 4), (14, 3), (16, 4), (12, 4)]),
+      is_tended: true,
+    },
+  ]
+}
+
+test "Cancel, Escape, leaving the map, beginning again and another tab's save each drop the move" {
+  set_time_limit(3m)
+  tab = open_map(crowned())
+  before = stored_text(tab)
+  press_move(tab)
+  point_at(tab, on_chart(weir))
+  way = each("cancel", "escape", "leave", "begin again", "other tab")
+  match way {
+    "cancel" => tab.click("Cancel")
+    "escape" => tab.press("escape")
+    "leave" => for sight in ["Cave", "Star map"] { tab.click(sight) }
+    "begin again" => for button in ["Journal", "Begin a new cave", "Leave it"] { tab.click(button) }
+    else => keeper.click_perch(keeper.open_paused(), crown()[0])
+  }
+
+  expect not is_choosing(tab) and tab.is_visible("My figures")
+  expect (stored_text(tab) == before) == (way is "cancel" | "escape" | "leave")
+  expect kept_figures(tab).map(it => it.picks) == if way == "begin again" { [] } else { [crown()] }
+}
+
+test "a double click on Move puts nothing down, and one on the new place settles nothing" {
+  set_time_limit(120s)
+  tab = open_map(crowned())
+  tab.click("My figures")
+  tab.double_click("Move The Crown")
+  expect is_choosing(tab) and refusal(tab) == ""
+  tab.double_click(css("#cave"))
+  expect kept_figures(tab)[0].picks != crown() and lights_and_jar(tab) == "64 | 12"
+}
+
+test "on a phone, a swipe puts nothing down, and it takes two taps on one perch" {
+  set_time_limit(120s)
+  tab = open_phone(crowned())
+  for button in ["Star map", "My figures"] { tab.tap(button) }
+  move = tab.bounding_box("Move The Crown")
+  expect 0.0 <= move.x and move.x + move.width <= 390.0 and move.y + move.height <= 800.0
+  chart = tab.bounding_box(css("#cave"))
+  tab.tap("Move The Crown")
+  expect tab.bounding_box(css("#cave")) == chart
+  swipe_to_far_end(tab)
+  expect_buttons_in_reach(tab, 390, 800)
+  tap_at(tab, on_chart(crown()[0]))
+  tab.finger_down(css(".stage"), 20.0, 150.0)
+  tab.finger_move(css(".stage"), 280.0, 150.0)
+  tab.finger_up()
+  tap_at(tab, on_chart(weir))
+  expect is_choosing(tab) and kept_figures(tab)[0].picks == crown()
+  tap_at(tab, on_chart(weir))
+  expect not is_choosing(tab) and kept_figures(tab)[0].picks == crown_at_weir()
+  tap_at(tab, on_chart(crown_at_weir()[1]))
+  expect text_of(tab, "#caption p").starts_with("A gap in The Crown.")
+  expect lights_and_jar(tab) == "64 | 12"
+}
