@@ -49,7 +49,7 @@ test "picks are taken back last first, and a double click is one pick" {
   }
 }
 
-fn shows_pick(tab: BrowserTab, pick: Spot) -> Bool {
+pub fn shows_pick(tab: BrowserTab, pick: Spot) -> Bool {
   is_rose(tab, on_chart(pick) + Point { x: 0.0, y: 9.0 })
 }
 

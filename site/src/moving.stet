@@ -2,6 +2,7 @@
 import ./game
 import ./hand
 import ./outlook
+import ./picture/guides { Outline }
 import ./rules/atlas { Figure, Objection }
 import ./rules/space { Spot }
 
@@ -13,6 +14,11 @@ pub var objection: Objection? = none
 
 pub live figure: Figure? = game.figures.first_where(it => it.name == @name)
 pub live is_under_way = @name is not none
+
+pub live outline: Outline? = match (@figure, hand.target) {
+  (some(figure), some(perch)) => Outline { figure, perch }
+  else => none
+}
 
 pub fn begin(chosen: Text) {
   @name = chosen

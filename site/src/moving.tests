@@ -1,14 +1,14 @@
-import test_tabs { BrowserTab, css }
-import ./drawing { kept_figures, refusal }
+import test_tabs { BrowserTab, css, wait }
+import ./drawing { kept_figures, refusal, shows_pick }
 import ./figures_sheet { lights_and_jar, look_at_list }
 import ./keeper {
   click_on_map, open_map, open_phone, point_at, run_until_night, swipe_to_far_end, tap_at, text_of,
 }
 import ./map_bar { expect_buttons_in_reach }
-import ./picture/perspective { on_ceiling, on_chart }
+import ./picture/perspective { Point, on_ceiling, on_chart }
 import ./rules/atlas { crown, lines_of, perches, row_of }
 import ./rules/figures { crowned }
-import ./stage { is_ringed, is_rose }
+import ./stage { is_ringed, is_rose, saved_map }
 
 with test_tabs
 
@@ -26,6 +26,13 @@ fn move_crown(tab: BrowserTab, lane: Int, row: Int) {
 }
 
 fn is_choosing(tab: BrowserTab) -> Bool { tab.is_visible("Cancel") }
+
+// Looks at the middle three stars, since a light would hide the ring of either end.
+fn is_outlined_at_weir(tab: BrowserTab) -> Bool {
+  rings = crown_at_weir()[1..4].count(star => shows_pick(tab, star))
+  expect rings == 0 or rings == 3
+  rings == 3
+}
 
 fn stored_text(tab: BrowserTab) -> Text? { tab.stored(:local, "glowworm-ceiling") }
 
@@ -132,6 +139,7 @@ test "Cancel, Escape, leaving the map, beginning again and another tab's save ea
   before = stored_text(tab)
   press_move(tab)
   point_at(tab, on_chart(weir))
+  expect is_outlined_at_weir(tab)
   way = each("cancel", "escape", "leave", "begin again", "other tab")
   match way {
     "cancel" => tab.click("Cancel")
@@ -142,8 +150,55 @@ test "Cancel, Escape, leaving the map, beginning again and another tab's save ea
   }
 
   expect not is_choosing(tab) and tab.is_visible("My figures")
+  point_at(tab, on_chart(weir))
+  expect not is_outlined_at_weir(tab)
   expect (stored_text(tab) == before) == (way is "cancel" | "escape" | "leave")
   expect kept_figures(tab).map(it => it.picks) == if way == "begin again" { [] } else { [crown()] }
+}
+
+test "the outline starts on the figure, follows the pointer with dashes, and can leave the ceiling" {
+  set_time_limit(120s)
+  tab = open_map(crowned())
+  press_move(tab)
+  expect crown().all(star => shows_pick(tab, star)) and not is_outlined_at_weir(tab)
+  point_at(tab, on_chart(weir))
+  expect is_outlined_at_weir(tab) and not crown().any(star => shows_pick(tab, star))
+  (from, to) = (on_chart(crown_at_weir()[1]), on_chart(crown_at_weir()[2]))
+  along = (to - from) / from.distance_to(to)
+  expect [27.5, 33.5, 39.5].map(far => is_rose(tab, from + along * far)) == [true, false, true]
+
+  // The last star would be in lane 48.
+  point_at(tab, on_chart(Spot { lane: 40, row: 3 }))
+  expect is_rose(tab, perspective.chart_point(4850.0, 700.0) + Point { x: 0.0, y: 9.0 })
+}
+
+test "until it's put down, a figure is tended and saved in its old place, with no outline" {
+  set_time_limit(3m)
+  tab = open_map(crowned())
+  for control in ["My figures", "Tend The Crown", "Move The Crown"] { tab.click(control) }
+  point_at(tab, on_chart(weir))
+  tab.press("3")
+  while text_of(tab, "#night") != "2" { wait(250ms) }
+  tab.press("p")
+  expect is_outlined_at_weir(tab) and lights_and_jar(tab) == "69 | 7"
+  while_choosing = saved_map(tab)
+  point_at(tab, on_chart(weir))
+  expect is_outlined_at_weir(tab) and saved_map(tab) == while_choosing
+  tab.press("escape")
+  expect not is_choosing(tab) and saved_map(tab) == while_choosing
+  expect kept_figures(tab)[0].picks == crown()
+  expect look_at_list(tab) == "The Crown | 5 of 5 lit | 0 | 0"
+}
+
+test "if another tab erases the figure that's being moved, it goes from this one with its outline" {
+  set_time_limit(120s)
+  tab = open_map(crowned())
+  press_move(tab)
+  point_at(tab, on_chart(weir))
+  other = keeper.open_paused()
+  for button in ["Star map", "My figures", "Erase The Crown", "Erase it"] { other.click(button) }
+  expect not is_choosing(tab) and not is_outlined_at_weir(tab) and look_at_list(tab) == ""
+  expect not crown().any(star => is_ringed(tab, on_chart(star)) or shows_pick(tab, star))
 }
 
 test "a double click on Move puts nothing down, and one on the new place settles nothing" {
@@ -172,7 +227,7 @@ test "on a phone, a swipe puts nothing down, and it takes two taps on one perch"
   tab.finger_move(css(".stage"), 280.0, 150.0)
   tab.finger_up()
   tap_at(tab, on_chart(weir))
-  expect is_choosing(tab) and kept_figures(tab)[0].picks == crown()
+  expect is_outlined_at_weir(tab) and kept_figures(tab)[0].picks == crown()
   tap_at(tab, on_chart(weir))
   expect not is_choosing(tab) and kept_figures(tab)[0].picks == crown_at_weir()
   tap_at(tab, on_chart(crown_at_weir()[1]))

@@ -19,6 +19,7 @@ live gaze = Gaze {
   figures: outlook.figures,
   own: outlook.own,
   picks: drawing.picks else [],
+  outline: moving.outline,
   marked: hand.perch,
   shows_currents: outlook.shows_currents,
   prospects: outlook.prospects,

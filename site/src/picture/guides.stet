@@ -1,8 +1,8 @@
 // Marks that help the keeper, and aren't part of the cave.
 import browser
-import ../rules/atlas
+import ../rules/atlas { Figure }
 import ../rules/currents { Currents }
-import ../rules/space { Spot }
+import ../rules/space { Spot, lane_width, row_depth }
 import ./brush { Brush }
 import ./noise { ease, scatter, wobble }
 import ./perspective {
@@ -29,16 +29,32 @@ pub fn mark_perch(brush: Brush, perch: Spot) {
 
 // An unfinished figure is dashed. The star that its next line will start from is filled in.
 pub fn show_drawing(brush: Brush, picks: [Spot]) {
+  dash_figure(brush, picks, on_chart)
+  if picks.last() is some(last) { brush.dot(on_chart(last), 9.0, "#ffd9e680") }
+}
+
+// Where a figure would go, if its first star were put down on the perch.
+pub data Outline { figure: Figure, perch: Spot }
+
+// A star that would be off the ceiling is shown there, so the keeper can see what doesn't fit.
+pub fn Outline.draw(self, brush: Brush) {
+  (by_lanes, by_rows) = @figure.step_to(@perch)
+  dash_figure(brush, @figure.picks, star => {
+    if star.shifted(by_lanes, by_rows) is some(perch) { return on_chart(perch) }
+    chart_point(star.x() + F64(by_lanes * lane_width), star.z() + F64(by_rows * row_depth))
+  })
+}
+
+fn dash_figure(brush: Brush, picks: [Spot], drawn_at: fn(Spot) -> Point) {
   brush.pen.set_line_dash([7.0, 5.0])
   brush.pen.line_dash_offset = 0
   for (from, to) in atlas.lines_of(picks) {
-    brush.trace([on_chart(from), on_chart(to)])
+    brush.trace([drawn_at(from), drawn_at(to)])
     brush.stroke("#ffd9e6", 2.2)
   }
 
   brush.pen.set_line_dash(List<F64>())
-  for star in atlas.stars_of(picks) { brush.ring(on_chart(star), 9.0, "#ffd9e6", stretch: 1.0) }
-  if picks.last() is some(last) { brush.dot(on_chart(last), 9.0, "#ffd9e680") }
+  for star in atlas.stars_of(picks) { brush.ring(drawn_at(star), 9.0, "#ffd9e6", stretch: 1.0) }
 }
 
 fn shelter_at(flows: Currents, spot: Spot) -> F64 { ease((0.92 - flows.air.at(spot)) / 0.6) }

@@ -7,7 +7,7 @@ import ./brush { Brush }
 import ./chart
 import ./flourishes { Flourish }
 import ./formations
-import ./guides { Prospect }
+import ./guides { Outline, Prospect }
 import ./lettering { Figure }
 import ./lights
 import ./noise { mix }
@@ -35,6 +35,7 @@ pub data Gaze {
   figures: List<Figure>,
   own: List<OwnFigure>,
   picks: List<Spot>,
+  outline: Outline?,
   marked: Spot?,
   shows_currents: Bool,
   // The currents as the star map shows them, if it does.
@@ -69,6 +70,7 @@ pub fn Painter.draw(self, cave: Cave, motion: Motion, gaze: Gaze) {
       prospects: gaze.prospects,
     )
     guides.show_drawing(@brush, gaze.picks)
+    if gaze.outline is some(outline) { outline.draw(@brush) }
     if gaze.marked is some(perch) { guides.ring_perch(@brush, on_chart(perch), 14.0) }
   }
 }
