@@ -345,6 +345,37 @@ test "on a ceiling that's full of lights, the saved map has a figure's name in l
   expect ink > 100 and edge > 1000
 }
 
+// Looks for an automatic name's gold, along its middle on the screen and all over it when it's saved.
+fn shows_name_at(tab: BrowserTab, at: Point) -> (Bool, Bool) {
+  is_on_screen = List.filled_by(40, i => at + Point { x: F64(i - 20), y: 0.0 }).any(point => {
+    color = color_at(tab, point)
+    color.r > 90 and color.r > color.g > color.b
+  })
+
+  map = png.decode(saved_map(tab))
+  (x, y) = ((1.5 * at.x).to_int_clamped(), (1.5 * at.y).to_int_clamped())
+  greens = List.filled_by(120 * 20, i => map.green_at(x - 60 + i % 120, y - 10 + i / 120))
+  (is_on_screen, greens.count(green => 165 <= green <= 180) > 30)
+}
+
+fn label_of_candle(kept: Cave) -> Point {
+  lit = kept.colony.worms.map(worm => worm.perch)
+  automatic = lettering.lay_out(lit, own_figures.lay_out(kept.atlas.figures, lit))
+  automatic.first_where(it => it.name == "The Candle")?.label_at else panic("it has room")
+}
+
+test "an automatic name gives way to a line across it, on the screen and on the saved map" {
+  set_time_limit(120s)
+  var kept = crowned()
+  at = label_of_candle(kept)
+  tab = keeper.open_map(kept)
+  expect shows_name_at(tab, at) == (true, true)
+  kept.add_figure("The Rule", atlas.perches([(1, 0), (12, 3), (13, 3)]))
+  tab.store(:local, "glowworm-ceiling", text_of_save(kept))
+  expect shows_name_at(tab, at) == (false, false)
+  expect shows_name_at(tab, label_of_candle(kept)) == (true, true)
+}
+
 fn shows_midges(tab: BrowserTab, perch: Spot) -> Bool {
   color = color_at(tab, guides.speck_at(perch, 0))
   color.r > 90 and color.r > color.b

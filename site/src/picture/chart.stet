@@ -103,7 +103,9 @@ fn draw_figures(brush: Brush, figures: [Figure]) {
       brush.stroke("rgb(150 215 255 / 0.42)", 1.1)
     }
 
-    if figure.label_at is some(at) { write(brush, figure.name, at, 17, 0.9) }
+    if figure.label_at is some(at) {
+      write(brush, figure.name, at, 17, 0.9, room: lettering.label_for(figure.name, at).text_width())
+    }
   }
 }
 
@@ -116,8 +118,9 @@ fn subtitle(kept: Cave) -> Text {
   "{kept.colony.worms.size.with_noun("light", "lights")}, as seen on night {kept.night()}"
 }
 
-fn write(brush: Brush, text: Str, at: Point, size: Int, alpha: F64) {
+// The font is the device's, so text that turns out wider than its room is narrowed to fit.
+fn write(brush: Brush, text: Str, at: Point, size: Int, alpha: F64, room: F64 = width) {
   brush.set_lettering(size)
   brush.pen.fill_style = "rgb({gold} / {alpha})"
-  brush.pen.fill_text(text, at.x, at.y)
+  brush.pen.fill_text(text, at.x, at.y, max_width: room)
 }

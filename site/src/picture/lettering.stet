@@ -9,6 +9,11 @@ import ./perspective { Point, chart_holds, on_chart }
 const half_width = 54.0
 const half_height = 17.0
 
+// A long name needs more room than that, to be sure of missing the keeper's figures.
+pub fn label_for(name: Str, at: Point) -> Label {
+  Label { middle: at, half_width: max(half_width, 4.5 * F64(name.char_count() + 2)) }
+}
+
 // `label_at` is none if the figure is too hemmed in to be named.
 pub data Figure { name: Text, lines: List<(Point, Point)>, label_at: Point? }
 
@@ -17,7 +22,7 @@ pub fn lay_out(lit: [Spot], own: [OwnFigure]) -> List<Figure> {
   found = constellations.among(lit.filter(light => not own.any(it => it.stars.has(light))))
   var obstacles = (lit + own.flat_map(it => it.gaps)).map(on_chart), figures = List<Figure>()
   for i, name in names.of_constellations(found, own.map(it => it.name)) {
-    label_at = room_beside(found[i].stars.map(on_chart), obstacles, own)
+    label_at = room_beside(name, found[i].stars.map(on_chart), obstacles, own)
     if label_at is some(at) {
       obstacles.append(around(at, half_width - 2.0, half_height / 2.0))
     }
@@ -30,12 +35,12 @@ pub fn lay_out(lit: [Spot], own: [OwnFigure]) -> List<Figure> {
 }
 
 // The free place next to one of the stars that's closest to their middle.
-fn room_beside(stars: [Point], obstacles: [Point], own: [OwnFigure]) -> Point? {
+fn room_beside(name: Str, stars: [Point], obstacles: [Point], own: [OwnFigure]) -> Point? {
   middle = Point { x: stars.sum(star => star.x), y: stars.sum(star => star.y) } / F64(stars.size)
   stars
     .flat_map(star => around(star, half_width + 6.0, half_height + 5.0))
     .filter(at => around(at, half_width, 0.0).all(chart_holds) and is_free(at, obstacles))
-    .filter(at => not own.any(it => it.label.overlaps(Label { middle: at, half_width })))
+    .filter(at => own.all(it => it.is_clear_of(label_for(name, at))))
     .min_by(at => at.distance_to(middle))
 }
 

@@ -1,3 +1,4 @@
+import random
 import ../rules/atlas { perches }
 import ../rules/founding
 
@@ -29,4 +30,60 @@ test "no automatic line ends on one of the keeper's stars" {
   stars = perches([(19, 7), (21, 8), (23, 7), (25, 8), (27, 7)])
   expect reaches(automatic_beside("The Crown", atlas.crown()), stars)
   expect not reaches(automatic_beside("The Weir", stars), stars)
+}
+
+// Walks along each of the keeper's lines, from star to star. In the fonts that the map asks for, a
+// letter is under 8 units wide on average, and under 20 tall. A star's ring adds 7.
+fn names_across(own: [OwnFigure], automatic: [Figure]) -> List<Text> {
+  walk = own.flat_map(it => it.lines).flat_map(((from, to)) => {
+    List.filled_by(201, i => on_chart(from) + (on_chart(to) - on_chart(from)) * (F64(i) / 200.0))
+  })
+
+  across = automatic.filter(figure => {
+    at = figure.label_at else return false
+    reach = 4.0 * F64(figure.name.char_count()) + 7.0
+    walk.any(step => (step.x - at.x).abs() < reach and (step.y - at.y).abs() < 14.0)
+  })
+
+  across.map(figure => figure.name)
+}
+
+test "on night 61, no automatic name lies across any of eight figures, and all eight are named" {
+  set_time_limit(3m)
+  var kept = founding.found(1)
+  for first in perches([(2, 0), (2, 3), (2, 7), (2, 10), (14, 0), (14, 3), (14, 7), (14, 10)]) {
+    picks = atlas.crown().filter_map(star => star.shifted(first.lane - 38, first.row))
+    kept.add_figure("The Winding Way of {first.lane} {first.row}", picks)
+  }
+
+  kept.set_tended(0, true)
+  while kept.night() < 61 { _ = kept.advance() }
+  lit = kept.colony.worms.map(worm => worm.perch)
+  own = own_figures.lay_out(kept.atlas.figures, lit)
+  automatic = lay_out(lit, own)
+  expect names_across(own, automatic) == []
+  expect own.size == 8 and automatic.any(it => it.label_at is not none)
+}
+
+test "automatic names keep off lines of any length and slope, and still find room" {
+  set_time_limit(3m)
+  var rng = random.new(1), spots = copy space.all_spots
+  for _ in 0..20 {
+    rng.shuffle(edit spots)
+    own = own_figures.lay_out([atlas.Figure { name: "Mine", picks: spots[..6] }], spots[3..130])
+    automatic = lay_out(spots[3..130], own)
+    expect names_across(own, automatic) == [] and automatic.all(it => it.label_at is not none)
+  }
+}
+
+test "a long automatic name keeps off a line too, and is left out where only a short one fits" {
+  line = perches([(24, 0), (24, 11), (25, 11)])
+  own = own_figures.lay_out([atlas.Figure { name: "Mine", picks: line }], [])
+  for lane in 18..24 {
+    stars = [on_chart(Spot { lane, row: 5 })]
+    name = "The Lesser Kingfisher"
+    figure = Figure { name, lines: [], label_at: room_beside(name, stars, stars, own) }
+    expect names_across(own, [figure]) == [] and (figure.label_at is none) == (lane == 23)
+    expect room_beside("The Eel", stars, stars, own) is not none
+  }
 }

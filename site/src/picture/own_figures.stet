@@ -48,6 +48,18 @@ fn Label.covers(self, star: Point) -> Bool {
     and (star.y - @middle.y).abs() < half_height + star_radius
 }
 
+// A line misses it just if there's a gap between them across, down, or square to the line.
+fn Label.is_crossed_by(self, from: Point, to: Point) -> Bool {
+  (half, apart) = ((to - from) / 2.0, (from + to) / 2.0 - @middle)
+  apart.x.abs() < @half_width + half.x.abs()
+    and apart.y.abs() < half_height + half.y.abs()
+    and (apart.x * half.y - apart.y * half.x).abs()
+      < @half_width * half.y.abs() + half_height * half.x.abs()
+}
+
+// The most that the name itself may take up.
+pub fn Label.text_width(self) -> F64 { 2.0 * (@half_width - side_margin) }
+
 fn Label.nearest_to(self, at: Point) -> Point {
   Point {
     x: at.x.clamp(@middle.x - @half_width, @middle.x + @half_width),
@@ -120,6 +132,17 @@ fn nearest_star(label: Label, stars: [Point]) -> Point {
   stars.min_by(star => label.distance_to(star)) else panic("a figure has stars")
 }
 
+// Whether another name there would be off its name, its stars and its lines, and off the way from
+// its name to its nearest star, where a dotted line may go.
+pub fn OwnFigure.is_clear_of(self, other: Label) -> Bool {
+  stars = @stars.map(on_chart)
+  nearest = nearest_star(@label, stars)
+  not @label.overlaps(other)
+    and not stars.any(star => other.covers(star))
+    and not @lines.any(((from, to)) => other.is_crossed_by(on_chart(from), on_chart(to)))
+    and not other.is_crossed_by(@label.nearest_to(nearest), nearest)
+}
+
 pub fn ring_gap(brush: Brush, at: Point, size: F64) {
   brush.ring(at, star_radius * size, "rgb({rose})", stretch: 1.0)
 }
@@ -138,7 +161,7 @@ pub fn OwnFigure.draw(self, brush: Brush) {
 
 // This goes over the lights, with a dark edge, so that it can be read in any crowd.
 pub fn OwnFigure.write_name(self, brush: Brush) {
-  (at, room) = (@label.middle, 2.0 * (@label.half_width - side_margin))
+  (at, room) = (@label.middle, @label.text_width())
   brush.set_lettering(name_size)
   written = Label { middle: at, half_width: min(brush.pen.measure_text(@name).width, room) / 2.0 }
   star = nearest_star(written, @stars.map(on_chart))
