@@ -44,15 +44,24 @@ pub view Guide(on.close) {
     <p>
       "A star with no larva or pupa on it is a gap, and has a hollow ring. Each dawn adds one to "
       "the run of a figure with no gap, and ends any other's. My figures, on the star map, lists "
-      "the runs, and lets you rename, erase or tend each figure. After the runs are counted, the "
+      "the runs, and lets you move, rename, erase or tend each figure. After the runs are counted, the "
       "gaps of tended figures are settled from your jar until it's empty, oldest figure first. "
       "Glowworms know nothing of figures, so only your stones can make them stay. Your figures are "
       "saved with the cave, and go when you begin a new one."
     </p>
+    <h3>"Move a figure"</h3>
+    <p>
+      "In My figures, press Move, and choose a new perch for the figure's first star. A dashed "
+      "outline shows where it would go. Click to put it down, or use the arrow keys and Enter. With "
+      "a finger, tap once to see the outline, and again to put it down. No star can go off the "
+      "ceiling, on rock or into another figure. Cancel, Escape or leaving the map drops the move. "
+      "The figure keeps its name, its Tend switch, its turn at the jar and its best run. Its "
+      "glowworms stay behind, and its run starts again, unless you put it back just where it was."
+    </p>
     <h3>"Keys"</h3>
     <p>
-      "Tab to the ceiling or to a stone, and use the arrow keys. Enter settles a larva, or picks a "
-      "star if you're drawing."
+      "Tab to the ceiling or to a stone, and use the arrow keys. Enter settles a larva, picks a "
+      "star if you're drawing, or puts down a figure that you're moving."
     </p>
     <shortcuts.Sheet commands={commands.all}/>
   </dialog.Sheet>

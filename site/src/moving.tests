@@ -201,6 +201,17 @@ test "if another tab erases the figure that's being moved, it goes from this one
   expect not crown().any(star => is_ringed(tab, on_chart(star)) or shows_pick(tab, star))
 }
 
+test "the guide explains moving, and a move outlasts it and Currents" {
+  set_time_limit(120s)
+  tab = open_map(crowned())
+  press_move(tab)
+  for button in ["Currents", "Guide"] { tab.click(button) }
+  expect tab.is_visible("Move a figure")
+  tab.press("escape")
+  click_on_map(tab, [weir])
+  expect kept_figures(tab)[0].picks == crown_at_weir()
+}
+
 test "a double click on Move puts nothing down, and one on the new place settles nothing" {
   set_time_limit(120s)
   tab = open_map(crowned())
