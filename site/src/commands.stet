@@ -18,7 +18,11 @@ pub const all: List<Command<Action>> = [
   Command { id: :journal, label: "Open the journal", keys: "j" },
   Command { id: :guide, label: "Open this guide", keys: "?" },
   Command { id: :take_back, label: "Take back your last pick", keys: "backspace" },
-  Command { id: :cancel, label: "Drop your drawing or move, or put back a dragged stone", keys: "escape" },
+  Command {
+    id: :cancel,
+    label: "Drop your drawing or move, or put back a dragged stone",
+    keys: "escape",
+  },
 ]
 
 var listener = shortcuts.Listener()

@@ -345,7 +345,8 @@ test "on a ceiling that's full of lights, the saved map has a figure's name in l
   expect ink > 100 and edge > 1000
 }
 
-// Looks for an automatic name's gold, along its middle on the screen and all over it when it's saved.
+// Looks for an automatic name's gold, along its middle on the screen and all over it when it's
+// saved.
 fn shows_name_at(tab: BrowserTab, at: Point) -> (Bool, Bool) {
   is_on_screen = List.filled_by(40, i => at + Point { x: F64(i - 20), y: 0.0 }).any(point => {
     color = color_at(tab, point)

@@ -104,7 +104,14 @@ fn draw_figures(brush: Brush, figures: [Figure]) {
     }
 
     if figure.label_at is some(at) {
-      write(brush, figure.name, at, 17, 0.9, room: lettering.label_for(figure.name, at).text_width())
+      write(
+        brush,
+        figure.name,
+        at,
+        17,
+        0.9,
+        room: lettering.label_for(figure.name, at).text_width(),
+      )
     }
   }
 }
