@@ -28,6 +28,8 @@ pub fn stars_of(picks: [Spot]) -> List<Spot> {
     every earlier in 0..later { result[earlier] != result[later] }
   }
 
+  claim result == first_picked(picks)
+
   var stars = List<Spot>()
   for pick in picks {
     if not stars.has(pick) { stars.push(pick) }
@@ -38,8 +40,12 @@ pub fn stars_of(picks: [Spot]) -> List<Spot> {
 
 // Each pick is joined to the one before, unless those two are joined already.
 pub fn lines_of(picks: [Spot]) -> List<(Spot, Spot)> {
+  claim result == first_joined(picks)
+
   var lines = List<(Spot, Spot)>()
   for i in 1..picks.size {
+    invariant lines == first_joined(picks[..min(i, picks.size)])
+
     (from, to) = (picks[i - 1], picks[i])
     if from != to and not lines.has((from, to)) and not lines.has((to, from)) {
       lines.push((from, to))
@@ -47,6 +53,42 @@ pub fn lines_of(picks: [Spot]) -> List<(Spot, Spot)> {
   }
 
   lines
+}
+
+// These two say what the loops above do, a pick at a time, so that a proof can follow them.
+spec fn first_picked(picks: [Spot]) -> [Spot] {
+  last = picks.last() else return []
+  stars = first_picked(picks[..picks.size - 1])
+  if stars.has(last) { stars } else { stars + [last] }
+}
+
+spec fn first_joined(picks: [Spot]) -> [(Spot, Spot)] {
+  if picks.size < 2 { return [] }
+  lines = first_joined(picks[..picks.size - 1])
+  (from, to) = (picks[picks.size - 2], picks[picks.size - 1])
+  if from == to or lines.has((from, to)) or lines.has((to, from)) {
+    lines
+  } else {
+    lines + [(from, to)]
+  }
+}
+
+proof fn shifting_keeps_stars(was: [Spot], now: [Spot], step: (Int, Int)) {
+  require are_shifted(was, now, step)
+  claim are_shifted(first_picked(was), first_picked(now), step)
+
+  if was.size > 0 {
+    shifting_keeps_stars(was[..was.size - 1], now[..now.size - 1], step)
+  }
+}
+
+proof fn shifting_keeps_lines(was: [Spot], now: [Spot], step: (Int, Int)) {
+  require are_shifted(was, now, step)
+  claim are_shifted_lines(first_joined(was), first_joined(now), step)
+
+  if was.size > 1 {
+    shifting_keeps_lines(was[..was.size - 1], now[..now.size - 1], step)
+  }
 }
 
 pub type Name = Text
@@ -196,15 +238,51 @@ pub fn Atlas.rename(edit self, index: Size, typed: Str) {
   @figures[index].name = name
 }
 
+// Whether every star of the figure at this index would be on the ceiling, off the rock and out of
+// the other figures, if its first star were on this perch.
+pub spec fn Atlas.allows_move(self, index: Int, perch: Spot, rock: Rock) -> Bool {
+  picks = @figures[index].picks
+  every pick in picks {
+    (lane, row) = (pick.lane + perch.lane - picks[0].lane, pick.row + perch.row - picks[0].row)
+    0 <= lane < 48
+      and 0 <= row < 12
+      and not rock.covers(Spot { lane, row })
+      and every i, other in @figures { i == index or not other.picks.has(Spot { lane, row }) }
+  }
+}
+
+pub spec fn is_shifted(was: Spot, now: Spot, step: (Int, Int)) -> Bool {
+  now.lane == was.lane + step.0 and now.row == was.row + step.1
+}
+
+// They're the same perches in the same order, all shifted by the same lanes and rows.
+pub spec fn are_shifted(was: [Spot], now: [Spot], step: (Int, Int)) -> Bool {
+  now.size == was.size and every i in 0..was.size { is_shifted(was[i], now[i], step) }
+}
+
+pub spec fn are_shifted_lines(was: [(Spot, Spot)], now: [(Spot, Spot)], step: (Int, Int)) -> Bool {
+  now.size == was.size and every i in 0..was.size {
+    is_shifted(was[i].0, now[i].0, step) and is_shifted(was[i].1, now[i].1, step)
+  }
+}
+
 // The picks that the figure at this index would have, if its first star were on this perch. Its own
 // old stars aren't in its way.
 fn Atlas.picks_after_move(self, index: Size, perch: Spot, rock: Rock) -> List<Spot> {
   require index < @figures.size
+  claim succeeds == @allows_move(index, perch, rock)
+  claim if succeeds {
+    are_shifted(@figures[index].picks, result, @figures[index].step_to(perch))
+  }
 
   (by_lanes, by_rows) = @figures[index].step_to(perch)
   var picks = List<Spot>()
   for pick in @figures[index].picks {
     picks.push(pick.shifted(by_lanes, by_rows) else fail Objection.star_is_off_ceiling)
+  }
+
+  prove every i, was in @figures[index].picks {
+    picks[i] == Spot { lane: was.lane + by_lanes, row: was.row + by_rows }
   }
 
   for pick in picks {
@@ -220,9 +298,28 @@ fn Atlas.picks_after_move(self, index: Size, perch: Spot, rock: Rock) -> List<Sp
 // Returns false if it's put down just where it was.
 pub fn Atlas.move(edit self, index: Size, perch: Spot, rock: Rock) -> Bool {
   require index < @figures.size
+  spec was = old @figures[index]
+  spec step = (perch.lane - was.picks[0].lane, perch.row - was.picks[0].row)
+  claim succeeds == (perch == was.picks[0] or old @allows_move(index, perch, rock))
+  claim if succeeds { result == (perch != was.picks[0]) }
+  claim if fails or perch == was.picks[0] {
+    identical(self, old self)
+  } else {
+    picks = @figures[index].picks
+    are_shifted(was.picks, picks, step)
+      and @figures == (old @figures).with_item_at(index, Figure { ..was, picks, run: 0 })
+  }
+
+  // It has the same shape, lines and order of stars.
+  claim if succeeds {
+    are_shifted(was.stars(), @figures[index].stars(), step)
+      and are_shifted_lines(lines_of(was.picks), lines_of(@figures[index].picks), step)
+  }
 
   if perch == @figures[index].picks[0] { return false }
   picks = @picks_after_move(index, perch, rock)
+  proof shifting_keeps_stars(was.picks, picks, step)
+  proof shifting_keeps_lines(was.picks, picks, step)
   @figures[index] = Figure { ..@figures[index], picks, run: 0 }
   true
 }

@@ -208,6 +208,7 @@ pub fn Cave.rename_figure(edit self, index: Size, name: Str) {
 
 pub fn Cave.move_figure(edit self, index: Size, perch: Spot) -> Bool {
   claim identical(self, Cave { ..old self, atlas: @atlas })
+  claim (succeeds and result) or identical(self, old self)
 
   @atlas.move(index, perch, @rock)
 }
