@@ -37,40 +37,56 @@ What you do is saved at once, and the passing of time every five seconds and as 
 
 ## The rules
 
-A *tick* is `Cave.advance`, the one step by which the page lets time pass. What's proved of every tick includes the tick of dawn.
+Time passes in *ticks*, 240 to a night, and a night's last tick is its dawn. What's proved of every tick holds at dawn too. "Every cave" includes a new one, whatever its seed.
+
+The proofs are about the simulation. That the page passes on what you do, and shows and saves the result, is only tested.
+
+### Glowworms and rock
+
+A night is *hungry* if it ends with the larva's hunger at 70 or more, out of 100, even if it ate. The proofs treat each stone, stalactite and stalagmite as a box around it.
 
 | Rule | Proved | Only tested |
 |-|-|-|
-| Each midge feeds at most one glowworm | A midge touches at most one larva's threads. In every tick, each larva that stays gains just one meal for each midge that touches its threads, and nothing else eases its hunger. Each such midge is one catch and leaves the air, and no other is doubled. A midge has no id, so the proof knows it by its lure and the height that it flies to | Which perch a midge's position is under, that the right one goes when two are alike in both, and that an uncaught midge stays until it's old or leaves the cave |
-| A larva shortens its threads after a tangle | A larva that tangles ends that tick with shorter threads, and spins none while it's tangled. The most that it dares to spin drops below what it had, and rises only at dawn, by at most 3 cm | When threads tangle, that they're halved, and that its daring does come back |
-| It moves only after several hungry nights | In every tick, a larva moves only at a dawn that ends at least its third hungry night in a row on that perch. Only a dawn changes that count, and a move or a fed night starts it again. A tick adds or removes a glowworm only at dawn, as one hatches, fades, flies or is settled by tending. Nobody moves when a larva is settled, a stone is moved or a cave is restored | That a restless larva does move, where it chooses to go, and how fast hunger grows |
-| Threads never pass through rock | In every cave, the air that threads hang and swing in holds their whole length, and no point of any stone's, stalactite's or stalagmite's block, however hard they're blown | That the strands are drawn inside that air, and the rock inside those blocks. Seen in perspective, a thread can still pass in front of rock in another row, or behind it. Midges do fly through rock |
-| No two larvae share a perch | This is true of every colony, and no two share an id either | |
+| Each midge feeds at most one glowworm | A midge touches at most one larva's threads. Each tick, a larva gains one meal for each midge in its untangled threads, and nothing else eases its hunger. A caught midge counts as one catch and leaves the air, and no midge is doubled | Which perch a midge is under, and that an uncaught one stays until it's old or leaves the cave. Also that the right one goes when two are flying to the same light and height, since the proof can't tell those apart |
+| A larva shortens its threads after a tangle | A larva that tangles ends that tick with shorter threads, and spins none while it's tangled. The longest that it dares to spin drops below the length that tangled, and comes back only at dawn, by at most 3 cm | When threads tangle, that they're halved, and that it does dare longer ones again |
+| It moves only after several hungry nights | A larva moves only at dawn, after at least three hungry nights in a row on its perch. A move or a fed night starts the count again. Time adds or removes a glowworm only at dawn. Nobody moves when you settle a larva, move a stone or open a save | That such a larva does move, where it goes, and how fast hunger grows |
+| Threads never pass through rock | In every cave, the air that threads hang and swing in holds their whole length, and has no rock in it, however hard they're blown | That the threads are drawn inside that air, and the rock inside its boxes. On the screen, a thread can still pass in front of rock in another row, or behind it. Midges do fly through rock |
+| No two larvae share a perch | This is true of every cave | |
 | No larva perches on rock | In every cave, none is on the three perches that a stalactite's root covers | |
-| No stone is in other rock | In every cave, no stone's block overlaps another's, or the room that a column takes or will take. Nor do two columns. A stone's move is refused just when it would overlap | That blocks which only touch don't count as overlapping |
-| No star is on rock or in two figures | This is true of every cave. So is that it has at most eight figures, each of 3 to 12 stars, with names that differ in more than case. The atlas, which holds them, refuses a figure or a name just when it breaks a limit, and is then unchanged | Which reason is given, that the page keeps the drawing, and which lines the picks make |
-| Only you change a figure's stars, lines or name | A figure's stars and lines follow from its picks. No tick changes its picks, name or switch, or adds or removes a figure. Nor does settling a larva, moving a stone or restoring a cave. Drawing, moving, renaming, erasing or switching a figure changes nothing outside the atlas, and the atlas makes just the change that it's asked for | That it's asked for the change that you chose |
-| A moved figure has the same shape, lines and order of stars | Its first star goes to the chosen perch, and every star and line shifts by the same lanes and rows, in the same order. Its run becomes 0, and it keeps its name, switch, best run and place in the list. No other figure changes, nor any glowworm, the jar or anything else in the cave | That the page asks for the figure and the perch that you chose, that choosing settles nothing, the outline, and that the move is saved |
-| A move that's refused or dropped changes nothing | A move is refused just when a star would be off the ceiling, on rock or in another figure. The whole cave is then unchanged, as it is if the figure is put down where it was | Which reason is given, and that a dropped move changes nothing |
-| A run counts the dawns that find a figure whole | Each dawn adds one to a figure's run if every star was lit before tending, and otherwise makes it 0. The best run rises to meet it. No other tick changes either | The sighting, and what the list shows |
-| Tending does just what you could by hand | The step that tends puts the jar's first larvae, one each and in order, on gaps of tended figures, until there's no such gap or the jar is empty. It changes no other glowworm, and nothing else. Over a whole tick, each larva that was in the jar is either on such a star or still in the queue, in order | The order of the gaps, and that the stray comes afterward. Three caves are also compared, for 25 nights, with ones that are tended by hand |
-| With no figure tended, the cave lives as it did before there were figures | With none tended, the step that tends changes nothing, and no tick takes from the jar | That nothing else in a tick depends on figures. Two caves are compared for 20 nights with twins that have none, and with checksums from the earlier program |
-| The jar holds at most twelve | This is true of every cave | |
-| Hungry glowworms shine brighter | Of two larvae, the hungrier has the greater glow, and a meal never adds to it | That the canvas shows this, in the cave and on the star map, for four larvae in one row, from full to starving. On the screen, paused or not, flicker of up to 16% can change the order, and so can distance in the cave. On a saved map, that a lone larva with hunger 100 outshines one with 85 on any two perches, and that the picture doesn't depend on the clock, the window or the pointer. Each light there is added to the sky and to its neighbors' halos, one of your figures' names may lie over it, and the lettering is in the device's own fonts |
+| No stone is in other rock | In every cave, no stone overlaps another, or the room that a column takes or will take. Nor do two columns. Moving a stone is refused just when it would overlap | That boxes which only touch don't count as overlapping |
+| The jar holds at most twelve | In every cave, the jar is within its limit | That the limit is twelve |
+| Hungry glowworms shine brighter | Of two larvae, the hungrier has the greater glow, and a meal never adds to it | That the picture shows this. On the screen, flicker of up to 16% can change the order, even when paused, and so can distance in the cave. A saved map has neither, and a lone larva with hunger 100 outshines one with 85 on any two perches. But nearby halos add to a light there, and one of your figures' names may lie over it |
 
-"Every cave" includes a new one, whatever its seed. It's also proved that:
+It's also proved that:
 
 - Settling a larva is refused just when the perch is taken or is rock, or the jar is empty. Otherwise it puts the jar's first larva on that perch. Either way, nothing else changes.
 - Moving a stone changes no glowworm, except to shorten threads that it meets.
-- No tick moves a stone, and only tending takes a larva from the jar. Each dawn grows every stalactite and its stalagmite by their night's drip until they join, and no other tick changes the rock.
+- No tick moves a stone. Each dawn grows every stalactite and its stalagmite by their night's drip until they join, and no other tick changes the rock.
 - A cave's currents are always those worked out from its rock as it now is.
-- Reading a save gives its cave just when that cave can be read by itself and its counts are within the limit below, whatever the journal and the figures hold. It gives the figures too just when they can be read by themselves, are off that cave's rock and have runs within the limit. Otherwise it gives none, and marks them as lost. That the JSON reader passes over the other parts, that every count is looked at, and that a save at the limit runs with no error are only tested.
+
+### Your figures
+
+The cave keeps your figures in an *atlas*. How a figure is changed, and when a change is refused, is proved of the atlas. It's only tested that the page and the cave hand it the change that you chose, and that a refusal gives the right reason.
+
+| Rule | Proved | Only tested |
+|-|-|-|
+| No star is on rock or in two figures | This is true of every cave. Every cave also has at most eight figures, each of 3 to 12 stars, with names that differ in more than case. A figure or a name is refused just when it breaks a limit, and then nothing changes | That a refusal keeps your drawing, and that the right lines are drawn |
+| Only you change a figure's stars, lines or name | No tick changes a figure's stars, lines, name or Tend switch, or adds or removes a figure. Nor does settling a larva or moving a stone. Drawing, renaming, erasing or switching a figure makes that change and no other | That your figures come back after a reload |
+| A moved figure has the same shape, lines and order of stars | Its first star goes to the chosen perch, and every star and line shifts by the same lanes and rows, in the same order. Its run becomes 0, and it keeps its name, switch, best run and place in the list. No other figure changes, nor any glowworm, the jar or anything else in the cave | That choosing settles nothing, and the outline |
+| A move that's refused or dropped changes nothing | A move is refused just when a star would be off the ceiling, on rock or in another figure. The whole cave is then unchanged, as it is if the figure is put down where it was | That a dropped move changes nothing |
+| A run counts the dawns that find a figure whole | Each dawn adds one to a figure's run if every star was lit before tending, and otherwise makes it 0. The best run rises to meet it. No other tick changes either | The sighting "A fixed constellation" |
+| Tending does just what you could by hand | Time takes from the jar only at dawn, and only to put the first larvae, in order, on stars of tended figures. Whenever tending runs, it fills gaps until there are none or the jar is empty, and changes nothing else | That tending does run at every dawn, the order of the gaps, and that the stray larva comes afterward |
+| With no figure tended, the cave lives as it did before there were figures | With none tended, tending changes nothing, and no tick takes from the jar | That nothing else in a tick depends on figures |
+
+### Saves, and the rest
+
+A save has three parts: the cave, the journal and the figures. It's proved that the cave opens just when its own part can be read and passes the limit on counts, below, whatever the other two hold. Its figures open with it just when they can be read, pass that limit and are off its rock. Otherwise you get none, and they're marked as lost. It's only tested that each part can be read apart from the others, that the limit is the one below and covers every count, and that a save at the limit runs with no error.
 
 **A saved cave is checked each time that it's read.** If it has two larvae with one perch or id, a larva on rock, rock inside other rock or too many in the jar, the keeper is told that it couldn't be read, and gets a new cave. It isn't repaired. The browser keeps the old text under "glowworm-ceiling.unread", but the page offers no way back to it. If only its journal can't be read, the cave opens with a fresh journal, the keeper is told, and the sightings can be made again. Tests open such saves in the page. Saved threads that reach into rock are just shortened, and midges outside the cave are dropped.
 
 **Every count in a save has to be from 0 to 1,000,000,000,000.** That goes for ticks, ids, families, generations, meals, nights, midges' ages, runs and every number in the journal. Any other makes the cave unreadable, or just the journal or the figures if that's where it is. The ticks would take almost 200 years at 16× to get there. A count that's been set by hand near the limit can run past it with no error, but the save is then unreadable in the same way.
 
-The shape of the currents, the midges' flight, when larvae pupate and where eggs go, the automatic constellations, how your figures and their names are drawn, that automatic names keep off them, the journal, the rest of saving and the controls are only tested. That the browser gets an arrow that's left to it was checked by hand. Touch has been tried only in Chromium's emulation of a phone. Nobody has listened to the sound.
+The shape of the currents, the midges' flight, when larvae pupate and where eggs go, the automatic constellations, how your figures and their names are drawn, that automatic names keep off them, the journal, the rest of saving and the controls are only tested. So is that a saved map doesn't depend on the clock, the window or the pointer. Its lettering is in the device's own fonts. That the browser gets an arrow that's left to it was checked by hand. Touch has been tried only in Chromium's emulation of a phone. Nobody has listened to the sound.
 
 ## The code
 
