@@ -2,7 +2,10 @@
 import json
 import test_tabs { BrowserTab, css, open_blank_tab, wait }
 import ./picture/perspective { Point }
+import ./rules/atlas { crown }
 import ./rules/cave { Cave }
+import ./rules/founding
+import ./rules/journal { Journal }
 import ./rules/saves { Saved }
 import ./rules/space { Spot }
 
@@ -39,6 +42,18 @@ pub fn open_phone(kept: Cave) -> BrowserTab {
 
 pub fn text_of_save(kept: Cave) -> Text {
   json.encode(Saved { cave: kept.snapshot(), atlas: kept.atlas })
+}
+
+// The cave of seed 1, left alone until partway through night 79, with The Crown then drawn.
+pub fn old_save() -> Text {
+  var kept = founding.found(1), book = Journal {}
+  for _ in 0..78 * 240 + 100 {
+    happenings = kept.advance()
+    _ = book.record(kept, happenings)
+  }
+
+  kept.add_figure("The Crown", crown())
+  json.encode(Saved { cave: kept.snapshot(), journal: book, atlas: kept.atlas })
 }
 
 pub fn stored_save(tab: BrowserTab) -> Saved {

@@ -1,7 +1,8 @@
 import json
 import test_tabs { BrowserTab, css, wait }
 import ./keeper {
-  click_perch, open_paused, open_saved, run_until_night, stored_save, text_of, text_of_save,
+  click_perch, old_save, open_paused, open_saved, run_until_night, stored_save, text_of,
+  text_of_save,
 }
 import ./picture/perspective
 import ./rules/figures { crowned }
@@ -528,4 +529,41 @@ test "if the journal and the figures are both damaged, one warning names both" {
   expect tab.is_visible(
     "Your journal and your figures were damaged, and are lost. The cave is safe."
   )
+}
+
+// Opens a save, and gives what the keeper is told. Then it gives the night, the lights, the nights
+// in the journal and the figures that are kept.
+fn told_and_kept(text: Str) -> (Text, Text) {
+  tab = open_saved(text)
+  told = text_of(tab, ".toast")
+  perform(tab, :nudge_a_stone)
+  saved = stored_save(tab)
+  names = saved.atlas.figures.map(it => it.name).join(",")
+  kept = "{text_of(tab, "#night")} {text_of(tab, "#lights")} {saved.journal.nights.size} [{names}]"
+  tab.close()
+  (told, kept)
+}
+
+test "a misspelled name costs the part that it names or lies in, and the keeper is told" {
+  set_time_limit(5m)
+  sound = old_save()
+  for (name, told, kept) in [
+    ("cave", cave_lost, "1 64 0 []"),
+    ("worms", cave_lost, "1 64 0 []"),
+    ("stones", cave_lost, "1 64 0 []"),
+    ("formations", cave_lost, "1 64 0 []"),
+    ("journal", journal_lost, "79 147 0 [The Crown]"),
+    ("nights", journal_lost, "79 147 0 [The Crown]"),
+    ("seen", journal_lost, "79 147 0 [The Crown]"),
+    ("atlas", figures_lost, "79 147 78 []"),
+  ] {
+    expect told_and_kept(sound.replace(json.quote(name), json.quote("{name}x"))) == (told, kept)
+  }
+}
+
+test "an undamaged save gives no message, and nor does one from before there were figures" {
+  set_time_limit(5m)
+  sound = old_save()
+  expect told_and_kept(sound) == ("", "79 147 78 [The Crown]")
+  expect told_and_kept(sound.cut_text(`,"atlas":`).0 + "}") == ("", "79 147 78 []")
 }
