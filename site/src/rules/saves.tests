@@ -152,3 +152,39 @@ test "a save can have eight figures of twelve stars, and no more of either" {
 test "a save from before there were figures has none, and has lost nothing" {
   expect from_text(sample.cut_text(`,"atlas":`).0 + "}") == Saved { ..sound(), atlas: Atlas() }
 }
+
+// The sample with the name at the end of this path spelled another way. None for a list's item.
+fn sample_renaming(path: [Text], spelling: Str) -> Text? {
+  var tree = json.parse(sample).tree()
+  name = path[path.size - 1]
+  if name.to_int() is not none { return none }
+  _ = tree.edit_at(path[..path.size - 1].map(step => step[..]), holder => {
+    expect holder.put("here", holder.remove(name) else panic("the path leads to it"))
+  })
+
+  tree.json().replace(`"here"`, json.quote(spelling))
+}
+
+test "whichever name is misspelled, just the part that it names or lies in is lost" {
+  (part, left) =
+    each(("cave", none), ("journal", some(journal_lost())), ("atlas", some(atlas_lost())))
+  for path in paths_in(part) {
+    name = path[path.size - 1]
+    for spelling in ["{name}x", name[1..], name.upper_ascii(), " {name}", ""] {
+      expect from_text(sample_renaming(path, spelling) else continue) == left
+    }
+  }
+}
+
+test "after a slip in any one letter, all that the text holds is opened, or a loss is reported" {
+  set_time_limit(120s)
+  text = sample.replace("Wētā", "Weta")
+  for at in 0..text.size {
+    for (dropped, added) in [(1, ""), (1, "x"), (0, "x"), (1, "7")] {
+      damaged = "{text[..at]}{added}{text[at + dropped..]}"
+      opened = from_text(damaged) else continue
+      if opened.is_journal_lost or opened.is_atlas_lost { continue }
+      expect json.normalize(json.encode(opened)) == json.normalize(damaged)
+    }
+  }
+}
