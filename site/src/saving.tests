@@ -535,7 +535,7 @@ test "if the journal and the figures are both damaged, one warning names both" {
 // in the journal and the figures that are kept.
 fn told_and_kept(text: Str) -> (Text, Text) {
   tab = open_saved(text)
-  told = text_of(tab, ".toast")
+  told = text_of(tab, ".toast").replace(" ×", "")
   perform(tab, :nudge_a_stone)
   saved = stored_save(tab)
   names = saved.atlas.figures.map(it => it.name).join(",")
@@ -566,4 +566,23 @@ test "an undamaged save gives no message, and nor does one from before there wer
   sound = old_save()
   expect told_and_kept(sound) == ("", "79 147 78 [The Crown]")
   expect told_and_kept(sound.cut_text(`,"atlas":`).0 + "}") == ("", "79 147 78 []")
+}
+
+test "a damaged save's text is still kept after the cave has run and been saved again" {
+  set_time_limit(120s)
+  (from, to, key) = each(
+    (`"worms"`, `"wormsx"`, "unread"),
+    (`"journal"`, `"journalx"`, "replaced"),
+    (`"seen"`, `"seenx"`, "replaced"),
+    (`"tangle"`, `"tangel"`, "replaced"),
+    (`"atlas"`, `"atlasx"`, "replaced"),
+    (`"run":4`, `"run":7`, "replaced"),
+  )
+
+  damaged = save_with_figures().replace(from, to)
+  tab = open_saved(damaged)
+  run_until_night(tab, 2)
+  tab.reload()
+  perform(tab, :settle)
+  expect tab.count(css(".toast")) == 0 and tab.stored(:local, "glowworm-ceiling.{key}") == damaged
 }

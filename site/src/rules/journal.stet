@@ -1,4 +1,5 @@
 // The keeper's record of each night, and of things seen for the first time.
+import json { Json }
 import ./cave { Cave }
 import ./events { Happening }
 import ./weather { Weather }
@@ -77,6 +78,8 @@ fn Tally.add(edit self, happening: Happening) {
 pub data Night { number: Int, weather: Weather, lights: Size, glow: Int, tally: Tally }
 pub data FirstSeen { sighting: Sighting, night: Int }
 pub data Journal { nights: List<Night> = [], tonight: Tally = Tally {}, seen: List<FirstSeen> = [] }
+
+pub Journal is Json
 
 // Every number in it.
 pub fn Journal.counts(self) -> List<Int> {

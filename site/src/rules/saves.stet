@@ -22,32 +22,33 @@ pub Saved is Json {
   skip is_atlas_lost
 }
 
-// Each of these is a save with its other parts passed over.
-data CavePart is Json { cave: Snapshot? = none }
-data JournalPart is Json { journal: Journal = Journal {} }
-data AtlasPart is Json { atlas: Atlas = Atlas() }
+// A name at the top of a save, and the text that stands under it.
+data Part { name: Text, text: Text }
+
+const part_names: List<Text> = ["cave", "journal", "atlas"]
 
 pub fn from_text(text: Str) -> Saved? {
   // A cave is opened just when it's sound, whatever stands beside it.
-  claim if json.try_decode<CavePart>(text)?.cave is some(alone) and are_sensible(alone.counts()) {
+  claim if read<Snapshot>(parts_of(text), "cave") is some(alone) and are_sensible(alone.counts()) {
     identical(result?.cave, some(alone))
   } else {
-    result?.cave is none
+    result is none
   }
 
   // Its figures are opened with it just when they're sound, whatever the journal holds.
   claim if result is some(saved) and saved.cave is some(opened) {
-    match json.try_decode<AtlasPart>(text)?.atlas {
+    match read_atlas(parts_of(text)) {
       some(alone) if are_sensible(alone.counts()) and alone.is_off(opened.rock) =>
         identical(saved.atlas, alone) and not saved.is_atlas_lost
       else => saved.atlas.figures.is_empty() and saved.is_atlas_lost
     }
   }
 
-  book = journal_in(text)
-  kept = (try json.try_decode<CavePart>(text)).cave else return Saved { journal: try book }
+  parts = parts_of(text)
+  kept = try read<Snapshot>(parts, "cave")
   if not are_sensible(kept.counts()) { return none }
-  drawn = atlas_in(text, kept.rock)
+  book = journal_in(text, parts)
+  drawn = atlas_in(parts, kept.rock)
   Saved {
     is_journal_lost: book is none,
     is_atlas_lost: drawn is none,
@@ -59,14 +60,48 @@ pub fn from_text(text: Str) -> Saved? {
 
 // A save is read whole unless it's damaged, so `stet check` guards its type against a careless
 // change.
-fn journal_in(text: Str) -> Journal? {
-  book = json.try_decode<Saved>(text)?.journal else (try json.try_decode<JournalPart>(text)).journal
+fn journal_in(text: Str, parts: [Part]) -> Journal? {
+  book = decode<Saved>(text)?.journal else try read_journal(parts)
   if are_sensible(book.counts()) { book } else { none }
 }
 
-fn atlas_in(text: Str, rock: Rock) -> Atlas? {
-  drawn = (try json.try_decode<AtlasPart>(text)).atlas
+fn atlas_in(parts: [Part], rock: Rock) -> Atlas? {
+  drawn = try read_atlas(parts)
   if are_sensible(drawn.counts()) and drawn.is_off(rock) { drawn } else { none }
+}
+
+fn read_journal(parts: [Part]) -> Journal? {
+  if is_left_out<Atlas>(parts, "journal") { Journal {} } else { read<Journal>(parts, "journal") }
+}
+
+fn read_atlas(parts: [Part]) -> Atlas? {
+  if is_left_out<Journal>(parts, "atlas") { Atlas() } else { read<Atlas>(parts, "atlas") }
+}
+
+// An older save may lack a part. But whatever stands under a strange or repeated name could be that
+// part, unless it reads as the Other one.
+fn is_left_out<Other: Json + Owned>(parts: [Part], name: Str) -> Bool {
+  parts.all(part => {
+    is_in_place = part_names.has(part.name) and parts.count(it => it.name == part.name) == 1
+    part.name != name and (is_in_place or decode<Other>(part.text) is not none)
+  })
+}
+
+fn read<T: Json + Owned>(parts: [Part], name: Str) -> T? {
+  [part] = parts.filter(it => it.name == name) else return none
+  decode<T>(part.text)
+}
+
+// A name that T doesn't have is damage, since passing over it would drop what stands under it.
+fn decode<T: Json + Owned>(text: Str) -> T? {
+  json.decode_strict<T>(text) catch _ { return none }
+}
+
+// What's inside each part is left unread, so that a fault in one can't spoil another.
+fn parts_of(text: Str) -> List<Part> {
+  options = json.Options { allow_duplicates: true, max_depth: 1, keep_deeper_raw: true }
+  members = json.parse_with(text, options).root().entries() catch _ { return [] }
+  members.map(member => Part { name: member.name, text: member.value.json() })
 }
 
 fn are_sensible(counts: [Int]) -> Bool { counts.all(count => 0 <= count <= largest_count) }

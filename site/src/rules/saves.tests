@@ -188,3 +188,36 @@ test "after a slip in any one letter, all that the text holds is opened, or a lo
     }
   }
 }
+
+test "a misspelled part isn't mistaken for another that's left out" {
+  older = sample.cut_text(`,"atlas":`).0 + "}"
+  expect from_text(older.replace(`"journal"`, `"jurnal"`))
+    == Saved { ..journal_lost(), atlas: Atlas() }
+  unrecorded =
+    sample.cut_text(`"journal":`).0 + `"atlass":` + (sample.cut_text(`"atlas":`).1 else "")
+  expect from_text(unrecorded) == Saved { ..atlas_lost(), journal: Journal {} }
+}
+
+test "if the journal and the figures are both misspelled, or share a name, both are lost" {
+  damaged = each(
+    sample.replace(`"journal"`, `"jurnal"`).replace(`"atlas"`, `"atlass"`),
+    sample.replace(`"journal"`, `"atlas"`),
+    sample.replace(`"atlas"`, `"journal"`),
+  )
+
+  expect from_text(damaged) == Saved { ..journal_lost(), atlas: Atlas(), is_atlas_lost: true }
+}
+
+test "a name that's misspelled as its neighbor costs just its own part" {
+  expect from_text(sample.replace(`"x":550.5`, `"y":550.5`)) is none
+  expect from_text(sample.replace(`"gnats":3`, `"moves":3`)) == journal_lost()
+  expect from_text(sample.replace(`"run":1`, `"best_run":1`)) == atlas_lost()
+}
+
+test "a strange name beside all three parts costs nothing" {
+  expect from_text(`{"note":7,` + sample[1..]) == sound()
+}
+
+test "no page has saved without a cave, so such a text can't be read" {
+  expect from_text(each("\{}", `{"cave":null}`, `{"journal":{}}`, "[]")) is none
+}
