@@ -1,8 +1,10 @@
 import test_tabs { BrowserTab, css }
 import ./keeper {
-  click_perch, open_paused, open_phone, point_at, swipe_to_far_end, tap_at, text_of,
+  click_perch, drag_through, leftward, open_paused, open_phone, open_saved, pixel_of, point_at,
+  swipe_to_far_end, tap_at, text_of, text_of_save,
 }
 import ./picture/perspective { on_ceiling, on_chart }
+import ./rules/cave { Cave }
 import ./rules/founding
 
 with test_tabs
@@ -154,4 +156,35 @@ test "a finger's first tap on a bare perch shows its caption, and only a second 
   tab.pointer_down()
   tab.pointer_up()
   expect text_of(tab, "#jar b") == "10"
+}
+
+fn open_new_cave(width: Int = 1440) -> BrowserTab {
+  tab = open_saved(text_of_save(founding.found(1)))
+  tab.resize(width, 900)
+  tab
+}
+
+test "a mouse's drag along the cave settles nothing, even if it comes back, but a slip is a click" {
+  set_time_limit(120s)
+  tab = open_new_cave(width: 720)
+  drag_through(tab, leftward)
+  drag_through(tab, leftward + [leftward[0]])
+  expect (text_of(tab, "#lights"), text_of(tab, "#jar b")) == ("64", "12")
+
+  tab.resize(1440, 900)
+  start = pixel_of(tab, on_ceiling(corner))
+  drag_through(tab, [start, start + Point { x: 3.0, y: 0.0 }])
+  expect text_of(tab, "#jar b") == "11"
+    and keeper.stored_save(tab).cave is some(kept)
+    and Cave.restore(kept).colony.is_taken(corner)
+}
+
+test "a narrow window says to swipe if there's a touch screen, and otherwise to scroll" {
+  set_time_limit(120s)
+  (has_touch_screen, verb) = each((false, "Scroll"), (true, "Swipe"))
+  tab = open_paused(has_touch_screen: has_touch_screen)
+  tab.resize(720, 900)
+  expect tab.is_visible("{verb} to look along the cave →")
+  tab.click("Star map")
+  expect tab.is_visible("{verb} to look along the map →")
 }

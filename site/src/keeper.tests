@@ -78,6 +78,26 @@ pub fn point_at(tab: BrowserTab, at: Point) {
   tab.point_at(css(".picture"), pixel.x, pixel.y)
 }
 
+// A pixel is counted from the window's top left.
+pub fn point_at_pixel(tab: BrowserTab, x: F64, y: F64) { tab.point_at(css("main"), x, y) }
+
+pub fn pixel_of(tab: BrowserTab, at: Point) -> Point {
+  picture = tab.bounding_box(css("#cave"))
+  Point { x: picture.x, y: picture.y } + on_screen(tab, at)
+}
+
+// Presses the mouse at the first pixel, moves it through the others, and lets go.
+pub fn drag_through(tab: BrowserTab, pixels: [Point]) {
+  for i, pixel in pixels {
+    point_at_pixel(tab, pixel.x, pixel.y)
+    if i == 0 { tab.pointer_down() }
+  }
+
+  tab.pointer_up()
+}
+
+pub const leftward = [Point { x: 600.0, y: 200.0 }, Point { x: 300.0, y: 200.0 }]
+
 pub fn click_perch(tab: BrowserTab, perch: Spot) {
   point_at(tab, perspective.on_ceiling(perch))
   tab.pointer_down()

@@ -245,3 +245,20 @@ test "on a phone, a swipe puts nothing down, and it takes two taps on one perch"
   expect text_of(tab, "#caption p").starts_with("A gap in The Crown.")
   expect lights_and_jar(tab) == "64 | 12"
 }
+
+test "a mouse's drag puts no figure down, and picks no star" {
+  set_time_limit(3m)
+  tab = open_map(crowned())
+  click_on_map(tab, crown())
+  run_until_night(tab, 3)
+  tab.resize(720, 900)
+  press_move(tab)
+  keeper.drag_through(tab, keeper.leftward)
+  expect is_choosing(tab) and kept_figures(tab)[0].picks == crown()
+  tab.click("Cancel")
+  expect look_at_list(tab) == "The Crown | 5 of 5 lit | 2 | 2"
+
+  tab.click("Draw a figure")
+  keeper.drag_through(tab, keeper.leftward)
+  expect text_of(tab, "#caption p").starts_with("0 stars and 0 lines so far.")
+}
