@@ -5,6 +5,7 @@ import ./keeper {
 }
 import ./picture/perspective { on_ceiling, on_chart }
 import ./rules/cave { Cave }
+import ./rules/figures { crowned }
 import ./rules/founding
 
 with test_tabs
@@ -187,4 +188,43 @@ test "a narrow window says to swipe if there's a touch screen, and otherwise to 
   expect tab.is_visible("{verb} to look along the cave →")
   tab.click("Star map")
   expect tab.is_visible("{verb} to look along the map →")
+}
+
+// Everything that a click on the ceiling can be for.
+type Errand = settle_in_cave | settle_on_map | pick | put_down
+
+// The saved cave, and the picks of any drawing.
+fn work_so_far(tab: BrowserTab) -> (Text?, Text) {
+  (tab.stored(:local, "glowworm-ceiling"), text_of(tab, ".map-bar [role=status]"))
+}
+
+fn offsets(pairs: [(Int, Int)]) -> List<Point> {
+  pairs.map(((x, y)) => Point { x: F64(x), y: F64(y) })
+}
+
+test "whatever a click is for, it's one just when the mouse stays within 8 pixels of its press" {
+  set_time_limit(5m)
+  tab = open_saved(text_of_save(crowned()))
+  errand = Errand.all[each(0..Errand.all.size)]
+  if errand != :settle_in_cave { tab.click("Star map") }
+  if errand == :pick { tab.click("Draw a figure") }
+  if errand == :put_down { moving.press_move(tab) }
+  bare = Spot { lane: 34, row: 0 }
+  at = pixel_of(tab, if errand == :settle_in_cave { on_ceiling(bare) } else { on_chart(bare) })
+  start = Point { x: at.x.round(), y: at.y.round() }
+  before = work_so_far(tab)
+  for way in [
+    offsets([(9, 0)]),
+    offsets([(0, -9), (0, 0)]),
+    offsets([(-6, 6), (1, 1)]),
+    offsets([(3, 0), (6, 0), (9, 0)]),
+    offsets([(0, 490), (0, 0)]),  // Over the stream
+    offsets([(0, -90), (0, 0)]),  // Out of the picture
+  ] {
+    drag_through(tab, [start] + way.map(step => start + step))
+    expect work_so_far(tab) == before
+  }
+
+  drag_through(tab, offsets([(0, 0), (8, 0), (-8, 0), (0, 8), (5, -6)]).map(step => start + step))
+  expect work_so_far(tab) != before
 }

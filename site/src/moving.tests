@@ -16,7 +16,7 @@ const weir = Spot { lane: 19, row: 7 }
 
 fn crown_at_weir() -> List<Spot> { perches([(19, 7), (21, 8), (23, 7), (25, 8), (27, 7)]) }
 
-fn press_move(tab: BrowserTab, figure: Str = "The Crown") {
+pub fn press_move(tab: BrowserTab, figure: Str = "The Crown") {
   for button in ["My figures", "Move {figure}"] { tab.click(button) }
 }
 
