@@ -16,7 +16,7 @@ It's written in Stet, whose pages are experimental. It has been tried only in Ch
 - **Star map** charts and names the constellations, and saves them as a picture of 2400 by 1200 pixels, in any window. That shows each light at its true glow, with no flicker. A crowded automatic figure may go unlabeled.
 - **Journal** has the record of the nights, eleven sightings to make, and a way to begin again. It keeps the last 200 nights, and its table shows ten.
 
-On a phone, swipe to look along the cave or the star map. In either, a finger's first tap on a bare perch shows its caption, and a second tap there settles a larva. A mouse or a pen takes one click.
+On a phone, swipe to look along the cave or the star map. In either, a finger's first tap on a bare perch shows its caption, and a second tap there settles a larva. A mouse or a pen takes one click. If it strays more than 8 pixels from where it was pressed, even if it comes back, it settles, picks and puts down nothing. A smaller slip is a click where you let go. With no touch screen, a narrow window's hint says to scroll.
 
 Press `?` for the guide and the keys. An arrow with Alt, Ctrl or Command is left to the browser. The cave opens paused if your device asks for less motion.
 
@@ -26,7 +26,7 @@ What you do is saved at once, and the passing of time every five seconds and as 
 
 ## Your own figures
 
-- **Drawing.** On the star map, press **Draw a figure**, and pick perches in turn, lit or bare, by a click, a tap, or the arrows and Enter. Picking settles nothing, and swiping picks nothing. Each star is joined to the one picked before. Pick one again to close a loop, or to branch from it. Going back along a line adds no second line, and picking the star that you've just picked does nothing. **Take back** or Backspace undoes the last pick. Cancel, Escape, leaving the star map or beginning again drops the drawing.
+- **Drawing.** On the star map, press **Draw a figure**, and pick perches in turn, lit or bare, by a click, a tap, or the arrows and Enter. Picking settles nothing, and swiping or dragging picks nothing. Each star is joined to the one picked before. Pick one again to close a loop, or to branch from it. Going back along a line adds no second line, and picking the star that you've just picked does nothing. **Take back** or Backspace undoes the last pick. Cancel, Escape, leaving the star map or beginning again drops the drawing.
 - **Moving.** In **My figures**, press a figure's **Move**, and choose a new perch for its first star. The others shift by the same lanes and rows, and a dashed outline shows where they'd go. A click puts it down. The arrows start from its first star, or from the perch that you're pointing at, and Enter puts it down. A finger's first tap shows the outline, and a second there puts it down. Choosing settles nothing, and a mouse's double click counts as one. A move that would put a star off the ceiling, on rock or in another figure is refused with the reason, and you choose again. It may overlap its own old place. Cancel, Escape, leaving the star map, beginning again or another tab's save drops the move.
 - **After a move,** a figure has the same name, Tend switch, place in the list and best run. Its run becomes 0, unless you put it down just where it was, which changes nothing. Its glowworms stay behind. Until you put it down, it's counted and tended in its old place. A move is saved at once.
 - **Limits.** A figure has 3 to 12 stars, and you can keep eight. No star is on rock or in two figures. A name has 1 to 24 characters once trimmed, and differs from your others, ignoring case. A letter with its accents, or an emoji, is one character however it's typed. Each refusal says why, and keeps your drawing.
@@ -90,7 +90,7 @@ A save has three parts: the cave, the journal and the figures. It's proved that 
 
 **Every count in a save has to be from 0 to 1,000,000,000,000.** That goes for ticks, ids, families, generations, meals, nights, midges' ages, runs and every number in the journal. Any other makes the cave unreadable, or just the journal or the figures if that's where it is. The ticks would take almost 200 years at 16× to get there. A count that's been set by hand near the limit can run past it with no error, but the save is then unreadable in the same way.
 
-The shape of the currents, the midges' flight, when larvae pupate and where eggs go, the automatic constellations, how your figures and their names are drawn, that automatic names keep off them, the journal, the rest of saving and the controls are only tested. So is that a saved map doesn't depend on the clock, the window or the pointer. Its lettering is in the device's own fonts. That the browser gets an arrow that's left to it was checked by hand. Touch has been tried only in Chromium's emulation of a phone. Nobody has listened to the sound.
+The shape of the currents, the midges' flight, when larvae pupate and where eggs go, the automatic constellations, how your figures and their names are drawn, that automatic names keep off them, the journal, the rest of saving and the controls are only tested. So is that a saved map doesn't depend on the clock, the window or the pointer. Its lettering is in the device's own fonts. That the browser gets an arrow that's left to it was checked by hand, and so were a pen's drag and one that's over within a frame. Touch has been tried only in Chromium's emulation of a phone. Nobody has listened to the sound.
 
 ## The code
 

@@ -1,4 +1,5 @@
 // What the keeper is pointing at or holding, with the pointer or the keys.
+import browser
 import page
 import ./captions
 import ./drawing
@@ -10,14 +11,21 @@ import ./rules/space { Spot, cave_width, lane_width, rows }
 
 const middle_perch = Spot { lane: space.lanes / 2, row: rows / 3 }
 
+// A mouse or a pen that goes more pixels than this from where it was pressed isn't clicking.
+const longest_slip = 8.0
+
 pub type Aim = nothing | perch(Spot) | stone(Size)
 
 // A stone that's being dragged. `foot` is where it stood in the picture, and `grip` is where the
 // pointer was on the screen, when it was picked up.
 data Drag { index: Size, pointer: Int, foot: Point, grip: Point }
 
+// The latest press of a mouse or a pen. A browser gives no click for a finger's swipe.
+data Press { pointer: Int, start: Point, has_strayed: Bool = false }
+
 pub var aim = Aim.nothing
 var drag: Drag? = none
+var press: Press? = none
 
 pub live perch: Spot? = if @aim is :perch(spot) { spot } else { none }
 
@@ -62,10 +70,36 @@ pub fn empty() {
   @aim = :nothing
 }
 
+// This listens to the whole window, since a drag may leave the ceiling and come back.
+pub fn follow_presses() {
+  window.on_pointerdown(event => begin_press(event), capture: true)
+  window.on_pointermove(event => follow_press(event), capture: true)
+  window.on_pointerup(event => follow_press(event), capture: true)
+}
+
+fn begin_press(event: browser.PointerEvent) {
+  if event.pointer_type != "touch" {
+    @press = Press { pointer: event.pointer_id, start: place_of(event) }
+  }
+}
+
+fn follow_press(event: browser.PointerEvent) {
+  if edit @press is some(held) and held.pointer == event.pointer_id {
+    // A slow page gets several moves as one event. Not every browser can say what they were.
+    moves = event.get_coalesced_events() catch _ { [] }
+    for move in moves + [event] {
+      if place_of(move).distance_to(held.start) > longest_slip { held.has_strayed = true }
+    }
+  }
+}
+
+fn place_of(event: browser.PointerEvent) -> Point { Point { x: event.client_x, y: event.client_y } }
+
 // A finger can't hover, so it takes one tap to read about a perch, and another to settle it.
 pub fn click_ceiling(event: PointerEvent, is_finger: Bool) {
   before = copy @aim
   point_at_ceiling(event)
+  if not is_finger and @press.take() is some(held) and held.has_strayed { return }
 
   // Otherwise a double click that puts a figure down would go on to settle a larva there.
   if not is_finger and event.click_count > 1 { return }

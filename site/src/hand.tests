@@ -165,6 +165,10 @@ fn open_new_cave(width: Int = 1440) -> BrowserTab {
   tab
 }
 
+fn is_settled(tab: BrowserTab, perch: Spot) -> Bool {
+  Cave.restore(keeper.stored_save(tab).cave else return false).colony.is_taken(perch)
+}
+
 test "a mouse's drag along the cave settles nothing, even if it comes back, but a slip is a click" {
   set_time_limit(120s)
   tab = open_new_cave(width: 720)
@@ -175,9 +179,7 @@ test "a mouse's drag along the cave settles nothing, even if it comes back, but 
   tab.resize(1440, 900)
   start = pixel_of(tab, on_ceiling(corner))
   drag_through(tab, [start, start + Point { x: 3.0, y: 0.0 }])
-  expect text_of(tab, "#jar b") == "11"
-    and keeper.stored_save(tab).cave is some(kept)
-    and Cave.restore(kept).colony.is_taken(corner)
+  expect text_of(tab, "#jar b") == "11" and is_settled(tab, corner)
 }
 
 test "a narrow window says to swipe if there's a touch screen, and otherwise to scroll" {

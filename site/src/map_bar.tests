@@ -4,8 +4,6 @@ import ./rules/founding
 
 with test_tabs
 
-const hint = "Swipe to look along the map →"
-
 // The chart's lowest corners are 737 of the picture's 800 units down.
 pub fn expect_buttons_in_reach(tab: BrowserTab, width: Int, height: Int) {
   picture = tab.bounding_box(css("#cave"))
@@ -23,7 +21,7 @@ test "on a phone, the map hints at a swipe, and its buttons stay in reach after 
   tab = open_phone(founding.found(1))
   tab.tap("Star map")
   if each(false, true) { tab.tap("Draw a figure") }
-  expect tab.is_visible(hint)
+  expect tab.is_visible("Swipe to look along the map →")
   expect_buttons_in_reach(tab, 390, 800)
   swipe_to_far_end(tab)
   expect_buttons_in_reach(tab, 390, 800)
@@ -41,6 +39,6 @@ test "the map's buttons are off the chart in any window" {
   for (width, height) in [(360, 740), (768, 1024), (1024, 640), (1248, 720), (1920, 720)] {
     tab.resize(width, height)
     expect_buttons_in_reach(tab, width, height)
-    expect tab.is_visible(hint) == (width < height)
+    expect tab.is_visible("Scroll to look along the map →") == (width < height)
   }
 }

@@ -13,6 +13,7 @@ import ./stone_handles { StoneHandles }
 
 var painter: Painter? = none
 var pixels_across = sharp_width()
+var way_to_look = if Window.matches_media("(any-pointer: coarse)") { "Swipe" } else { "Scroll" }
 
 live gaze = Gaze {
   upturn: outlook.upturn,
@@ -81,7 +82,7 @@ view Scroller() {
       } else if outlook.sight == :cave {
         <p class="legend">
           if game.is_paused { <span>"Paused"</span> }
-          <span class="swipe">"Swipe to look along the cave →"</span>
+          <span class="swipe">"{@way_to_look} to look along the cave →"</span>
         </p>
       }
     </div>
@@ -102,6 +103,7 @@ view Canvas() {
   <div
     role="presentation"
     class.aiming={hand.perch is not none}
+    on.mount={hand.follow_presses()}
     on.pointermove={if not event.touch { hand.point_at_ceiling(event) }}
     on.pointerleave={if not event.touch { hand.look_away() }}
     on.pointerup={@is_finger = event.touch}
@@ -133,5 +135,5 @@ view MapLegend() {
   if outlook.wants_currents {
     <ul class="legend"><li class="shelter">"Shelter"</li><li class="pool">"Midges"</li></ul>
   }
-  <p class="legend swipe">"Swipe to look along the map →"</p>
+  <p class="legend swipe">"{@way_to_look} to look along the map →"</p>
 }
