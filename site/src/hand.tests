@@ -1,7 +1,7 @@
 import test_tabs { BrowserTab, css }
 import ./keeper {
   click_perch, drag_through, leftward, open_paused, open_phone, open_saved, pixel_of, point_at,
-  swipe_to_far_end, tap_at, text_of, text_of_save,
+  point_at_pixel, swipe_to_far_end, tap_at, text_of, text_of_save,
 }
 import ./picture/perspective { on_ceiling, on_chart }
 import ./rules/cave { Cave }
@@ -229,4 +229,48 @@ test "whatever a click is for, it's one just when the mouse stays within 8 pixel
 
   drag_through(tab, offsets([(0, 0), (8, 0), (-8, 0), (0, 8), (5, -6)]).map(step => start + step))
   expect work_so_far(tab) != before
+}
+
+test "a stalactite and its stalagmite give their caption, and no click or tap there settles" {
+  set_time_limit(120s)
+  tab = open_new_cave()
+  for y in [300.0, 660.0] {
+    for _ in 0..2 {
+      tab.finger_down(css("main"), 207.0, y)
+      tab.finger_up()
+      expect text_of(tab, "#caption h2") == "A stalactite, 56 cm from its stalagmite"
+    }
+
+    point_at_pixel(tab, 207.0, 20.0)
+    point_at_pixel(tab, 207.0, y)
+    expect text_of(tab, "#caption h2") == "A stalactite, 56 cm from its stalagmite"
+    drag_through(tab, [Point { x: 207.0, y }])
+    expect text_of(tab, "#jar b") == "12"
+  }
+}
+
+test "a perch that's hidden by rock can be settled by the keys, or on the star map" {
+  set_time_limit(120s)
+  tab = open_new_cave()
+  hidden = Spot { lane: 2, row: 5 }
+  if each(false, true) {
+    tab.press_in(css("#cave"), "left")
+    for key in List.filled(22, "left") + ["down", "enter"] { tab.press(key) }
+  } else {
+    tab.click("Star map")
+    keeper.click_on_map(tab, [hidden])
+  }
+
+  expect is_settled(tab, hidden)
+}
+
+test "in an old cave, a column answers halfway down, and a light still answers for itself" {
+  set_time_limit(5m)
+  tab = open_saved(keeper.old_save())
+  tab.resize(1440, 900)
+  column = Spot { lane: 18, row: 5 }
+  point_at(tab, perspective.project(column.x(), 1000.0, column.z()))
+  expect text_of(tab, "#caption h2") == "A column"
+  point_at(tab, on_ceiling(Spot { lane: 20, row: 2 }))
+  expect text_of(tab, "#caption h2") == "Castor family, generation 8"
 }
