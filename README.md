@@ -11,6 +11,7 @@ It's written in Stet, whose pages are experimental. It has been tried only in Ch
 ## Keeping the cave
 
 - **Click the ceiling** to settle a larva from your jar. Point at any light, perch or stalactite to read about it.
+- **Rock hides what's behind it.** Any part that you can see of a stalactite, a stalagmite or a column gives its caption, and rings its root. A click or a tap there settles nothing and picks up no stone, even if it slips off the rock. Where two overlap, the nearer answers. A light, a gap's ring or a stone that shows there answers for itself. You can reach a hidden perch by the arrows, or on the star map. Pointing just beside the rock still offers the nearest perch, which may be a hidden one.
 - **Drag the stones.** Midges hatch in the pool to a stone's left, and pools that run together raise more. A cairn shelters the ceiling to its right. **Currents** shows both, in the cave or on the star map.
 - **Let the nights pass,** at 24 seconds each, or 4 or 16 times as fast. A larva that eats nine midges pupates, and leaves an heir. One that stays hungry crawls away, and in the end fades. There are 84 family names, so two families may share one.
 - **Star map** charts and names the constellations, and saves them as a picture of 2400 by 1200 pixels, in any window. That shows each light at its true glow, with no flicker. A crowded automatic figure may go unlabeled.
@@ -90,7 +91,7 @@ A save has three parts: the cave, the journal and the figures. It's proved that 
 
 **Every count in a save has to be from 0 to 1,000,000,000,000.** That goes for ticks, ids, families, generations, meals, nights, midges' ages, runs and every number in the journal. Any other makes the cave unreadable, or just the journal or the figures if that's where it is. The ticks would take almost 200 years at 16× to get there. A count that's been set by hand near the limit can run past it with no error, but the save is then unreadable in the same way.
 
-The shape of the currents, the midges' flight, when larvae pupate and where eggs go, the automatic constellations, how your figures and their names are drawn, that automatic names keep off them, the journal, the rest of saving and the controls are only tested. So is that a saved map doesn't depend on the clock, the window or the pointer. Its lettering is in the device's own fonts. That the browser gets an arrow that's left to it was checked by hand, and so were a pen's drag and one that's over within a frame. Touch has been tried only in Chromium's emulation of a phone. Nobody has listened to the sound.
+The shape of the currents, the midges' flight, when larvae pupate and where eggs go, the automatic constellations, how your figures and their names are drawn, that automatic names keep off them, the journal, the rest of saving and the controls are only tested, including which rock is under the pointer and what counts as a drag. So is that a saved map doesn't depend on the clock, the window or the pointer. Its lettering is in the device's own fonts. That the browser gets an arrow that's left to it was checked by hand, and so were a pen's drag and one that's over within a frame. Touch has been tried only in Chromium's emulation of a phone. Nobody has listened to the sound.
 
 ## The code
 

@@ -7,6 +7,7 @@ import ./game
 import ./moving
 import ./outlook
 import ./picture/perspective { Point }
+import ./picture/sightlines
 import ./rules/space { Spot, cave_width, lane_width, rows }
 
 const middle_perch = Spot { lane: space.lanes / 2, row: rows / 3 }
@@ -54,7 +55,17 @@ fn foot_of_stone(index: Size) -> Point {
   perspective.on_water(F64(stone.x), space.middle_of(stone.row))
 }
 
+// Returns whether a formation can be seen at this pixel of the window, and if so, aims there.
+fn aim_at_rock(pixel: Point) -> Bool {
+  if outlook.sight != :cave { return false }
+  picture = page.rect(".picture") else panic("the cave is always on the page")
+  at = (pixel - Point { x: picture.x, y: picture.y }) * (perspective.width / picture.width)
+  @aim = :perch(sightlines.perch_on_rock(game.cave, at) else return false)
+  true
+}
+
 pub fn point_at_ceiling(event: PointerEvent) {
+  if aim_at_rock(on_screen(event)) { return }
   at = Point { x: event.x, y: event.y } * (perspective.width / max(event.width, 1.0))
   marked = game.lit_perches + game.figures.flat_map(it => it.stars()) + (drawing.picks else [])
   found = perspective.perch_near(at, marked, spot => drawn_at(spot))
@@ -99,7 +110,12 @@ fn place_of(event: browser.PointerEvent) -> Point { Point { x: event.client_x, y
 pub fn click_ceiling(event: PointerEvent, is_finger: Bool) {
   before = copy @aim
   point_at_ceiling(event)
-  if not is_finger and @press.take() is some(held) and held.has_strayed { return }
+  if not is_finger and @press.take() is some(held) {
+    if held.has_strayed { return }
+
+    // A click that begins on rock counts there, even if it slips off.
+    _ = aim_at_rock(held.start)
+  }
 
   // Otherwise a double click that puts a figure down would go on to settle a larva there.
   if not is_finger and event.click_count > 1 { return }
@@ -128,6 +144,12 @@ pub fn press_on_ceiling(event: KeyEvent) {
 
 pub fn point_at_stone(index: Size) {
   if @drag is none { @aim = :stone(index) }
+}
+
+// A stone's handle is a box, so a formation can show in it, in front of the stone or beside it.
+// Returns whether the pointer is on one.
+pub fn point_through_handle(event: PointerEvent) -> Bool {
+  @drag is none and aim_at_rock(on_screen(event))
 }
 
 pub fn pick_up(index: Size, event: PointerEvent) {

@@ -47,17 +47,23 @@ fn title_at(tab: BrowserTab, at: Point) -> Text {
 
 test "whichever rock or stone can be seen at a point answers there, and no other" {
   set_time_limit(5m)
-  whole = cave_of([far, near], stones: [cairn])
-  tab = open_saved(text_of_save(whole))
 
-  // These are above the water, whose ripples depend on the rock.
-  (y, expected) = each((310.0, 2), (440.0, 3), (570.0, 2))
+  // These lines are above the water, whose ripples depend on the rock.
+  (y, stone, expected) = each(
+    (310.0, cairn, "column stalactite"),
+    (440.0, cairn, "column cairn"),
+    (570.0, cairn, "stalactite cairn"),
+    (480.0, Stone { ..cairn, x: 1650 }, "cairn"),  // Right in front of the column
+  )
+
+  whole = cave_of([far, near], stones: [stone])
+  tab = open_saved(text_of_save(whole))
   line = List.filled_by(40, i => Point { x: 580.0 + 2.5 * F64(i), y })
   painted = colors_of(tab, whole, line)
   var seen = List.filled_by(line.size, _ => List<Text>())
   for (title, without) in [
-    ("A column", cave_of([near], stones: [cairn])),
-    (near_title, cave_of([far], stones: [cairn])),
+    ("A column", cave_of([near], stones: [stone])),
+    (near_title, cave_of([far], stones: [stone])),
     ("A cairn", cave_of([far, near])),
   ] {
     for i, color in colors_of(tab, without, line) {
@@ -66,7 +72,7 @@ test "whichever rock or stone can be seen at a point answers there, and no other
   }
 
   show(tab, whole)
-  var answered = Set<Text>()
+  var answered = ""
   for i in 1..line.size - 1 {
     // A pixel on an edge is a blend.
     if seen[i - 1] != seen[i] or seen[i + 1] != seen[i] { continue }
@@ -79,7 +85,7 @@ test "whichever rock or stone can be seen at a point answers there, and no other
     }
   }
 
-  expect answered.size == expected
+  for thing in expected.split(' ') { expect answered.contains("A {thing}") }
 }
 
 test "rock in front of a stone, or beside it, takes a click, a tap or a drag and nothing changes" {
@@ -119,6 +125,16 @@ test "a light around a column answers just when it can be seen" {
   expect hidden > 0
 }
 
+test "a light that shines in front of a stalactite's root answers over the rock" {
+  set_time_limit(120s)
+  (stalactite, perch) = (Formation { ..near, row: 10 }, Spot { lane: 17, row: 9 })
+  at = on_ceiling(perch) + Point { x: 0.0, y: 8.0 }
+  tab = open_saved(text_of_save(cave_of([stalactite])))
+  expect title_at(tab, at) == near_title
+  show(tab, cave_of([stalactite], lit: perch))
+  expect title_at(tab, at + Point { x: 1.0, y: 0.0 }) == "Altair family, generation 1"
+}
+
 test "a gap's ring answers over rock, but the rock just outside it settles nothing" {
   set_time_limit(120s)
   var kept = cave_of([near])
@@ -136,4 +152,16 @@ test "a gap's ring answers over rock, but the rock just outside it settles nothi
 
   // Now that it's lit, it has no ring, and the stalactite hides it.
   expect title_at(tab, on_ceiling(gap)) == near_title
+}
+
+test "a click that slips onto rock, or off it, settles nothing" {
+  set_time_limit(120s)
+  tab = open_saved(text_of_save(cave_of([near])))
+  (on, off) = (Point { x: 634.0, y: 300.0 }, Point { x: 643.0, y: 300.0 })
+  expect title_at(tab, on) == near_title and title_at(tab, off).contains("perch")
+  drag_through(tab, [pixel_of(tab, on), pixel_of(tab, off)])
+  drag_through(tab, [pixel_of(tab, off), pixel_of(tab, on)])
+  expect text_of(tab, "#jar b") == "12"
+  drag_through(tab, [pixel_of(tab, off)])
+  expect text_of(tab, "#jar b") == "11"
 }

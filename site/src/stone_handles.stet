@@ -22,8 +22,11 @@ view Handle(index: Size, stone: Stone) {
     style.width="{100.0 * (@bottom_right.x - @top_left.x) / width}%"
     style.height="{100.0 * (@bottom_right.y - @top_left.y) / height}%"
     style.z-index="{rows - stone.row}"
-    on.pointerdown={hand.pick_up(index, event)}
-    on.pointermove={hand.point_at_stone(index)}
+    class.on-rock={hand.perch is not none}
+    on.pointerdown={if not hand.point_through_handle(event) { hand.pick_up(index, event) }}
+    on.pointermove={if not hand.point_through_handle(event) { hand.point_at_stone(index) }}
+    // Otherwise the stone would take the focus, and with it the caption.
+    on.mousedown={if hand.point_through_handle(event) { event.prevent_default() }}
     on.pointerleave={hand.look_away()}
     on.focus={hand.point_at_stone(index)}
     on.blur={hand.look_away()}

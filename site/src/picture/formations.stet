@@ -63,15 +63,24 @@ fn rim(slice: Slice, z: F64) -> List<Point> {
   })
 }
 
+fn edge_of(slices: [Slice], z: F64) -> List<Point> {
+  rib(slices, z, 0.0)
+    + rim(slices[slice_count], z)
+    + (rim(slices[0], z) + rib(slices, z, 1.0)).reversed()
+}
+
+// Whether it's painted over this point of the picture.
+pub fn covers(formation: Formation, at: Point) -> Bool {
+  pieces(formation).any(slices => at.is_inside(edge_of(slices, formation.spot().z())))
+}
+
 pub fn draw(brush: Brush, formation: Formation, light: F64, seconds: F64) {
   (x, z) = (formation.spot().x(), formation.spot().z())
   (top, waterline) = (project(x, 0.0, z).y - 20.0 * scale_at(z), on_water(x, z).y)
   brush.lap(on_water(x, z), 52.0 * scale_at(z), seconds)
   if not formation.is_column() { draw_drip(brush, formation, seconds) }
   for slices in pieces(formation) {
-    edge = rib(slices, z, 0.0)
-      + rim(slices[slice_count], z)
-      + (rim(slices[0], z) + rib(slices, z, 1.0)).reversed()
+    edge = edge_of(slices, z)
     if slices[slice_count].y == F64(cave_height) { brush.reflect(edge, waterline) }
     brush.trace(edge)
     brush.pen.fill_style = calcite(brush, top, waterline, mix(17.0, 44.0, light), 1.0)

@@ -147,6 +147,11 @@ pub fn ring_gap(brush: Brush, at: Point, size: F64) {
   brush.ring(at, star_radius * size, "rgb({rose})", stretch: 1.0)
 }
 
+// Whether a point is on that ring or inside it, allowing for its line and a pixel's rounding.
+pub fn ring_holds(middle: Point, size: F64, at: Point) -> Bool {
+  at.distance_to(middle) <= star_radius * size + 2.0
+}
+
 // Its lines stop short of its stars, which leaves a gap's ring hollow and adds nothing to a light.
 pub fn OwnFigure.draw(self, brush: Brush) {
   for (one, other) in @lines {

@@ -12,6 +12,20 @@ pub Point is vector
 
 pub fn Point.distance_to(self, other: Point) -> F64 { (@x - other.x).hypot(@y - other.y) }
 
+// A point is inside a closed edge if a level line from it to the right crosses that an odd number of
+// times.
+pub fn Point.is_inside(self, edge: [Point]) -> Bool {
+  var is_inside = false
+  for i, from in edge {
+    to = edge[(i + 1) % edge.size]
+    if (from.y > @y) != (to.y > @y) and @x < mix(from.x, to.x, (@y - from.y) / (to.y - from.y)) {
+      is_inside = not is_inside
+    }
+  }
+
+  is_inside
+}
+
 // From 0 at the front of the cave to 1 at the back. Rows crowd together as they recede.
 pub fn recession(z: F64) -> F64 {
   share = z / F64(cave_depth)
@@ -64,7 +78,11 @@ pub fn on_chart(perch: Spot) -> Point { chart_point(seat_x(perch), seat_z(perch)
 // The perch that someone means by pointing here. One that's marked, by a light or a ring, is easier
 // to hit than the rock beside it.
 pub fn perch_near(at: Point, marked: [Spot], drawn_at: fn(Spot) -> Point) -> Spot? {
-  nearest(at, marked, 11.0, drawn_at) else nearest(at, space.all_spots, 36.0, drawn_at)
+  marked_near(at, marked, drawn_at) else nearest(at, space.all_spots, 36.0, drawn_at)
+}
+
+pub fn marked_near(at: Point, marked: [Spot], drawn_at: fn(Spot) -> Point) -> Spot? {
+  nearest(at, marked, 11.0, drawn_at)
 }
 
 fn nearest(at: Point, perches: [Spot], within: F64, drawn_at: fn(Spot) -> Point) -> Spot? {

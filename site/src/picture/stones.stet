@@ -48,11 +48,21 @@ fn outlines(stone: Stone, seed: Int) -> List<List<Point>> {
   pebbles.map(corners => corners.map(corner => Point { ..corner, y: min(corner.y, foot.y) }))
 }
 
+fn edges_of(stone: Stone, index: Int) -> List<List<Point>> {
+  z = middle_of(stone.row)
+  outlines(stone, 40 * index).map(corners => corners.map(at => project(at.x, at.y, z)))
+}
+
+// Whether it's painted over this point of the picture.
+pub fn covers(stone: Stone, index: Int, at: Point) -> Bool {
+  edges_of(stone, index).any(edge => at.is_inside(edge))
+}
+
 pub fn draw(brush: Brush, stone: Stone, index: Int, light: F64, seconds: F64) {
   z = middle_of(stone.row)
   foot = on_water(F64(stone.x), z)
   brush.lap(foot, on_water(F64(stone.block().right), z).x - foot.x, seconds)
-  edges = outlines(stone, 40 * index).map(corners => corners.map(at => project(at.x, at.y, z)))
+  edges = edges_of(stone, index)
   for edge in edges { brush.reflect(edge, foot.y) }
   for edge in edges { draw_pebble(brush, edge, scale_at(z), light) }
 }
