@@ -8,6 +8,7 @@ import ./map_bar { expect_buttons_in_reach }
 import ./picture/perspective { Point, on_ceiling, on_chart }
 import ./rules/atlas { crown, lines_of, perches, row_of }
 import ./rules/figures { crowned }
+import ./rules/founding
 import ./stage { is_ringed, is_rose, saved_map }
 
 with test_tabs
@@ -261,4 +262,33 @@ test "a mouse's drag puts no figure down, and picks no star" {
   tab.click("Draw a figure")
   keeper.drag_through(tab, keeper.leftward)
   expect text_of(tab, "#caption p").starts_with("0 stars and 0 lines so far.")
+}
+
+fn open_with_tent() -> BrowserTab {
+  tab = open_map(founding.found(1))
+  tab.resize(1440, 900)
+  keeper.draw(tab, "The Tent", perches([(3, 7), (4, 8), (5, 7)]))
+  tab
+}
+
+test "the arrows step from the figure, wherever the mouse is, and a click goes where it points" {
+  set_time_limit(120s)
+  tab = open_with_tent()
+  tab.click("My figures")
+  move = tab.bounding_box("Move The Tent")
+  tab.click("Move The Tent")
+  keeper.point_at_pixel(tab, move.x + move.width / 2.0 + 1.0, move.y + move.height / 2.0)
+  for key in ["left", "enter"] { tab.press(key) }
+  expect kept_figures(tab)[0].picks[0] == Spot { lane: 2, row: 7 }
+
+  elsewhere = Spot { lane: 30, row: 3 }
+  press_move(tab, figure: "The Tent")
+  tab.press("right")
+  point_at(tab, on_chart(elsewhere))
+  for key in ["right", "enter"] { tab.press(key) }
+  expect kept_figures(tab)[0].picks[0] == Spot { lane: 4, row: 7 }
+
+  press_move(tab, figure: "The Tent")
+  click_on_map(tab, [elsewhere])
+  expect kept_figures(tab)[0].picks[0] == elsewhere
 }
