@@ -1,3 +1,4 @@
+import random
 import test_tabs { BrowserTab, css, wait }
 import ./drawing { kept_figures, refusal, shows_pick }
 import ./figures_sheet { lights_and_jar, look_at_list }
@@ -7,8 +8,11 @@ import ./keeper {
 import ./map_bar { expect_buttons_in_reach }
 import ./picture/perspective { Point, on_ceiling, on_chart }
 import ./rules/atlas { crown, lines_of, perches, row_of }
+import ./rules/cave { Cave }
+import ./rules/colony { Colony }
 import ./rules/figures { crowned }
 import ./rules/founding
+import ./rules/rock { Rock }
 import ./stage { is_ringed, is_rose, saved_map }
 
 with test_tabs
@@ -291,4 +295,57 @@ test "the arrows step from the figure, wherever the mouse is, and a click goes w
   press_move(tab, figure: "The Tent")
   click_on_map(tab, [elsewhere])
   expect kept_figures(tab)[0].picks[0] == elsewhere
+}
+
+const arrows = [("left", -1, 0), ("right", 1, 0), ("up", 0, -1), ("down", 0, 1)]
+
+// Everything that a pointer can do in a move, short of putting the figure down.
+type Gesture = point | drag | tap | leave
+
+// Returns the perch that the pointer is left on, if any.
+fn make(tab: BrowserTab, gesture: Gesture, perch: Spot) -> Spot? {
+  pixel = keeper.pixel_of(tab, on_chart(perch))
+  match gesture {
+    :point => point_at(tab, on_chart(perch))
+    :drag => keeper.drag_through(tab, [pixel + Point { x: 40.0, y: 0.0 }, pixel])
+    :tap => tap_at(tab, on_chart(perch))
+    :leave => {
+      point_at(tab, on_chart(perch))
+      tab.hover("Pause")
+      return none
+    }
+  }
+
+  perch
+}
+
+test "however the arrows and the pointer take turns, the arrows go their own way, and Enter takes the outline" {
+  set_time_limit(5m)
+  var kept = Cave(1, Rock(), Colony(), []), rng = random.new(each(1..=3))
+  var home = Spot { lane: 20, row: 1 }
+  kept.add_figure("The Oar", perches([(20, 1), (22, 1), (24, 1)]))
+  tab = open_map(kept)
+  for _ in 0..5 {
+    press_move(tab, figure: "The Oar")
+    var stepped = home, outlined = home
+    for _ in 0..5 {
+      if rng.below(2) == 0 {
+        (key, by_lanes, by_rows) = arrows[rng.below(4)]
+        tab.press(key)
+        stepped = stepped.shifted(by_lanes, by_rows) else stepped
+        outlined = stepped
+      } else {
+        // A tap on the outline would put it down.
+        choices = space.all_spots.filter(it => 10 <= it.lane < 35 and it.row < 9 and it != outlined)
+        outlined =
+          make(tab, Gesture.all[rng.below(4)], choices[rng.below(choices.size)]) else stepped
+      }
+
+      expect shows_pick(tab, outlined)
+    }
+
+    tab.press("enter")
+    home = outlined
+    expect not is_choosing(tab) and kept_figures(tab)[0].picks[0] == home
+  }
 }
