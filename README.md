@@ -28,7 +28,7 @@ What you do is saved at once, and the passing of time every five seconds and as 
 ## Your own figures
 
 - **Drawing.** On the star map, press **Draw a figure**, and pick perches in turn, lit or bare, by a click, a tap, or the arrows and Enter. Picking settles nothing, and swiping or dragging picks nothing. Each star is joined to the one picked before. Pick one again to close a loop, or to branch from it. Going back along a line adds no second line, and picking the star that you've just picked does nothing. **Take back** or Backspace undoes the last pick. Cancel, Escape, leaving the star map or beginning again drops the drawing.
-- **Moving.** In **My figures**, press a figure's **Move**, and choose a new perch for its first star. The others shift by the same lanes and rows, and a dashed outline shows where they'd go. A click puts it down. The arrows start from its first star, or from the perch that you're pointing at, and Enter puts it down. A finger's first tap shows the outline, and a second there puts it down. Choosing settles nothing, and a mouse's double click counts as one. A move that would put a star off the ceiling, on rock or in another figure is refused with the reason, and you choose again. It may overlap its own old place. Cancel, Escape, leaving the star map, beginning again or another tab's save drops the move.
+- **Moving.** In **My figures**, press a figure's **Move**, and choose a new perch for its first star. The others shift by the same lanes and rows, and a dashed outline shows where they'd go. A click puts it down where you point. The first arrow steps from its first star, and each later one from where the arrows left off, whatever the pointer has done. The outline follows whichever you used last, and goes back to the arrows' perch when you point at none. Enter puts it down where the outline is. A finger's first tap shows the outline, and a second there puts it down. Choosing settles nothing, and a mouse's double click counts as one. A move that would put a star off the ceiling, on rock or in another figure is refused with the reason, and you choose again. It may overlap its own old place. Cancel, Escape, leaving the star map, beginning again or another tab's save drops the move.
 - **After a move,** a figure has the same name, Tend switch, place in the list and best run. Its run becomes 0, unless you put it down just where it was, which changes nothing. Its glowworms stay behind. Until you put it down, it's counted and tended in its old place. A move is saved at once.
 - **Limits.** A figure has 3 to 12 stars, and you can keep eight. No star is on rock or in two figures. A name has 1 to 24 characters once trimmed, and differs from your others, ignoring case. A letter with its accents, or an emoji, is one character however it's typed. Each refusal says why, and keeps your drawing.
 - **Seeing.** A star is a perch, lit by whatever larva or pupa is on it. Otherwise it's a gap, with a small hollow ring in both views. Your figures are rose, and are always named. In a crowd, a name may lie over some lights, or stand apart with a dotted line to its figure. Automatic figures use neither your stars nor your names. Their names keep off your lines and stars, on the screen and in the saved picture, even if one then goes unlabeled. In a wide font, one may be narrowed to fit. A star's caption names its figure. On the star map, **Currents** shows shelter as a green wash, and midges as amber specks. The saved picture leaves out Currents, any unfinished drawing and a move's outline.

@@ -30,8 +30,9 @@ var press: Press? = none
 
 pub live perch: Spot? = if @aim is :perch(spot) { spot } else { none }
 
-// The perch that Enter would use. A figure that's being moved starts from its first star.
-pub live target: Spot? = if @perch is none { moving.figure?.picks[0] } else { @perch }
+// The perch that Enter would use. With none pointed at, a figure that's being moved is where the
+// arrows left it.
+pub live target: Spot? = if @perch is none { moving.stepped_to } else { @perch }
 
 pub live caption = match @aim {
   _ if drawing.picks is some(picks) => captions.for_drawing(game.cave, picks, @perch)
@@ -135,9 +136,11 @@ fn use_perch(spot: Spot) {
 pub fn press_on_ceiling(event: KeyEvent) {
   if event.key == "Enter" { use_perch(@target else return) }
   (right, up) = arrow_of(event) else return
+  start = if moving.is_under_way { moving.stepped_to } else { @perch }
 
   // The back of the ceiling is lower in the picture.
-  chosen = if @target is some(from) { from.shifted(right, -up) else from } else { middle_perch }
+  chosen = if start is some(from) { from.shifted(right, -up) else from } else { middle_perch }
+  if moving.is_under_way { moving.step_to(chosen) }
   @aim = :perch(chosen)
   bring_into_view(drawn_at(chosen))
 }

@@ -9,6 +9,9 @@ import ./rules/space { Spot }
 // This is none unless a figure is being moved.
 var name: Text? = none
 
+// Where the arrow keys have taken its first star, whatever the pointer has done meanwhile.
+pub var stepped_to: Spot? = none
+
 // Why it couldn't be put down, if the keeper has tried.
 pub var objection: Objection? = none
 
@@ -22,9 +25,12 @@ pub live outline: Outline? = match (@figure, hand.target) {
 
 pub fn begin(chosen: Text) {
   @name = chosen
+  @stepped_to = @figure?.picks[0]
   outlook.read(none)
   Window.focus("cave")
 }
+
+pub fn step_to(perch: Spot) { @stepped_to = perch }
 
 pub fn put_down(perch: Spot) {
   game.move_figure(@name else return, perch) catch refused {
@@ -38,6 +44,7 @@ pub fn put_down(perch: Spot) {
 pub fn drop() {
   if @name is none { return }
   @name = none
+  @stepped_to = none
   @objection = none
 
   // Otherwise the next tap or Enter would settle a larva where the keeper was choosing.
