@@ -65,3 +65,13 @@ test "a cave is only left once the keeper is sure, and then it stays left" {
   tab.reload()
   expect (text_of(tab, "#night"), text_of(tab, "#lights")) == ("1", "64")
 }
+
+test "a journal that's lost after every column has joined sees a column at the next dawn" {
+  set_time_limit(5m)
+  tab = open_saved(keeper.old_save().replace(`"tangle"`, `"tangel"`))
+  expect tab.has_text(css(".toast"), "Only the journal was lost.")
+  run_until_night(tab, 80)
+  tab.click("Journal")
+  seen = tab.texts(css(".seen h4"))
+  expect seen.has("A colonnade night 79") and seen.has("A column night 79")
+}
