@@ -5,8 +5,7 @@ import ./space { Spot }
 
 const here = Spot { lane: 0, row: 0 }
 
-fn keep(edit kept: Cave, nights: Int) -> Journal {
-  var book = Journal {}
+fn keep(edit kept: Cave, nights: Int, take book: Journal = Journal {}) -> Journal {
   for _ in 0..nights * weather.ticks_per_night {
     happenings = kept.advance()
     _ = book.record(kept, happenings)
@@ -56,4 +55,19 @@ test "a figure that the stones keep whole is a fixed constellation after 30 nigh
   expect kept.atlas.figures[0].run == 31
   expect stars.all(star => kept.colony.at(star) is some(heir) and heir.lineage.generation > 1)
   expect book.night_of(:fixed_stars) == if count == 5 { some(30) } else { none }
+}
+
+test "however old the cave is when its journal is lost, a keeper can still make every sighting" {
+  set_time_limit(5m)
+  var kept = founding.found(1)
+  _ = keep(edit kept, each(10, 69, 70))
+
+  // A colony is only content while it has more food than it has grown to need.
+  for index, row in [0, 1, 3, 8, 10] { expect kept.move_stone(index, 0, row) }
+  lean = keep(edit kept, 25)
+  for index, x in [2900, 4500, 3950, 2250, 3420] { expect kept.move_stone(index, x, 6) }
+  kept.add_figure("The Weir", atlas.perches([(24, 6), (26, 6), (28, 6), (30, 6), (32, 6)]))
+  kept.set_tended(0, true)
+  fresh = keep(edit kept, 70, book: lean)
+  expect Sighting.all.filter(it => fresh.night_of(it) is none) == []
 }
