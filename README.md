@@ -83,7 +83,7 @@ The cave keeps your figures in an *atlas*. How a figure is changed, and when a c
 
 A save has three parts: the cave, the journal and the figures. It's proved that the cave opens just when its own part can be read and passes the limit on counts, below, whatever the other two hold. Its figures open with it just when they can be read, pass that limit and are off its rock. Otherwise you get none, and they're marked as lost. It's only tested that each part can be read apart from the others, what counts as unreadable or left out, that the limit is the one below and covers every count, and that a save at the limit runs with no error.
 
-**A saved cave is checked each time that it's read.** If it has two larvae with one perch or id, a larva on rock, rock inside other rock or too many in the jar, the keeper is told that it couldn't be read, and gets a new cave. So it is with a save that has no cave. It isn't repaired. If only its journal can't be read, the cave opens with a fresh journal, the keeper is told, and the sightings can be made again. Tests open such saves in the page. Saved threads that reach into rock are just shortened, and midges outside the cave are dropped.
+**A saved cave is checked each time that it's read.** If it has two larvae with one perch or id, a larva on rock, rock inside other rock or too many in the jar, the keeper is told that it couldn't be read, and gets a new cave. So it is with a save that has no cave. It isn't repaired. If only its journal can't be read, the cave opens with a fresh journal, the keeper is told, and the sightings can be made again. "A column" comes at the next dawn that leaves any column standing. Tests open such saves in the page. Saved threads that reach into rock are just shortened, and midges outside the cave are dropped.
 
 **A misspelled name is damage to the part that it names or lies in,** and so is a repeated one. You lose that part as above, and you're told. But a journal or figures that are cleanly missing pass for an older save, with no message. So can a field that's cleanly missing, such as "worms". A strange name beside all three parts is passed over. This is only tested, on every name that a save can have.
 

@@ -43,7 +43,7 @@ fn is_seen(sighting: Sighting, kept: Cave, happenings: [Happening]) -> Bool {
     :crawl => happenings.any(it => it is :crawled(_, _))
     :pupa => happenings.any(it => it is :pupated(_))
     :gnat => happenings.any(it => it is :flew(_))
-    :column => happenings.any(it => it is :joined(_))
+    :column => is_dawn and kept.rock.formations.any(formation => formation.is_column())
     :contentment => is_dawn and lights >= 50 and kept.colony.glow_percent() < 45
     :rich_water => kept.currents.midges_a_night().round() >= 300.0
     :galaxy => lights >= 200

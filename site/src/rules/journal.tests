@@ -71,3 +71,10 @@ test "however old the cave is when its journal is lost, a keeper can still make 
   fresh = keep(edit kept, 70, book: lean)
   expect Sighting.all.filter(it => fresh.night_of(it) is none) == []
 }
+
+test "a fresh journal sees a column that's already standing at the next dawn, and no sooner" {
+  var kept = founding.found(1)
+  _ = keep(edit kept, 3)
+  var book = Journal {}
+  expect book.record(kept, []) == [] and book.record(kept, [:dawned]).has(:column)
+}
