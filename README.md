@@ -36,6 +36,13 @@ What you do is saved at once, and the passing of time every five seconds and as 
 - **Tending.** Each figure has a **Tend** switch, off at first. At dawn, after runs are counted, the gaps of tended figures are settled from the jar until it's empty: oldest figure first, and stars in the order first picked. The stray larva for an empty jar comes after that. This is the only way that time takes from the jar. Glowworms know nothing of figures, so only your stones can make them stay.
 - **Saving.** Figures, runs and switches are saved with the cave, and go when you begin again. They outlive a lost journal. If saved figures can't be read or break a rule, you lose all the figures and nothing else, and you're told. A save from before there were figures opens with none. An unfinished drawing isn't saved. It outlasts another tab's save, and is checked against that tab's cave when you finish.
 
+## Known limits
+
+- A click goes through a message, to whatever is behind it. One that's made while the view turns goes by the view that's coming. Either can spend a larva.
+- Another tab's save can drop a move or a rename with no message.
+- A name can be made of invisible characters, or lie nearer to a neighbor than to its own figure.
+- A long caption is cut off in some windows.
+
 ## The rules
 
 Time passes in *ticks*, 240 to a night, and a night's last tick is its dawn. What's proved of every tick holds at dawn too. "Every cave" includes a new one, whatever its seed.
@@ -83,7 +90,7 @@ The cave keeps your figures in an *atlas*. How a figure is changed, and when a c
 
 A save has three parts: the cave, the journal and the figures. It's proved that the cave opens just when its own part can be read and passes the limit on counts, below, whatever the other two hold. Its figures open with it just when they can be read, pass that limit and are off its rock. Otherwise you get none, and they're marked as lost. It's only tested that each part can be read apart from the others, what counts as unreadable or left out, that the limit is the one below and covers every count, and that a save at the limit runs with no error.
 
-**A saved cave is checked each time that it's read.** If it has two larvae with one perch or id, a larva on rock, rock inside other rock or too many in the jar, the keeper is told that it couldn't be read, and gets a new cave. So it is with a save that has no cave. It isn't repaired. If only its journal can't be read, the cave opens with a fresh journal, the keeper is told, and the sightings can be made again. "A column" comes at the next dawn that leaves any column standing. Tests open such saves in the page. Saved threads that reach into rock are just shortened, and midges outside the cave are dropped.
+**A saved cave is checked each time that it's read.** If it has two larvae with one perch or id, a larva on rock, rock inside other rock or too many in the jar, or if the save has no cave at all, the keeper is told that it couldn't be read, and gets a new cave. It isn't repaired. If only its journal can't be read, the cave opens with a fresh journal, the keeper is told, and the sightings can be made again. "A column" comes at the next dawn that leaves any column standing. Tests open such saves in the page. Saved threads that reach into rock are just shortened, and midges outside the cave are dropped.
 
 **A misspelled name is damage to the part that it names or lies in,** and so is a repeated one. You lose that part as above, and you're told. But a journal or figures that are cleanly missing pass for an older save, with no message. So can a field that's cleanly missing, such as "worms". A strange name beside all three parts is passed over. This is only tested, on every name that a save can have.
 
@@ -96,7 +103,7 @@ The shape of the currents, the midges' flight, when larvae pupate and where eggs
 ## The code
 
 - site/src/rules/ is the simulation, with no vars or views. Start at cave.stet. Your figures are in atlas.stet.
-- site/src/picture/ paints a cave on a canvas. Start at scene.stet.
+- site/src/picture/ paints a cave on a canvas. Start at scene.stet. sightlines.stet says which rock can be seen at a point.
 - The rest of site/src/ is the page. game.stet, hand.stet, drawing.stet, moving.stet and outlook.stet have most of its state.
 
 The page uses Stet's look, icons, tabs, dialogs, toasts, tooltips, shortcuts and data table. It leaves out extra/zoomable, whose drags, double clicks and arrow keys are the ones that move stones and settle larvae here. On a phone, the cave and the star map scroll sideways instead, and follow the arrow keys.
