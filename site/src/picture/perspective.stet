@@ -12,8 +12,8 @@ pub Point is vector
 
 pub fn Point.distance_to(self, other: Point) -> F64 { (@x - other.x).hypot(@y - other.y) }
 
-// A point is inside a closed edge if a level line from it to the right crosses that an odd number of
-// times.
+// A point is inside a closed edge if a level line from it to the right crosses that an odd number
+// of times.
 pub fn Point.is_inside(self, edge: [Point]) -> Bool {
   var is_inside = false
   for i, from in edge {
