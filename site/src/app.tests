@@ -1,5 +1,8 @@
 import test_tabs { css, wait }
-import ./keeper { open_paused, run_until_night, text_of }
+import ./keeper { open_laptop, open_paused, run_until_night, text_of, text_of_save }
+import ./rules/cave { Cave }
+import ./rules/colony { Colony }
+import ./rules/founding
 
 with test_tabs
 
@@ -59,6 +62,15 @@ test "the whole page fits a phone, a tablet and a laptop, with no caption cut of
     (caption, words) = (tab.bounding_box(css("#caption")), tab.bounding_box(css("#caption p")))
     expect words.y + words.height <= caption.y + caption.height
   }
+}
+
+test "a cave with no glowworms is dark, and has no constellation to look for" {
+  tab = open_laptop(text_of_save(Cave(1, founding.found(1).rock, Colony(), [])))
+  expect text_of(tab, "#lights, #glow, #generation") == "0 | 0% dark | 0"
+  tab.click("Star map")
+  expect text_of(tab, "#caption h2") == "0 constellations"
+  expect text_of(tab, "#caption p")
+    == "Four or more lights close together make a figure. You can settle larvae here too."
 }
 
 test "nothing breaks when someone presses things at random" {

@@ -212,3 +212,19 @@ test "on a phone, a tap picks a star and a swipe picks nothing, and then settlin
   tab.tap("Draw a figure")
   expect tab.bounding_box(css("#cave")) == chart
 }
+
+test "pointing at a perch that can't be picked says why in the caption, and refuses nothing" {
+  set_time_limit(120s)
+  tab = keeper.open_laptop(text_of_save(crowned()))
+  for button in ["Star map", "Draw a figure"] { tab.click(button) }
+  click_on_map(tab, perches([(10, 4), (12, 3)]))
+  for (lane, row, title, advice) in [
+    (18, 5, "A stalactite, 14 cm from its stalagmite", "A star can't be on rock."),
+    (40, 1, "An open perch with few midges", "A star of The Crown can't be in another figure."),
+  ] {
+    keeper.point_at(tab, on_chart(Spot { lane, row }))
+    expect text_of(tab, "#caption h2") == title
+    expect text_of(tab, "#caption p") == "2 stars and 1 line so far. {advice}"
+    expect refusal(tab) == ""
+  }
+}

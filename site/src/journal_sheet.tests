@@ -75,3 +75,13 @@ test "a journal that's lost after every column has joined sees a column at the n
   seen = tab.texts(css(".seen h4"))
   expect seen.has("A colonnade night 79") and seen.has("A column night 79")
 }
+
+test "in an old cave, the table has the last ten nights, and the trends have them all" {
+  set_time_limit(5m)
+  tab = keeper.open_laptop(keeper.old_save())
+  tab.click("Journal")
+  expect tab.texts(css("tbody tr > :first-child")) == List.filled_by(10, i => "{78 - i}")
+  expect text_of(tab, "tbody tr:first-child > *") == "78 | Gentle draft | 157 | 6 | 7 | 10 | 1"
+  expect tab.texts(css("figcaption"))
+    == ["Lights over 78 nights at most 170", "Glow over 78 nights at most 81%"]
+}

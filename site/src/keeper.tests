@@ -31,6 +31,12 @@ pub fn open_saved(text: Str) -> BrowserTab {
   tab
 }
 
+pub fn open_laptop(text: Str) -> BrowserTab {
+  tab = open_saved(text)
+  tab.resize(1440, 900)
+  tab
+}
+
 pub fn open_phone(kept: Cave) -> BrowserTab {
   tab = blank_tab()
   tab.add_touch_screen()

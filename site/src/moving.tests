@@ -349,3 +349,22 @@ test "however the arrows and the pointer take turns, the arrows go their own way
     expect not is_choosing(tab) and kept_figures(tab)[0].picks[0] == home
   }
 }
+
+test "neither Backspace nor a refused click loses the arrows' place" {
+  set_time_limit(120s)
+  tab = keeper.open_laptop(keeper.text_of_save(crowned()))
+  tab.click("Star map")
+  press_move(tab)
+  is_refused = each(false, true)
+  if is_refused {
+    for key in ["left", "down"] { tab.press(key) }
+    click_on_map(tab, perches([(40, 0)]))
+    expect refusal(tab) == "A star would be off the ceiling."
+  } else {
+    for key in ["left", "backspace"] { tab.press(key) }
+  }
+
+  for key in ["left", "enter"] { tab.press(key) }
+  expect kept_figures(tab)[0].picks[0] == Spot { lane: 36, row: if is_refused { 1 } else { 0 } }
+  expect text_of(tab, "#jar b") == "12"
+}

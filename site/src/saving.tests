@@ -561,6 +561,20 @@ test "a misspelled name costs the part that it names or lies in, and the keeper 
   }
 }
 
+test "a part that's repeated is lost, and so are figures with a strange name in their place" {
+  set_time_limit(5m)
+  sound = old_save()
+  for (name, told, kept) in [
+    ("cave", cave_lost, "1 64 0 []"),
+    ("journal", journal_lost, "79 147 0 [The Crown]"),
+  ] {
+    again = "{json.quote(name)}:{json.parse(sound).at(name).json()}"
+    expect told_and_kept("{sound[..sound.size - 1]},{again}}") == (told, kept)
+  }
+
+  expect told_and_kept(sound.cut_text(`"atlas":`).0 + `"note":7}`) == (figures_lost, "79 147 78 []")
+}
+
 test "an undamaged save gives no message, and nor does one from before there were figures" {
   set_time_limit(5m)
   sound = old_save()

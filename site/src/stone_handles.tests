@@ -1,5 +1,6 @@
 import test_tabs { BrowserTab, css }
-import ./keeper { open_paused, text_of }
+import ./keeper { open_laptop, open_paused, text_of, text_of_save }
+import ./rules/figures { crowned }
 
 with test_tabs
 
@@ -92,4 +93,24 @@ test "the browser's Back key leaves a stone where it is" {
   start = left_of(tab, slab)
   tab.press_in(slab, "alt+left")
   expect left_of(tab, slab) == start
+}
+
+test "a stone that has the focus says what it's good for" {
+  tab = open_laptop(text_of_save(crowned()))
+  for (stone, title, use) in [
+    (
+      "Stone 4, a boulder",
+      "A boulder",
+      "It stills the water to its left, and eases the draft to its right.",
+    ),
+    (
+      "Stone 7, a cairn",
+      "A cairn",
+      "It shelters the ceiling to its right, but quickens the draft on either side.",
+    ),
+  ] {
+    tab.focus(stone)
+    expect text_of(tab, "#caption h2") == title
+    expect text_of(tab, "#caption p") == "{use} The stream now raises about 204 midges a night."
+  }
 }
