@@ -6,6 +6,8 @@ import ./moving
 import ./picture/guides { Prospect }
 import ./picture/lettering { Figure }
 import ./picture/own_figures { OwnFigure }
+import ./picture/perspective { Point }
+import ./rules/space { Spot }
 
 const turning_ms = 1400.0
 
@@ -42,6 +44,14 @@ pub live figures: List<Figure> = if @sight == :star_map {
   lettering.lay_out(game.lit_perches, @own)
 } else {
   []
+}
+
+// Where a perch is in the picture, once the view has finished turning.
+pub fn drawn_at(spot: Spot) -> Point {
+  match @sight {
+    :cave => perspective.on_ceiling(spot)
+    :star_map => perspective.on_chart(spot)
+  }
 }
 
 pub fn read(chosen: Reading?) {

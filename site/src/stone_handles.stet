@@ -2,8 +2,10 @@
 import ./game
 import ./hand
 import ./picture/perspective { height, project, width }
+import ./pointing
 import ./rules/rock { Stone }
-import ./rules/space { middle_of, rows }
+import ./rules/space { Spot, middle_of, rows }
+import ./viewport
 
 pub view StoneHandles() {
   for index, stone in game.cave.rock.stones key index { <Handle index={index} stone={stone}/> }
@@ -23,13 +25,33 @@ view Handle(index: Size, stone: Stone) {
     style.height="{100.0 * (@bottom_right.y - @top_left.y) / height}%"
     style.z-index="{rows - stone.row}"
     class.on-rock={hand.perch is not none}
-    on.pointerdown={if not hand.point_through_handle(event) { hand.pick_up(index, event) }}
-    on.pointermove={if not hand.point_through_handle(event) { hand.point_at_stone(index) }}
-    // Otherwise the stone would take the focus, and with it the caption.
-    on.mousedown={if hand.point_through_handle(event) { event.prevent_default() }}
+    on.pointermove={hover(index, event)}
+    on.pointerdown={press(index, event)}
+    on.mousedown={keep_focus_off(event)}
     on.pointerleave={hand.look_away()}
     on.focus={hand.point_at_stone(index)}
     on.blur={hand.look_away()}
     on.keydown={hand.press_on_stone(index, event)}
   ></button>
+}
+
+// A handle is a box, so a formation can show in it, in front of the stone or beside it. That
+// answers in the stone's place, unless a stone is being dragged.
+fn perch_on_rock(event: PointerEvent) -> Spot? {
+  if hand.is_holding_stone { none } else { pointing.perch_on_rock(viewport.point_under(event)) }
+}
+
+fn hover(index: Size, event: PointerEvent) {
+  if perch_on_rock(event) is some(perch) { hand.aim_at(perch) } else { hand.point_at_stone(index) }
+}
+
+fn press(index: Size, event: PointerEvent) {
+  if perch_on_rock(event) is some(perch) { hand.aim_at(perch) } else { hand.pick_up(index, event) }
+}
+
+// After a press on rock, the stone mustn't take the focus, and with it the caption. A finger has
+// left the handle by now, so the rock has to be aimed at again.
+fn keep_focus_off(event: PointerEvent) {
+  hand.aim_at(perch_on_rock(event) else return)
+  event.prevent_default()
 }
