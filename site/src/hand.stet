@@ -1,31 +1,22 @@
 // What the keeper is pointing at or holding, with the pointer or the keys.
-import browser
 import ./captions
 import ./drawing
 import ./game
 import ./moving
 import ./outlook
 import ./picture/perspective { Point }
-import ./pointing
 import ./rules/space { Spot, cave_width, lane_width, rows }
 import ./viewport
 
 const middle_perch = Spot { lane: space.lanes / 2, row: rows / 3 }
-
-// A mouse or a pen that goes more pixels than this from where it was pressed isn't clicking.
-const longest_slip = 8.0
 
 pub type Aim = nothing | perch(Spot) | stone(Size)
 
 // A stone that's being dragged. `foot` is where it stood when `grip` picked it up.
 data Drag { index: Size, foot: Point, grip: PointerEvent }
 
-// The latest press of a mouse or a pen. A browser gives no click for a finger's swipe.
-data Press { down: browser.PointerEvent, has_strayed: Bool = false }
-
 pub var aim = Aim.nothing
 var drag: Drag? = none
-var press: Press? = none
 
 pub live is_holding_stone = @drag is not none
 
@@ -54,10 +45,6 @@ pub fn aim_at(perch: Spot?) {
   @aim = if perch is some(spot) { :perch(spot) } else { :nothing }
 }
 
-pub fn point_at_ceiling(event: PointerEvent) {
-  aim_at(pointing.perch_at(viewport.point_under(event)))
-}
-
 pub fn look_away() {
   if @drag is none { @aim = :nothing }
 }
@@ -67,46 +54,7 @@ pub fn empty() {
   @aim = :nothing
 }
 
-// This listens to the whole window, since a drag may leave the ceiling and come back.
-pub fn follow_presses() {
-  window.on_pointerdown(event => begin_press(event), capture: true)
-  window.on_pointermove(event => follow_press(event), capture: true)
-  window.on_pointerup(event => follow_press(event), capture: true)
-}
-
-fn begin_press(event: browser.PointerEvent) {
-  if event.pointer_type != "touch" { @press = Press { down: event } }
-}
-
-fn follow_press(event: browser.PointerEvent) {
-  if edit @press is some(held) and held.down.pointer_id == event.pointer_id {
-    // A slow page gets several moves as one event. Not every browser can say what they were.
-    moves = event.get_coalesced_events() catch _ { [] }
-    for move in moves + [event] {
-      slip = (move.client_x - held.down.client_x).hypot(move.client_y - held.down.client_y)
-      if slip > longest_slip { held.has_strayed = true }
-    }
-  }
-}
-
-// A finger can't hover, so it takes one tap to read about a perch, and another to settle it.
-pub fn click_ceiling(event: PointerEvent, is_finger: Bool) {
-  before = copy @aim
-  point_at_ceiling(event)
-  if not is_finger and @press.take() is some(held) {
-    if held.has_strayed { return }
-
-    // A click that begins on rock counts there, even if it slips off.
-    start = viewport.point_at(held.down.client_x, held.down.client_y)
-    if pointing.perch_on_rock(start) is some(perch) { aim_at(perch) }
-  }
-
-  // Otherwise a double click that puts a figure down would go on to settle a larva there.
-  if not is_finger and event.click_count > 1 { return }
-  if drawing.is_under_way or not is_finger or @aim == before { use_perch(@perch else return) }
-}
-
-fn use_perch(spot: Spot) {
+pub fn use_perch(spot: Spot) {
   if drawing.is_under_way {
     drawing.pick(spot)
   } else if moving.is_under_way {

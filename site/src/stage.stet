@@ -2,6 +2,7 @@
 import browser
 import widgets/tabs
 import widgets/toasts
+import ./clicks
 import ./drawing
 import ./game
 import ./hand
@@ -103,11 +104,11 @@ view Canvas() {
   <div
     role="presentation"
     class.aiming={hand.perch is not none}
-    on.mount={hand.follow_presses()}
-    on.pointermove={if not event.touch { hand.point_at_ceiling(event) }}
+    on.mount={clicks.follow_presses()}
+    on.pointermove={if not event.touch { clicks.hover(event) }}
     on.pointerleave={if not event.touch { hand.look_away() }}
     on.pointerup={@is_finger = event.touch}
-    on.click={hand.click_ceiling(event, @is_finger)}
+    on.click={if @is_finger { clicks.tap(event) } else { clicks.click(event) }}
   >
     <canvas
       id="cave"
