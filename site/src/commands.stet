@@ -1,8 +1,8 @@
 // The keyboard's shortcuts.
 import widgets/shortcuts { Command }
+import ./dragging
 import ./drawing
 import ./game { Pace }
-import ./hand
 import ./moving
 import ./outlook
 
@@ -39,6 +39,6 @@ pub fn press(event: KeyEvent) {
     :take_back => drawing.take_back()
     :cancel if drawing.is_under_way => drawing.drop()
     :cancel if moving.is_under_way => moving.drop()
-    :cancel => hand.put_back()
+    :cancel => dragging.put_back()
   }
 }

@@ -2,7 +2,9 @@
 import browser
 import widgets/tabs
 import widgets/toasts
+import ./arrows
 import ./clicks
+import ./dragging
 import ./drawing
 import ./game
 import ./hand
@@ -72,9 +74,9 @@ view Scroller() {
   <tabs.Panel id="sights" class="stage">
     <div
       class="picture"
-      on.pointermove={hand.carry(event)}
-      on.pointerup={hand.let_go(event)}
-      on.pointercancel={hand.let_go(event)}
+      on.pointermove={dragging.carry(event)}
+      on.pointerup={dragging.let_go(event)}
+      on.pointercancel={dragging.let_go(event)}
     >
       <Canvas/>
       if outlook.sight == :cave { <StoneHandles/> }
@@ -119,7 +121,7 @@ view Canvas() {
       aria-label="The ceiling. The arrow keys choose a perch, and Enter {@use_of_enter} there."
       aria-describedby="caption"
       on.blur={hand.look_away()}
-      on.keydown={hand.press_on_ceiling(event)}
+      on.keydown={arrows.press_on_ceiling(event)}
     ></canvas>
   </div>
 }

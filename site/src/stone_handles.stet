@@ -1,4 +1,6 @@
 // An unseen button over each stone, so that a pointer, a finger or the keys can all move it.
+import ./arrows
+import ./dragging
 import ./game
 import ./hand
 import ./picture/perspective { height, project, width }
@@ -29,24 +31,28 @@ view Handle(index: Size, stone: Stone) {
     on.pointerdown={press(index, event)}
     on.mousedown={keep_focus_off(event)}
     on.pointerleave={hand.look_away()}
-    on.focus={hand.point_at_stone(index)}
+    on.focus={hand.aim_at_stone(index)}
     on.blur={hand.look_away()}
-    on.keydown={hand.press_on_stone(index, event)}
+    on.keydown={arrows.press_on_stone(index, event)}
   ></button>
 }
 
 // A handle is a box, so a formation can show in it, in front of the stone or beside it. That
 // answers in the stone's place, unless a stone is being dragged.
 fn perch_on_rock(event: PointerEvent) -> Spot? {
-  if hand.is_holding_stone { none } else { pointing.perch_on_rock(viewport.point_under(event)) }
+  if dragging.is_under_way { none } else { pointing.perch_on_rock(viewport.point_under(event)) }
 }
 
 fn hover(index: Size, event: PointerEvent) {
-  if perch_on_rock(event) is some(perch) { hand.aim_at(perch) } else { hand.point_at_stone(index) }
+  if perch_on_rock(event) is some(perch) { hand.aim_at(perch) } else { hand.aim_at_stone(index) }
 }
 
 fn press(index: Size, event: PointerEvent) {
-  if perch_on_rock(event) is some(perch) { hand.aim_at(perch) } else { hand.pick_up(index, event) }
+  if perch_on_rock(event) is some(perch) {
+    hand.aim_at(perch)
+  } else {
+    dragging.pick_up(index, event)
+  }
 }
 
 // After a press on rock, the stone mustn't take the focus, and with it the caption. A finger has

@@ -1,6 +1,6 @@
 // Where things in the cave appear in the picture. The eye is halfway up, so it sees the ceiling
 // from below and the stream from above. What's upright in the cave is upright in the picture.
-import ../rules/rock { Along }
+import ../rules/rock { Along, Stone }
 import ../rules/space { Row, Spot, cave_depth, cave_height, cave_width, middle_of, row_depth, rows }
 import ./noise { mix, wave, wobble }
 
@@ -49,6 +49,8 @@ pub fn project(x: F64, y: F64, z: F64) -> Point {
 }
 
 pub fn on_water(x: F64, z: F64) -> Point { project(x, F64(cave_height), z) }
+
+pub fn foot_of(stone: Stone) -> Point { on_water(F64(stone.x), middle_of(stone.row)) }
 
 // A larva sits a little off the middle of its perch, so that the lights don't look like a grid.
 pub fn seat_x(perch: Spot) -> F64 { perch.x() + 22.0 * wobble(perch.index(), 1) }
