@@ -1,7 +1,7 @@
 // What the arrow keys and Enter do while the ceiling or a stone has the focus.
+import ./errand
 import ./game
 import ./hand
-import ./moving
 import ./outlook
 import ./picture/perspective
 import ./rules/space { Spot, cave_width, lane_width, rows }
@@ -10,14 +10,13 @@ import ./viewport
 const middle_perch = Spot { lane: space.lanes / 2, row: rows / 3 }
 
 pub fn press_on_ceiling(event: KeyEvent) {
-  if event.key == "Enter" { hand.use_perch(hand.target else return) }
+  if event.key == "Enter" { errand.use_perch(errand.target else return) }
   (right, up) = arrow_of(event) else return
-  start = if moving.is_under_way { moving.stepped_to } else { hand.perch }
+  start = errand.arrows_start
 
   // The back of the ceiling is lower in the picture.
   chosen = if start is some(from) { from.shifted(right, -up) else from } else { middle_perch }
-  if moving.is_under_way { moving.step_to(chosen) }
-  hand.aim_at(chosen)
+  errand.step_to(chosen)
   viewport.bring_into_view(outlook.drawn_at(chosen))
 }
 

@@ -1,6 +1,6 @@
 // What counts as a click on the ceiling. A mouse or a pen clicks, and a finger taps.
 import browser
-import ./drawing
+import ./errand
 import ./hand
 import ./pointing
 import ./rules/space { Spot }
@@ -25,16 +25,15 @@ pub fn click(event: PointerEvent) {
   hand.aim_at(perch)
 
   // Otherwise a double click that puts a figure down would go on to settle a larva there.
-  if event.click_count <= 1 { hand.use_perch(perch else return) }
+  if event.click_count <= 1 { errand.use_perch(perch else return) }
 }
 
-// A finger can't hover, so it takes one tap to read about a perch, and another to use it. A pick
-// can be taken back, so that takes just one.
+// A finger can't hover, so it takes one tap to read about a perch, and another to use it.
 pub fn tap(event: PointerEvent) {
   perch = pointing.perch_at(viewport.point_under(event))
   is_second = perch == hand.perch
   hand.aim_at(perch)
-  if is_second or drawing.is_under_way { hand.use_perch(perch else return) }
+  if is_second or errand.current.takes_first_tap() { errand.use_perch(perch else return) }
 }
 
 fn perch_on_rock_under(pressed: Press?) -> Spot? {

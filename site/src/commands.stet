@@ -1,9 +1,8 @@
 // The keyboard's shortcuts.
 import widgets/shortcuts { Command }
 import ./dragging
-import ./drawing
+import ./errand
 import ./game { Pace }
-import ./moving
 import ./outlook
 
 pub type Action = pause | pace(Pace) | currents | star_map | journal | guide | take_back | cancel
@@ -36,9 +35,8 @@ pub fn press(event: KeyEvent) {
     :star_map => outlook.look_at(if outlook.sight == :cave { :star_map } else { :cave })
     :journal => outlook.read(:journal)
     :guide => outlook.read(:guide)
-    :take_back => drawing.take_back()
-    :cancel if drawing.is_under_way => drawing.drop()
-    :cancel if moving.is_under_way => moving.drop()
-    :cancel => dragging.put_back()
+    :take_back => errand.take_back()
+    :cancel if dragging.is_under_way => dragging.put_back()
+    :cancel => errand.drop()
   }
 }

@@ -9,6 +9,7 @@ import ./png { Picture }
 import ./rules/atlas { Figure, crown, perches, row_of }
 import ./rules/figures { crowned }
 import ./rules/founding
+import ./rules/space { Spot }
 import ./stage { ink_and_edge, is_ringed, is_rose, saved_map }
 
 with test_tabs

@@ -4,8 +4,8 @@ import icons { Icon }
 import extra/data_table
 import widgets/dialog
 import ./captions
+import ./errand
 import ./game
-import ./moving
 import ./rules/atlas { Objection }
 
 data FigureRow { name: Text, stars: Text, run: Int, best_run: Int, is_tended: Bool }
@@ -69,7 +69,7 @@ view FigureTable(on.rename: Text) {
           <button
             class="ghost small"
             aria-label="Move {row.name}"
-            on.click={moving.begin(row.name)}
+            on.click={errand.begin_move(row.name)}
           >
             "Move"
           </button>

@@ -2,9 +2,7 @@
 // dragging.stet and stone_handles.stet turn the pointer's and the keys' events into that.
 import ./captions
 import ./dragging
-import ./drawing
 import ./game
-import ./moving
 import ./outlook
 import ./rules/space { Spot }
 
@@ -14,13 +12,8 @@ pub var aim = Aim.nothing
 
 pub live perch: Spot? = if @aim is :perch(spot) { spot } else { none }
 
-// The perch that Enter would use. With none pointed at, a figure that's being moved is where the
-// arrows left it.
-pub live target: Spot? = if @perch is none { moving.stepped_to } else { @perch }
-
+// A drawing or a move has a caption of its own, in errand.stet.
 pub live caption = match @aim {
-  _ if drawing.picks is some(picks) => captions.for_drawing(game.cave, picks, @perch)
-  _ if moving.figure is some(figure) => captions.for_moving(game.cave, figure.name, @perch)
   :nothing if outlook.sight == :star_map =>
     captions.for_star_map(outlook.figures, game.figures.map(it => it.name))
   :nothing => captions.invitation
@@ -46,14 +39,4 @@ pub fn look_away() {
 pub fn empty() {
   dragging.end()
   @aim = :nothing
-}
-
-pub fn use_perch(spot: Spot) {
-  if drawing.is_under_way {
-    drawing.pick(spot)
-  } else if moving.is_under_way {
-    moving.put_down(spot)
-  } else {
-    game.settle(spot)
-  }
 }

@@ -1,6 +1,6 @@
 // The larvae that are waiting for a perch, and the caption beside them.
+import ./errand
 import ./game
-import ./hand
 import ./picture/noise { wobble }
 
 pub view Jar() {
@@ -21,7 +21,7 @@ pub view Jar() {
 
 pub view Caption() {
   <div id="caption">
-    <h2 aria-live="polite">{hand.caption.title}</h2>
-    <p>{hand.caption.detail}</p>
+    <h2 aria-live="polite">{errand.caption.title}</h2>
+    <p>{errand.caption.detail}</p>
   </div>
 }

@@ -3,9 +3,8 @@ import fields
 import icons { Icon }
 import extra/data_table
 import widgets/dialog
-import ./drawing
+import ./errand
 import ./game
-import ./moving
 import ./rules/journal { Night, Sighting }
 
 const nights_in_table = 10
@@ -42,8 +41,7 @@ fn begin_again() -> Bool {
   )
 
   if is_sure {
-    drawing.drop()
-    moving.drop()
+    errand.drop()
     game.begin_again()
   }
 

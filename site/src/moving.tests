@@ -7,12 +7,13 @@ import ./keeper {
 }
 import ./map_bar { expect_buttons_in_reach }
 import ./picture/perspective { Point, on_ceiling, on_chart }
-import ./rules/atlas { crown, lines_of, perches, row_of }
+import ./rules/atlas { Figure, crown, lines_of, perches, row_of }
 import ./rules/cave { Cave }
 import ./rules/colony { Colony }
 import ./rules/figures { crowned }
 import ./rules/founding
 import ./rules/rock { Rock }
+import ./rules/space { Spot }
 import ./stage { is_ringed, is_rose, saved_map }
 
 with test_tabs

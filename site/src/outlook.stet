@@ -1,8 +1,7 @@
 // How the keeper has chosen to look at the cave.
-import ./drawing
+import ./errand
 import ./game
 import ./hand
-import ./moving
 import ./picture/guides { Prospect }
 import ./picture/lettering { Figure }
 import ./picture/own_figures { OwnFigure }
@@ -63,11 +62,7 @@ pub fn toggle_currents() { @wants_currents = not @wants_currents }
 
 pub fn look_at(chosen: Sight) {
   @sight = chosen
-  if chosen != :star_map {
-    drawing.drop()
-    moving.drop()
-  }
-
+  if chosen != :star_map { errand.drop() }
   hand.empty()
 }
 

@@ -1,5 +1,5 @@
 // Which perch the keeper means by a point of the picture. These only answer, and change nothing.
-import ./drawing
+import ./errand
 import ./game
 import ./outlook
 import ./picture/perspective { Point }
@@ -14,6 +14,6 @@ pub fn perch_on_rock(at: Point) -> Spot? {
 pub fn perch_at(at: Point) -> Spot? { perch_on_rock(at) else perch_near(at) }
 
 fn perch_near(at: Point) -> Spot? {
-  marked = game.lit_perches + game.figures.flat_map(it => it.stars()) + (drawing.picks else [])
+  marked = game.lit_perches + game.figures.flat_map(it => it.stars()) + errand.picks
   perspective.perch_near(at, marked, spot => outlook.drawn_at(spot))
 }

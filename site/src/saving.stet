@@ -2,9 +2,9 @@
 import notices
 import storage
 import widgets/toasts
+import ./errand
 import ./game
 import ./hand
-import ./moving
 import ./rules/cave { Cave }
 import ./rules/saves { Saved }
 
@@ -69,7 +69,10 @@ view Slot(is_replacement: Bool, on.overtaken) {
     }
 
     game.pause()
-    moving.drop()
+
+    // The other tab may have moved, renamed or erased the figure that's being moved here. A drawing
+    // can stay, since it's part of no cave yet, and is checked against this one when it's finished.
+    errand.drop_move()
     load()
   }
 

@@ -5,11 +5,10 @@ import widgets/toasts
 import ./arrows
 import ./clicks
 import ./dragging
-import ./drawing
+import ./errand
 import ./game
 import ./hand
 import ./map_bar { MapBar }
-import ./moving
 import ./outlook
 import ./picture/scene { Gaze, Painter }
 import ./stone_handles { StoneHandles }
@@ -22,8 +21,8 @@ live gaze = Gaze {
   upturn: outlook.upturn,
   figures: outlook.figures,
   own: outlook.own,
-  picks: drawing.picks else [],
-  outline: moving.outline,
+  picks: errand.picks,
+  outline: errand.outline,
   marked: hand.perch,
   shows_currents: outlook.shows_currents,
   prospects: outlook.prospects,
@@ -95,13 +94,7 @@ view Scroller() {
 view Canvas() {
   // Not every browser's click says whether it came from a finger.
   var is_finger = false
-  live use_of_enter = if drawing.is_under_way {
-    "picks a star"
-  } else if moving.is_under_way {
-    "puts the figure down"
-  } else {
-    "settles a larva"
-  }
+  live use_of_enter = errand.current.use_of_enter()
 
   <div
     role="presentation"
