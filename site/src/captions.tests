@@ -1,6 +1,6 @@
+import ./helpers/caves { crowned }
 import ./picture/perspective { Point }
 import ./rules/colony { Colony }
-import ./rules/figures { crowned }
 import ./rules/glowworm { Lineage }
 import ./rules/rock { Rock, Stone }
 

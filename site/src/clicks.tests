@@ -1,4 +1,5 @@
 import test_tabs { BrowserTab, css }
+import ./helpers/caves { corner, crowned }
 import ./keeper {
   click_perch, drag_through, leftward, open_paused, open_phone, open_saved, pixel_of, point_at,
   point_at_pixel, swipe_to_far_end, tap_at, text_of, text_of_save,
@@ -6,13 +7,10 @@ import ./keeper {
 import ./captions
 import ./picture/perspective { Point, on_ceiling, on_chart }
 import ./rules/cave { Cave }
-import ./rules/figures { crowned }
 import ./rules/founding
 import ./moving
 
 with test_tabs
-
-const corner = Spot { lane: 47, row: 0 }
 
 test "a click settles one larva from the jar, and a second click there settles none" {
   tab = open_paused()

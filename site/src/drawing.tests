@@ -1,4 +1,5 @@
 import test_tabs { BrowserTab, css }
+import ./helpers/caves { crown, crowned, perches, row_of }
 import ./keeper {
   click_on_map, draw, finish_as, open_map, open_phone, stored_save, swipe_to_far_end, tap_at,
   text_of, text_of_save,
@@ -6,8 +7,7 @@ import ./keeper {
 import ./picture/own_figures
 import ./picture/perspective { Point, on_chart }
 import ./png { Picture }
-import ./rules/atlas { Figure, crown, perches, row_of }
-import ./rules/figures { crowned }
+import ./rules/atlas { Figure }
 import ./rules/founding
 import ./rules/space { Spot }
 import ./stage { ink_and_edge, is_ringed, is_rose, saved_map }

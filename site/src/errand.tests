@@ -1,11 +1,10 @@
 // These go from one use of the ceiling to another. drawing.tests and moving.tests have each by
 // itself.
 import test_tabs { BrowserTab, css }
+import ./helpers/caves { crowned, perches }
 import ./drawing { refusal }
 import ./keeper { click_on_map, open_laptop, text_of, text_of_save }
 import ./moving { press_move }
-import ./rules/atlas { perches }
-import ./rules/figures { crowned }
 
 with test_tabs
 

@@ -1,10 +1,8 @@
 import test_tabs { BrowserTab, css }
+import ./helpers/caves { crown, crown_and_oar, crowned }
 import ./keeper {
   click_on_map, draw, open_map, run_until_night, stored_save, text_of, text_of_save,
 }
-import ./rules/atlas { crown, row_of }
-import ./rules/cave { Cave }
-import ./rules/figures { crowned }
 import ./rules/founding
 
 with test_tabs
@@ -20,12 +18,6 @@ pub fn look_at_list(tab: BrowserTab) -> Text {
 }
 
 pub fn lights_and_jar(tab: BrowserTab) -> Text { text_of(tab, "#lights, #jar b") }
-
-fn crown_and_oar() -> Cave {
-  var kept = crowned()
-  kept.add_figure("The Oar", row_of(3, 7))
-  kept
-}
 
 test "the list follows a figure's stars and runs, and erases it once the keeper is sure" {
   set_time_limit(3m)

@@ -1,9 +1,8 @@
 import json
 import test_tabs { BrowserTab, css }
+import ./helpers/caves { Larva, colony_of }
 import ./keeper { open_paused, open_saved, run_until_night, text_of }
 import ./rules/cave { Cave }
-import ./rules/colony { Colony }
-import ./rules/glowworm { Lineage }
 import ./rules/rock { Rock }
 import ./rules/saves { Saved }
 import ./rules/space { Spot }
@@ -12,9 +11,11 @@ with test_tabs
 
 // A cave on its fifth night, with two glowworms left.
 fn open_small_cave() -> BrowserTab {
-  var pair = Colony()
-  expect pair.settle(Lineage { family: 0, generation: 7 }, Spot { lane: 10, row: 2 }, hunger: 100)
-  expect pair.settle(Lineage { family: 1, generation: 3 }, Spot { lane: 30, row: 2 }, hunger: 60)
+  pair = colony_of([
+    Larva { perch: Spot { lane: 10, row: 2 }, hunger: 100, generation: 7 },
+    Larva { perch: Spot { lane: 30, row: 2 }, hunger: 60, family: 1, generation: 3 },
+  ])
+
   tally = journal.Tally { caught: 90, tangles: 14, moves: 5, gnats: 6, faded: 7 }
   nights: List<Night> = [
     Night { number: 1, weather: :gentle, lights: 40, glow: 80, tally: journal.Tally {} },

@@ -1,11 +1,10 @@
 // What the page tests share.
 import json
 import test_tabs { BrowserTab, css, open_blank_tab, wait }
+import ./helpers/caves { crown, keep }
 import ./picture/perspective { Point }
-import ./rules/atlas { crown }
 import ./rules/cave { Cave }
 import ./rules/founding
-import ./rules/journal { Journal }
 import ./rules/saves { Saved }
 import ./rules/space { Spot }
 
@@ -52,12 +51,8 @@ pub fn text_of_save(kept: Cave) -> Text {
 
 // The cave of seed 1, left alone until partway through night 79, with The Crown then drawn.
 pub fn old_save() -> Text {
-  var kept = founding.found(1), book = Journal {}
-  for _ in 0..78 * 240 + 100 {
-    happenings = kept.advance()
-    _ = book.record(kept, happenings)
-  }
-
+  var kept = founding.found(1)
+  book = keep(edit kept, 78, ticks: 100)
   kept.add_figure("The Crown", crown())
   json.encode(Saved { cave: kept.snapshot(), journal: book, atlas: kept.atlas })
 }

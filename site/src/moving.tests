@@ -1,5 +1,6 @@
 import random
 import test_tabs { BrowserTab, css, wait }
+import ./helpers/caves { crown, crown_and_oar, crowned, perches }
 import ./drawing { kept_figures, refusal, shows_pick }
 import ./figures_sheet { lights_and_jar, look_at_list }
 import ./keeper {
@@ -7,10 +8,9 @@ import ./keeper {
 }
 import ./map_bar { expect_buttons_in_reach }
 import ./picture/perspective { Point, on_ceiling, on_chart }
-import ./rules/atlas { Figure, crown, lines_of, perches, row_of }
+import ./rules/atlas { Figure, lines_of }
 import ./rules/cave { Cave }
 import ./rules/colony { Colony }
-import ./rules/figures { crowned }
 import ./rules/founding
 import ./rules/rock { Rock }
 import ./rules/space { Spot }
@@ -91,9 +91,7 @@ test "a move ends the run and leaves the glowworms, unless the figure is put bac
 
 test "each refusal says why, changes nothing and lets the keeper choose again" {
   set_time_limit(120s)
-  var kept = crowned()
-  kept.add_figure("The Oar", row_of(3, 7))
-  tab = open_map(kept)
+  tab = open_map(crown_and_oar())
   before = stored_text(tab)
   press_move(tab)
   for (lane, row, reason) in [

@@ -1,11 +1,10 @@
 // These check what answers the pointer against what's painted under it. A thing can be seen at a
 // point if the picture is different there without it.
 import test_tabs { BrowserTab, TestColor, css }
+import ./helpers/caves { Larva, colony_of, perches }
 import ./keeper { color_at, drag_through, open_saved, pixel_of, point_at, text_of, text_of_save }
 import ./picture/perspective { Point, on_ceiling }
-import ./rules/atlas { perches }
 import ./rules/cave { Cave }
-import ./rules/colony { Colony }
 import ./rules/glowworm { Lineage }
 import ./rules/rock { Formation, Rock, Stone }
 import ./rules/space { Spot }
@@ -22,11 +21,8 @@ const near_title = "A stalactite, 10 cm from its stalagmite"
 
 fn cave_of(formations: List<Formation>, stones: List<Stone> = [], lit: Spot? = none) -> Cave {
   rock = Rock(formations: formations, stones: stones)
-  var larvae = Colony()
-  if lit is some(perch) {
-    expect larvae.settle(Lineage { family: 2 }, perch, hunger: 100)
-  }
-
+  larvae =
+    colony_of(if lit is some(perch) { [Larva { perch, hunger: 100, family: 2 }] } else { [] })
   Cave(1, rock, larvae, List.filled(12, Lineage { family: 0 }))
 }
 

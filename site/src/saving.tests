@@ -1,19 +1,16 @@
 import json
 import test_tabs { BrowserTab, css, wait }
+import ./helpers/caves { corner, crowned, keep }
 import ./keeper {
   click_perch, old_save, open_paused, open_saved, run_until_night, stored_save, text_of,
   text_of_save,
 }
 import ./picture/perspective
-import ./rules/figures { crowned }
 import ./rules/founding
-import ./rules/journal { Journal }
 import ./rules/midges { Midge, Position }
 import ./rules/space { Spot }
 
 with test_tabs
-
-const corner = Spot { lane: 47, row: 0 }
 
 // A cave on its fifth night, as the page saves one.
 const sample = `{"cave":{"seed":1,"ticks":1100,"midges":[],"jar":[{"family":2}],`
@@ -379,12 +376,8 @@ test "a saved cave opens and runs, wherever its midges are and however fast they
 
 // The cave of seed 1 and its journal, as they're saved when night 11 begins.
 fn eleventh_night() -> Text {
-  var kept = founding.found(1), book = Journal {}
-  while kept.night() < 11 {
-    happenings = kept.advance()
-    _ = book.record(kept, happenings)
-  }
-
+  var kept = founding.found(1)
+  book = keep(edit kept, 10)
   json.encode(Saved { cave: kept.snapshot(), journal: book })
 }
 

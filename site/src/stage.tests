@@ -1,18 +1,15 @@
-import json
 import test_tabs { BrowserTab, wait }
-import ./keeper { color_at, open_paused, open_saved, point_at, text_of, text_of_save }
+import ./helpers/caves { Larva, colony_of, crown, crowned, fishing_colony_of, perches }
+import ./keeper { color_at, open_map, open_paused, open_saved, point_at, text_of, text_of_save }
 import ./picture/guides
 import ./picture/lettering
 import ./picture/own_figures
 import ./picture/perspective { Point, on_ceiling, on_chart, on_water, project, seat_x, seat_z }
 import ./png { Picture }
-import ./rules/atlas { crown }
 import ./rules/cave { Cave }
 import ./rules/colony { Colony }
-import ./rules/figures { crowned }
-import ./rules/glowworm { Hunger, Lineage }
+import ./rules/glowworm { Lineage }
 import ./rules/rock { Formation, Rock, Stone }
-import ./rules/saves { Saved }
 import ./rules/space { Spot }
 
 with test_tabs
@@ -23,12 +20,13 @@ const column = Formation { lane: 22, row: 9, grown: 2000, drip: 10 }
 const unjoined = Formation { lane: 27, row: 9, grown: 1500, drip: 10 }
 
 fn open_still_life(formations: List<Formation> = [column, unjoined]) -> BrowserTab {
-  var pair = Colony()
-  expect pair.settle(Lineage { family: 0 }, starving, hunger: 100)
-  expect pair.settle(Lineage { family: 1 }, full, hunger: 0)
-  for _ in 0..400 { pair.tend_threads() }
+  pair = fishing_colony_of([
+    Larva { perch: starving, hunger: 100 },
+    Larva { perch: full, hunger: 0, family: 1 },
+  ])
+
   kept = Cave(1, Rock(formations: formations), pair, [Lineage { family: 2 }])
-  open_saved(json.encode(Saved { cave: kept.snapshot() }))
+  open_saved(text_of_save(kept))
 }
 
 // Looks along a level line under a perch for pixels that stand out from the dark behind them.
@@ -54,21 +52,15 @@ test "the hungry glowworm is drawn brighter, and with its threads a meter long" 
 
 // These go from the best fed to the hungriest, which is neither their order along the ceiling nor
 // the order that they're settled in.
-const ladder: List<(Spot, Hunger)> = [
-  (Spot { lane: 28, row: 3 }, 0),
-  (Spot { lane: 10, row: 3 }, 30),
-  (Spot { lane: 38, row: 3 }, 60),
-  (Spot { lane: 19, row: 3 }, 100),
+const ladder = [
+  Larva { perch: Spot { lane: 28, row: 3 }, hunger: 0 },
+  Larva { perch: Spot { lane: 10, row: 3 }, hunger: 30 },
+  Larva { perch: Spot { lane: 38, row: 3 }, hunger: 60 },
+  Larva { perch: Spot { lane: 19, row: 3 }, hunger: 100 },
 ]
 
-fn open_ladder() -> BrowserTab {
-  var larvae = Colony()
-  for (perch, hunger) in ladder.sorted_by(rung => rung.0.lane) {
-    expect larvae.settle(Lineage { family: 0 }, perch, hunger: hunger)
-  }
-
-  open_saved(json.encode(Saved { cave: Cave(1, Rock(), larvae, []).snapshot() }))
-}
+// A cave with nothing in it but these larvae.
+fn bare_cave(larvae: [Larva]) -> Cave { Cave(1, Rock(), colony_of(larvae), []) }
 
 // Reads each light's inner and outer halo. Its very middle is white for any hungry larva.
 fn expect_each_brighter(tab: BrowserTab, lights: [Point]) {
@@ -84,10 +76,10 @@ fn expect_each_brighter(tab: BrowserTab, lights: [Point]) {
 
 test "the hungrier a glowworm is, the brighter it's drawn, in the cave and on the star map" {
   set_time_limit(120s)
-  tab = open_ladder()
-  expect_each_brighter(tab, ladder.map(rung => on_ceiling(rung.0)))
+  tab = open_saved(text_of_save(bare_cave(ladder.sorted_by(rung => rung.perch.lane))))
+  expect_each_brighter(tab, ladder.map(rung => on_ceiling(rung.perch)))
   tab.click("Star map")
-  expect_each_brighter(tab, ladder.map(rung => on_chart(rung.0)))
+  expect_each_brighter(tab, ladder.map(rung => on_chart(rung.perch)))
 }
 
 test "a column is drawn whole, a younger formation has a gap, and neither takes a larva" {
@@ -125,12 +117,12 @@ fn wait_for_downloads(tab: BrowserTab, count: Size) {
 test "four larvae that are settled on the star map make a constellation, and shine in the cave" {
   set_time_limit(120s)
   tab = open_paused()
-  perches = [38, 41, 44, 47].map(lane => Spot { lane, row: 0 })
-  between = (on_chart(perches[2]) + on_chart(perches[3])) * 0.5
-  expect color_at(tab, on_ceiling(perches[0])).g < 60
+  stars = [38, 41, 44, 47].map(lane => Spot { lane, row: 0 })
+  between = (on_chart(stars[2]) + on_chart(stars[3])) * 0.5
+  expect color_at(tab, on_ceiling(stars[0])).g < 60
   tab.click("Star map")
   expect text_of(tab, "#caption h2") == "6 constellations" and color_at(tab, between).r < 25
-  for perch in perches {
+  for perch in stars {
     point_at(tab, on_chart(perch))
     tab.pointer_down()
     tab.pointer_up()
@@ -142,7 +134,7 @@ test "four larvae that are settled on the star map make a constellation, and shi
   expect tab.downloads()[0].name == "glowworm-ceiling-night-1.png"
   expect tab.downloads()[0].body[1..4] == "PNG"
   tab.click("Cave")
-  expect perches.all(perch => color_at(tab, on_ceiling(perch)).g > 200)
+  expect stars.all(perch => color_at(tab, on_ceiling(perch)).g > 200)
 }
 
 test "threads are drawn leaning in the draft, unless there's rock just to their right" {
@@ -199,30 +191,12 @@ test "the keeper isn't told to look for a constellation that's too hemmed in to 
   set_time_limit(120s)
   middle = Spot { lane: 24, row: 5 }
   crowd = space.all_spots.sorted_by(spot => spot.distance_to(middle).to_int_clamped())[..100]
-  var larvae = Colony()
-  for perch in crowd { expect larvae.settle(Lineage { family: 0 }, perch) }
   hemmed_in = lettering.lay_out(crowd, [])[0]
   expect hemmed_in.label_at is none
 
-  tab = open_saved(json.encode(Saved { cave: Cave(1, Rock(), larvae, []).snapshot() }))
-  tab.click("Star map")
+  tab = open_map(bare_cave(crowd.map(perch => Larva { perch })))
   expect text_of(tab, "#caption p").starts_with("Look for ")
   expect not text_of(tab, "#caption p").contains(hemmed_in.name)
-}
-
-fn save_of(larvae: [(Spot, Hunger)]) -> Text {
-  var settled = Colony()
-  for (perch, hunger) in larvae {
-    expect settled.settle(Lineage { family: 0 }, perch, hunger: hunger)
-  }
-
-  json.encode(Saved { cave: Cave(1, Rock(), settled, []).snapshot() })
-}
-
-fn open_map_of(larvae: [(Spot, Hunger)]) -> BrowserTab {
-  tab = open_saved(save_of(larvae))
-  tab.click("Star map")
-  tab
 }
 
 // The average green, from 0 to 255, in a square that's about a lane across.
@@ -237,7 +211,7 @@ fn brightness_on(map: Picture, perch: Spot) -> F64 {
 
 test "a saved map is bright where there's a larva, and dark where there's none" {
   set_time_limit(120s)
-  map = png.decode(saved_map(open_map_of([(starving, 100)])))
+  map = png.decode(saved_map(open_map(bare_cave([Larva { perch: starving, hunger: 100 }]))))
   expect brightness_on(map, starving) > 100.0 and 20.0 < brightness_on(map, full) < 26.0
 }
 
@@ -256,7 +230,7 @@ test "a paused cave saves the same map after a reload" {
 
 test "a cave's saved map is the same in any window, and whatever that tab showed before" {
   set_time_limit(120s)
-  tab = open_map_of(ladder)
+  tab = open_map(bare_cave(ladder))
   first = saved_map(tab)
   for (width, height, pixel_ratio) in [(390, 800, 3.0), (1920, 1080, 1.0), (1440, 900, 2.0)] {
     tab.resize(width, height, pixel_ratio: pixel_ratio)
@@ -265,24 +239,24 @@ test "a cave's saved map is the same in any window, and whatever that tab showed
 
   tab.click("1×")
   wait(1s)
-  tab.store(:local, "glowworm-ceiling", save_of(ladder) + " ")
+  tab.store(:local, "glowworm-ceiling", text_of_save(bare_cave(ladder)) + " ")
   expect saved_map(tab) == first
 }
 
-fn saved_brightness(tab: BrowserTab, larvae: [(Spot, Hunger)]) -> List<F64> {
-  tab.store(:local, "glowworm-ceiling", save_of(larvae))
+fn saved_brightness(tab: BrowserTab, larvae: [Larva]) -> List<F64> {
+  tab.store(:local, "glowworm-ceiling", text_of_save(bare_cave(larvae)))
   map = png.decode(saved_map(tab))
-  larvae.map(larva => brightness_on(map, larva.0))
+  larvae.map(larva => brightness_on(map, larva.perch))
 }
 
 test "on any two perches of a saved map, a lone larva with hunger 100 outshines one with 85" {
   set_time_limit(10m)
-  tab = open_map_of([])
+  tab = open_map(bare_cave([]))
   var hungry = List<F64>(), hungrier = List<F64>()
   for group in 0..15 {
     apart = space.all_spots.filter(spot => spot.lane % 5 * 3 + spot.row % 3 == group)
-    hungry.append(saved_brightness(tab, apart.map(perch => (perch, Hunger(85)))))
-    hungrier.append(saved_brightness(tab, apart.map(perch => (perch, Hunger(100)))))
+    hungry.append(saved_brightness(tab, apart.map(perch => Larva { perch, hunger: 85 })))
+    hungrier.append(saved_brightness(tab, apart.map(perch => Larva { perch, hunger: 100 })))
   }
 
   expect hungry.size == 576 and (hungry.max() else 0.0) < (hungrier.min() else 0.0)
@@ -331,12 +305,7 @@ pub fn ink_and_edge(map: Picture, label: own_figures.Label) -> (Int, Int) {
 
 test "on a ceiling that's full of lights, the saved map has a figure's name in light ink on dark" {
   set_time_limit(120s)
-  var larvae = Colony()
-  for perch in space.all_spots {
-    expect larvae.settle(Lineage { family: 0 }, perch, hunger: 100)
-  }
-
-  var kept = Cave(1, Rock(), larvae, [])
+  var kept = bare_cave(space.all_spots.map(perch => Larva { perch, hunger: 100 }))
   kept.add_figure("The Crown", crown())
   tab = open_saved(text_of_save(kept))
   tab.click("Star map")
@@ -369,9 +338,9 @@ test "an automatic name gives way to a line across it, on the screen and on the 
   set_time_limit(120s)
   var kept = crowned()
   at = label_of_candle(kept)
-  tab = keeper.open_map(kept)
+  tab = open_map(kept)
   expect shows_name_at(tab, at) == (true, true)
-  kept.add_figure("The Rule", atlas.perches([(1, 0), (12, 3), (13, 3)]))
+  kept.add_figure("The Rule", perches([(1, 0), (12, 3), (13, 3)]))
   tab.store(:local, "glowworm-ceiling", text_of_save(kept))
   expect shows_name_at(tab, at) == (false, false)
   expect shows_name_at(tab, label_of_candle(kept)) == (true, true)
@@ -387,7 +356,7 @@ test "the currents show shelter and midges on the star map too, but not on its s
   stones = [Stone { shape: :cairn, x: 900, row: 6 }, Stone { shape: :slab, x: 3500, row: 3 }]
   tab = open_saved(text_of_save(Cave(1, Rock(stones: stones), Colony(), [])))
   tab.click("Star map")
-  [lee, pool, open] = atlas.perches([(11, 6), (30, 3), (44, 9)]) else panic("there are three")
+  [lee, pool, open] = perches([(11, 6), (30, 3), (44, 9)]) else panic("there are three")
   (plain, lee_before, open_before) =
     (saved_map(tab), color_at(tab, on_chart(lee)), color_at(tab, on_chart(open)))
   tab.click("Currents")

@@ -1,6 +1,6 @@
 import test_tabs { BrowserTab, css }
+import ./helpers/caves { crowned }
 import ./keeper { open_laptop, open_paused, text_of, text_of_save }
-import ./rules/figures { crowned }
 
 with test_tabs
 

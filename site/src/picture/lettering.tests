@@ -1,5 +1,6 @@
 import random
-import ../rules/atlas { perches }
+import ../helpers/caves { crown, perches }
+import ../rules/atlas
 import ../rules/founding
 
 fn automatic_beside(name: atlas.Name, picks: List<Spot>) -> List<Figure> {
@@ -14,8 +15,8 @@ fn automatic_beside(name: atlas.Name, picks: List<Spot>) -> List<Figure> {
 }
 
 test "an automatic figure gives up its name to the keeper's, whatever the case" {
-  before = automatic_beside("The Crown", atlas.crown())
-  after = automatic_beside(atlas.Name(each("The Candle", "the CANDLE")), atlas.crown())
+  before = automatic_beside("The Crown", crown())
+  after = automatic_beside(atlas.Name(each("The Candle", "the CANDLE")), crown())
   expect before.any(it => it.name == "The Candle") and not after.any(it => it.name == "The Candle")
   expect after.map(it => it.lines) == before.map(it => it.lines)
   expect Set.of(after.map(it => it.name)).size == after.size
@@ -28,7 +29,7 @@ fn reaches(figures: [Figure], stars: [Spot]) -> Bool {
 
 test "no automatic line ends on one of the keeper's stars" {
   stars = perches([(19, 7), (21, 8), (23, 7), (25, 8), (27, 7)])
-  expect reaches(automatic_beside("The Crown", atlas.crown()), stars)
+  expect reaches(automatic_beside("The Crown", crown()), stars)
   expect not reaches(automatic_beside("The Weir", stars), stars)
 }
 
@@ -52,7 +53,7 @@ test "on night 61, no automatic name lies across any of eight figures, and all e
   set_time_limit(3m)
   var kept = founding.found(1)
   for first in perches([(2, 0), (2, 3), (2, 7), (2, 10), (14, 0), (14, 3), (14, 7), (14, 10)]) {
-    picks = atlas.crown().filter_map(star => star.shifted(first.lane - 38, first.row))
+    picks = crown().filter_map(star => star.shifted(first.lane - 38, first.row))
     kept.add_figure("The Winding Way of {first.lane} {first.row}", picks)
   }
 

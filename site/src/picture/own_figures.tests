@@ -1,4 +1,5 @@
-import ../rules/atlas { Name, crown }
+import ../helpers/caves { crown }
+import ../rules/atlas { Name }
 
 test "a name stands close to its figure, and covers no light if there's room" {
   lit = space.all_spots.filter(spot => spot.row == 0)

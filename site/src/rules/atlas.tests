@@ -1,16 +1,5 @@
+import ../helpers/caves { crown, perches, row_of }
 import ./rock { Formation }
-import ./space { Row }
-
-pub fn perches(places: [(Int, Int)]) -> List<Spot> {
-  places.map(((lane, row)) => Spot { lane, row })
-}
-
-pub fn crown() -> List<Spot> { perches([(38, 0), (40, 1), (42, 0), (44, 1), (46, 0)]) }
-
-// Perches side by side, from the left wall.
-pub fn row_of(stars: Size, row: Row) -> List<Spot> {
-  List.filled_by(stars, lane => Spot { lane, row })
-}
 
 fn one_stalactite() -> Rock {
   Rock(formations: [Formation { lane: 18, row: 5, grown: 0, drip: 10 }])

@@ -1,3 +1,4 @@
+import ../helpers/caves { Larva, fishing_colony_of }
 import ./midges { Position }
 import ./rock { Formation, Stone }
 
@@ -5,12 +6,7 @@ const in_the_lee = Spot { lane: 26, row: 5 }
 const in_the_open = Spot { lane: 5, row: 9 }
 
 fn small_cave(seed: u32 = 1) -> Cave {
-  var larvae = Colony()
-  for perch in [in_the_lee, in_the_open] {
-    expect larvae.settle(Lineage { family: 0 }, perch, hunger: 100)
-  }
-
-  for _ in 0..400 { larvae.tend_threads() }
+  larvae = fishing_colony_of([in_the_lee, in_the_open].map(perch => Larva { perch, hunger: 100 }))
   layout = Rock(formations: [Formation { lane: 24, row: 5, grown: 1990, drip: 10 }], stones: [
     Stone { shape: :cairn, x: 4400, row: 0 },
   ])
@@ -86,14 +82,8 @@ test "a night without a meal adds 30 to a larva's hunger" {
 
 // Starving larvae on every other perch, with their threads right out, one tick before a dawn.
 fn crowd_before_dawn(seed: u32, hungry_nights: Size) -> Cave {
-  var crowd = Colony()
-  for perch in space.all_spots {
-    if perch.lane % 2 == 0 {
-      expect crowd.settle(Lineage { family: 0 }, perch, hunger: 100)
-    }
-  }
-
-  for _ in 0..400 { crowd.tend_threads() }
+  perches = space.all_spots.filter(perch => perch.lane % 2 == 0)
+  var crowd = fishing_colony_of(perches.map(perch => Larva { perch, hunger: 100 }))
   for _ in 0..hungry_nights { crowd.end_night() }
   Cave(seed, Rock(), crowd, [], ticks: ticks_per_night - 1)
 }

@@ -1,13 +1,14 @@
+import ../helpers/caves { Larva, fishing_colony_of }
+
 const first = Spot { lane: 1, row: 1 }
 const second = Spot { lane: 2, row: 1 }
 const free = Spot { lane: 3, row: 1 }
 
 fn two_larvae() -> Colony {
-  var colony = Colony()
-  expect colony.settle(Lineage { family: 7 }, first, hunger: 100)
-  expect colony.settle(Lineage { family: 8 }, second, hunger: 40)
-  for _ in 0..400 { colony.tend_threads() }
-  colony
+  fishing_colony_of([
+    Larva { perch: first, hunger: 100, family: 7 },
+    Larva { perch: second, hunger: 40, family: 8 },
+  ])
 }
 
 expect two_larvae().glow_percent() == 73

@@ -1,3 +1,4 @@
+import ../helpers/caves { Larva, colony_of }
 import ./rock { Stone }
 
 const home = Spot { lane: 12, row: 5 }
@@ -6,8 +7,7 @@ const home = Spot { lane: 12, row: 5 }
 data Scene { larvae: Colony, jar: List<Lineage> = [] }
 
 fn Scene.new(hunger: glowworm.Hunger, meals: Int = 0) -> Scene {
-  var larvae = Colony()
-  expect larvae.settle(Lineage { family: 4 }, home, hunger: 0)
+  var larvae = colony_of([Larva { perch: home, hunger: 0, family: 4 }])
   larvae.tend_threads()
   for _ in 0..meals { expect larvae.offer_midge(home, 0) }
   for _ in 0..hunger { larvae.get_hungrier() }

@@ -2,10 +2,9 @@
 import crc
 import json
 import random
+import ../helpers/caves { Larva, colony_of, crown, crowned, perches, row_of }
 import ../names
-import ./atlas { crown, perches, row_of }
 import ./cave { Cave }
-import ./colony { Colony }
 import ./founding
 import ./glowworm { Lineage }
 import ./rock { Rock }
@@ -14,12 +13,6 @@ import ./space { Spot }
 fn pass_nights(edit kept: Cave, nights: Int) {
   until = kept.night() + nights
   while kept.night() < until { _ = kept.advance() }
-}
-
-pub fn crowned() -> Cave {
-  var kept = founding.found(1)
-  kept.add_figure("The Crown", crown())
-  kept
 }
 
 // The first figure's lit stars, run and best run.
@@ -84,11 +77,7 @@ test "the oldest tended figure is served first, in the order of its picks, and t
   untended = perches([(1, 0), (2, 0), (3, 0)])
   older = perches([(30, 8), (20, 8), (10, 8), (30, 8)])
   newer = perches([(1, 4), (9, 4), (5, 4)])
-  var larvae = Colony()
-  for star in [untended[0], untended[1], older[1], newer[0]] {
-    expect larvae.settle(Lineage { family: 0 }, star)
-  }
-
+  larvae = colony_of([untended[0], untended[1], older[1], newer[0]].map(perch => Larva { perch }))
   var kept = Cave(1, Rock(), larvae, [1, 2, 3].map(family => Lineage { family }), ticks: 239)
   for (name, picks) in [("C", untended), ("B", older), ("A", newer)] {
     kept.add_figure(name, picks)

@@ -1,18 +1,9 @@
-import ./atlas
+import ../helpers/caves { keep, perches }
 import ./founding
 import ./midges { Position }
 import ./space { Spot }
 
 const here = Spot { lane: 0, row: 0 }
-
-fn keep(edit kept: Cave, nights: Int, take book: Journal = Journal {}) -> Journal {
-  for _ in 0..nights * weather.ticks_per_night {
-    happenings = kept.advance()
-    _ = book.record(kept, happenings)
-  }
-
-  book
-}
 
 test "each kind of happening is counted under its own name, and is news only once" {
   kept = founding.found(1)
@@ -32,7 +23,7 @@ test "every sighting can be made, and three of them only with the keeper's help"
   set_time_limit(5m)
   var untouched = founding.found(1), tended = founding.found(1)
   for index, x in [2900, 4500, 3950, 2250, 3420] { expect tended.move_stone(index, x, 6) }
-  tended.add_figure("The Weir", atlas.perches([(24, 6), (26, 6), (28, 6), (30, 6), (32, 6)]))
+  tended.add_figure("The Weir", perches([(24, 6), (26, 6), (28, 6), (30, 6), (32, 6)]))
   (idle, diligent) = (keep(edit untouched, 100), keep(edit tended, 100))
   expect Sighting.all.filter(it => idle.night_of(it) is none)
     == [:rich_water, :galaxy, :fixed_stars]
@@ -44,7 +35,7 @@ test "a figure that the stones keep whole is a fixed constellation after 30 nigh
   set_time_limit(120s)
   var kept = founding.found(1)
   for index, row in [7, 8, 6] { expect kept.move_stone(index, 3000, row) }
-  stars = atlas.perches([(19, 7), (21, 8), (23, 7), (25, 8), (27, 7)])
+  stars = perches([(19, 7), (21, 8), (23, 7), (25, 8), (27, 7)])
   count = each(4, 5)
   kept.add_figure("The Weir", stars[..count] + [stars[0]])
   bare = stars.filter(star => not kept.colony.is_taken(star))
@@ -66,7 +57,7 @@ test "however old the cave is when its journal is lost, a keeper can still make 
   for index, row in [0, 1, 3, 8, 10] { expect kept.move_stone(index, 0, row) }
   lean = keep(edit kept, 25)
   for index, x in [2900, 4500, 3950, 2250, 3420] { expect kept.move_stone(index, x, 6) }
-  kept.add_figure("The Weir", atlas.perches([(24, 6), (26, 6), (28, 6), (30, 6), (32, 6)]))
+  kept.add_figure("The Weir", perches([(24, 6), (26, 6), (28, 6), (30, 6), (32, 6)]))
   kept.set_tended(0, true)
   fresh = keep(edit kept, 70, book: lean)
   expect Sighting.all.filter(it => fresh.night_of(it) is none) == []

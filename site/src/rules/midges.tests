@@ -1,18 +1,9 @@
-import ./glowworm { Hunger, Lineage }
+import ../helpers/caves { Larva, fishing_colony_of }
+import ./glowworm { Hunger }
 import ./rock { Rock, Stone }
 
 const perch = Spot { lane: 21, row: 5 }
 const neighbor = Spot { lane: 22, row: 5 }
-
-fn fishing(larvae: [(Spot, Hunger)]) -> Colony {
-  var fishers = Colony()
-  for (spot, hunger) in larvae {
-    expect fishers.settle(Lineage { family: 0 }, spot, hunger: hunger)
-  }
-
-  for _ in 0..400 { fishers.tend_threads() }
-  fishers
-}
 
 // The pool behind this slab is under the two perches.
 fn pool() -> Currents {
@@ -25,7 +16,7 @@ fn midge_at(x: F64, y: F64) -> Midge {
 
 fn caught_of_300(hunger: Hunger) -> Int {
   currents = pool()
-  alone = fishing([(perch, hunger)])
+  alone = fishing_colony_of([Larva { perch, hunger }])
   var rng = random.new(1), caught = 0
   for _ in 0..300 {
     var midge = Midge.hatch(currents, alone, edit rng), larva = copy alone
@@ -40,7 +31,8 @@ fn caught_of_300(hunger: Hunger) -> Int {
 }
 
 test "a midge on the line between two snares feeds one larva, once" {
-  var pair = fishing([(perch, 100), (neighbor, 100)])
+  var pair =
+    fishing_colony_of([Larva { perch, hunger: 100 }, Larva { perch: neighbor, hunger: 100 }])
   var swarm: List<Midge> = [midge_at(2200.0, 500.0), midge_at(2200.0, 1200.0)]
   expect feed(edit pair, edit swarm) == [midge_at(2200.0, 500.0)]
   expect feed(edit pair, edit swarm) == []
@@ -54,7 +46,7 @@ test "long threads catch more" {
 }
 
 test "most midges go for the brighter of two lights" {
-  pair = fishing([(perch, 20), (neighbor, 90)])
+  pair = fishing_colony_of([Larva { perch, hunger: 20 }, Larva { perch: neighbor, hunger: 90 }])
   currents = pool()
   var rng = random.new(2)
   lures = List.filled_by(200, _ => Midge.hatch(currents, pair, edit rng).lure)

@@ -1,4 +1,5 @@
-import ./atlas { Figure, row_of }
+import ../helpers/caves { row_of }
+import ./atlas { Figure }
 
 // This has every part that a save can have.
 const sample = `{"cave":{"seed":1,"ticks":1199,`
