@@ -1,5 +1,6 @@
 import test_tabs { css, wait }
-import ./keeper { open_laptop, open_paused, run_until_night, text_of, text_of_save }
+import ./helpers/keeper { open_laptop, open_paused, run_until_night, text_of }
+import ./helpers/saved_texts { text_of_save }
 import ./rules/cave { Cave }
 import ./rules/colony { Colony }
 import ./rules/founding

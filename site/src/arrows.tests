@@ -1,5 +1,6 @@
 import test_tabs { BrowserTab, css }
-import ./keeper { open_paused, text_of }
+import ./helpers/keeper { open_paused, text_of }
+import ./helpers/paint { color_at }
 import ./picture/perspective { Point, on_ceiling, on_chart }
 
 with test_tabs
@@ -102,5 +103,5 @@ test "an arrow moves the chosen perch alone or with Shift, but not with Alt, Ctr
     on_ceiling(middle_perch) + Point { x: 17.0 * perspective.scale_at(middle_perch.z()), y: 0.0 }
   }
 
-  expect_only_our_arrows_to_move(tab, () => keeper.color_at(tab, on_ring))
+  expect_only_our_arrows_to_move(tab, () => color_at(tab, on_ring))
 }

@@ -1,14 +1,15 @@
 import test_tabs { BrowserTab, css }
-import ./helpers/caves { corner, crowned }
-import ./keeper {
-  click_perch, drag_through, leftward, open_paused, open_phone, open_saved, pixel_of, point_at,
-  point_at_pixel, swipe_to_far_end, tap_at, text_of, text_of_save,
-}
 import ./captions
+import ./helpers/caves { corner, crowned }
+import ./helpers/keeper {
+  click_at, click_on_map, click_perch, drag_through, leftward, open_paused, open_phone, open_saved,
+  pixel_of, point_at, point_at_pixel, press_move, stored_save, stored_text, swipe_to_far_end,
+  tap_at, text_of,
+}
+import ./helpers/saved_texts { old_save, text_of_save }
 import ./picture/perspective { Point, on_ceiling, on_chart }
 import ./rules/cave { Cave }
 import ./rules/founding
-import ./moving
 
 with test_tabs
 
@@ -24,9 +25,7 @@ test "a click settles one larva from the jar, and a second click there settles n
 
 test "a click on the back wall settles nothing" {
   tab = open_paused()
-  point_at(tab, Point { x: 1000.0, y: 450.0 })
-  tab.pointer_down()
-  tab.pointer_up()
+  click_at(tab, Point { x: 1000.0, y: 450.0 })
   expect text_of(tab, "#jar b") == "12"
   expect text_of(tab, "#caption h2") == captions.invitation.title
 }
@@ -52,9 +51,7 @@ test "a finger's first tap on a bare perch shows its caption, and only a second 
   expect text_of(tab, "#jar b") == "11"
 
   // A mouse on the same device takes one click.
-  point_at(tab, third)
-  tab.pointer_down()
-  tab.pointer_up()
+  click_at(tab, third)
   expect text_of(tab, "#jar b") == "10"
 }
 
@@ -65,7 +62,7 @@ fn open_new_cave(width: Int = 1440) -> BrowserTab {
 }
 
 fn is_settled(tab: BrowserTab, perch: Spot) -> Bool {
-  Cave.restore(keeper.stored_save(tab).cave else return false).colony.is_taken(perch)
+  Cave.restore(stored_save(tab).cave else return false).colony.is_taken(perch)
 }
 
 test "a mouse's drag along the cave settles nothing, even if it comes back, but a slip is a click" {
@@ -96,7 +93,7 @@ type Errand = settle_in_cave | settle_on_map | pick | put_down
 
 // The saved cave, and the picks of any drawing.
 fn work_so_far(tab: BrowserTab) -> (Text?, Text) {
-  (tab.stored(:local, "glowworm-ceiling"), text_of(tab, ".map-bar [role=status]"))
+  (stored_text(tab), text_of(tab, ".map-bar [role=status]"))
 }
 
 fn offsets(pairs: [(Int, Int)]) -> List<Point> {
@@ -109,7 +106,7 @@ test "whatever a click is for, it's one just when the mouse stays within 8 pixel
   errand = Errand.all[each(0..Errand.all.size)]
   if errand != :settle_in_cave { tab.click("Star map") }
   if errand == :pick { tab.click("Draw a figure") }
-  if errand == :put_down { moving.press_move(tab) }
+  if errand == :put_down { press_move(tab) }
   bare = Spot { lane: 34, row: 0 }
   at = pixel_of(tab, if errand == :settle_in_cave { on_ceiling(bare) } else { on_chart(bare) })
   start = Point { x: at.x.round(), y: at.y.round() }
@@ -157,7 +154,7 @@ test "a perch that's hidden by rock can be settled by the keys, or on the star m
     for key in List.filled(22, "left") + ["down", "enter"] { tab.press(key) }
   } else {
     tab.click("Star map")
-    keeper.click_on_map(tab, [hidden])
+    click_on_map(tab, [hidden])
   }
 
   expect is_settled(tab, hidden)
@@ -165,7 +162,7 @@ test "a perch that's hidden by rock can be settled by the keys, or on the star m
 
 test "in an old cave, a column answers halfway down, and a light still answers for itself" {
   set_time_limit(5m)
-  tab = open_saved(keeper.old_save())
+  tab = open_saved(old_save())
   tab.resize(1440, 900)
   column = Spot { lane: 18, row: 5 }
   point_at(tab, perspective.project(column.x(), 1000.0, column.z()))

@@ -1,22 +1,21 @@
 import test_tabs { BrowserTab, css }
 import ./helpers/caves { crown, crowned, perches, row_of }
-import ./keeper {
-  click_on_map, draw, finish_as, open_map, open_phone, stored_save, swipe_to_far_end, tap_at,
-  text_of, text_of_save,
+import ./helpers/keeper {
+  click_on_map, draw, finish_as, kept_figures, open_laptop, open_map, open_paused, open_phone,
+  open_saved, point_at, refusal, swipe_to_far_end, tap_at, text_of,
 }
+import ./helpers/paint { ink_and_edge, is_ringed, is_rose, saved_map, shows_pick }
+import ./helpers/png { Picture }
+import ./helpers/saved_texts { text_of_save }
 import ./picture/own_figures
 import ./picture/perspective { Point, on_chart }
-import ./png { Picture }
 import ./rules/atlas { Figure }
 import ./rules/founding
 import ./rules/space { Spot }
-import ./stage { ink_and_edge, is_ringed, is_rose, saved_map }
 
 with test_tabs
 
 fn progress(tab: BrowserTab) -> Text { text_of(tab, "#caption p").cut_text(" so far.").0 }
-pub fn refusal(tab: BrowserTab) -> Text { text_of(tab, ".map-bar [role=alert]") }
-pub fn kept_figures(tab: BrowserTab) -> List<Figure> { stored_save(tab).atlas.figures }
 
 test "a figure is drawn with the pointer and saved at once, and picking settles nothing" {
   set_time_limit(120s)
@@ -48,10 +47,6 @@ test "picks are taken back last first, and a double click is one pick" {
     tab.click("Take back")
     expect progress(tab) == left
   }
-}
-
-pub fn shows_pick(tab: BrowserTab, pick: Spot) -> Bool {
-  is_rose(tab, on_chart(pick) + Point { x: 0.0, y: 9.0 })
 }
 
 test "Cancel, Escape, leaving the map and beginning again each drop the drawing" {
@@ -105,7 +100,7 @@ fn has_ring(map: Picture, star: Spot) -> Bool {
 test "the keys alone draw a triangle, which is on the saved map with its name and its rings" {
   set_time_limit(3m)
   fresh = founding.found(1)
-  tab = keeper.open_saved(text_of_save(fresh))
+  tab = open_saved(text_of_save(fresh))
   tab.press("m")
   while not tab.is_focused("Draw a figure") { tab.press("tab") }
   for key in ["enter", "left"] { tab.press(key) }
@@ -162,7 +157,7 @@ test "each refusal says why, and keeps the picks" {
 
   finish_as(tab, "Te Wētā <b>")
   expect kept_figures(tab)[1..] == [Figure { name: "Te Wētā <b>", picks: stars[..12] + stars[..1] }]
-  keeper.point_at(tab, on_chart(stars[0]))
+  point_at(tab, on_chart(stars[0]))
   expect text_of(tab, "#caption p").starts_with("A gap in Te Wētā <b>.")
 }
 
@@ -180,7 +175,7 @@ test "another tab's new figure shows here, and a drawing that shares its star ca
   tab = open_map(founding.found(1))
   tab.click("Draw a figure")
   click_on_map(tab, row_of(3, 7) + crown()[..1])
-  other = keeper.open_paused()
+  other = open_paused()
   other.click("Star map")
   draw(other, "The Crown", crown())
   expect is_ringed(tab, on_chart(crown()[4]))
@@ -216,14 +211,14 @@ test "on a phone, a tap picks a star and a swipe picks nothing, and then settlin
 
 test "pointing at a perch that can't be picked says why in the caption, and refuses nothing" {
   set_time_limit(120s)
-  tab = keeper.open_laptop(text_of_save(crowned()))
+  tab = open_laptop(text_of_save(crowned()))
   for button in ["Star map", "Draw a figure"] { tab.click(button) }
   click_on_map(tab, perches([(10, 4), (12, 3)]))
   for (lane, row, title, advice) in [
     (18, 5, "A stalactite, 14 cm from its stalagmite", "A star can't be on rock."),
     (40, 1, "An open perch with few midges", "A star of The Crown can't be in another figure."),
   ] {
-    keeper.point_at(tab, on_chart(Spot { lane, row }))
+    point_at(tab, on_chart(Spot { lane, row }))
     expect text_of(tab, "#caption h2") == title
     expect text_of(tab, "#caption p") == "2 stars and 1 line so far. {advice}"
     expect refusal(tab) == ""

@@ -2,9 +2,8 @@
 // itself.
 import test_tabs { BrowserTab, css }
 import ./helpers/caves { crowned, perches }
-import ./drawing { refusal }
-import ./keeper { click_on_map, open_laptop, text_of, text_of_save }
-import ./moving { press_move }
+import ./helpers/keeper { click_on_map, open_laptop, press_move, refusal, stored_text, text_of }
+import ./helpers/saved_texts { text_of_save }
 
 with test_tabs
 
@@ -34,7 +33,7 @@ test "the ceiling's label tells a screen reader what Enter will do" {
 test "a refusal goes with the drawing or the move that it's about" {
   set_time_limit(120s)
   tab = open_crowned_map()
-  before = tab.stored(:local, "glowworm-ceiling")
+  before = stored_text(tab)
   tab.click("Draw a figure")
   click_on_map(tab, perches([(18, 5)]))
   expect refusal(tab) == "A star can't be on rock."
@@ -51,5 +50,5 @@ test "a refusal goes with the drawing or the move that it's about" {
   tab.click("Draw a figure")
   expect refusal(tab) == ""
     and text_of(tab, "#caption p").starts_with("0 stars and 0 lines so far.")
-  expect tab.stored(:local, "glowworm-ceiling") == before
+  expect stored_text(tab) == before
 }

@@ -1,23 +1,13 @@
 import test_tabs { BrowserTab, css }
 import ./helpers/caves { crown, crown_and_oar, crowned }
-import ./keeper {
-  click_on_map, draw, open_map, run_until_night, stored_save, text_of, text_of_save,
+import ./helpers/keeper {
+  click_on_map, draw, lights_and_jar, listed, look_at_list, open_map, run_until_night, store,
+  stored_save,
 }
+import ./helpers/saved_texts { text_of_save }
 import ./rules/founding
 
 with test_tabs
-
-// Each figure's name, lit stars, run and best run.
-fn listed(tab: BrowserTab) -> Text { text_of(tab, "tbody tr:has(input) > :nth-child(-n+4)") }
-
-pub fn look_at_list(tab: BrowserTab) -> Text {
-  tab.click("My figures")
-  rows = listed(tab)
-  tab.click("Close")
-  rows
-}
-
-pub fn lights_and_jar(tab: BrowserTab) -> Text { text_of(tab, "#lights, #jar b") }
 
 test "the list follows a figure's stars and runs, and erases it once the keeper is sure" {
   set_time_limit(3m)
@@ -75,7 +65,7 @@ test "if another tab erases a figure while this one is asking, no other figure i
   verb = each("Erase", "Rename")
   for button in ["My figures", "{verb} The Crown"] { tab.click(button) }
   kept.erase_figure(0)
-  tab.store(:local, "glowworm-ceiling", text_of_save(kept))
+  store(tab, text_of_save(kept))
   tab.click("{verb} it")
   expect listed(tab) == "The Oar | 0 of 3 lit | 0 | 0"
 }

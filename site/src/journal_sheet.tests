@@ -1,10 +1,9 @@
-import json
 import test_tabs { BrowserTab, css }
 import ./helpers/caves { Larva, colony_of }
-import ./keeper { open_paused, open_saved, run_until_night, text_of }
+import ./helpers/keeper { open_laptop, open_paused, open_saved, run_until_night, text_of }
+import ./helpers/saved_texts { old_save, text_of_save }
 import ./rules/cave { Cave }
 import ./rules/rock { Rock }
-import ./rules/saves { Saved }
 import ./rules/space { Spot }
 
 with test_tabs
@@ -23,10 +22,8 @@ fn open_small_cave() -> BrowserTab {
     Night { number: 3, weather: :gale, lights: 2, glow: 60, tally },
   ]
 
-  open_saved(json.encode(Saved {
-    cave: Cave(1, Rock(), pair, [], ticks: 1100).snapshot(),
-    journal: journal.Journal { nights, seen: [journal.FirstSeen { sighting: :gnat, night: 3 }] },
-  }))
+  book = journal.Journal { nights, seen: [journal.FirstSeen { sighting: :gnat, night: 3 }] }
+  open_saved(text_of_save(Cave(1, Rock(), pair, [], ticks: 1100), book: book))
 }
 
 test "the figures, the trends and the table show what's in the cave and its journal" {
@@ -69,7 +66,7 @@ test "a cave is only left once the keeper is sure, and then it stays left" {
 
 test "a journal that's lost after every column has joined sees a column at the next dawn" {
   set_time_limit(5m)
-  tab = open_saved(keeper.old_save().replace(`"tangle"`, `"tangel"`))
+  tab = open_saved(old_save().replace(`"tangle"`, `"tangel"`))
   expect tab.has_text(css(".toast"), "Only the journal was lost.")
   run_until_night(tab, 80)
   tab.click("Journal")
@@ -79,7 +76,7 @@ test "a journal that's lost after every column has joined sees a column at the n
 
 test "in an old cave, the table has the last ten nights, and the trends have them all" {
   set_time_limit(5m)
-  tab = keeper.open_laptop(keeper.old_save())
+  tab = open_laptop(old_save())
   tab.click("Journal")
   expect tab.texts(css("tbody tr > :first-child")) == List.filled_by(10, i => "{78 - i}")
   expect text_of(tab, "tbody tr:first-child > *") == "78 | Gentle draft | 157 | 6 | 7 | 10 | 1"

@@ -1,20 +1,8 @@
 import test_tabs { BrowserTab, css }
-import ./keeper { open_paused, open_phone, swipe_to_far_end }
+import ./helpers/keeper { expect_buttons_in_reach, open_paused, open_phone, swipe_to_far_end }
 import ./rules/founding
 
 with test_tabs
-
-// The chart's lowest corners are 737 of the picture's 800 units down.
-pub fn expect_buttons_in_reach(tab: BrowserTab, width: Int, height: Int) {
-  picture = tab.bounding_box(css("#cave"))
-  for control in tab.bounding_boxes(css(".map-bar :is(button, input)")) {
-    expect control.y >= picture.y + picture.height * 737.0 / 800.0
-    expect 0.0 <= control.x and control.x + control.width <= F64(width)
-  }
-
-  expect not tab.overflows_horizontally(css("html"))
-  expect tab.bounding_box(css("main")).height == F64(height)
-}
 
 test "on a phone, the map hints at a swipe, and its buttons stay in reach after one" {
   set_time_limit(120s)

@@ -1,12 +1,14 @@
 import random
 import test_tabs { BrowserTab, css, wait }
 import ./helpers/caves { crown, crown_and_oar, crowned, perches }
-import ./drawing { kept_figures, refusal, shows_pick }
-import ./figures_sheet { lights_and_jar, look_at_list }
-import ./keeper {
-  click_on_map, open_map, open_phone, point_at, run_until_night, swipe_to_far_end, tap_at, text_of,
+import ./helpers/keeper {
+  click_on_map, click_perch, drag_through, draw, expect_buttons_in_reach, kept_figures, leftward,
+  lights_and_jar, look_at_list, open_laptop, open_map, open_paused, open_phone, pixel_of, point_at,
+  point_at_pixel, press_move, refusal, run_until_night, stored_text, swipe_to_far_end, tap_at,
+  text_of,
 }
-import ./map_bar { expect_buttons_in_reach }
+import ./helpers/paint { is_ringed, is_rose, saved_map, shows_pick }
+import ./helpers/saved_texts { text_of_save }
 import ./picture/perspective { Point, on_ceiling, on_chart }
 import ./rules/atlas { Figure, lines_of }
 import ./rules/cave { Cave }
@@ -14,17 +16,12 @@ import ./rules/colony { Colony }
 import ./rules/founding
 import ./rules/rock { Rock }
 import ./rules/space { Spot }
-import ./stage { is_ringed, is_rose, saved_map }
 
 with test_tabs
 
 const weir = Spot { lane: 19, row: 7 }
 
 fn crown_at_weir() -> List<Spot> { perches([(19, 7), (21, 8), (23, 7), (25, 8), (27, 7)]) }
-
-pub fn press_move(tab: BrowserTab, figure: Str = "The Crown") {
-  for button in ["My figures", "Move {figure}"] { tab.click(button) }
-}
 
 fn move_crown(tab: BrowserTab, lane: Int, row: Int) {
   press_move(tab)
@@ -39,8 +36,6 @@ fn is_outlined_at_weir(tab: BrowserTab) -> Bool {
   expect rings == 0 or rings == 3
   rings == 3
 }
-
-fn stored_text(tab: BrowserTab) -> Text? { tab.stored(:local, "glowworm-ceiling") }
 
 fn caption_of(tab: BrowserTab, perch: Spot) -> Text {
   point_at(tab, on_chart(perch))
@@ -150,7 +145,7 @@ test "Cancel, Escape, leaving the map, beginning again and another tab's save ea
     "escape" => tab.press("escape")
     "leave" => for sight in ["Cave", "Star map"] { tab.click(sight) }
     "begin again" => for button in ["Journal", "Begin a new cave", "Leave it"] { tab.click(button) }
-    else => keeper.click_perch(keeper.open_paused(), crown()[0])
+    else => click_perch(open_paused(), crown()[0])
   }
 
   expect not is_choosing(tab) and tab.is_visible("My figures")
@@ -199,7 +194,7 @@ test "if another tab erases the figure that's being moved, it goes from this one
   tab = open_map(crowned())
   press_move(tab)
   point_at(tab, on_chart(weir))
-  other = keeper.open_paused()
+  other = open_paused()
   for button in ["Star map", "My figures", "Erase The Crown", "Erase it"] { other.click(button) }
   expect not is_choosing(tab) and not is_outlined_at_weir(tab) and look_at_list(tab) == ""
   expect not crown().any(star => is_ringed(tab, on_chart(star)) or shows_pick(tab, star))
@@ -257,20 +252,20 @@ test "a mouse's drag puts no figure down, and picks no star" {
   run_until_night(tab, 3)
   tab.resize(720, 900)
   press_move(tab)
-  keeper.drag_through(tab, keeper.leftward)
+  drag_through(tab, leftward)
   expect is_choosing(tab) and kept_figures(tab)[0].picks == crown()
   tab.click("Cancel")
   expect look_at_list(tab) == "The Crown | 5 of 5 lit | 2 | 2"
 
   tab.click("Draw a figure")
-  keeper.drag_through(tab, keeper.leftward)
+  drag_through(tab, leftward)
   expect text_of(tab, "#caption p").starts_with("0 stars and 0 lines so far.")
 }
 
 fn open_with_tent() -> BrowserTab {
   tab = open_map(founding.found(1))
   tab.resize(1440, 900)
-  keeper.draw(tab, "The Tent", perches([(3, 7), (4, 8), (5, 7)]))
+  draw(tab, "The Tent", perches([(3, 7), (4, 8), (5, 7)]))
   tab
 }
 
@@ -280,7 +275,7 @@ test "the arrows step from the figure, wherever the mouse is, and a click goes w
   tab.click("My figures")
   move = tab.bounding_box("Move The Tent")
   tab.click("Move The Tent")
-  keeper.point_at_pixel(tab, move.x + move.width / 2.0 + 1.0, move.y + move.height / 2.0)
+  point_at_pixel(tab, move.x + move.width / 2.0 + 1.0, move.y + move.height / 2.0)
   for key in ["left", "enter"] { tab.press(key) }
   expect kept_figures(tab)[0].picks[0] == Spot { lane: 2, row: 7 }
 
@@ -303,10 +298,10 @@ type Gesture = point | drag | tap | leave
 
 // Returns the perch that the pointer is left on, if any.
 fn make(tab: BrowserTab, gesture: Gesture, perch: Spot) -> Spot? {
-  pixel = keeper.pixel_of(tab, on_chart(perch))
+  pixel = pixel_of(tab, on_chart(perch))
   match gesture {
     :point => point_at(tab, on_chart(perch))
-    :drag => keeper.drag_through(tab, [pixel + Point { x: 40.0, y: 0.0 }, pixel])
+    :drag => drag_through(tab, [pixel + Point { x: 40.0, y: 0.0 }, pixel])
     :tap => tap_at(tab, on_chart(perch))
     :leave => {
       point_at(tab, on_chart(perch))
@@ -351,7 +346,7 @@ test "however the arrows and the pointer take turns, the arrows go their own way
 
 test "neither Backspace nor a refused click loses the arrows' place" {
   set_time_limit(120s)
-  tab = keeper.open_laptop(keeper.text_of_save(crowned()))
+  tab = open_laptop(text_of_save(crowned()))
   tab.click("Star map")
   press_move(tab)
   is_refused = each(false, true)

@@ -2,13 +2,16 @@
 // point if the picture is different there without it.
 import test_tabs { BrowserTab, TestColor, css }
 import ./helpers/caves { Larva, colony_of, perches }
-import ./keeper { color_at, drag_through, open_saved, pixel_of, point_at, text_of, text_of_save }
+import ./helpers/keeper {
+  drag_through, open_saved, pixel_of, point_at, store, stored_text, tap_at, text_of,
+}
+import ./helpers/paint { color_at, is_ringed }
+import ./helpers/saved_texts { text_of_save }
 import ./picture/perspective { Point, on_ceiling }
 import ./rules/cave { Cave }
 import ./rules/glowworm { Lineage }
 import ./rules/rock { Formation, Rock, Stone }
 import ./rules/space { Spot }
-import ./stage
 
 with test_tabs
 
@@ -26,7 +29,7 @@ fn cave_of(formations: List<Formation>, stones: List<Stone> = [], lit: Spot? = n
   Cave(1, rock, larvae, List.filled(12, Lineage { family: 0 }))
 }
 
-fn show(tab: BrowserTab, kept: Cave) { tab.store(:local, "glowworm-ceiling", text_of_save(kept)) }
+fn show(tab: BrowserTab, kept: Cave) { store(tab, text_of_save(kept)) }
 
 fn colors_of(tab: BrowserTab, kept: Cave, points: [Point]) -> List<TestColor> {
   tab.hover("Pause")
@@ -87,20 +90,20 @@ test "whichever rock or stone can be seen at a point answers there, and no other
 test "rock in front of a stone, or beside it, takes a click, a tap or a drag and nothing changes" {
   set_time_limit(120s)
   tab = open_saved(text_of_save(cave_of([far, near], stones: [cairn])))
-  before = tab.stored(:local, "glowworm-ceiling")
+  before = stored_text(tab)
   (at, title) =
     each((Point { x: 630.0, y: 590.0 }, near_title), (Point { x: 614.0, y: 470.0 }, "A column"))
   (pixel, handle) = (pixel_of(tab, at), tab.bounding_box("Stone 1, a cairn"))
   expect 0.0 < pixel.x - handle.x < handle.width and 0.0 < pixel.y - handle.y < handle.height
   for _ in 0..2 {
-    keeper.tap_at(tab, at)
+    tap_at(tab, at)
     expect text_of(tab, "#caption h2") == title
   }
 
   drag_through(tab, [pixel, pixel + Point { x: 2.0, y: 0.0 }])
   expect text_of(tab, "#caption h2") == title
   drag_through(tab, [pixel, pixel + Point { x: 200.0, y: 0.0 }])
-  expect tab.stored(:local, "glowworm-ceiling") == before
+  expect stored_text(tab) == before
 }
 
 test "a light around a column answers just when it can be seen" {
@@ -137,7 +140,7 @@ test "a gap's ring answers over rock, but the rock just outside it settles nothi
   gap = Spot { lane: 17, row: 7 }
   kept.add_figure("The Oar", perches([(17, 7), (30, 7), (32, 7)]))
   tab = open_saved(text_of_save(kept))
-  expect stage.is_ringed(tab, on_ceiling(gap), size: perspective.scale_at(gap.z()))
+  expect is_ringed(tab, on_ceiling(gap), size: perspective.scale_at(gap.z()))
   outside = on_ceiling(gap) + Point { x: 0.0, y: 9.0 }
   drag_through(tab, [pixel_of(tab, outside)])
   expect (text_of(tab, "#caption h2"), text_of(tab, "#jar b")) == (near_title, "12")

@@ -1,10 +1,11 @@
 import json
 import test_tabs { BrowserTab, css, wait }
 import ./helpers/caves { corner, crowned, keep }
-import ./keeper {
-  click_perch, old_save, open_paused, open_saved, run_until_night, stored_save, text_of,
-  text_of_save,
+import ./helpers/keeper {
+  click_perch, open_paused, open_saved, point_at, run_until_night, store, stored_save, stored_text,
+  text_of,
 }
+import ./helpers/saved_texts { old_save, save_at_the_limit, text_of_save }
 import ./picture/perspective
 import ./rules/founding
 import ./rules/midges { Midge, Position }
@@ -57,7 +58,7 @@ test "a tab that slept through another's save doesn't erase it" {
   tab = open_paused()
   tab.click("1×")
   wait(1s)
-  tab.store(:local, "glowworm-ceiling", sample, is_heard: false)
+  store(tab, sample, is_heard: false)
   wait(6s)
   tab.reload()
   expect (text_of(tab, "#night"), text_of(tab, "#lights")) == ("5", "2")
@@ -82,7 +83,7 @@ test "whatever is done in a tab that missed a save, it goes on from that save" {
   set_time_limit(120s)
   tab = open_paused()
   wait(1s)
-  tab.store(:local, "glowworm-ceiling", sample, is_heard: false)
+  store(tab, sample, is_heard: false)
   perform(tab, Deed.all[each(0..Deed.all.size)])
   wait(1s)
   expect text_of(tab, "header dd") == sample_figures and tab.is_visible(changes_lost)
@@ -95,7 +96,7 @@ test "a tab catches up as soon as it's shown, before anything can be done to its
   tab = open_paused()
   if each(false, true) { tab.click("1×") }
   tab.hide()
-  tab.store(:local, "glowworm-ceiling", sample, is_heard: false)
+  store(tab, sample, is_heard: false)
   tab.show()
   expect text_of(tab, "header dd") == sample_figures
 }
@@ -147,9 +148,9 @@ test "every deed that couldn't be saved is tried again, unless another tab has s
   tab.set_storage_full(false)
   if each(false, true) {
     later = sample.replace(`"ticks":1100`, `"ticks":9000`)
-    tab.store(:local, "glowworm-ceiling", later)
+    store(tab, later)
     wait(6s)
-    expect tab.stored(:local, "glowworm-ceiling") == later
+    expect stored_text(tab) == later
   } else {
     wait(6s)
     expect not tab.screen().contains("another tab")
@@ -162,7 +163,7 @@ fn sample_on_night(night: Int) -> Text {
 }
 
 fn is_lit(tab: BrowserTab, perch: Spot) -> Bool {
-  keeper.point_at(tab, perspective.on_ceiling(perch))
+  point_at(tab, perspective.on_ceiling(perch))
   text_of(tab, "#caption h2").contains("family")
 }
 
@@ -176,7 +177,7 @@ test "a tab that couldn't save says so when another does, and goes on from that 
   click_perch(tab, corner)
   wait(1s)
   tab.set_storage_full(false)
-  tab.store(:local, "glowworm-ceiling", sample_on_night(21))
+  store(tab, sample_on_night(21))
   wait(5s)
   expect text_of(tab, "#night") == "21" and tab.is_visible("Paused")
   expect tab.is_visible(changes_lost) and not tab.screen().contains("couldn't be saved")
@@ -212,15 +213,14 @@ fn expect_to_go_on_from_sample(tab: BrowserTab) {
 
   // The keeper is probably in the other tab, so the news has to wait for them.
   wait(1m)
-  expect tab.count(css(".toast"), showing: changes_lost) == 1
-    and tab.stored(:local, "glowworm-ceiling") == sample
+  expect tab.count(css(".toast"), showing: changes_lost) == 1 and stored_text(tab) == sample
   expect_saving_again(tab)
 }
 
 test "whatever a tab couldn't save, it gives that up as soon as it hears of another's save" {
   set_time_limit(120s)
   tab = open_unsaved(Deed.all.get(each(0..=Deed.all.size)))
-  tab.store(:local, "glowworm-ceiling", sample)
+  store(tab, sample)
   expect_to_go_on_from_sample(tab)
 }
 
@@ -230,7 +230,7 @@ test "a tab that couldn't save finds one that it missed in five seconds, or when
   occasion = each("waited", "shown", "used")
   if occasion == "shown" { tab.hide() }
   tab.set_storage_full(false)
-  tab.store(:local, "glowworm-ceiling", sample, is_heard: false)
+  store(tab, sample, is_heard: false)
   match occasion {
     "waited" => wait(5s)
     "shown" => tab.show()
@@ -244,7 +244,7 @@ test "a tab that couldn't save keeps its cave if the old save is cleared or spoi
   set_time_limit(120s)
   tab = open_unsaved(:settle)
   tab.set_storage_full(false)
-  tab.store(:local, "glowworm-ceiling", if each(false, true) { "spoiled" } else { none })
+  store(tab, if each(false, true) { "spoiled" } else { none })
   wait(5s)
   expect tab.count(css(".toast")) == 0
   tab.reload()
@@ -254,7 +254,7 @@ test "a tab that couldn't save keeps its cave if the old save is cleared or spoi
 test "a tab whose old save was replaced is warned again if storage is still full" {
   set_time_limit(120s)
   tab = open_unsaved(:nudge_a_stone)
-  tab.store(:local, "glowworm-ceiling", each(sample, "spoiled"))
+  store(tab, each(sample, "spoiled"))
   perform(tab, :settle)
   wait(6s)
   expect tab.screen().contains("couldn't be saved")
@@ -281,7 +281,7 @@ test "of two tabs that couldn't save, one's cave is kept and the other is told" 
 test "a saved cave in which two larvae share a perch is refused, and the keeper is told" {
   kept = founding.found(1)
   [one, other] = [0, 1].map(i => kept.colony.worms[i].perch) else panic("there are two")
-  text = json.encode(Saved { cave: kept.snapshot() })
+  text = text_of_save(kept)
   perch = `"perch":{"lane":L,"row":R}`
   tab = open_saved(
     text.replace(
@@ -366,7 +366,7 @@ test "a saved cave opens and runs, wherever its midges are and however fast they
 
   fresh = founding.found(1)
   kept = Cave(1, fresh.rock, fresh.colony, [], swarm: swarm, ticks: 1100)
-  tab = open_saved(json.encode(Saved { cave: kept.snapshot() }))
+  tab = open_saved(text_of_save(kept))
   tab.click("1×")
   wait(1s)
   tab.reload()
@@ -378,7 +378,7 @@ test "a saved cave opens and runs, wherever its midges are and however fast they
 fn eleventh_night() -> Text {
   var kept = founding.found(1)
   book = keep(edit kept, 10)
-  json.encode(Saved { cave: kept.snapshot(), journal: book })
+  text_of_save(kept, book: book)
 }
 
 fn sample_with_journal(journal: Str) -> Text { `{"journal":` + journal + "," + sample[1..] }
@@ -460,7 +460,7 @@ test "a million nights is not too huge a count, and the cave runs on" {
 
 test "a save with every count at the limit can be looked at, added to and run" {
   set_time_limit(120s)
-  tab = open_saved(saves.sample_at_the_limit())
+  tab = open_saved(save_at_the_limit())
   expect tab.count(css(".toast")) == 0 and text_of(tab, "#night") == "4166666667"
   expect is_lit(tab, Spot { lane: 5, row: 3 })
   click_perch(tab, corner)
@@ -591,5 +591,5 @@ test "a damaged save's text is still kept after the cave has run and been saved 
   run_until_night(tab, 2)
   tab.reload()
   perform(tab, :settle)
-  expect tab.count(css(".toast")) == 0 and tab.stored(:local, "glowworm-ceiling.{key}") == damaged
+  expect tab.count(css(".toast")) == 0 and stored_text(tab, suffix: ".{key}") == damaged
 }

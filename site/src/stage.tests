@@ -1,11 +1,15 @@
 import test_tabs { BrowserTab, wait }
 import ./helpers/caves { Larva, colony_of, crown, crowned, fishing_colony_of, perches }
-import ./keeper { color_at, open_map, open_paused, open_saved, point_at, text_of, text_of_save }
+import ./helpers/keeper {
+  click_at, click_perch, open_map, open_paused, open_saved, point_at, store, text_of,
+}
+import ./helpers/paint { color_at, ink_and_edge, is_ringed, is_rose, saved_map, wait_for_downloads }
+import ./helpers/png { Picture }
+import ./helpers/saved_texts { text_of_save }
 import ./picture/guides
 import ./picture/lettering
 import ./picture/own_figures
 import ./picture/perspective { Point, on_ceiling, on_chart, on_water, project, seat_x, seat_z }
-import ./png { Picture }
 import ./rules/cave { Cave }
 import ./rules/colony { Colony }
 import ./rules/glowworm { Lineage }
@@ -87,9 +91,9 @@ test "a column is drawn whole, a younger formation has a gap, and neither takes 
   [whole, gap] = [column, unjoined].map(it => project(it.spot().x() - 15.0, 1150.0, it.spot().z()))
     else panic("there are two")
   expect color_at(tab, whole).b > color_at(tab, gap).b + 15
-  keeper.click_perch(tab, column.spot())
+  click_perch(tab, column.spot())
   expect text_of(tab, "#caption h2") == "A column"
-  keeper.click_perch(tab, unjoined.spot())
+  click_perch(tab, unjoined.spot())
   expect text_of(tab, "#caption h2") == "A stalactite, 50 cm from its stalagmite"
   expect (text_of(tab, "#lights"), text_of(tab, "#jar b")) == ("2", "1")
 }
@@ -107,13 +111,6 @@ test "the currents show shelter to the right of a cairn, and a pool to the left 
   expect tab.is_visible("Shelter")
 }
 
-// The browser encodes a picture in real time, which the page's clock can outrun. So only the test's
-// time limit bounds this wait.
-fn wait_for_downloads(tab: BrowserTab, count: Size) {
-  while tab.downloads().size < count { wait(250ms) }
-  expect tab.downloads().size == count
-}
-
 test "four larvae that are settled on the star map make a constellation, and shine in the cave" {
   set_time_limit(120s)
   tab = open_paused()
@@ -122,11 +119,7 @@ test "four larvae that are settled on the star map make a constellation, and shi
   expect color_at(tab, on_ceiling(stars[0])).g < 60
   tab.click("Star map")
   expect text_of(tab, "#caption h2") == "6 constellations" and color_at(tab, between).r < 25
-  for perch in stars {
-    point_at(tab, on_chart(perch))
-    tab.pointer_down()
-    tab.pointer_up()
-  }
+  for perch in stars { click_at(tab, on_chart(perch)) }
 
   tab.click("Save this map")
   expect text_of(tab, "#caption h2") == "7 constellations" and color_at(tab, between).r > 30
@@ -153,13 +146,6 @@ fn open_turning_to_map() -> BrowserTab {
   tab
 }
 
-pub fn saved_map(tab: BrowserTab) -> List<u8> {
-  earlier = tab.downloads().size
-  tab.press_in("Save this map", "enter")
-  wait_for_downloads(tab, earlier + 1)
-  tab.downloads()[earlier].body
-}
-
 test "a map that's saved while the view is still turning is the finished map" {
   set_time_limit(120s)
   tab = open_turning_to_map()
@@ -181,9 +167,7 @@ test "a saved map shows the cave as it is, whatever the view and the pointer are
   at_rest = saved_map(tab)
   expect pointed_at == at_rest
 
-  point_at(tab, on_chart(Spot { lane: 47, row: 0 }))
-  tab.pointer_down()
-  tab.pointer_up()
+  click_at(tab, on_chart(Spot { lane: 47, row: 0 }))
   expect saved_map(tab) != at_rest
 }
 
@@ -239,12 +223,12 @@ test "a cave's saved map is the same in any window, and whatever that tab showed
 
   tab.click("1×")
   wait(1s)
-  tab.store(:local, "glowworm-ceiling", text_of_save(bare_cave(ladder)) + " ")
+  store(tab, text_of_save(bare_cave(ladder)) + " ")
   expect saved_map(tab) == first
 }
 
 fn saved_brightness(tab: BrowserTab, larvae: [Larva]) -> List<F64> {
-  tab.store(:local, "glowworm-ceiling", text_of_save(bare_cave(larvae)))
+  store(tab, text_of_save(bare_cave(larvae)))
   map = png.decode(saved_map(tab))
   larvae.map(larva => brightness_on(map, larva.perch))
 }
@@ -260,20 +244,6 @@ test "on any two perches of a saved map, a lone larva with hunger 100 outshines 
   }
 
   expect hungry.size == 576 and (hungry.max() else 0.0) < (hungrier.min() else 0.0)
-}
-
-// Nothing else on the ceiling or the chart is rose. A thin line may fall between two pixels.
-pub fn is_rose(tab: BrowserTab, at: Point) -> Bool {
-  for y in [-0.7, 0.0, 0.7] {
-    color = color_at(tab, at + Point { x: 0.0, y })
-    if color.r > 110 and color.r > color.b > color.g { return true }
-  }
-
-  false
-}
-
-pub fn is_ringed(tab: BrowserTab, at: Point, size: F64 = 1.0) -> Bool {
-  is_rose(tab, at + Point { x: 0.0, y: 6.5 * size }) and not is_rose(tab, at)
 }
 
 test "a gap has a hollow ring in both views until it's lit, and the map joins the stars in rose" {
@@ -292,15 +262,6 @@ test "a gap has a hollow ring in both views until it's lit, and the map joins th
     expect is_ringed(tab, on_chart(star)) == (star != stars[2])
     expect is_rose(tab, (on_chart(star) * 3.0 + on_chart(stars[(i + 1) % 5])) / 4.0) == (i < 4)
   }
-}
-
-// Counts the pixels in a name's place that have the green of its ink, and of its dark edge.
-pub fn ink_and_edge(map: Picture, label: own_figures.Label) -> (Int, Int) {
-  corner = (label.middle - Point { x: label.half_width, y: 12.0 }) * 1.5
-  [left, top, width] = [corner.x, corner.y, 3.0 * label.half_width].map(it => it.to_int_clamped())
-    else panic("there are three")
-  greens = List.filled_by(width * 36, i => map.green_at(left + i % width, top + i / width))
-  (greens.count(green => green == 205), greens.count(green => green == 17))
 }
 
 test "on a ceiling that's full of lights, the saved map has a figure's name in light ink on dark" {
@@ -341,7 +302,7 @@ test "an automatic name gives way to a line across it, on the screen and on the 
   tab = open_map(kept)
   expect shows_name_at(tab, at) == (true, true)
   kept.add_figure("The Rule", perches([(1, 0), (12, 3), (13, 3)]))
-  tab.store(:local, "glowworm-ceiling", text_of_save(kept))
+  store(tab, text_of_save(kept))
   expect shows_name_at(tab, at) == (false, false)
   expect shows_name_at(tab, label_of_candle(kept)) == (true, true)
 }

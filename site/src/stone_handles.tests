@@ -1,6 +1,7 @@
 import test_tabs { BrowserTab, css }
 import ./helpers/caves { crowned }
-import ./keeper { open_laptop, open_paused, text_of, text_of_save }
+import ./helpers/keeper { open_laptop, open_paused, text_of }
+import ./helpers/saved_texts { text_of_save }
 
 with test_tabs
 

@@ -1,12 +1,15 @@
-// What the page tests share.
+// What a test does to the page as its keeper, and what it reads back.
 import json
 import test_tabs { BrowserTab, css, open_blank_tab, wait }
-import ./helpers/caves { crown, keep }
-import ./picture/perspective { Point }
-import ./rules/cave { Cave }
-import ./rules/founding
-import ./rules/saves { Saved }
-import ./rules/space { Spot }
+import ../picture/perspective { Point }
+import ../rules/atlas { Figure }
+import ../rules/cave { Cave }
+import ../rules/saves { Saved }
+import ../rules/space { Spot }
+import ./saved_texts { text_of_save }
+
+// This is spelled apart from the page's, so that a change there fails the tests.
+const storage_key = "glowworm-ceiling"
 
 // Asking for less motion opens the cave paused, so nothing happens until a test lets it.
 fn blank_tab() -> BrowserTab {
@@ -25,7 +28,7 @@ pub fn open_paused(has_touch_screen: Bool = false) -> BrowserTab {
 
 pub fn open_saved(text: Str) -> BrowserTab {
   tab = blank_tab()
-  tab.store(:local, "glowworm-ceiling", text)
+  store(tab, text)
   tab.visit("/")
   tab
 }
@@ -40,25 +43,22 @@ pub fn open_phone(kept: Cave) -> BrowserTab {
   tab = blank_tab()
   tab.add_touch_screen()
   tab.resize(390, 800)
-  tab.store(:local, "glowworm-ceiling", text_of_save(kept))
+  store(tab, text_of_save(kept))
   tab.visit("/")
   tab
 }
 
-pub fn text_of_save(kept: Cave) -> Text {
-  json.encode(Saved { cave: kept.snapshot(), atlas: kept.atlas })
+pub fn stored_text(tab: BrowserTab, suffix: Str = "") -> Text? {
+  tab.stored(:local, "{storage_key}{suffix}")
 }
 
-// The cave of seed 1, left alone until partway through night 79, with The Crown then drawn.
-pub fn old_save() -> Text {
-  var kept = founding.found(1)
-  book = keep(edit kept, 78, ticks: 100)
-  kept.add_figure("The Crown", crown())
-  json.encode(Saved { cave: kept.snapshot(), journal: book, atlas: kept.atlas })
+// The tab takes this for another tab's save.
+pub fn store(tab: BrowserTab, text: Text?, is_heard: Bool = true) {
+  tab.store(:local, storage_key, text, is_heard: is_heard)
 }
 
 pub fn stored_save(tab: BrowserTab) -> Saved {
-  json.decode<Saved>(tab.stored(:local, "glowworm-ceiling") else panic("nothing is saved"))
+  json.decode<Saved>(stored_text(tab) else panic("nothing is saved"))
 }
 
 pub fn text_of(tab: BrowserTab, selector: Str) -> Text { tab.texts(css(selector)).join(" | ") }
@@ -70,7 +70,7 @@ pub fn run_until_night(tab: BrowserTab, night: Int) {
 }
 
 // Converts from the picture's units to the screen's pixels.
-fn on_screen(tab: BrowserTab, at: Point) -> Point {
+pub fn on_screen(tab: BrowserTab, at: Point) -> Point {
   at * (tab.bounding_box(css("#cave")).width / 1600.0)
 }
 
@@ -99,11 +99,13 @@ pub fn drag_through(tab: BrowserTab, pixels: [Point]) {
 
 pub const leftward = [Point { x: 600.0, y: 200.0 }, Point { x: 300.0, y: 200.0 }]
 
-pub fn click_perch(tab: BrowserTab, perch: Spot) {
-  point_at(tab, perspective.on_ceiling(perch))
+pub fn click_at(tab: BrowserTab, at: Point) {
+  point_at(tab, at)
   tab.pointer_down()
   tab.pointer_up()
 }
+
+pub fn click_perch(tab: BrowserTab, perch: Spot) { click_at(tab, perspective.on_ceiling(perch)) }
 
 pub fn open_map(kept: Cave) -> BrowserTab {
   tab = open_saved(text_of_save(kept))
@@ -112,11 +114,7 @@ pub fn open_map(kept: Cave) -> BrowserTab {
 }
 
 pub fn click_on_map(tab: BrowserTab, perches: [Spot]) {
-  for perch in perches {
-    point_at(tab, perspective.on_chart(perch))
-    tab.pointer_down()
-    tab.pointer_up()
-  }
+  for perch in perches { click_at(tab, perspective.on_chart(perch)) }
 }
 
 pub fn finish_as(tab: BrowserTab, name: Str) {
@@ -147,7 +145,33 @@ pub fn swipe_to_far_end(tab: BrowserTab) {
   expect (picture.x + picture.width).is_near(390.0, 1.0)
 }
 
-pub fn color_at(tab: BrowserTab, at: Point) -> test_tabs.TestColor {
-  pixel = on_screen(tab, at)
-  tab.color_at(css("#cave"), pixel.x, pixel.y)
+pub fn press_move(tab: BrowserTab, figure: Str = "The Crown") {
+  for button in ["My figures", "Move {figure}"] { tab.click(button) }
+}
+
+pub fn refusal(tab: BrowserTab) -> Text { text_of(tab, ".map-bar [role=alert]") }
+pub fn kept_figures(tab: BrowserTab) -> List<Figure> { stored_save(tab).atlas.figures }
+
+// Each figure's name, lit stars, run and best run.
+pub fn listed(tab: BrowserTab) -> Text { text_of(tab, "tbody tr:has(input) > :nth-child(-n+4)") }
+
+pub fn look_at_list(tab: BrowserTab) -> Text {
+  tab.click("My figures")
+  rows = listed(tab)
+  tab.click("Close")
+  rows
+}
+
+pub fn lights_and_jar(tab: BrowserTab) -> Text { text_of(tab, "#lights, #jar b") }
+
+// The chart's lowest corners are 737 of the picture's 800 units down.
+pub fn expect_buttons_in_reach(tab: BrowserTab, width: Int, height: Int) {
+  picture = tab.bounding_box(css("#cave"))
+  for control in tab.bounding_boxes(css(".map-bar :is(button, input)")) {
+    expect control.y >= picture.y + picture.height * 737.0 / 800.0
+    expect 0.0 <= control.x and control.x + control.width <= F64(width)
+  }
+
+  expect not tab.overflows_horizontally(css("html"))
+  expect tab.bounding_box(css("main")).height == F64(height)
 }
