@@ -2,13 +2,11 @@ import test_tabs { BrowserTab, css }
 import ./captions
 import ./helpers/caves { corner, crowned }
 import ./helpers/keeper {
-  click_at, click_on_map, click_perch, drag_through, leftward, open_paused, open_phone, open_saved,
-  pixel_of, point_at, point_at_pixel, press_move, stored_save, stored_text, swipe_to_far_end,
-  tap_at, text_of,
+  click_at, click_perch, drag_through, is_settled, leftward, open_paused, open_phone, open_saved,
+  pixel_of, press_move, stored_text, swipe_to_far_end, tap_at, text_of,
 }
-import ./helpers/saved_texts { old_save, text_of_save }
+import ./helpers/saved_texts { text_of_save }
 import ./picture/perspective { Point, on_ceiling, on_chart }
-import ./rules/cave { Cave }
 import ./rules/founding
 
 with test_tabs
@@ -55,19 +53,10 @@ test "a finger's first tap on a bare perch shows its caption, and only a second 
   expect text_of(tab, "#jar b") == "10"
 }
 
-fn open_new_cave(width: Int = 1440) -> BrowserTab {
-  tab = open_saved(text_of_save(founding.found(1)))
-  tab.resize(width, 900)
-  tab
-}
-
-fn is_settled(tab: BrowserTab, perch: Spot) -> Bool {
-  Cave.restore(stored_save(tab).cave else return false).colony.is_taken(perch)
-}
-
 test "a mouse's drag along the cave settles nothing, even if it comes back, but a slip is a click" {
   set_time_limit(120s)
-  tab = open_new_cave(width: 720)
+  tab = open_saved(text_of_save(founding.found(1)))
+  tab.resize(720, 900)
   drag_through(tab, leftward)
   drag_through(tab, leftward + [leftward[0]])
   expect (text_of(tab, "#lights"), text_of(tab, "#jar b")) == ("64", "12")
@@ -89,7 +78,7 @@ test "a narrow window says to swipe if there's a touch screen, and otherwise to 
 }
 
 // Everything that a click on the ceiling can be for.
-type Errand = settle_in_cave | settle_on_map | pick | put_down
+type Use = settle_in_cave | settle_on_map | pick | put_down
 
 // The saved cave, and the picks of any drawing.
 fn work_so_far(tab: BrowserTab) -> (Text?, Text) {
@@ -103,12 +92,12 @@ fn offsets(pairs: [(Int, Int)]) -> List<Point> {
 test "whatever a click is for, it's one just when the mouse stays within 8 pixels of its press" {
   set_time_limit(5m)
   tab = open_saved(text_of_save(crowned()))
-  errand = Errand.all[each(0..Errand.all.size)]
-  if errand != :settle_in_cave { tab.click("Star map") }
-  if errand == :pick { tab.click("Draw a figure") }
-  if errand == :put_down { press_move(tab) }
+  use = Use.all[each(0..Use.all.size)]
+  if use != :settle_in_cave { tab.click("Star map") }
+  if use == :pick { tab.click("Draw a figure") }
+  if use == :put_down { press_move(tab) }
   bare = Spot { lane: 34, row: 0 }
-  at = pixel_of(tab, if errand == :settle_in_cave { on_ceiling(bare) } else { on_chart(bare) })
+  at = pixel_of(tab, if use == :settle_in_cave { on_ceiling(bare) } else { on_chart(bare) })
   start = Point { x: at.x.round(), y: at.y.round() }
   before = work_so_far(tab)
   for way in [
@@ -125,48 +114,4 @@ test "whatever a click is for, it's one just when the mouse stays within 8 pixel
 
   drag_through(tab, offsets([(0, 0), (8, 0), (-8, 0), (0, 8), (5, -6)]).map(step => start + step))
   expect work_so_far(tab) != before
-}
-
-test "a stalactite and its stalagmite give their caption, and no click or tap there settles" {
-  set_time_limit(120s)
-  tab = open_new_cave()
-  for y in [300.0, 660.0] {
-    for _ in 0..2 {
-      tab.finger_down(css("main"), 207.0, y)
-      tab.finger_up()
-      expect text_of(tab, "#caption h2") == "A stalactite, 56 cm from its stalagmite"
-    }
-
-    point_at_pixel(tab, 207.0, 20.0)
-    point_at_pixel(tab, 207.0, y)
-    expect text_of(tab, "#caption h2") == "A stalactite, 56 cm from its stalagmite"
-    drag_through(tab, [Point { x: 207.0, y }])
-    expect text_of(tab, "#jar b") == "12"
-  }
-}
-
-test "a perch that's hidden by rock can be settled by the keys, or on the star map" {
-  set_time_limit(120s)
-  tab = open_new_cave()
-  hidden = Spot { lane: 2, row: 5 }
-  if each(false, true) {
-    tab.press_in(css("#cave"), "left")
-    for key in List.filled(22, "left") + ["down", "enter"] { tab.press(key) }
-  } else {
-    tab.click("Star map")
-    click_on_map(tab, [hidden])
-  }
-
-  expect is_settled(tab, hidden)
-}
-
-test "in an old cave, a column answers halfway down, and a light still answers for itself" {
-  set_time_limit(5m)
-  tab = open_saved(old_save())
-  tab.resize(1440, 900)
-  column = Spot { lane: 18, row: 5 }
-  point_at(tab, perspective.project(column.x(), 1000.0, column.z()))
-  expect text_of(tab, "#caption h2") == "A column"
-  point_at(tab, on_ceiling(Spot { lane: 20, row: 2 }))
-  expect text_of(tab, "#caption h2") == "Castor family, generation 8"
 }

@@ -1,9 +1,6 @@
 import test_tabs { BrowserTab, css }
 import ./helpers/caves { crown, crowned, perches, row_of }
-import ./helpers/keeper {
-  click_on_map, draw, finish_as, kept_figures, open_laptop, open_map, open_paused, open_phone,
-  open_saved, point_at, refusal, swipe_to_far_end, tap_at, text_of,
-}
+import ./helpers/keeper { click_on_map, draw, finish_as, kept_figures, open_laptop, open_map, open_paused, open_phone, open_saved, point_at, refusal, swipe_to_far_end, tap_at, text_of }
 import ./helpers/paint { ink_and_edge, is_ringed, is_rose, saved_map, shows_pick }
 import ./helpers/png { Picture }
 import ./helpers/saved_texts { text_of_save }

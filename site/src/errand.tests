@@ -1,5 +1,4 @@
-// These go from one use of the ceiling to another. drawing.tests and moving.tests have each by
-// itself.
+// These go from one errand to another. drawing.tests and moving.tests have each by itself.
 import test_tabs { BrowserTab, css }
 import ./helpers/caves { crowned, perches }
 import ./helpers/keeper { click_on_map, open_laptop, press_move, refusal, stored_text, text_of }

@@ -1,19 +1,66 @@
-// These check what answers the pointer against what's painted under it. A thing can be seen at a
-// point if the picture is different there without it.
+// What answers the pointer where there's rock.
 import test_tabs { BrowserTab, TestColor, css }
 import ./helpers/caves { Larva, colony_of, perches }
 import ./helpers/keeper {
-  drag_through, open_saved, pixel_of, point_at, store, stored_text, tap_at, text_of,
+  click_on_map, drag_through, is_settled, open_laptop, open_saved, pixel_of, point_at,
+  point_at_pixel, store, stored_text, tap_at, text_of,
 }
 import ./helpers/paint { color_at, is_ringed }
-import ./helpers/saved_texts { text_of_save }
+import ./helpers/saved_texts { old_save, text_of_save }
 import ./picture/perspective { Point, on_ceiling }
 import ./rules/cave { Cave }
+import ./rules/founding
 import ./rules/glowworm { Lineage }
 import ./rules/rock { Formation, Rock, Stone }
 import ./rules/space { Spot }
 
 with test_tabs
+
+test "a stalactite and its stalagmite give their caption, and no click or tap there settles" {
+  set_time_limit(120s)
+  tab = open_laptop(text_of_save(founding.found(1)))
+  for y in [300.0, 660.0] {
+    for _ in 0..2 {
+      tab.finger_down(css("main"), 207.0, y)
+      tab.finger_up()
+      expect text_of(tab, "#caption h2") == "A stalactite, 56 cm from its stalagmite"
+    }
+
+    point_at_pixel(tab, 207.0, 20.0)
+    point_at_pixel(tab, 207.0, y)
+    expect text_of(tab, "#caption h2") == "A stalactite, 56 cm from its stalagmite"
+    drag_through(tab, [Point { x: 207.0, y }])
+    expect text_of(tab, "#jar b") == "12"
+  }
+}
+
+test "a perch that's hidden by rock can be settled by the keys, or on the star map" {
+  set_time_limit(120s)
+  tab = open_laptop(text_of_save(founding.found(1)))
+  hidden = Spot { lane: 2, row: 5 }
+  if each(false, true) {
+    tab.press_in(css("#cave"), "left")
+    for key in List.filled(22, "left") + ["down", "enter"] { tab.press(key) }
+  } else {
+    tab.click("Star map")
+    click_on_map(tab, [hidden])
+  }
+
+  expect is_settled(tab, hidden)
+}
+
+test "in an old cave, a column answers halfway down, and a light still answers for itself" {
+  set_time_limit(5m)
+  tab = open_laptop(old_save())
+  column = Spot { lane: 18, row: 5 }
+  point_at(tab, perspective.project(column.x(), 1000.0, column.z()))
+  expect text_of(tab, "#caption h2") == "A column"
+  point_at(tab, on_ceiling(Spot { lane: 20, row: 2 }))
+  expect text_of(tab, "#caption h2") == "Castor family, generation 8"
+}
+
+// The rest check what answers the pointer against what's painted under it. A thing can be seen at a
+// point if the picture is different there without it.
 
 // In the picture these overlap, with the cairn between the other two.
 const far = Formation { lane: 16, row: 9, grown: 2000, drip: 10 }

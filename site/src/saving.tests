@@ -1,10 +1,7 @@
 import json
 import test_tabs { BrowserTab, css, wait }
 import ./helpers/caves { corner, crowned, keep }
-import ./helpers/keeper {
-  click_perch, open_paused, open_saved, point_at, run_until_night, store, stored_save, stored_text,
-  text_of,
-}
+import ./helpers/keeper { click_perch, open_paused, open_saved, point_at, run_until_night, store, stored_save, stored_text, text_of }
 import ./helpers/saved_texts { old_save, save_at_the_limit, text_of_save }
 import ./picture/perspective
 import ./rules/founding

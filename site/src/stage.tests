@@ -1,8 +1,6 @@
 import test_tabs { BrowserTab, wait }
 import ./helpers/caves { Larva, colony_of, crown, crowned, fishing_colony_of, perches }
-import ./helpers/keeper {
-  click_at, click_perch, open_map, open_paused, open_saved, point_at, store, text_of,
-}
+import ./helpers/keeper { click_at, click_perch, open_map, open_paused, open_saved, point_at, store, text_of }
 import ./helpers/paint { color_at, ink_and_edge, is_ringed, is_rose, saved_map, wait_for_downloads }
 import ./helpers/png { Picture }
 import ./helpers/saved_texts { text_of_save }

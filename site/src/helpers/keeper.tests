@@ -61,6 +61,10 @@ pub fn stored_save(tab: BrowserTab) -> Saved {
   json.decode<Saved>(stored_text(tab) else panic("nothing is saved"))
 }
 
+pub fn is_settled(tab: BrowserTab, perch: Spot) -> Bool {
+  Cave.restore(stored_save(tab).cave else return false).colony.is_taken(perch)
+}
+
 pub fn text_of(tab: BrowserTab, selector: Str) -> Text { tab.texts(css(selector)).join(" | ") }
 
 pub fn run_until_night(tab: BrowserTab, night: Int) {
