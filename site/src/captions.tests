@@ -9,7 +9,7 @@ const stalactite = Formation { lane: 10, row: 3, grown: 1870, drip: 60 }
 test "a larva's caption follows its life" {
   var worm = Glowworm(0, Lineage { family: 2, generation: 4 }, Spot { lane: 0, row: 0 }, 100)
   worm.eat()
-  for _ in 0..400 { worm.tend_threads() }
+  for _ in 0..400 { worm.work_threads() }
   expect for_glowworm(worm) == Caption {
     title: "Altair family, generation 4",
     detail: "Hungry, at 78% glow. Its threads hang 80 cm. It has eaten 1 midge, and needs 9 to pupate.",
@@ -18,7 +18,7 @@ test "a larva's caption follows its life" {
   if worm.is_fishing() { worm.tangle() }
   expect for_glowworm(worm).detail.contains("tangled, and hauled in to 40 cm.")
   worm.end_night()
-  for _ in 0..400 { worm.tend_threads() }
+  for _ in 0..400 { worm.work_threads() }
   expect for_glowworm(worm).detail.contains("Since a tangle, it keeps its threads to 63 cm.")
   expect for_glowworm(worm).detail.ends_with("It has had 1 hungry night here.")
   for _ in 0..9 { worm.eat() }

@@ -55,7 +55,7 @@ pub fn colony_of(larvae: [Larva]) -> Colony {
 // Each has spun all the thread that its hunger calls for.
 pub fn fishing_colony_of(larvae: [Larva]) -> Colony {
   var fishers = colony_of(larvae)
-  for _ in 0..400 { fishers.tend_threads() }
+  for _ in 0..400 { fishers.work_threads() }
   fishers
 }
 

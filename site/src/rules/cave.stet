@@ -366,7 +366,7 @@ fn Cave.fish(edit self, edit rng: Rng) -> List<Happening> {
   var happenings = caught.map(midge => Happening.caught(midge.position))
   happenings.append(tangle_the_strained(edit @colony, @currents, draft, edit rng))
   if @ticks % ticks_per_hunger == 0 { @colony.get_hungrier() }
-  @colony.tend_threads()
+  @colony.work_threads()
   @colony.trim_threads(@rock.blocks())
   happenings
 }

@@ -1,6 +1,6 @@
 // All the glowworms together. Only these methods can change one that's on the ceiling.
 import json { Json }
-import ./glowworm { Glowworm, Hunger, Lineage, ate, counted_a_night, tended }
+import ./glowworm { Glowworm, Hunger, Lineage, ate, counted_a_night, worked_threads }
 import ./rock { Rock }
 import ./space { Block, Spot }
 
@@ -102,11 +102,11 @@ pub fn Colony.tangle(edit self, index: Size) -> Bool {
   true
 }
 
-pub fn Colony.tend_threads(edit self) {
-  claim every i, was in old @worms { tended(was, @worms[i]) }
+pub fn Colony.work_threads(edit self) {
+  claim every i, was in old @worms { worked_threads(was, @worms[i]) }
   claim nobody_moved(old self, self)
 
-  for edit worm in @worms { worm.tend_threads() }
+  for edit worm in @worms { worm.work_threads() }
 }
 
 pub fn Colony.trim_threads(edit self, rock: [Block]) {

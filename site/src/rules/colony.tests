@@ -1,6 +1,5 @@
 import ../helpers/caves { Larva, fishing_colony_of }
 
-
 const first = Spot { lane: 1, row: 1 }
 const second = Spot { lane: 2, row: 1 }
 const free = Spot { lane: 3, row: 1 }

@@ -8,7 +8,7 @@ data Scene { larvae: Colony, jar: List<Lineage> = [] }
 
 fn Scene.new(hunger: glowworm.Hunger, meals: Int = 0) -> Scene {
   var larvae = colony_of([Larva { perch: home, hunger: 0, family: 4 }])
-  larvae.tend_threads()
+  larvae.work_threads()
   for _ in 0..meals { expect larvae.offer_midge(home, 0) }
   for _ in 0..hunger { larvae.get_hungrier() }
   Scene { larvae }

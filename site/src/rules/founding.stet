@@ -77,6 +77,6 @@ fn wild_colony(layout: Rock, edit rng: Rng) -> Colony {
     _ = wild.settle(Lineage { family: wild.worms.size }, perch, hunger: 35 + rng.below(50))
   }
 
-  for _ in 0..250 { wild.tend_threads() }
+  for _ in 0..250 { wild.work_threads() }
   wild
 }

@@ -90,7 +90,7 @@ pub fn Glowworm.catches(self, spot: Spot, depth: Int) -> Bool {
 
 // Spends a tick on its threads. It picks at a tangle, or else spins or hauls in a little, toward
 // the length that suits its hunger.
-pub fn Glowworm.tend_threads(edit self) {
+pub fn Glowworm.work_threads(edit self) {
   claim self == Glowworm { ..old self, threads: @threads, tangled_ticks: @tangled_ticks }
   claim if old @is_tangled() { @threads == old @threads }
 
@@ -103,8 +103,8 @@ pub fn Glowworm.tend_threads(edit self) {
   @threads = wanted.clamp(@threads - spin_per_tick, @threads + spin_per_tick)
 }
 
-// A tick of tending starts no tangle, and spins nothing during one.
-pub spec fn tended(was: Glowworm, now: Glowworm) -> Bool {
+// A tick of that work starts no tangle, and spins nothing during one.
+pub spec fn worked_threads(was: Glowworm, now: Glowworm) -> Bool {
   now == Glowworm { ..was, threads: now.threads, tangled_ticks: now.tangled_ticks }
     and now.tangled_ticks <= was.tangled_ticks
     and (not was.is_tangled() or now.threads == was.threads)

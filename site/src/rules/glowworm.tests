@@ -1,7 +1,7 @@
 const perch = Spot { lane: 5, row: 5 }
 
 fn spin(edit worm: Glowworm, ticks: Int) {
-  for _ in 0..ticks { worm.tend_threads() }
+  for _ in 0..ticks { worm.work_threads() }
 }
 
 fn settled(hunger: Hunger) -> Glowworm {

@@ -21,10 +21,10 @@ test "each kind of happening is counted under its own name, and is news only onc
 
 test "every sighting can be made, and three of them only with the keeper's help" {
   set_time_limit(5m)
-  var untouched = founding.found(1), tended = founding.found(1)
-  for index, x in [2900, 4500, 3950, 2250, 3420] { expect tended.move_stone(index, x, 6) }
-  tended.add_figure("The Weir", perches([(24, 6), (26, 6), (28, 6), (30, 6), (32, 6)]))
-  (idle, diligent) = (keep(edit untouched, 100), keep(edit tended, 100))
+  var untouched = founding.found(1), helped = founding.found(1)
+  for index, x in [2900, 4500, 3950, 2250, 3420] { expect helped.move_stone(index, x, 6) }
+  helped.add_figure("The Weir", perches([(24, 6), (26, 6), (28, 6), (30, 6), (32, 6)]))
+  (idle, diligent) = (keep(edit untouched, 100), keep(edit helped, 100))
   expect Sighting.all.filter(it => idle.night_of(it) is none)
     == [:rich_water, :galaxy, :fixed_stars]
   expect Sighting.all.filter(it => diligent.night_of(it) is none) == []
