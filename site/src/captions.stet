@@ -1,6 +1,6 @@
 // The words under the picture, about whatever is being pointed at.
 import ./names
-import ./picture/lettering { Figure }
+import ./picture/charted_constellations { ChartedConstellation }
 import ./rules/atlas { Objection, lines_of, stars_of }
 import ./rules/cave { Cave }
 import ./rules/glowworm { Glowworm, meals_to_pupate }
@@ -117,13 +117,13 @@ table use_of(shape: Shape) -> Str {
   :cairn   => "It shelters the ceiling to its right, but quickens the draft on either side."
 }
 
-pub fn for_star_map(figures: [Figure], own_names: [Text]) -> Caption {
+pub fn for_star_map(constellations: [ChartedConstellation], figure_names: [Text]) -> Caption {
   var detail = "Four or more lights close together make a figure. You can settle larvae here too."
-  labeled = own_names + figures.filter(it => it.label_at is not none).map(it => it.name)
+  labeled = figure_names + constellations.filter(it => it.label_at is not none).map(it => it.name)
   if labeled.first() is some(name) { detail = "Look for {name}. {detail}" }
 
   Caption {
-    title: (own_names.size + figures.size).with_noun("constellation", "constellations"),
+    title: (figure_names.size + constellations.size).with_noun("constellation", "constellations"),
     detail,
   }
 }

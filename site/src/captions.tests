@@ -49,20 +49,29 @@ test "a stone's caption counts the midges of the whole stream" {
   expect for_stone(kept, 0).detail.ends_with("raises about 40 midges a night.")
 }
 
-test "the map's caption counts every figure, but only names one with a label" (
+test "the map's caption counts every constellation, but only names one with a label" (
   labels: List<Point?>,
 ) {
-  figures =
-    List.filled_by(labels.size, i => Figure { name: "No. {i}", lines: [], label_at: labels[i] })
-  caption = for_star_map(figures, [])
+  found = List.filled_by(labels.size, i => ChartedConstellation {
+    name: "No. {i}",
+    lines: [],
+    label_at: labels[i],
+  })
+
+  caption = for_star_map(found, [])
   expect caption.title.starts_with("{labels.size} constellation")
-  sought = figures.filter(figure => caption.detail.contains("Look for {figure.name}."))
+  sought = found.filter(constellation => caption.detail.contains("Look for {constellation.name}."))
   expect sought.size == Int(labels.any(label => label is not none))
-  expect sought.all(figure => figure.label_at is not none)
+  expect sought.all(constellation => constellation.label_at is not none)
 }
 
 test "the map's caption counts the keeper's figures too, and points out the oldest" {
-  automatic = Figure { name: "The Eel", lines: [], label_at: Point { x: 0.0, y: 0.0 } }
+  automatic = ChartedConstellation {
+    name: "The Eel",
+    lines: [],
+    label_at: Point { x: 0.0, y: 0.0 },
+  }
+
   caption = for_star_map([automatic], ["The Crown", "The Weir"])
   expect caption.title == "3 constellations" and caption.detail.starts_with("Look for The Crown.")
 }

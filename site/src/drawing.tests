@@ -1,10 +1,13 @@
 import test_tabs { BrowserTab, css }
 import ./helpers/caves { crown, crowned, perches, row_of }
-import ./helpers/keeper { click_on_map, draw, finish_as, kept_figures, open_laptop, open_map, open_paused, open_phone, open_saved, point_at, refusal, swipe_to_far_end, tap_at, text_of }
+import ./helpers/keeper {
+  click_on_map, draw, finish_as, kept_figures, open_laptop, open_map, open_paused, open_phone,
+  open_saved, point_at, refusal, swipe_to_far_end, tap_at, text_of,
+}
 import ./helpers/paint { ink_and_edge, is_ringed, is_rose, saved_map, shows_pick }
 import ./helpers/png { Picture }
 import ./helpers/saved_texts { text_of_save }
-import ./picture/own_figures
+import ./picture/charted_figures
 import ./picture/perspective { Point, on_chart }
 import ./rules/atlas { Figure }
 import ./rules/founding
@@ -120,7 +123,7 @@ test "the keys alone draw a triangle, which is on the saved map with its name an
   map = png.decode(first)
   lit = fresh.colony.worms.map(worm => worm.perch)
   expect path[1..4].map(star => has_ring(map, star)) == [true, false, true]
-  expect ink_and_edge(map, own_figures.lay_out(kept_figures(tab), lit)[0].label).0 > 100
+  expect ink_and_edge(map, charted_figures.lay_out(kept_figures(tab), lit)[0].label).0 > 100
   tab.press("c")
   expect tab.is_visible("Midges") and saved_map(tab) == first
   tab.reload()

@@ -1,6 +1,9 @@
 import test_tabs { BrowserTab, css }
 import ./helpers/caves { crown, crown_and_oar, crowned }
-import ./helpers/keeper { click_on_map, draw, lights_and_jar, listed, look_at_list, open_map, run_until_night, store, stored_save }
+import ./helpers/keeper {
+  click_on_map, draw, lights_and_jar, listed, look_at_list, open_map, run_until_night, store,
+  stored_save,
+}
 import ./helpers/saved_texts { text_of_save }
 import ./rules/founding
 

@@ -15,7 +15,7 @@ pub live perch: Spot? = if @aim is :perch(spot) { spot } else { none }
 // A drawing or a move has a caption of its own, in errand.stet.
 pub live caption = match @aim {
   :nothing if outlook.sight == :star_map =>
-    captions.for_star_map(outlook.figures, game.figures.map(it => it.name))
+    captions.for_star_map(outlook.constellations, game.figures.map(it => it.name))
   :nothing => captions.invitation
   :perch(spot) => captions.for_perch(game.cave, spot)
   :stone(index) => captions.for_stone(game.cave, index)

@@ -26,7 +26,7 @@ fn open_small_cave() -> BrowserTab {
   open_saved(text_of_save(Cave(1, Rock(), pair, [], ticks: 1100), book: book))
 }
 
-test "the figures, the trends and the table show what's in the cave and its journal" {
+test "the masthead, the trends and the table show what's in the cave and its journal" {
   tab = open_small_cave()
   expect text_of(tab, "header dd") == "5 | Gentle draft | Still air | 2 | 82% hungry | 7"
   tab.click("Journal")

@@ -1,4 +1,4 @@
-// The title, and the figures that sum up the cave.
+// The title, and the numbers that sum up the cave.
 import ./game
 import ./rules/weather { ticks_per_night }
 

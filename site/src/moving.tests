@@ -1,7 +1,12 @@
 import random
 import test_tabs { BrowserTab, css, wait }
 import ./helpers/caves { crown, crown_and_oar, crowned, perches }
-import ./helpers/keeper { click_on_map, click_perch, drag_through, draw, expect_buttons_in_reach, kept_figures, leftward, lights_and_jar, look_at_list, open_laptop, open_map, open_paused, open_phone, pixel_of, point_at, point_at_pixel, press_move, refusal, run_until_night, stored_text, swipe_to_far_end, tap_at, text_of }
+import ./helpers/keeper {
+  click_on_map, click_perch, drag_through, draw, expect_buttons_in_reach, kept_figures, leftward,
+  lights_and_jar, look_at_list, open_laptop, open_map, open_paused, open_phone, pixel_of, point_at,
+  point_at_pixel, press_move, refusal, run_until_night, stored_text, swipe_to_far_end, tap_at,
+  text_of,
+}
 import ./helpers/paint { is_ringed, is_rose, saved_map, shows_pick }
 import ./helpers/saved_texts { text_of_save }
 import ./picture/perspective { Point, on_ceiling, on_chart }

@@ -16,7 +16,7 @@ const star_names: List<Text> = """
 
 pub fn of_family(family: Size) -> Text { star_names[family % star_names.size] }
 
-const figure_names: List<Text> = """
+const constellation_names: List<Text> = """
   Eel Wētā Lantern Canoe Fern Heron Ferryman Ladle Moth Kettle Crayfish Owl Net Oar Spindle Bat
   Comb Key Wren Ladder Snail Weaver Harp Trout Anchor Candle Fantail Spider Hook Bell Kiwi Sleeper
   Needle Reed Mayfly Bridge Gecko Feather Basket Flute Kingfisher Acorn Swan Thimble Kite Diver Hare
@@ -24,28 +24,32 @@ const figure_names: List<Text> = """
   .list()
   .map(name => name.utf8_lossy())
 
-// A constellation's name comes from its first perch, so it lasts as the figure gains and loses
-// other stars. If an earlier figure or the keeper has that name, it takes the next that's free.
-pub fn of_constellations(figures: [Constellation], keepers: [Text]) -> List<Text> {
+// A constellation's name comes from its first perch, so it lasts as other stars come and go.
+// If an earlier one or the keeper has that name, it takes the next that's free.
+pub fn of_constellations(found: [Constellation], keepers: [Text]) -> List<Text> {
   reserved = keepers.map(name => unicode.name_key(name))
   var chosen = List<Int>()
-  for figure in figures {
-    var choice = figure.stars[0].index() % figure_names.size
-    while chosen.has(choice) or reserved.has(unicode.name_key(figure_name(choice))) { choice += 1 }
+  for constellation in found {
+    var choice = constellation.stars[0].index() % constellation_names.size
+    while chosen.has(choice) or reserved.has(unicode.name_key(constellation_name(choice))) {
+      choice += 1
+    }
+
     chosen.push(choice)
   }
 
-  chosen.map(figure_name)
+  chosen.map(constellation_name)
 }
 
-fn figure_name(choice: Int) -> Text {
-  "The {"Lesser ".repeat(choice / figure_names.size)}{figure_names[choice % figure_names.size]}"
+fn constellation_name(choice: Int) -> Text {
+  count = constellation_names.size
+  "The {"Lesser ".repeat(choice / count)}{constellation_names[choice % count]}"
 }
 
 test "constellations that want the same name get different ones" {
-  figures = [0, 47, 46, 93].map(i => Constellation { stars: [space.all_spots[i]], lines: [] })
-  expect of_constellations(figures, []) == ["The Eel", "The Wētā", "The Hare", "The Lesser Eel"]
-  expect of_constellations(figures, ["THE WĒTĀ", "the lesser eel"])
+  found = [0, 47, 46, 93].map(i => Constellation { stars: [space.all_spots[i]], lines: [] })
+  expect of_constellations(found, []) == ["The Eel", "The Wētā", "The Hare", "The Lesser Eel"]
+  expect of_constellations(found, ["THE WĒTĀ", "the lesser eel"])
     == ["The Eel", "The Lantern", "The Hare", "The Lesser Wētā"]
 }
 

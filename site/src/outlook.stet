@@ -3,8 +3,8 @@ import ./errand
 import ./game
 import ./hand
 import ./picture/guides { Prospect }
-import ./picture/lettering { Figure }
-import ./picture/own_figures { OwnFigure }
+import ./picture/charted_constellations { ChartedConstellation }
+import ./picture/charted_figures { ChartedFigure }
 import ./picture/perspective { Point }
 import ./rules/space { Spot }
 
@@ -33,14 +33,14 @@ pub live prospects: List<Prospect> = if @sight == :star_map and @wants_currents 
   []
 }
 
-pub live own: List<OwnFigure> = if @sight == :star_map {
-  own_figures.lay_out(game.figures, game.lit_perches)
+pub live figures: List<ChartedFigure> = if @sight == :star_map {
+  charted_figures.lay_out(game.figures, game.lit_perches)
 } else {
   []
 }
 
-pub live figures: List<Figure> = if @sight == :star_map {
-  lettering.lay_out(game.lit_perches, @own)
+pub live constellations: List<ChartedConstellation> = if @sight == :star_map {
+  charted_constellations.lay_out(game.lit_perches, @figures)
 } else {
   []
 }

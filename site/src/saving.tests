@@ -1,7 +1,10 @@
 import json
 import test_tabs { BrowserTab, css, wait }
 import ./helpers/caves { corner, crowned, keep }
-import ./helpers/keeper { click_perch, open_paused, open_saved, point_at, run_until_night, store, stored_save, stored_text, text_of }
+import ./helpers/keeper {
+  click_perch, open_paused, open_saved, point_at, run_until_night, store, stored_save, stored_text,
+  text_of,
+}
 import ./helpers/saved_texts { old_save, save_at_the_limit, text_of_save }
 import ./picture/perspective
 import ./rules/founding
@@ -19,8 +22,8 @@ const sample = `{"cave":{"seed":1,"ticks":1100,"midges":[],"jar":[{"family":2}],
   + `{"id":0,"lineage":{"family":0},"perch":{"lane":5,"row":3},"hunger":50},`
   + `{"id":1,"lineage":{"family":1},"perch":{"lane":6,"row":3},"hunger":50}]}}}`
 
-// The sample's figures, as the top of the page gives them.
-const sample_figures = "5 | Gentle draft | Still air | 2 | 55% peckish | 1"
+// What the top of the page says of the sample.
+const sample_masthead = "5 | Gentle draft | Still air | 2 | 55% peckish | 1"
 
 test "a reload brings back the night, the larvae and the stones, even straight after a change" {
   set_time_limit(120s)
@@ -28,9 +31,9 @@ test "a reload brings back the night, the larvae and the stones, even straight a
   run_until_night(tab, 2)
   tab.press_in("Stone 2, a slab", "right")
   click_perch(tab, corner)
-  (figures, stone) = (text_of(tab, "header dd"), tab.bounding_box("Stone 2, a slab"))
+  (masthead, stone) = (text_of(tab, "header dd"), tab.bounding_box("Stone 2, a slab"))
   tab.reload()
-  expect text_of(tab, "header dd") == figures and tab.bounding_box("Stone 2, a slab") == stone
+  expect text_of(tab, "header dd") == masthead and tab.bounding_box("Stone 2, a slab") == stone
   expect (text_of(tab, "#night"), text_of(tab, "#jar b")) == ("2", "11")
 }
 
@@ -83,9 +86,9 @@ test "whatever is done in a tab that missed a save, it goes on from that save" {
   store(tab, sample, is_heard: false)
   perform(tab, Deed.all[each(0..Deed.all.size)])
   wait(1s)
-  expect text_of(tab, "header dd") == sample_figures and tab.is_visible(changes_lost)
+  expect text_of(tab, "header dd") == sample_masthead and tab.is_visible(changes_lost)
   tab.reload()
-  expect text_of(tab, "header dd") == sample_figures
+  expect text_of(tab, "header dd") == sample_masthead
 }
 
 test "a tab catches up as soon as it's shown, before anything can be done to its old cave" {
@@ -95,7 +98,7 @@ test "a tab catches up as soon as it's shown, before anything can be done to its
   tab.hide()
   store(tab, sample, is_heard: false)
   tab.show()
-  expect text_of(tab, "header dd") == sample_figures
+  expect text_of(tab, "header dd") == sample_masthead
 }
 
 test "a larva that's settled just before another tab's save is due stays settled" {
@@ -109,7 +112,7 @@ test "a larva that's settled just before another tab's save is due stays settled
   expect (text_of(used, "#lights"), text_of(running, "#lights")) == ("3", "3")
 }
 
-fn figures_and_stone(tab: BrowserTab) -> (Text, test_tabs.BoundingBox) {
+fn masthead_and_stone(tab: BrowserTab) -> (Text, test_tabs.BoundingBox) {
   (text_of(tab, "header dd"), tab.bounding_box("Stone 1, a slab"))
 }
 
@@ -117,10 +120,10 @@ test "every deed reaches the other tabs at once, which leaves them no time to un
   set_time_limit(120s)
   used = open_saved(sample)
   other = open_paused()
-  before = figures_and_stone(used)
+  before = masthead_and_stone(used)
   perform(used, Deed.all[each(0..Deed.all.size)])
-  expect figures_and_stone(used) != before
-  expect figures_and_stone(other) == figures_and_stone(used)
+  expect masthead_and_stone(used) != before
+  expect masthead_and_stone(other) == masthead_and_stone(used)
 }
 
 test "a larva that was settled while storage was full is saved once there's room" {
@@ -141,7 +144,7 @@ test "every deed that couldn't be saved is tried again, unless another tab has s
   tab.set_storage_full(true)
   perform(tab, Deed.all[each(0..Deed.all.size)])
   wait(1s)
-  unsaved = figures_and_stone(tab)
+  unsaved = masthead_and_stone(tab)
   tab.set_storage_full(false)
   if each(false, true) {
     later = sample.replace(`"ticks":1100`, `"ticks":9000`)
@@ -151,7 +154,7 @@ test "every deed that couldn't be saved is tried again, unless another tab has s
   } else {
     wait(6s)
     expect not tab.screen().contains("another tab")
-    expect figures_and_stone(open_paused()) == unsaved
+    expect masthead_and_stone(open_paused()) == unsaved
   }
 }
 
@@ -197,15 +200,15 @@ fn open_unsaved(deed: Deed?) -> BrowserTab {
 
 fn expect_saving_again(tab: BrowserTab) {
   tab.set_storage_full(false)
-  before = figures_and_stone(tab)
+  before = masthead_and_stone(tab)
   perform(tab, :nudge_a_stone)
-  after = figures_and_stone(tab)
+  after = masthead_and_stone(tab)
   tab.reload()
-  expect after != before and figures_and_stone(tab) == after
+  expect after != before and masthead_and_stone(tab) == after
 }
 
 fn expect_to_go_on_from_sample(tab: BrowserTab) {
-  expect text_of(tab, "header dd") == sample_figures
+  expect text_of(tab, "header dd") == sample_masthead
   expect tab.attribute("Pause", "aria-pressed") == "true"
 
   // The keeper is probably in the other tab, so the news has to wait for them.
@@ -270,7 +273,7 @@ test "of two tabs that couldn't save, one's cave is kept and the other is told" 
   perform(tabs[1], :nudge_a_stone)
   for tab in tabs { tab.set_storage_full(false) }
   wait(5s)
-  expect figures_and_stone(tabs[0]) == figures_and_stone(tabs[1])
+  expect masthead_and_stone(tabs[0]) == masthead_and_stone(tabs[1])
   [told] = tabs.filter(tab => tab.is_visible(changes_lost)) else panic("just one has lost a deed")
   expect_saving_again(told)
 }
@@ -437,7 +440,7 @@ test "a saved cave with a huge count is refused" {
 
 test "a huge count in the journal costs only the journal" {
   tab = open_saved(sample_with_journal(`{"tonight":{"caught":` + huge + `}}`))
-  expect text_of(tab, "header dd") == sample_figures
+  expect text_of(tab, "header dd") == sample_masthead
   expect_fresh_journal(tab)
 }
 
@@ -515,7 +518,7 @@ test "figures and their runs outlive a damaged journal" {
 
 test "if the journal and the figures are both damaged, one warning names both" {
   tab = open_saved(`{"journal":7,"atlas":7,` + sample[1..])
-  expect text_of(tab, "header dd") == sample_figures and tab.count(css(".toast")) == 1
+  expect text_of(tab, "header dd") == sample_masthead and tab.count(css(".toast")) == 1
   expect tab.is_visible(
     "Your journal and your figures were damaged, and are lost. The cave is safe."
   )

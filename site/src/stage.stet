@@ -19,8 +19,8 @@ var way_to_look = if Window.matches_media("(any-pointer: coarse)") { "Swipe" } e
 
 live gaze = Gaze {
   upturn: outlook.upturn,
+  constellations: outlook.constellations,
   figures: outlook.figures,
-  own: outlook.own,
   picks: errand.picks,
   outline: errand.outline,
   marked: hand.perch,

@@ -1,12 +1,14 @@
 import test_tabs { BrowserTab, wait }
 import ./helpers/caves { Larva, colony_of, crown, crowned, fishing_colony_of, perches }
-import ./helpers/keeper { click_at, click_perch, open_map, open_paused, open_saved, point_at, store, text_of }
+import ./helpers/keeper {
+  click_at, click_perch, open_map, open_paused, open_saved, point_at, store, text_of,
+}
 import ./helpers/paint { color_at, ink_and_edge, is_ringed, is_rose, saved_map, wait_for_downloads }
 import ./helpers/png { Picture }
 import ./helpers/saved_texts { text_of_save }
 import ./picture/guides
-import ./picture/lettering
-import ./picture/own_figures
+import ./picture/charted_constellations
+import ./picture/charted_figures
 import ./picture/perspective { Point, on_ceiling, on_chart, on_water, project, seat_x, seat_z }
 import ./rules/cave { Cave }
 import ./rules/colony { Colony }
@@ -173,7 +175,7 @@ test "the keeper isn't told to look for a constellation that's too hemmed in to 
   set_time_limit(120s)
   middle = Spot { lane: 24, row: 5 }
   crowd = space.all_spots.sorted_by(spot => spot.distance_to(middle).to_int_clamped())[..100]
-  hemmed_in = lettering.lay_out(crowd, [])[0]
+  hemmed_in = charted_constellations.lay_out(crowd, [])[0]
   expect hemmed_in.label_at is none
 
   tab = open_map(bare_cave(crowd.map(perch => Larva { perch })))
@@ -268,7 +270,7 @@ test "on a ceiling that's full of lights, the saved map has a figure's name in l
   kept.add_figure("The Crown", crown())
   tab = open_saved(text_of_save(kept))
   tab.click("Star map")
-  label = own_figures.lay_out(kept.atlas.figures, space.all_spots)[0].label
+  label = charted_figures.lay_out(kept.atlas.figures, space.all_spots)[0].label
   (ink, edge) = ink_and_edge(png.decode(saved_map(tab)), label)
   expect ink > 100 and edge > 1000
 }
@@ -289,7 +291,7 @@ fn shows_name_at(tab: BrowserTab, at: Point) -> (Bool, Bool) {
 
 fn label_of_candle(kept: Cave) -> Point {
   lit = kept.colony.worms.map(worm => worm.perch)
-  automatic = lettering.lay_out(lit, own_figures.lay_out(kept.atlas.figures, lit))
+  automatic = charted_constellations.lay_out(lit, charted_figures.lay_out(kept.atlas.figures, lit))
   automatic.first_where(it => it.name == "The Candle")?.label_at else panic("it has room")
 }
 

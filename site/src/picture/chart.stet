@@ -5,10 +5,10 @@ import ../rules/glowworm { Glowworm }
 import ../rules/space { cave_depth, cave_width, lane_width }
 import ./brush { Brush }
 import ./guides { Prospect }
-import ./lettering { Figure }
+import ./charted_constellations { ChartedConstellation }
 import ./lights
 import ./noise { ease, mix }
-import ./own_figures { OwnFigure }
+import ./charted_figures { ChartedFigure }
 import ./perspective { Point, chart_point, on_ceiling, on_chart, scale_at, width }
 
 const gold = "217 190 140"
@@ -17,8 +17,8 @@ const gold = "217 190 140"
 pub fn draw(
   brush: Brush,
   kept: Cave,
-  figures: [Figure],
-  own: [OwnFigure],
+  constellations: [ChartedConstellation],
+  figures: [ChartedFigure],
   upturn: F64,
   glow_of: fn(Glowworm) -> F64,
   prospects: [Prospect] = [],
@@ -31,8 +31,8 @@ pub fn draw(
   guides.chart_currents(brush, prospects, ink)
   brush.pen.global_alpha = ink
   draw_formations(brush, kept)
-  draw_figures(brush, figures)
-  for figure in own { figure.draw(brush) }
+  draw_constellations(brush, constellations)
+  for figure in figures { figure.draw(brush) }
   draw_title(brush, kept)
   brush.pen.global_alpha = 1
   brush.shine(() => {
@@ -44,7 +44,7 @@ pub fn draw(
   })
 
   brush.pen.global_alpha = ink
-  for figure in own { figure.write_name(brush) }
+  for figure in figures { figure.write_name(brush) }
   brush.pen.global_alpha = 1
 }
 
@@ -96,21 +96,21 @@ fn draw_formations(brush: Brush, kept: Cave) {
   }
 }
 
-fn draw_figures(brush: Brush, figures: [Figure]) {
-  for figure in figures {
-    for (from, to) in figure.lines {
+fn draw_constellations(brush: Brush, constellations: [ChartedConstellation]) {
+  for constellation in constellations {
+    for (from, to) in constellation.lines {
       brush.trace([from, to])
       brush.stroke("rgb(150 215 255 / 0.42)", 1.1)
     }
 
-    if figure.label_at is some(at) {
+    if constellation.label_at is some(at) {
       write(
         brush,
-        figure.name,
+        constellation.name,
         at,
         17,
         0.9,
-        room: lettering.label_for(figure.name, at).text_width(),
+        room: charted_constellations.label_for(constellation.name, at).text_width(),
       )
     }
   }

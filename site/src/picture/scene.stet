@@ -8,10 +8,10 @@ import ./chart
 import ./flourishes { Flourish }
 import ./formations
 import ./guides { Outline, Prospect }
-import ./lettering { Figure }
+import ./charted_constellations { ChartedConstellation }
 import ./lights
 import ./noise { mix }
-import ./own_figures { OwnFigure }
+import ./charted_figures { ChartedFigure }
 import ./perspective { Point, height, on_ceiling, on_chart, scale_at, width }
 import ./stones
 import ./stream
@@ -32,8 +32,8 @@ pub data Motion {
 // How the cave is being looked at. `upturn` is 0 for the cave itself, and 1 for the star map.
 pub data Gaze {
   upturn: F64,
-  figures: List<Figure>,
-  own: List<OwnFigure>,
+  constellations: List<ChartedConstellation>,
+  figures: List<ChartedFigure>,
   picks: List<Spot>,
   outline: Outline?,
   marked: Spot?,
@@ -63,8 +63,8 @@ pub fn Painter.draw(self, cave: Cave, motion: Motion, gaze: Gaze) {
     chart.draw(
       @brush,
       cave,
+      gaze.constellations,
       gaze.figures,
-      gaze.own,
       gaze.upturn,
       worm => lights.brightness(worm, motion.seconds),
       prospects: gaze.prospects,
@@ -84,8 +84,9 @@ pub fn Painter.print_map(self, cave: Cave) -> HTMLCanvasElement? {
   // Otherwise the browser shapes the letters to suit the screen.
   sheet.pen.text_rendering = :geometric_precision
   lit = cave.colony.worms.map(worm => worm.perch)
-  own = own_figures.lay_out(cave.atlas.figures, lit)
-  chart.draw(sheet, cave, lettering.lay_out(lit, own), own, 1.0, lights.true_glow)
+  figures = charted_figures.lay_out(cave.atlas.figures, lit)
+  constellations = charted_constellations.lay_out(lit, figures)
+  chart.draw(sheet, cave, constellations, figures, 1.0, lights.true_glow)
   sheet.pen.canvas
 }
 
@@ -104,7 +105,7 @@ fn Painter.draw_cave(self, cave: Cave, motion: Motion, shows_currents: Bool) {
 
   // No rock hides a gap, since it's where the keeper will want to click.
   for gap in cave.atlas.figures.flat_map(figure => figure.gaps(cave.colony)) {
-    own_figures.ring_gap(@brush, on_ceiling(gap), scale_at(gap.z()))
+    charted_figures.ring_gap(@brush, on_ceiling(gap), scale_at(gap.z()))
   }
 
   @brush.shine(() => {

@@ -4,7 +4,7 @@ import ../rules/cave { Cave }
 import ../rules/rock { Formation, Rock }
 import ../rules/space { Spot }
 import ./formations
-import ./own_figures
+import ./charted_figures
 import ./perspective { Point, on_ceiling, scale_at }
 import ./stones
 
@@ -25,6 +25,6 @@ pub fn perch_on_rock(cave: Cave, at: Point) -> Spot? {
   lights = cave.colony.worms.map(worm => worm.perch).filter(perch => perch.row <= formation.row)
   rings = cave.atlas.figures
     .flat_map(figure => figure.gaps(cave.colony))
-    .filter(gap => own_figures.ring_holds(on_ceiling(gap), scale_at(gap.z()), at))
+    .filter(gap => charted_figures.ring_holds(on_ceiling(gap), scale_at(gap.z()), at))
   perspective.marked_near(at, lights + rings, on_ceiling) else formation.spot()
 }

@@ -2,7 +2,7 @@
 import ../names
 import ../rules/constellations
 import ../rules/space { Spot }
-import ./own_figures { Label, OwnFigure }
+import ./charted_figures { Label, ChartedFigure }
 import ./perspective { Point, chart_holds, on_chart }
 
 // Half the size of the room that a name needs.
@@ -14,33 +14,34 @@ pub fn label_for(name: Str, at: Point) -> Label {
   Label { middle: at, half_width: max(half_width, 4.5 * F64(name.char_count() + 2)) }
 }
 
-// `label_at` is none if the figure is too hemmed in to be named.
-pub data Figure { name: Text, lines: List<(Point, Point)>, label_at: Point? }
+// `label_at` is none if it's too hemmed in to be named.
+pub data ChartedConstellation { name: Text, lines: List<(Point, Point)>, label_at: Point? }
 
-// They use neither the stars nor the names of the keeper's own figures.
-pub fn lay_out(lit: [Spot], own: [OwnFigure]) -> List<Figure> {
-  found = constellations.among(lit.filter(light => not own.any(it => it.stars.has(light))))
-  var obstacles = (lit + own.flat_map(it => it.gaps)).map(on_chart), figures = List<Figure>()
-  for i, name in names.of_constellations(found, own.map(it => it.name)) {
-    label_at = room_beside(name, found[i].stars.map(on_chart), obstacles, own)
+// They use neither the stars nor the names of the keeper's figures.
+pub fn lay_out(lit: [Spot], figures: [ChartedFigure]) -> List<ChartedConstellation> {
+  found = constellations.among(lit.filter(light => not figures.any(it => it.stars.has(light))))
+  var obstacles = (lit + figures.flat_map(it => it.gaps)).map(on_chart)
+  var charted = List<ChartedConstellation>()
+  for i, name in names.of_constellations(found, figures.map(it => it.name)) {
+    label_at = room_beside(name, found[i].stars.map(on_chart), obstacles, figures)
     if label_at is some(at) {
       obstacles.append(around(at, half_width - 2.0, half_height / 2.0))
     }
 
     lines = found[i].lines.map(((from, to)) => (on_chart(from), on_chart(to)))
-    figures.push(Figure { name, lines, label_at })
+    charted.push(ChartedConstellation { name, lines, label_at })
   }
 
-  figures
+  charted
 }
 
 // The free place next to one of the stars that's closest to their middle.
-fn room_beside(name: Str, stars: [Point], obstacles: [Point], own: [OwnFigure]) -> Point? {
+fn room_beside(name: Str, stars: [Point], obstacles: [Point], figures: [ChartedFigure]) -> Point? {
   middle = Point { x: stars.sum(star => star.x), y: stars.sum(star => star.y) } / F64(stars.size)
   stars
     .flat_map(star => around(star, half_width + 6.0, half_height + 5.0))
     .filter(at => around(at, half_width, 0.0).all(chart_holds) and is_free(at, obstacles))
-    .filter(at => own.all(it => it.is_clear_of(label_for(name, at))))
+    .filter(at => figures.all(it => it.is_clear_of(label_for(name, at))))
     .min_by(at => at.distance_to(middle))
 }
 
@@ -57,7 +58,7 @@ fn around(at: Point, across: F64, down: F64) -> List<Point> {
 
 test "names keep clear of the stars and of each other" {
   lit = space.all_spots.filter(spot => spot.lane % 12 < 3 and spot.row % 4 < 2)
-  labels = lay_out(lit, []).filter_map(figure => figure.label_at)
+  labels = lay_out(lit, []).filter_map(it => it.label_at)
   expect labels.size == 12
   for i, label in labels {
     expect lit.all(star => on_chart(star).distance_to(label) > 17.0)

@@ -32,7 +32,7 @@ test "eight long names keep apart, on the chart and off the stars, even in a cor
 test "a figure whose name stands apart keeps other names off the dotted line between them" {
   [laid] = lay_out([Figure { name: "The Crown", picks: crown() }], []) else panic("there's one")
   star = on_chart(crown()[3])
-  apart = OwnFigure {
+  apart = ChartedFigure {
     ..laid,
     label: Label { ..laid.label, middle: star + Point { x: 0.0, y: 200.0 } },
   }

@@ -3,18 +3,18 @@ import ../helpers/caves { crown, perches }
 import ../rules/atlas
 import ../rules/founding
 
-fn automatic_beside(name: atlas.Name, picks: List<Spot>) -> List<Figure> {
+fn automatic_beside(name: atlas.Name, picks: List<Spot>) -> List<ChartedConstellation> {
   lit = founding.found(1).colony.worms.map(worm => worm.perch)
-  own = own_figures.lay_out([atlas.Figure { name, picks }], lit)
-  found = lay_out(lit, own)
-  for at in found.filter_map(figure => figure.label_at) {
-    expect not own[0].label.overlaps(Label { middle: at, half_width })
+  figures = charted_figures.lay_out([atlas.Figure { name, picks }], lit)
+  found = lay_out(lit, figures)
+  for at in found.filter_map(it => it.label_at) {
+    expect not figures[0].label.overlaps(Label { middle: at, half_width })
   }
 
   found
 }
 
-test "an automatic figure gives up its name to the keeper's, whatever the case" {
+test "a constellation gives up its name to a figure, whatever the case" {
   before = automatic_beside("The Crown", crown())
   after = automatic_beside(atlas.Name(each("The Candle", "the CANDLE")), crown())
   expect before.any(it => it.name == "The Candle") and not after.any(it => it.name == "The Candle")
@@ -22,9 +22,11 @@ test "an automatic figure gives up its name to the keeper's, whatever the case" 
   expect Set.of(after.map(it => it.name)).size == after.size
 }
 
-fn reaches(figures: [Figure], stars: [Spot]) -> Bool {
+fn reaches(constellations: [ChartedConstellation], stars: [Spot]) -> Bool {
   ends = stars.map(on_chart)
-  figures.any(figure => figure.lines.any(((from, to)) => ends.has(from) or ends.has(to)))
+  constellations.any(
+    constellation => constellation.lines.any(((from, to)) => ends.has(from) or ends.has(to))
+  )
 }
 
 test "no automatic line ends on one of the keeper's stars" {
@@ -35,18 +37,18 @@ test "no automatic line ends on one of the keeper's stars" {
 
 // Walks along each of the keeper's lines, from star to star. In the fonts that the map asks for, a
 // letter is under 8 units wide on average, and under 20 tall. A star's ring adds 7.
-fn names_across(own: [OwnFigure], automatic: [Figure]) -> List<Text> {
-  walk = own.flat_map(it => it.lines).flat_map(((from, to)) => {
+fn names_across(figures: [ChartedFigure], automatic: [ChartedConstellation]) -> List<Text> {
+  walk = figures.flat_map(it => it.lines).flat_map(((from, to)) => {
     List.filled_by(201, i => on_chart(from) + (on_chart(to) - on_chart(from)) * (F64(i) / 200.0))
   })
 
-  across = automatic.filter(figure => {
-    at = figure.label_at else return false
-    reach = 4.0 * F64(figure.name.char_count()) + 7.0
+  across = automatic.filter(constellation => {
+    at = constellation.label_at else return false
+    reach = 4.0 * F64(constellation.name.char_count()) + 7.0
     walk.any(step => (step.x - at.x).abs() < reach and (step.y - at.y).abs() < 14.0)
   })
 
-  across.map(figure => figure.name)
+  across.map(constellation => constellation.name)
 }
 
 test "on night 61, no automatic name lies across any of eight figures, and all eight are named" {
@@ -60,10 +62,10 @@ test "on night 61, no automatic name lies across any of eight figures, and all e
   kept.set_tended(0, true)
   while kept.night() < 61 { _ = kept.advance() }
   lit = kept.colony.worms.map(worm => worm.perch)
-  own = own_figures.lay_out(kept.atlas.figures, lit)
-  automatic = lay_out(lit, own)
-  expect names_across(own, automatic) == []
-  expect own.size == 8 and automatic.any(it => it.label_at is not none)
+  figures = charted_figures.lay_out(kept.atlas.figures, lit)
+  automatic = lay_out(lit, figures)
+  expect names_across(figures, automatic) == []
+  expect figures.size == 8 and automatic.any(it => it.label_at is not none)
 }
 
 test "automatic names keep off lines of any length and slope, and still find room" {
@@ -71,20 +73,27 @@ test "automatic names keep off lines of any length and slope, and still find roo
   var rng = random.new(1), spots = copy space.all_spots
   for _ in 0..20 {
     rng.shuffle(edit spots)
-    own = own_figures.lay_out([atlas.Figure { name: "Mine", picks: spots[..6] }], spots[3..130])
-    automatic = lay_out(spots[3..130], own)
-    expect names_across(own, automatic) == [] and automatic.all(it => it.label_at is not none)
+    figures =
+      charted_figures.lay_out([atlas.Figure { name: "Mine", picks: spots[..6] }], spots[3..130])
+    automatic = lay_out(spots[3..130], figures)
+    expect names_across(figures, automatic) == [] and automatic.all(it => it.label_at is not none)
   }
 }
 
 test "a long automatic name keeps off a line too, and is left out where only a short one fits" {
   line = perches([(24, 0), (24, 11), (25, 11)])
-  own = own_figures.lay_out([atlas.Figure { name: "Mine", picks: line }], [])
+  figures = charted_figures.lay_out([atlas.Figure { name: "Mine", picks: line }], [])
   for lane in 18..24 {
     stars = [on_chart(Spot { lane, row: 5 })]
     name = "The Lesser Kingfisher"
-    figure = Figure { name, lines: [], label_at: room_beside(name, stars, stars, own) }
-    expect names_across(own, [figure]) == [] and (figure.label_at is none) == (lane == 23)
-    expect room_beside("The Eel", stars, stars, own) is not none
+    constellation = ChartedConstellation {
+      name,
+      lines: [],
+      label_at: room_beside(name, stars, stars, figures),
+    }
+
+    expect names_across(figures, [constellation]) == []
+      and (constellation.label_at is none) == (lane == 23)
+    expect room_beside("The Eel", stars, stars, figures) is not none
   }
 }

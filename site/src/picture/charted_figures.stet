@@ -1,4 +1,4 @@
-// The keeper's own figures on the star map. Unlike the automatic ones, each always has its name.
+// The keeper's figures on the star map. Unlike a constellation, each always has its name.
 import browser
 import unicode
 import ../rules/atlas { Figure, lines_of }
@@ -28,7 +28,7 @@ const longest_untied = 22.0
 // The room that a name has, with a margin.
 pub data Label { middle: Point, half_width: F64 }
 
-pub data OwnFigure {
+pub data ChartedFigure {
   name: Text,
   stars: List<Spot>,
   gaps: List<Spot>,
@@ -73,15 +73,21 @@ fn Label.is_on_chart(self) -> Bool {
   })
 }
 
-pub fn lay_out(figures: [Figure], lit: [Spot]) -> List<OwnFigure> {
+pub fn lay_out(figures: [Figure], lit: [Spot]) -> List<ChartedFigure> {
   obstacles = figures.flat_map(obstacles_of)
     + lit.map(light => Obstacle { at: on_chart(light), detour: detour_for_a_light })
-  var placed = List<OwnFigure>()
+  var placed = List<ChartedFigure>()
   for figure in figures {
     stars = figure.stars()
     label = best_label(figure.name, stars.map(on_chart), obstacles, placed.map(it => it.label))
     gaps = stars.filter(star => not lit.has(star))
-    placed.push(OwnFigure { name: figure.name, stars, gaps, lines: lines_of(figure.picks), label })
+    placed.push(ChartedFigure {
+      name: figure.name,
+      stars,
+      gaps,
+      lines: lines_of(figure.picks),
+      label,
+    })
   }
 
   placed
@@ -134,7 +140,7 @@ fn nearest_star(label: Label, stars: [Point]) -> Point {
 
 // Whether another name there would be off its name, its stars and its lines, and off the way from
 // its name to its nearest star, where a dotted line may go.
-pub fn OwnFigure.is_clear_of(self, other: Label) -> Bool {
+pub fn ChartedFigure.is_clear_of(self, other: Label) -> Bool {
   stars = @stars.map(on_chart)
   nearest = nearest_star(@label, stars)
   not @label.overlaps(other)
@@ -153,7 +159,7 @@ pub fn ring_holds(middle: Point, size: F64, at: Point) -> Bool {
 }
 
 // Its lines stop short of its stars, which leaves a gap's ring hollow and adds nothing to a light.
-pub fn OwnFigure.draw(self, brush: Brush) {
+pub fn ChartedFigure.draw(self, brush: Brush) {
   for (one, other) in @lines {
     (from, to) = (on_chart(one), on_chart(other))
     inset = (to - from) * (star_radius / from.distance_to(to))
@@ -165,7 +171,7 @@ pub fn OwnFigure.draw(self, brush: Brush) {
 }
 
 // This goes over the lights, with a dark edge, so that it can be read in any crowd.
-pub fn OwnFigure.write_name(self, brush: Brush) {
+pub fn ChartedFigure.write_name(self, brush: Brush) {
   (at, room) = (@label.middle, @label.text_width())
   brush.set_lettering(name_size)
   written = Label { middle: at, half_width: min(brush.pen.measure_text(@name).width, room) / 2.0 }
