@@ -1,6 +1,6 @@
 // Looks at what's painted, on the canvas and on a saved map.
 import test_tabs { BrowserTab, TestColor, css, wait }
-import ../picture/charted_figures { Label }
+import ../picture/labels { Label }
 import ../picture/perspective { Point, on_chart }
 import ../rules/space { Spot }
 import ./keeper { on_screen }

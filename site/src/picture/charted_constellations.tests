@@ -8,7 +8,7 @@ fn automatic_beside(name: atlas.Name, picks: List<Spot>) -> List<ChartedConstell
   figures = charted_figures.lay_out([atlas.Figure { name, picks }], lit)
   found = lay_out(lit, figures)
   for at in found.filter_map(it => it.label_at) {
-    expect not figures[0].label.overlaps(Label { middle: at, half_width })
+    expect not figures[0].label.overlaps(least_label(at))
   }
 
   found

@@ -4,12 +4,11 @@ import unicode
 import ../rules/atlas { Figure, lines_of }
 import ../rules/space { Spot }
 import ./brush { Brush }
-import ./perspective { Point, chart_holds, on_chart }
+import ./labels { Label }
+import ./perspective { Point, on_chart }
 
 const rose = "255 165 195"
 const name_size = 21
-const half_height = 15.0
-const side_margin = 8.0
 const star_radius = 6.5
 const widest_name = 420.0
 
@@ -25,9 +24,6 @@ const detour_for_a_star = 2000.0
 // A name that's farther than this from every star of its figure is tied to the nearest.
 const longest_untied = 22.0
 
-// The room that a name has, with a margin.
-pub data Label { middle: Point, half_width: F64 }
-
 pub data ChartedFigure {
   name: Text,
   stars: List<Spot>,
@@ -37,41 +33,6 @@ pub data ChartedFigure {
 }
 
 data Obstacle { at: Point, detour: F64 }
-
-pub fn Label.overlaps(self, other: Label) -> Bool {
-  (@middle.x - other.middle.x).abs() < @half_width + other.half_width
-    and (@middle.y - other.middle.y).abs() < 2.0 * half_height
-}
-
-fn Label.covers(self, star: Point) -> Bool {
-  (star.x - @middle.x).abs() < @half_width
-    and (star.y - @middle.y).abs() < half_height + star_radius
-}
-
-// A line misses it just if there's a gap between them across, down, or square to the line.
-fn Label.is_crossed_by(self, from: Point, to: Point) -> Bool {
-  (half, apart) = ((to - from) / 2.0, (from + to) / 2.0 - @middle)
-  apart.x.abs() < @half_width + half.x.abs()
-    and apart.y.abs() < half_height + half.y.abs()
-    and (apart.x * half.y - apart.y * half.x).abs()
-      < @half_width * half.y.abs() + half_height * half.x.abs()
-}
-
-// The most that the name itself may take up.
-pub fn Label.text_width(self) -> F64 { 2.0 * (@half_width - side_margin) }
-
-fn Label.nearest_to(self, at: Point) -> Point {
-  Point {
-    x: at.x.clamp(@middle.x - @half_width, @middle.x + @half_width),
-    y: at.y.clamp(@middle.y - half_height, @middle.y + half_height),
-  }
-}
-
-fn Label.is_on_chart(self) -> Bool {
-  [-@half_width, 0.0, @half_width].all(x => {
-    [-half_height, half_height].all(y => chart_holds(@middle + Point { x, y }))
-  })
-}
 
 pub fn lay_out(figures: [Figure], lit: [Spot]) -> List<ChartedFigure> {
   obstacles = figures.flat_map(obstacles_of)
@@ -114,10 +75,10 @@ fn width_of(name: Str) -> F64 {
 }
 
 fn best_label(name: Str, stars: [Point], obstacles: [Obstacle], taken: [Label]) -> Label {
-  half_width = min(width_of(name), widest_name) / 2.0 + side_margin
+  text_width = min(width_of(name), widest_name)
   middle = Point { x: stars.sum(star => star.x), y: stars.sum(star => star.y) } / F64(stars.size)
   choices = places.map(place => {
-    label = Label { middle: place, half_width }
+    label = Label.around(place, text_width)
     (label, label.distance_to(nearest_star(label, stars)) + 0.3 * place.distance_to(middle))
   })
 
@@ -125,14 +86,13 @@ fn best_label(name: Str, stars: [Point], obstacles: [Obstacle], taken: [Label]) 
   for (label, distance) in choices.sorted_by(choice => choice.1.to_int_clamped()) {
     if distance >= least_cost { break }
     if not label.is_on_chart() or taken.any(other => other.overlaps(label)) { continue }
-    cost = distance + obstacles.sum(it => if label.covers(it.at) { it.detour } else { 0.0 })
+    cost =
+      distance + obstacles.sum(it => if label.covers(it.at, star_radius) { it.detour } else { 0.0 })
     if cost < least_cost { (best, least_cost) = (some(label), cost) }
   }
 
   best else panic("seven names rule out at most 420 of the 585 units down the middle of the chart")
 }
-
-fn Label.distance_to(self, at: Point) -> F64 { @nearest_to(at).distance_to(at) }
 
 fn nearest_star(label: Label, stars: [Point]) -> Point {
   stars.min_by(star => label.distance_to(star)) else panic("a figure has stars")
@@ -144,7 +104,7 @@ pub fn ChartedFigure.is_clear_of(self, other: Label) -> Bool {
   stars = @stars.map(on_chart)
   nearest = nearest_star(@label, stars)
   not @label.overlaps(other)
-    and not stars.any(star => other.covers(star))
+    and not stars.any(star => other.covers(star, star_radius))
     and not @lines.any(((from, to)) => other.is_crossed_by(on_chart(from), on_chart(to)))
     and not other.is_crossed_by(@label.nearest_to(nearest), nearest)
 }

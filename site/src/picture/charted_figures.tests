@@ -6,7 +6,7 @@ test "a name stands close to its figure, and covers no light if there's room" {
   [laid] = lay_out([Figure { name: "The Crown", picks: crown() }], lit) else panic("there's one")
   expect laid.lines.size == 4 and laid.gaps == [crown()[1], crown()[3]]
   expect laid.label.distance_to(nearest_star(laid.label, crown().map(on_chart))) < longest_untied
-  expect not (lit + crown()).any(perch => laid.label.covers(on_chart(perch)))
+  expect not (lit + crown()).any(perch => laid.label.covers(on_chart(perch), star_radius))
 }
 
 test "eight long names keep apart, on the chart and off the stars, even in a corner of a full ceiling" {
@@ -21,7 +21,7 @@ test "eight long names keep apart, on the chart and off the stars, even in a cor
   expect laid.size == 8
   for i, figure in laid {
     expect figure.label.is_on_chart() and figure.label.half_width > 180.0
-    expect not stars.any(star => figure.label.covers(on_chart(star)))
+    expect not stars.any(star => figure.label.covers(on_chart(star), star_radius))
     for other in laid[..i] {
       apart = other.label.middle - figure.label.middle
       expect apart.y.abs() > F64(name_size) or apart.x.abs() >= 2.0 * figure.label.half_width
