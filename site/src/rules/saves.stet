@@ -1,4 +1,6 @@
-// What's kept in the browser between visits, and how it's read back.
+// What's kept in the browser between visits, and how it's read back. A save has three parts, which
+// are read apart so that damage to one can't spoil another. The `decode` functions only turn text
+// into a value, and the `sound` ones also refuse a value that the page mustn't run with.
 import json { Json }
 import ./atlas { Atlas }
 import ./cave { Snapshot }
@@ -9,6 +11,9 @@ import ./rock { Rock }
 // much. It's checked on reading, and isn't a `where`, which would panic as a count went past it.
 const largest_count = 1_000_000_000_000
 
+// Keepers have saves of this type, so `stet check` refuses any change to it, or to a type inside
+// it, that would lose one. It compares them with the copy in saved/, which `stet accept` updates.
+// That guard needs the page to go on decoding a Saved, which `decode_alone` does for each part.
 pub data Saved {
   cave: Snapshot? = none,
   journal: Journal = Journal {},
@@ -29,7 +34,7 @@ const part_names: List<Text> = ["cave", "journal", "atlas"]
 
 pub fn from_text(text: Str) -> Saved? {
   // A cave is opened just when it's sound, whatever stands beside it.
-  claim if read<Snapshot>(parts_of(text), "cave") is some(alone) and are_sensible(alone.counts()) {
+  claim if decode_cave(parts_of(text)) is some(alone) and are_sensible(alone.counts()) {
     identical(result?.cave, some(alone))
   } else {
     result is none
@@ -37,7 +42,7 @@ pub fn from_text(text: Str) -> Saved? {
 
   // Its figures are opened with it just when they're sound, whatever the journal holds.
   claim if result is some(saved) and saved.cave is some(opened) {
-    match read_atlas(parts_of(text)) {
+    match decode_atlas(parts_of(text)) {
       some(alone) if are_sensible(alone.counts()) and alone.is_off(opened.rock) =>
         identical(saved.atlas, alone) and not saved.is_atlas_lost
       else => saved.atlas.figures.is_empty() and saved.is_atlas_lost
@@ -45,10 +50,9 @@ pub fn from_text(text: Str) -> Saved? {
   }
 
   parts = parts_of(text)
-  kept = try read<Snapshot>(parts, "cave")
-  if not are_sensible(kept.counts()) { return none }
-  book = journal_in(text, parts)
-  drawn = atlas_in(parts, kept.rock)
+  kept = try sound_cave(parts)
+  book = sound_journal(parts)
+  drawn = sound_atlas(parts, kept.rock)
   Saved {
     is_journal_lost: book is none,
     is_atlas_lost: drawn is none,
@@ -58,50 +62,63 @@ pub fn from_text(text: Str) -> Saved? {
   }
 }
 
-// A save is read whole unless it's damaged, so `stet check` guards its type against a careless
-// change.
-fn journal_in(text: Str, parts: [Part]) -> Journal? {
-  book = decode<Saved>(text)?.journal else try read_journal(parts)
+fn sound_cave(parts: [Part]) -> Snapshot? {
+  kept = try decode_cave(parts)
+  if are_sensible(kept.counts()) { kept } else { none }
+}
+
+fn sound_journal(parts: [Part]) -> Journal? {
+  book = try decode_journal(parts)
   if are_sensible(book.counts()) { book } else { none }
 }
 
-fn atlas_in(parts: [Part], rock: Rock) -> Atlas? {
-  drawn = try read_atlas(parts)
+fn sound_atlas(parts: [Part], rock: Rock) -> Atlas? {
+  drawn = try decode_atlas(parts)
   if are_sensible(drawn.counts()) and drawn.is_off(rock) { drawn } else { none }
 }
 
-fn read_journal(parts: [Part]) -> Journal? {
-  if is_left_out<Atlas>(parts, "journal") { Journal {} } else { read<Journal>(parts, "journal") }
+fn are_sensible(counts: [Int]) -> Bool { counts.all(count => 0 <= count <= largest_count) }
+
+fn decode_cave(parts: [Part]) -> Snapshot? { decode_named(parts, "cave")?.cave }
+
+// An older save may have no journal, and gets a fresh one. But a stray part could be the journal,
+// misspelled, unless it reads as an atlas.
+fn decode_journal(parts: [Part]) -> Journal? {
+  is_left_out = count_named(parts, "journal") == 0 and strays_all_read_as(parts, "atlas")
+  if is_left_out { Journal {} } else { decode_named(parts, "journal")?.journal }
 }
 
-fn read_atlas(parts: [Part]) -> Atlas? {
-  if is_left_out<Journal>(parts, "atlas") { Atlas() } else { read<Atlas>(parts, "atlas") }
+// The same goes for the atlas, the other way round.
+fn decode_atlas(parts: [Part]) -> Atlas? {
+  is_left_out = count_named(parts, "atlas") == 0 and strays_all_read_as(parts, "journal")
+  if is_left_out { Atlas() } else { decode_named(parts, "atlas")?.atlas }
 }
 
-// An older save may lack a part. But whatever stands under a strange or repeated name could be that
-// part, unless it reads as the Other one.
-fn is_left_out<Other: Json + Owned>(parts: [Part], name: Str) -> Bool {
+// A stray is a part with a strange name, or a repeated one.
+fn strays_all_read_as(parts: [Part], name: Str) -> Bool {
   parts.all(part => {
-    is_in_place = part_names.has(part.name) and parts.count(it => it.name == part.name) == 1
-    part.name != name and (is_in_place or decode<Other>(part.text) is not none)
+    is_stray = not part_names.has(part.name) or count_named(parts, part.name) > 1
+    not is_stray or decode_alone(name, part.text) is not none
   })
 }
 
-fn read<T: Json + Owned>(parts: [Part], name: Str) -> T? {
+fn count_named(parts: [Part], name: Str) -> Int { parts.count(it => it.name == name) }
+
+// This is none unless just one part has the name.
+fn decode_named(parts: [Part], name: Str) -> Saved? {
   [part] = parts.filter(it => it.name == name) else return none
-  decode<T>(part.text)
+  decode_alone(name, part.text)
 }
 
-// A name that T doesn't have is damage, since passing over it would drop what stands under it.
-fn decode<T: Json + Owned>(text: Str) -> T? {
-  json.decode_strict<T>(text) catch _ { return none }
+// Decodes a save that has only this part. An unknown name inside it is damage, since passing over
+// that would drop what stands under it.
+fn decode_alone(name: Str, text: Str) -> Saved? {
+  json.decode_strict<Saved>("\{{json.quote(name)}:{text}}") catch _ { return none }
 }
 
-// What's inside each part is left unread, so that a fault in one can't spoil another.
+// What's inside each part is left unread.
 fn parts_of(text: Str) -> List<Part> {
   options = json.Options { allow_duplicates: true, max_depth: 1, keep_deeper_raw: true }
   members = json.parse_with(text, options).root().entries() catch _ { return [] }
   members.map(member => Part { name: member.name, text: member.value.json() })
 }
-
-fn are_sensible(counts: [Int]) -> Bool { counts.all(count => 0 <= count <= largest_count) }
