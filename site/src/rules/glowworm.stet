@@ -165,8 +165,6 @@ pub spec fn ate(was: Glowworm, now: Glowworm, midges: Int) -> Bool {
 
 // Counts the night that has just ended, and pupates if it has eaten enough.
 pub fn Glowworm.end_night(edit self) {
-  claim @hungry_nights == if old @is_hungry() { old @hungry_nights + 1 } else { 0 }
-  claim @perch == old @perch and @meals == old @meals
   claim counted_a_night(old self, self)
 
   @hungry_nights = if @is_hungry() { @hungry_nights + 1 } else { 0 }

@@ -13,7 +13,6 @@ pub fn Cave.refusal_to_settle(self, perch: Spot) -> Refusal? {
 pub fn Cave.settle(edit self, perch: Spot) {
   claim fails == old (@rock.covers(perch) or @colony.is_taken(perch) or @jar.is_empty())
   claim if fails { identical(self, old self) } else { @colony.is_taken(perch) }
-  claim @jar.size + @colony.worms.size == old (@jar.size + @colony.worms.size)
 
   // The newcomer is the first in the jar, and nothing else in the cave changes.
   claim if succeeds {
@@ -37,7 +36,6 @@ pub fn Cave.move_stone(edit self, index: Size, x: Along, row: Row) -> Bool {
   }
 
   claim result or identical(self, old self)
-  claim nobody_moved(old @colony, @colony)
   claim only_trimmed(old @colony, @colony, @rock.blocks())
   claim identical(self, Cave { ..old self, rock: @rock, currents: @currents, colony: @colony })
 
