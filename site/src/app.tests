@@ -1,11 +1,40 @@
 import test_tabs { css, wait }
-import ./helpers/keeper { open_laptop, open_paused, run_until_night, text_of }
+import ./helpers/keeper {
+  drag_through, lights_and_jar, open_laptop, open_paused, point_at, run_until_night, text_of,
+}
+import ./helpers/paint { wait_for_downloads }
 import ./helpers/saved_texts { text_of_save }
+import ./picture/perspective { Point }
 import ./rules/cave { Cave }
 import ./rules/colony { Colony }
 import ./rules/founding
+import ./rules/space
 
 with test_tabs
+
+test "the README's first visit works as it's shown" {
+  set_time_limit(5m)
+  tab = open_laptop(text_of_save(founding.found(each(1, 2, 999_999))))
+  for perch in space.all_spots {
+    point_at(tab, perspective.on_ceiling(perch))
+    if text_of(tab, "#caption p").starts_with("Settle a larva") { break }
+  }
+
+  tab.pointer_down()
+  tab.pointer_up()
+  expect lights_and_jar(tab) == "65 | 11"
+
+  cairn = tab.bounding_box("Stone 7, a cairn")
+  grip = Point { x: cairn.x + cairn.width / 2.0, y: cairn.y + cairn.height / 2.0 }
+  drag_through(tab, [grip, grip + Point { x: 60.0, y: 0.0 }])
+  expect tab.bounding_box("Stone 7, a cairn").x.is_near(cairn.x + 60.0, 1.0)
+  expect tab.is_visible("Shelter")
+
+  run_until_night(tab, 4)
+  for button in ["Star map", "Save this map"] { tab.click(button) }
+  wait_for_downloads(tab, 1)
+  expect tab.downloads()[0].name == "glowworm-ceiling-night-4.png"
+}
 
 test "a night lasts six seconds at four times the pace, and none pass while it's paused" {
   set_time_limit(120s)

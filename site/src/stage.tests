@@ -6,9 +6,9 @@ import ./helpers/keeper {
 import ./helpers/paint { color_at, ink_and_edge, is_ringed, is_rose, saved_map, wait_for_downloads }
 import ./helpers/png { Picture }
 import ./helpers/saved_texts { text_of_save }
-import ./picture/guides
 import ./picture/charted_constellations
 import ./picture/charted_figures
+import ./picture/guides
 import ./picture/perspective { Point, on_ceiling, on_chart, on_water, project, seat_x, seat_z }
 import ./rules/cave { Cave }
 import ./rules/colony { Colony }
